@@ -1,0 +1,25 @@
+// What a question asks. A form shows the message that follows each `where`.
+
+pub const min_outcomes = 2
+pub const max_outcomes = 8
+
+pub type Volcano = Text
+  where not it.is_blank() and it.char_count() <= 60, "Name the volcano, in up to 60 characters."
+
+pub type Title = Text
+  where not it.is_blank() and it.char_count() <= 200, "Ask a question of up to 200 characters."
+
+pub type Briefing = Text where it.char_count() <= 4_000, "Keep the briefing to 4,000 characters."
+
+pub type OutcomeName = Text
+  where not it.is_blank() and it.char_count() <= 80, "Name the outcome, in up to 80 characters."
+
+pub type Definition = Text where it.char_count() <= 300, "Keep the definition to 300 characters."
+
+// `id` only tells a form's rows apart. Everything else knows an outcome by its position.
+pub data Outcome { key id: Int, name: OutcomeName, definition: Definition = "" }
+
+pub type Outcomes = List<Outcome>
+  where min_outcomes <= it.size <= max_outcomes, "A question needs from 2 to 8 outcomes."
+
+pub data Wording { volcano: Volcano, title: Title, briefing: Briefing = "", outcomes: Outcomes }
