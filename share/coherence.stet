@@ -1,0 +1,63 @@
+// Whether a scientist's ranges fit together. Exactly one outcome will happen, so their chances have
+// to be able to total 100%.
+import ./bets
+import ./chances { Range, certain }
+
+pub fn least_total(ranges: [Range]) -> Int { ranges.sum(range => range.low) }
+pub fn greatest_total(ranges: [Range]) -> Int { ranges.sum(range => range.high) }
+
+// `allows_any_fit` proves that this is never too strict, and `pooling.best_estimates` that it's
+// never too lax.
+pub fn can_total_100(ranges: [Range]) -> Bool {
+  least_total(ranges) <= certain <= greatest_total(ranges)
+}
+
+// `too_high` has the least that the ranges can total, and `too_low` the most.
+pub type Verdict = too_high(Int) | too_low(Int) | unfinished | ready
+
+// More bets only narrow the ranges, and so can't cure a contradiction. That's why one is pointed
+// out at once, even while there are bets left.
+pub fn verdict(ranges: [Range]) -> Verdict {
+  claim (result is :ready)
+    == (can_total_100(ranges) and every range in ranges { bets.is_settled(range) })
+  claim (result is :too_high(_) | :too_low(_)) == (not can_total_100(ranges))
+
+  (least, greatest) = (least_total(ranges), greatest_total(ranges))
+  if least > certain { return :too_high(least) }
+  if greatest < certain { return :too_low(greatest) }
+  if ranges.all(range => bets.is_settled(range)) { :ready } else { :unfinished }
+}
+
+// Returns why an answer can't be submitted, or none if it can.
+pub fn Verdict.objection(self) -> Text? {
+  claim (result is none) == (self is :ready)
+
+  match self {
+    :too_high(least) => "Your ranges total at least {chances.percent(least)}, which is over 100%."
+    :too_low(most) => "Your ranges total at most {chances.percent(most)}, which is short of 100%."
+    :unfinished => "You still have bets to make."
+    :ready => none
+  }
+}
+
+// Returns the least and the most that the other outcomes leave for this one.
+pub fn room_for(ranges: [Range], outcome: Size) -> (Int, Int) {
+  own = ranges[outcome]
+  least = certain - (greatest_total(ranges) - own.high)
+  most = certain - (least_total(ranges) - own.low)
+  (max(least, 0), max(most, 0))
+}
+
+pub spec fn lie_within(values: [Int], ranges: [Range]) -> Bool {
+  values.size == ranges.size
+    and every i in 0..ranges.size { ranges[i].low <= values[i] <= ranges[i].high }
+}
+
+// If some chances within the ranges total 100%, she isn't told of a contradiction.
+pub proof fn allows_any_fit(values: [Int], ranges: [Range]) {
+  require lie_within(values, ranges)
+  claim least_total(ranges) <= values.sum() <= greatest_total(ranges)
+  claim if values.sum() == 1_000 { can_total_100(ranges) }
+
+  if ranges.size > 0 { allows_any_fit(values[1..], ranges[1..]) }
+}
