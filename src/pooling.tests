@@ -1,0 +1,27 @@
+import ../share/coherence { in_percent }
+
+test "best estimates lie the same fraction of the way along each range" {
+  // The lows total 97%, and the widths 12 points, so each estimate is a quarter of the way along.
+  expect best_estimates(in_percent([(60, 66), (32, 36), (5, 7)])) == [615, 330, 55]
+}
+
+test "ranges that only just reach 100% are read at their ends" {
+  expect best_estimates(in_percent([(60, 65), (40, 45)])) == [600, 400]
+  expect best_estimates(in_percent([(55, 60), (35, 40)])) == [600, 400]
+}
+
+test "an average that doesn't divide evenly still totals 100%" {
+  expect average([[1_000, 0, 0], [0, 1_000, 0], [0, 0, 1_000]], 3) == [334, 333, 333]
+  expect average([[600, 399, 1], [500, 499, 1], [100, 900, 0]], 3) == [400, 599, 1]
+}
+
+test "a panel of one has her own odds" { expect average([[615, 330, 55]], 3) == [615, 330, 55] }
+
+test "the gap is between the ranges that are furthest apart, in whatever order they come" {
+  expect gap(in_percent([(30, 35), (70, 75), (5, 7), (50, 55)])) == Range { low: 70, high: 700 }
+}
+
+test "ranges that touch, or that have no other, leave no gap" {
+  expect gap(in_percent([(30, 35), (35, 40), (30, 35)])) is none
+  expect gap(in_percent([(30, 35)])) is none and gap([]) is none
+}
