@@ -23,3 +23,8 @@ pub type Outcomes = List<Outcome>
   where min_outcomes <= it.size <= max_outcomes, "A question needs from 2 to 8 outcomes."
 
 pub data Wording { volcano: Volcano, title: Title, briefing: Briefing = "", outcomes: Outcomes }
+  where has_distinct_ids(outcomes)
+
+fn has_distinct_ids(outcomes: [Outcome]) -> Bool {
+  outcomes.all(outcome => outcomes.count(other => other.id == outcome.id) == 1)
+}

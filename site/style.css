@@ -10,3 +10,7 @@
 .sign-in-again > .row { order: -1 }
 .sign-in-again::backdrop { background: var(--background) }
 fieldset[name=code] { display: contents }
+
+main { overflow-wrap: anywhere }
+.eyebrow { color: var(--primary-text); font-size: .8rem; font-weight: 650; letter-spacing: .06em; text-transform: uppercase }
+.prose { max-width: 46rem; white-space: pre-line }

@@ -1,12 +1,38 @@
 // Who may see and do what. Queries and mutations get their rows from these functions, and don't
-// test the user themselves.
-import server/backend { User }
+// test the user themselves. An export that takes `Staff` is only for facilitators and admins.
+import calls
+import server/backend { Staff, User }
 import ./roles { Role }
-import ./state { Question, State }
+import ./state { Question, Stage, State }
 
 pub fn is_facilitator(user: User) -> Bool { user.role >= Role.facilitator.rank() }
+
+// ## Seeing a question
 
 // Returns the questions that `user` may see, with their ids.
 pub fn questions(db: State, user: User) -> List<(Text, Question)> {
   if is_facilitator(user) { db.questions.all().to_list() } else { [] }
+}
+
+pub fn question(db: State, user: User, id: Str) -> Question {
+  if db.questions.get(id) is some(found) and is_facilitator(user) { return found }
+  fail calls.not_found("There's no such question, or you aren't on its panel.")
+}
+
+// ## Running a question
+
+pub type Action = reword | delete
+
+// Returns the question if it's at a stage that allows `action`. Any facilitator may run any.
+pub fn question_to_run(db: State, _: Staff, id: Str, action: Action) -> Question {
+  found = db.questions.get(id) else fail calls.not_found("That draft has been deleted.")
+  if refusal(action, found.stage) is some(reason) { fail calls.forbidden(reason) }
+  found
+}
+
+// The first row that matches wins.
+table refusal(action: Action, stage: Stage) -> Str? {
+  _       | :draft => none
+  :reword | _      => "This question has been opened, so its wording can't change."
+  :delete | _      => "This question has been opened, so it can't be deleted."
 }

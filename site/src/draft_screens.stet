@@ -1,0 +1,140 @@
+// The screens on which a facilitator words a question.
+import editing { Draft }
+import icons { Icon }
+import router
+import ../../share/wording { Outcome, Wording, max_outcomes, min_outcomes }
+import ../../src/account
+import ../../src/drafts
+import ../../src/questions
+import ./layout { Field, Shell }
+
+view NewQuestionScreen() at "/questions/new" in Shell {
+  live is_facilitator = await Server.account.is_facilitator()
+  var draft = Draft<Wording>.blank().preset((edit new) => {
+    for id in 1..=3 { new.outcomes.add().id.set(id) }
+  })
+
+  <title>"New question"</title>
+  <h1>"New question"</h1>
+  if not @is_facilitator {
+    <p class="alert">"Only a facilitator can pose a question."</p>
+    return
+  }
+  <form
+    class="wording"
+    edits={edit @draft}
+    key={1}
+    on.submit={
+      id = await Server.drafts.add(form)
+      form.reset()
+      router.push("/questions/{id}")
+    }
+  >
+    <WordingFields draft={edit @draft}/>
+    <footer>
+      <button class="primary">"Save draft"</button>
+      <button type="button" on.click={router.push("/")}>"Cancel"</button>
+    </footer>
+  </form>
+}
+
+view RewordScreen(id: Text) at "/questions/{id}/edit" in Shell {
+  live question = await Server.questions.details(id)
+  var draft = Draft.of(@question.wording)
+
+  <title>"Edit the draft"</title>
+  <h1>"Edit the draft"</h1>
+  if @question.stage is not :draft {
+    <p class="alert warning">"This question has been opened, so its wording can't change."</p>
+    <a href="/questions/{id}">"Go to the question"</a>
+    return
+  }
+  <form
+    class="wording"
+    edits={edit @draft}
+    key={id}
+    on.submit={
+      await Server.drafts.reword(id, form)
+      router.push("/questions/{id}")
+    }
+  >
+    <WordingFields draft={edit @draft}/>
+    <footer>
+      <button class="primary">"Save draft"</button>
+      <button type="button" on.click={router.push("/questions/{id}")}>"Cancel"</button>
+    </footer>
+  </form>
+}
+
+view WordingFields(edit draft: Draft<Wording>) {
+  <Field label="Volcano" value={edit @draft.volcano} required/>
+  <Field
+    label="Question"
+    placeholder="How will the unrest develop over the next 30 days?"
+    value={edit @draft.title}
+    required
+  />
+  <label>
+    "Briefing (optional)"
+    <textarea
+      placeholder="Seismicity, deformation, gas, and anything else that the whole panel should know"
+      value={edit @draft.briefing}
+    ></textarea>
+  </label>
+  <hgroup>
+    <h2>"Outcomes"</h2>
+    <p>
+      "Exactly one has to happen, so they mustn't overlap, and together they must cover every case."
+    </p>
+  </hgroup>
+  <ol class="outcome-fields">
+    for i, outcome in @draft.outcomes {
+      <OutcomeFields
+        outcome={edit @draft.outcomes[i]}
+        number={i + 1}
+        may_remove={@draft.outcomes.size > min_outcomes}
+        on.remove={_ = @draft.outcomes.remove(i)}
+      />
+    }
+  </ol>
+  <div>
+    <button
+      type="button"
+      disabled={@draft.outcomes.size >= max_outcomes}
+      on.click={@draft.outcomes.add().id.set(Random.below(1 << 50))}
+    >
+      <Icon name={icons.plus}/>
+      "Add an outcome"
+    </button>
+  </div>
+}
+
+view OutcomeFields(edit outcome: Draft<Outcome>, number: Int, may_remove: Bool, on.remove) {
+  <li>
+    <span class="muted">"{number}"</span>
+    <div>
+      <input
+        aria-label="Outcome {number}"
+        placeholder="Outcome"
+        value={edit @outcome.name}
+        required
+      />
+    </div>
+    <div class="definition">
+      <input
+        aria-label="Definition of outcome {number}"
+        placeholder="What would count as this? (optional)"
+        value={edit @outcome.definition}
+      />
+    </div>
+    <button
+      type="button"
+      class="ghost icon"
+      aria-label="Remove outcome {number}"
+      disabled={not may_remove}
+      on.click={on.remove()}
+    >
+      <Icon name={icons.x}/>
+    </button>
+  </li>
+}
