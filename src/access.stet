@@ -9,19 +9,23 @@ pub fn is_facilitator(user: User) -> Bool { user.role >= Role.facilitator.rank()
 
 // ## Seeing a question
 
+fn may_see(db: State, user: User, id: Str, stage: Stage) -> Bool {
+  is_facilitator(user) or (stage is not :draft and db.seats.has((id, user.id)))
+}
+
 // Returns the questions that `user` may see, with their ids.
 pub fn questions(db: State, user: User) -> List<(Text, Question)> {
-  if is_facilitator(user) { db.questions.all().to_list() } else { [] }
+  db.questions.all().to_list().filter(((id, found)) => may_see(db, user, id, found.stage))
 }
 
 pub fn question(db: State, user: User, id: Str) -> Question {
-  if db.questions.get(id) is some(found) and is_facilitator(user) { return found }
+  if db.questions.get(id) is some(found) and may_see(db, user, id, found.stage) { return found }
   fail calls.not_found("There's no such question, or you aren't on its panel.")
 }
 
 // ## Running a question
 
-pub type Action = reword | delete
+pub type Action = reword | delete | change_panel | open | close
 
 // Returns the question if it's at a stage that allows `action`. Any facilitator may run any.
 pub fn question_to_run(db: State, _: Staff, id: Str, action: Action) -> Question {
@@ -32,7 +36,12 @@ pub fn question_to_run(db: State, _: Staff, id: Str, action: Action) -> Question
 
 // The first row that matches wins.
 table refusal(action: Action, stage: Stage) -> Str? {
-  _       | :draft => none
-  :reword | _      => "This question has been opened, so its wording can't change."
-  :delete | _      => "This question has been opened, so it can't be deleted."
+  :close                  | :draft  => "This question hasn't been opened yet."
+  _                       | :draft  => none
+  :change_panel or :close | :open   => none
+  :reword                 | _       => "This question has been opened, so its wording can't change."
+  :delete                 | _       => "This question has been opened, so it can't be deleted."
+  :open                   | _       => "This question has already been opened."
+  :change_panel           | :closed => "This question has closed, so its panel can't change."
+  :close                  | :closed => "This question has already been closed."
 }

@@ -32,6 +32,11 @@ test "only facilitators can tell what a scientist's email address is" with scena
   })
 }
 
+const only_for_facilitators = """
+  /_calls/people/* /_calls/drafts/* /_calls/panels/* /_calls/questions/*
+  except /_calls/questions/list /_calls/questions/details
+  """
+
 // List what a lower role may use after `except`, so that a route that's added later is refused too.
 const only_for_admins = """
   /_calls/people/* except /_calls/people/list /_calls/people/invite /_calls/people/withdraw
@@ -48,7 +53,7 @@ fn set_up_users(name: Str) -> Customer {
   Customer {
     people: [user],
     staff: [copy admin, copy clerk],  // They may see every user's data.
-    staff_only: ["/_calls/people/* /_calls/drafts/*"],
+    staff_only: [only_for_facilitators],
     refused: [(signed_out, "/_calls/account/my_name"), (clerk, only_for_admins)],
     leavers: [(leaver, admin.new_call(Server.people.set_disabled(leaver_id, true)))],
   }

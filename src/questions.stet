@@ -1,9 +1,11 @@
-// The questions, as everyone who may see them does.
-import server/backend { User }
+// Listing, showing, opening and closing the questions.
+import calls { Seen }
+import server/backend { Staff, Tx, User }
 import ../share/wording { Wording }
 import ./access
 import ./account
-import ./state { State }
+import ./panels { Panelist }
+import ./state { Question, State }
 
 pub type Stage = state.Stage
 
@@ -29,6 +31,7 @@ pub data Details {
   author: Text,
   stage: Stage,
   since: Moment,
+  panel: List<Panelist>,
   may_run: Bool,
 }
 
@@ -40,6 +43,21 @@ export query details(user: User, db: State, id: Text) -> Details {
     author: account.name_of(db, question.author_id),
     stage: question.stage,
     since: question.since,
+    panel: panels.members_of(db, user, id),
     may_run: access.is_facilitator(user),
   }
+}
+
+// The wording can't be changed afterward, so it has to be the one that the facilitator saw.
+export mutation open(staff: Staff, edit db: State, edit tx: Tx, id: Text, seen: Seen<Wording>) {
+  draft = access.question_to_run(db, staff, id, :open)
+  seen.check_unchanged(draft.wording)
+  if db.seats.count_under(id) == 0 { fail calls.invalid("Put someone on the panel first.") }
+  db.questions.put(id, Question { ..draft, stage: :open, since: tx.now })
+}
+
+// This takes no `Seen`, since an answer that arrives at the last moment is only welcome.
+export mutation close(staff: Staff, edit db: State, edit tx: Tx, id: Text) {
+  question = access.question_to_run(db, staff, id, :close)
+  db.questions.put(id, Question { ..question, stage: :closed, since: tx.now })
 }

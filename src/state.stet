@@ -15,10 +15,17 @@ pub type Stage = draft | open | closed
 // `since` is when it reached its stage.
 pub data Question { wording: Wording, author_id: Text, stage: Stage = :draft, since: Moment }
 
+// A place on a question's panel.
+pub data Seat { has_submitted: Bool = false }
+
+// A question's id, and then a scientist's.
+pub type SeatKey = (Text, Text)
+
 pub type State {
   // By user id. Show these to others, and not email addresses.
   pub names: store.Table<Text, UserName> = store.Table(),
   pub questions: store.Table<Text, Question> = store.Table(),  // by id
+  pub seats: store.Table<SeatKey, Seat> = store.Table(),
 }
 
 pub State is store.Tables
@@ -44,7 +51,7 @@ pub State is saved_state.Stored {
   // This runs after every change, whichever mutation, job or sign-up made it. If a rule is broken,
   // nothing is saved. Each `proved require` has `stet prove` show that no mutation breaks its rule.
   fn rules(before: State, after: State, edit tx: saved_state.Tx) {
-    State { names, questions } = after
+    State { names, questions, seats } = after
     is_facilitator = tx.role >= Role.facilitator.rank()
 
     only_own_name = names.all_changes(before.names, (member_id, _, _) => member_id == tx.user_id)
@@ -61,6 +68,22 @@ pub State is saved_state.Stored {
       questions.all_changes(before.questions, (_, was, now) => is_next_step(was, now)),
     )
     proved require kept_stages
+
+    kept_panels = tx.keeps_rule(
+      "only a facilitator changes who is on a panel",
+      seats.all_changes(before.seats, (_, was, now) => {
+        is_facilitator or (was is not none and now is not none)
+      }),
+    )
+    proved require kept_panels
+
+    kept_seats = tx.keeps_rule(
+      "a seat never changes after its submission, or after its question has closed",
+      seats.all_changes(before.seats, (key, was, _) => {
+        was?.has_submitted != true and before.questions.get(key.0)?.stage != :closed
+      }),
+    )
+    proved require kept_seats
   }
 }
 

@@ -8,10 +8,16 @@ fn question_at(stage: Stage, title: Title = "What next?") -> Question {
   Question { wording: asked, author_id: "fay", stage, since: Moment.epoch() }
 }
 
-// There's a question at each stage, whose id is the stage's name.
+// There's a question at each stage, whose id is the stage's name. Ann is on each panel. So is Bo,
+// who has submitted wherever he could.
 fn sample_state() -> State {
   var db = State {}
-  for stage in Stage.all { db.questions.put(stage.name, question_at(stage)) }
+  for stage in Stage.all {
+    db.questions.put(stage.name, question_at(stage))
+    db.seats.put((stage.name, "ann"), Seat {})
+    db.seats.put((stage.name, "bo"), Seat { has_submitted: stage is not :draft })
+  }
+
   db
 }
 
@@ -50,4 +56,16 @@ test "only a draft is reworded or deleted" {
   (id, stage) = (each("open", "closed"), each(Stage.open, Stage.closed))
   expect not is_allowed("fay", db => db.questions.put(id, question_at(stage, title: "Other?")))
   expect not is_allowed("fay", db => db.questions.remove(id))
+}
+
+test "only a facilitator changes a panel, and only until its question closes" {
+  (user_id, id) = (each("ann", "fay"), each("draft", "open", "closed"))
+  may = user_id == "fay" and id != "closed"
+  expect may == is_allowed(user_id, db => db.seats.put((id, "cy"), Seat {}))
+  expect may == is_allowed(user_id, db => db.seats.remove((id, "ann")))
+}
+
+test "a submission isn't taken back, or dropped with its seat" {
+  expect not is_allowed(each("bo", "fay"), db => db.seats.put(("open", "bo"), Seat {}))
+  expect not is_allowed("fay", db => db.seats.remove(("open", "bo")))
 }

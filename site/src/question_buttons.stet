@@ -3,9 +3,18 @@ import calls
 import router
 import widgets/dialog
 import ../../src/drafts
+import ../../src/panels { Panelist }
 import ../../src/questions { Details }
 
-pub view DraftButtons(question: Details) {
+pub view QuestionButtons(question: Details) {
+  match question.stage {
+    :draft => <DraftButtons question={question}/>
+    :open => <CloseButton question={question}/>
+    :closed => {}
+  }
+}
+
+view DraftButtons(question: Details) {
   live decision = calls.deciding_on(question.wording)
 
   action delete() {
@@ -17,8 +26,42 @@ pub view DraftButtons(question: Details) {
     }
   }
 
+  action open() {
+    skip if running
+
+    detail = "The panel can start betting, and the wording can no longer be changed."
+    if await dialog.confirm("Open this question?", detail, accept: "Open it") {
+      await Server.questions.open(question.id, @decision.seen)
+    }
+  }
+
   <div class="row">
     <button class="ghost" on.click={delete()}>"Delete"</button>
     <a class="button" href="/questions/{question.id}/edit">"Edit"</a>
+    <button class="primary" disabled={question.panel.is_empty()} on.click={open()}>
+      "Open to the panel"
+    </button>
   </div>
+}
+
+view CloseButton(question: Details) {
+  action close() {
+    skip if running
+
+    detail = "{left_out(question.panel)} A closed question can't be reopened."
+    if await dialog.confirm("Close this question?", detail, accept: "Close it") {
+      await Server.questions.close(question.id)
+    }
+  }
+
+  <button class.primary={question.panel.all(it => it.has_submitted)} on.click={close()}>
+    "Close and pool"
+  </button>
+}
+
+fn left_out(panel: [Panelist]) -> Text {
+  missing = panel.filter(it => not it.has_submitted).map(it => it.name)
+  if missing.size == panel.size { return "Nobody has submitted, so there will be no odds." }
+  if missing.is_empty() { return "Everyone has submitted." }
+  "The odds will leave out those who haven't submitted: {missing.join(", ")}."
 }

@@ -3,7 +3,8 @@ import widgets/relative_time { RelativeTime }
 import ../../share/wording { Outcome }
 import ../../src/questions { Details, Stage }
 import ./layout { Shell }
-import ./question_buttons { DraftButtons }
+import ./panel { Panel }
+import ./question_buttons { QuestionButtons }
 
 view QuestionScreen(id: Text) at "/questions/{id}" in Shell {
   live question = await Server.questions.details(id)
@@ -11,10 +12,15 @@ view QuestionScreen(id: Text) at "/questions/{id}" in Shell {
   <title>{@question.wording.title}</title>
   <header>
     <Heading question={@question}/>
-    if @question.may_run and @question.stage is :draft { <DraftButtons question={@question}/> }
+    if @question.may_run { <QuestionButtons question={@question}/> }
   </header>
-  <Briefing text={@question.wording.briefing}/>
-  <OutcomeList outcomes={@question.wording.outcomes}/>
+  <div class="with-aside">
+    <div class="stack">
+      <Briefing text={@question.wording.briefing}/>
+      <OutcomeList outcomes={@question.wording.outcomes}/>
+    </div>
+    <Panel question={@question}/>
+  </div>
 }
 
 table reached(stage: Stage) -> Str {

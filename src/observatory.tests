@@ -1,0 +1,34 @@
+// The people and the question that most scenes start from.
+import calls { Seen }
+import server/scenarios { TestClient }
+import ../share/wording { Wording }
+import ./drafts { unrest }
+import ./panels
+import ./people { invited }
+import ./questions
+
+// Fay is a facilitator. Ann and Bo are the panel of an open question, whose id is `id`.
+pub data Observatory {
+  fay: TestClient,
+  ann: TestClient,
+  bo: TestClient,
+  ann_id: Text,
+  bo_id: Text,
+  id: Text,
+}
+
+pub fn new_observatory() -> Observatory {
+  (fay, _) = invited("fay", :facilitator)
+  ((ann, ann_id), (bo, bo_id)) = (invited("ann"), invited("bo"))
+  id = open_question(fay, unrest(), [copy ann_id, copy bo_id])
+  Observatory { fay, ann, bo, ann_id, bo_id, id }
+}
+
+pub fn open_question(facilitator: TestClient, asked: Wording, panel: List<Text>) -> Text {
+  id = facilitator.send(Server.drafts.add(asked))
+  facilitator.send(Server.panels.add(id, panel))
+  facilitator.send(Server.questions.open(id, Seen.of(asked)))
+  id
+}
+
+pub fn Observatory.close(self) { @fay.send(Server.questions.close(@id)) }
