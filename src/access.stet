@@ -2,8 +2,10 @@
 // test the user themselves. An export that takes `Staff` is only for facilitators and admins.
 import calls
 import server/backend { Staff, User }
+import server/private_rows
+import ../share/chances { full_range }
 import ./roles { Role }
-import ./state { Question, Stage, State }
+import ./state { Answer, Question, Stage, State }
 
 pub fn is_facilitator(user: User) -> Bool { user.role >= Role.facilitator.rank() }
 
@@ -44,4 +46,42 @@ table refusal(action: Action, stage: Stage) -> Str? {
   :open                   | _       => "This question has already been opened."
   :change_panel           | :closed => "This question has closed, so its panel can't change."
   :close                  | :closed => "This question has already been closed."
+}
+
+// ## Answers
+
+// Returns none until she has made her first choice.
+pub fn saved_answer(db: State, user: User, id: Str) -> Answer? {
+  claim if result is not none { db.answers.row((id, user.id))?.owner == user.id }
+
+  stored = try db.answers.get((id, user.id))
+  stored.read(private_rows.read_as(user.id))
+}
+
+pub fn own_answer(db: State, user: User, id: Str) -> Answer {
+  outcome_count = question(db, user, id).wording.outcomes.size
+  saved_answer(db, user, id) else Answer { ranges: List.filled(outcome_count, full_range) }
+}
+
+pub fn answer_to_change(db: State, user: User, id: Str) -> Answer {
+  asked = question(db, user, id)
+  seat = db.seats.get((id, user.id)) else fail calls.forbidden("You aren't on this panel.")
+  if asked.stage is :draft {
+    fail calls.forbidden("This question hasn't been opened yet.")
+  }
+
+  if asked.stage is :closed {
+    fail calls.forbidden("This question has closed, so no answer can change.")
+  }
+
+  if seat.has_submitted {
+    fail calls.forbidden("You've submitted your answer, so it can't change.")
+  }
+
+  answer = own_answer(db, user, id)
+  if answer.ranges.size != asked.wording.outcomes.size {
+    panic("an open question keeps its outcomes")
+  }
+
+  answer
 }

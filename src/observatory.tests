@@ -1,7 +1,9 @@
 // The people and the question that most scenes start from.
 import calls { Seen }
 import server/scenarios { TestClient }
+import ../share/bets { honest_choice, next_lottery }
 import ../share/wording { Wording }
+import ./answers { Reasoning }
 import ./drafts { unrest }
 import ./panels
 import ./people { invited }
@@ -32,3 +34,30 @@ pub fn open_question(facilitator: TestClient, asked: Wording, panel: List<Text>)
 }
 
 pub fn Observatory.close(self) { @fay.send(Server.questions.close(@id)) }
+
+// Makes all the bets that are left, as someone would who believes these chances.
+pub fn bet_on(scientist: TestClient, id: Str, beliefs: [Int]) {
+  ranges = scientist.send(Server.answers.mine(id)).ranges
+  for outcome, belief in beliefs {
+    var range = ranges[outcome]
+    while next_lottery(range) is some(lottery) {
+      choice = honest_choice(belief, lottery)
+      scientist.send(Server.answers.choose(id, outcome, Seen.of(range), choice))
+      range = bets.narrowed(range, choice) else never
+    }
+  }
+}
+
+// The call that submits her ranges as they are now.
+pub fn submission(
+  scientist: TestClient,
+  id: Str,
+  reasoning: Reasoning = "",
+) -> calls.ExportCall<()> {
+  Server.answers.submit(id, Seen.of(scientist.send(Server.answers.mine(id)).ranges), reasoning)
+}
+
+pub fn answer(scientist: TestClient, id: Str, beliefs: [Int], reasoning: Reasoning = "") {
+  bet_on(scientist, id, beliefs)
+  scientist.send(submission(scientist, id, reasoning))
+}

@@ -1,8 +1,11 @@
 // What the server saves, and the rules that it follows. Rows are held in memory, and each change is
 // synced to a log on disk before the reply is sent.
 import server/members
+import server/private_rows { Private }
 import server/saved_state
 import server/store
+import ../share/chances { Range }
+import ../share/coherence
 import ../share/wording { Wording }
 import ./roles { Role }
 
@@ -15,8 +18,13 @@ pub type Stage = draft | open | closed
 // `since` is when it reached its stage.
 pub data Question { wording: Wording, author_id: Text, stage: Stage = :draft, since: Moment }
 
-// A place on a question's panel.
+// A place on a question's panel. The whole panel can see it, so the answer is kept apart from it.
 pub data Seat { has_submitted: Bool = false }
+
+pub type Reasoning = Text where it.char_count() <= 2_000, "Keep your reasoning to 2,000 characters."
+
+// There's a range for each of the question's outcomes, in the same order.
+pub data Answer { ranges: List<Range>, reasoning: Reasoning = "" }
 
 // A question's id, and then a scientist's.
 pub type SeatKey = (Text, Text)
@@ -26,6 +34,7 @@ pub type State {
   pub names: store.Table<Text, UserName> = store.Table(),
   pub questions: store.Table<Text, Question> = store.Table(),  // by id
   pub seats: store.Table<SeatKey, Seat> = store.Table(),
+  pub answers: store.Table<SeatKey, Private<Answer>> = store.Table(),
 }
 
 pub State is store.Tables
@@ -51,7 +60,7 @@ pub State is saved_state.Stored {
   // This runs after every change, whichever mutation, job or sign-up made it. If a rule is broken,
   // nothing is saved. Each `proved require` has `stet prove` show that no mutation breaks its rule.
   fn rules(before: State, after: State, edit tx: saved_state.Tx) {
-    State { names, questions, seats } = after
+    State { names, questions, seats, answers } = after
     is_facilitator = tx.role >= Role.facilitator.rank()
 
     only_own_name = names.all_changes(before.names, (member_id, _, _) => member_id == tx.user_id)
@@ -84,6 +93,27 @@ pub State is saved_state.Stored {
       }),
     )
     proved require kept_seats
+
+    kept_answers = tx.keeps_rule(
+      "only its author changes an answer, until she submits it or the question closes",
+      answers.all_changes(before.answers, (key, _, now) => {
+        before.is_answering(key, tx.user_id) and now?.owner == tx.user_id
+      }),
+    )
+    proved require kept_answers
+
+    kept_submissions = tx.keeps_rule(
+      "only its author submits an answer, and only if its ranges can total 100%",
+      seats.all_changes(before.seats, (key, _, now) => {
+        if now?.has_submitted != true { return true }
+        before.is_answering(key, tx.user_id)
+          and answers.get(key) is some(stored)
+          and stored.read(private_rows.read_as(tx.user_id)) is some(answer)
+          and questions.get(key.0)?.wording.outcomes.size == answer.ranges.size
+          and coherence.can_total_100(answer.ranges)
+      }),
+    )
+    proved require kept_submissions
   }
 }
 
@@ -95,4 +125,11 @@ fn is_next_step(was: Question?, now: Question?) -> Bool {
     :open => now is some(later) and later.stage is :closed and later.wording == earlier.wording
     :closed => false
   }
+}
+
+// Whether this is the user's own seat, on an open question that she hasn't yet submitted to.
+fn State.is_answering(self, key: SeatKey, user_id: Str) -> Bool {
+  key.1 == user_id
+    and @seats.get(key)?.has_submitted == false
+    and @questions.get(key.0)?.stage == :open
 }

@@ -16,6 +16,10 @@ fn sample_state() -> State {
     db.questions.put(stage.name, question_at(stage))
     db.seats.put((stage.name, "ann"), Seat {})
     db.seats.put((stage.name, "bo"), Seat { has_submitted: stage is not :draft })
+    if stage is :draft { continue }
+    for owner in ["ann", "bo"] {
+      save_answer(edit db, (stage.name, owner), [(10, 15), (85, 90)])
+    }
   }
 
   db
@@ -68,4 +72,41 @@ test "only a facilitator changes a panel, and only until its question closes" {
 test "a submission isn't taken back, or dropped with its seat" {
   expect not is_allowed(each("bo", "fay"), db => db.seats.put(("open", "bo"), Seat {}))
   expect not is_allowed("fay", db => db.seats.remove(("open", "bo")))
+}
+
+fn save_answer(edit db: State, key: SeatKey, ends: [(Int, Int)]) {
+  db.answers.put(key, Private(key.1, Answer { ranges: coherence.in_percent(ends) }))
+}
+
+fn submit(edit db: State, key: SeatKey, ends: [(Int, Int)]) {
+  save_answer(edit db, key, ends)
+  db.seats.put(key, Seat { has_submitted: true })
+}
+
+test "only a panelist changes an answer: her own, while it's open and she hasn't submitted" {
+  (user_id, owner) = (each("ann", "bo", "cy", "fay"), each("ann", "bo", "cy"))
+  id = each("draft", "open", "closed")
+  may = user_id == "ann" and owner == "ann" and id == "open"
+  expect may == is_allowed(user_id, db => save_answer(edit db, (id, owner), [(0, 50), (0, 100)]))
+  expect may == is_allowed(user_id, db => submit(edit db, (id, owner), [(60, 65), (35, 40)]))
+}
+
+test "an answer isn't deleted, or handed to someone else" {
+  expect not is_allowed(each("bo", "fay"), db => db.answers.remove((each("open", "closed"), "bo")))
+  expect not is_allowed("ann", db => db.answers.put(("open", "ann"), Private("bo", Answer {
+    ranges: [],
+  })))
+}
+
+test "a submission needs a range for each outcome, and they have to be able to total 100%" {
+  key: SeatKey = ("open", "ann")
+  expect not is_allowed("ann", db => submit(edit db, key, [(60, 65), (45, 50)]))
+  expect not is_allowed("ann", db => submit(edit db, key, [(60, 65), (25, 30)]))
+  expect not is_allowed("ann", db => submit(edit db, key, [(90, 100)]))
+}
+
+test "nobody submits for a colleague, even if her answer is ready" {
+  user_id = each("ann", "bo", "fay")
+  expect (user_id == "ann")
+    == is_allowed(user_id, db => db.seats.put(("open", "ann"), Seat { has_submitted: true }))
 }
