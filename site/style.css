@@ -18,3 +18,9 @@ main { overflow-wrap: anywhere }
 .with-aside { display: grid; grid-template-columns: minmax(0, 1fr) 20rem; gap: 2.5rem; align-items: start }
 .with-aside > div { gap: 2rem }
 @media (width < 60rem) { .with-aside { grid-template-columns: minmax(0, 1fr) } }
+
+:root { --lottery: light-dark(#0369a1, #56b8ec) }
+.betting { --gap: 1.25rem; width: 100%; max-width: 50rem; margin-inline: auto; outline: none }
+.back { display: flex; gap: .4rem; align-items: center }
+.settled { display: grid; gap: .75rem; justify-items: center; padding-block: 2.5rem; text-align: center }
+.settled strong { font-size: 3rem; line-height: 1.1 }

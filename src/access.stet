@@ -63,21 +63,23 @@ pub fn own_answer(db: State, user: User, id: Str) -> Answer {
   saved_answer(db, user, id) else Answer { ranges: List.filled(outcome_count, full_range) }
 }
 
+// Returns why `user` can't change her answer, or none if she can. The page is sent this too, so it
+// offers only what the server would allow.
+pub fn why_no_bets(db: State, user: User, id: Str, stage: Stage) -> Text? {
+  bet_refusal(stage, has_submitted: db.seats.get((id, user.id))?.has_submitted)
+}
+
+table bet_refusal(stage: Stage, has_submitted: Bool?) -> Str? {
+  _       | none        => "You aren't on this panel."
+  :draft  | _           => "This question hasn't been opened yet."
+  :closed | _           => "This question has closed, so no answer can change."
+  :open   | some(true)  => "You've submitted your answer, so it can't change."
+  :open   | some(false) => none
+}
+
 pub fn answer_to_change(db: State, user: User, id: Str) -> Answer {
   asked = question(db, user, id)
-  seat = db.seats.get((id, user.id)) else fail calls.forbidden("You aren't on this panel.")
-  if asked.stage is :draft {
-    fail calls.forbidden("This question hasn't been opened yet.")
-  }
-
-  if asked.stage is :closed {
-    fail calls.forbidden("This question has closed, so no answer can change.")
-  }
-
-  if seat.has_submitted {
-    fail calls.forbidden("You've submitted your answer, so it can't change.")
-  }
-
+  if why_no_bets(db, user, id, asked.stage) is some(reason) { fail calls.forbidden(reason) }
   answer = own_answer(db, user, id)
   if answer.ranges.size != asked.wording.outcomes.size {
     panic("an open question keeps its outcomes")

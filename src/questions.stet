@@ -24,7 +24,7 @@ export query list(user: User, db: State) -> List<Summary> {
   summaries.sorted_by(summary => summary.since).reversed()
 }
 
-// `may_run` says whether this user is a facilitator.
+// `may_run` says whether this user is a facilitator. `why_no_bets` is none if she may bet.
 pub data Details {
   id: Text,
   wording: Wording,
@@ -33,6 +33,7 @@ pub data Details {
   since: Moment,
   panel: List<Panelist>,
   may_run: Bool,
+  why_no_bets: Text?,
 }
 
 export query details(user: User, db: State, id: Text) -> Details {
@@ -45,6 +46,7 @@ export query details(user: User, db: State, id: Text) -> Details {
     since: question.since,
     panel: panels.members_of(db, user, id),
     may_run: access.is_facilitator(user),
+    why_no_bets: access.why_no_bets(db, user, id, question.stage),
   }
 }
 
