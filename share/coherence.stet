@@ -40,12 +40,13 @@ pub fn Verdict.objection(self) -> Text? {
   }
 }
 
-// Returns the least and the most that the other outcomes leave for this one.
-pub fn room_for(ranges: [Range], outcome: Size) -> (Int, Int) {
+// Returns the least and the most that the other outcomes leave for this one, or none if they're
+// over 100% by themselves.
+pub fn room_for(ranges: [Range], outcome: Size) -> (Int, Int)? {
   own = ranges[outcome]
   least = certain - (greatest_total(ranges) - own.high)
   most = certain - (least_total(ranges) - own.low)
-  (max(least, 0), max(most, 0))
+  if most < 0 { none } else { (max(least, 0), most) }
 }
 
 pub spec fn lie_within(values: [Int], ranges: [Range]) -> Bool {

@@ -26,5 +26,6 @@ test "ranges that fit aren't ready while a bet is left" {
 
 test "the room for an outcome ignores its own range, and is never negative" {
   expect room_for(in_percent([(60, 65), (45, 50), (10, 15)]), 1) == (200, 300)
-  expect room_for(in_percent([(60, 65), (45, 50), (10, 15)]), 2) == (0, 0)
+  expect room_for(in_percent([(60, 65), (45, 50), (10, 15)]), 2) is none
+  expect room_for(in_percent([(60, 65), (35, 40), (10, 15)]), 2) == (0, 50)
 }

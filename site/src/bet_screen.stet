@@ -6,6 +6,7 @@ import ../../share/chances { Range, full_range }
 import ../../src/answers
 import ../../src/questions { Details }
 import ./bet_views { Offer, RangeSoFar }
+import ./contradiction { Contradiction }
 import ./layout { Shell }
 
 // Outcomes are numbered from 1 in an address.
@@ -65,6 +66,7 @@ view Bets(question: Details, ranges: [Range], position: Int, on.choose: Choice) 
   } else {
     <Settled question={question} ranges={ranges} range={@range}/>
   }
+  <Contradiction outcomes={question.wording.outcomes} ranges={ranges}/>
   <RangeSoFar range={@range}>
     <button
       class="ghost"

@@ -1,13 +1,17 @@
 // One question. What it shows depends on its stage, and on who is looking.
 import widgets/relative_time { RelativeTime }
 import ../../share/wording { Outcome }
+import ../../src/answers
 import ../../src/questions { Details, Stage }
 import ./layout { Shell }
 import ./panel { Panel }
 import ./question_buttons { QuestionButtons }
+import ./worksheet { SubmittedAnswer, Worksheet }
 
 view QuestionScreen(id: Text) at "/questions/{id}" in Shell {
   live question = await Server.questions.details(id)
+  live answer = await Server.answers.mine(id)
+  live seat = @question.panel.first_where(panelist => panelist.is_me)
 
   <title>{@question.wording.title}</title>
   <header>
@@ -17,7 +21,13 @@ view QuestionScreen(id: Text) at "/questions/{id}" in Shell {
   <div class="with-aside">
     <div class="stack">
       <Briefing text={@question.wording.briefing}/>
-      <OutcomeList outcomes={@question.wording.outcomes}/>
+      if @question.why_no_bets is none {
+        <Worksheet question={@question} answer={@answer}/>
+      } else if @seat?.has_submitted == true {
+        <SubmittedAnswer question={@question} answer={@answer}/>
+      } else {
+        <OutcomeList outcomes={@question.wording.outcomes}/>
+      }
     </div>
     <Panel question={@question}/>
   </div>

@@ -1,0 +1,118 @@
+// A scientist's own answer to a question: her ranges, how they add up, and submitting them.
+import calls
+import icons { Icon }
+import router
+import widgets/dialog
+import ../../share/bets
+import ../../share/chances { Range, full_range }
+import ../../share/coherence
+import ../../src/answers { OwnAnswer, Reasoning }
+import ../../src/questions { Details }
+import ./bet_screen
+import ./contradiction { Contradiction, RoomHint, TotalGauge }
+import ./scale { Span, Track }
+
+pub view Worksheet(question: Details, answer: OwnAnswer) {
+  <section class="stack">
+    <hgroup>
+      <h2>"Your answer"</h2>
+      <p>
+        "Exactly one of these will happen. Five quick bets on each find the odds that you give it."
+      </p>
+    </hgroup>
+    <OwnRanges question={question} ranges={answer.ranges}/>
+    if answer.ranges.any(range => range != full_range) {
+      <TotalGauge ranges={answer.ranges}/>
+      <Contradiction outcomes={question.wording.outcomes} ranges={answer.ranges}/>
+      <SubmitForm id={question.id} ranges={answer.ranges}/>
+    }
+  </section>
+}
+
+pub view SubmittedAnswer(question: Details, answer: OwnAnswer) {
+  <section class="stack">
+    <h2>"Your answer"</h2>
+    <p class="alert success" role="status">
+      <Icon name={icons.lock}/>
+      "Submitted. Nobody else can see it until the question closes."
+    </p>
+    <OwnRanges question={question} ranges={answer.ranges}/>
+    if not answer.reasoning.is_blank() { <blockquote class="prose">{answer.reasoning}</blockquote> }
+  </section>
+}
+
+view OwnRanges(question: Details, ranges: [Range]) {
+  <ul class="own-ranges">
+    for i, outcome in question.wording.outcomes {
+      range = ranges[i]
+      <li class.unsettled={not bets.is_settled(range)}>
+        <div class="what">
+          <strong>{outcome.name}</strong>
+          <small class="muted">{outcome.definition}</small>
+          <RoomHint ranges={ranges} position={i}/>
+        </div>
+        <span class="figure">{range.label()}</span>
+        if question.why_no_bets is none {
+          <BetButton question={question} ranges={ranges} position={i}/>
+        }
+        <Track class="bar"><Span range={range}/></Track>
+      </li>
+    }
+  </ul>
+}
+
+view BetButton(question: Details, ranges: [Range], position: Size) {
+  live name = question.wording.outcomes[position].name
+  live range = ranges[position]
+
+  action redo() {
+    skip if running
+
+    await Server.answers.redo(question.id, position, calls.Seen.of(@range))
+    router.push(bet_screen.address(question.id, position))
+  }
+
+  if bets.is_settled(@range) {
+    <button aria-label="Redo {@name}" on.click={redo()}>"Redo"</button>
+  } else {
+    verb = if @range == full_range { "Start" } else { "Continue" }
+    <a
+      class="button"
+      class.primary={ranges.find_where(it => not bets.is_settled(it)) == position}
+      aria-label="{verb} {@name}"
+      href={bet_screen.address(question.id, position)}
+    >
+      {verb}
+    </a>
+  }
+}
+
+view SubmitForm(id: Text, ranges: List<Range>) {
+  live decision = calls.deciding_on(ranges)
+  live objection = coherence.verdict(ranges).objection()
+
+  action submit(reasoning: Reasoning) {
+    skip if running
+
+    detail = "You can't change it afterward. Once the question closes, the panel and the facilitators will see it under your name."
+    if await dialog.confirm("Submit your answer?", detail, accept: "Submit it") {
+      await Server.answers.submit(id, @decision.seen, reasoning)
+    }
+  }
+
+  <form on.submit={submit(form)}>
+    <label>
+      "Your reasoning (optional)"
+      <textarea
+        name="reasoning"
+        placeholder="Which signals or past eruptions weighed most with you?"
+      ></textarea>
+    </label>
+    <div class="row">
+      <button class.primary={@objection is none} disabled={@objection is not none}>
+        "Submit your answer"
+      </button>
+      <p class="muted">{@objection else "Your ranges fit together."}</p>
+    </div>
+  </form>
+}
