@@ -87,3 +87,23 @@ pub fn answer_to_change(db: State, user: User, id: Str) -> Answer {
 
   answer
 }
+
+// Returns every submitted answer to a closed question, with its author's id.
+pub fn revealed_answers(db: State, user: User, id: Str) -> List<(Text, Answer)> {
+  keys = db.seats.all().under(id).keys()
+  keys.filter_map(key => some((copy key.1, try revealed_answer(db, user, id, key.1))))
+}
+
+// This is the only way to a colleague's answer.
+pub fn revealed_answer(db: State, user: User, id: Str, author_id: Str) -> Answer? {
+  claim if result is not none {
+    db.questions.row(id)?.stage == :closed
+      and db.seats.row((id, author_id))?.has_submitted == true
+      and (user.role >= Role.facilitator.rank() or db.seats.row((id, user.id)) is not none)
+  }
+
+  if db.questions.get(id)?.stage != :closed or not may_see(db, user, id, :closed) { return none }
+  if db.seats.get((id, author_id))?.has_submitted != true { return none }
+  stored = try db.answers.get((id, author_id))
+  stored.read(private_rows.read_as(author_id))
+}

@@ -1,9 +1,11 @@
 // One question. What it shows depends on its stage, and on who is looking.
 import widgets/relative_time { RelativeTime }
 import ../../share/wording { Outcome }
-import ../../src/answers
+import ../../src/answers { OwnAnswer }
 import ../../src/questions { Details, Stage }
+import ../../src/results
 import ./layout { Shell }
+import ./odds_chart { OddsChart }
 import ./panel { Panel }
 import ./question_buttons { QuestionButtons }
 import ./worksheet { SubmittedAnswer, Worksheet }
@@ -11,26 +13,34 @@ import ./worksheet { SubmittedAnswer, Worksheet }
 view QuestionScreen(id: Text) at "/questions/{id}" in Shell {
   live question = await Server.questions.details(id)
   live answer = await Server.answers.mine(id)
-  live seat = @question.panel.first_where(panelist => panelist.is_me)
+  live pooled = await Server.results.pooled(id)
 
   <title>{@question.wording.title}</title>
   <header>
     <Heading question={@question}/>
     if @question.may_run { <QuestionButtons question={@question}/> }
   </header>
+  if @pooled is some(pooled) { <OddsChart pooled={pooled}/> }
   <div class="with-aside">
     <div class="stack">
       <Briefing text={@question.wording.briefing}/>
-      if @question.why_no_bets is none {
-        <Worksheet question={@question} answer={@answer}/>
-      } else if @seat?.has_submitted == true {
-        <SubmittedAnswer question={@question} answer={@answer}/>
-      } else {
-        <OutcomeList outcomes={@question.wording.outcomes}/>
-      }
+      if @pooled is none { <BeforeResults question={@question} answer={@answer}/> }
     </div>
     <Panel question={@question}/>
   </div>
+}
+
+view BeforeResults(question: Details, answer: OwnAnswer) {
+  if question.stage is :closed and not question.panel.any(it => it.has_submitted) {
+    <p class="alert">"This question was closed before anyone submitted, so it has no odds."</p>
+  }
+  if question.why_no_bets is none {
+    <Worksheet question={question} answer={answer}/>
+  } else if question.panel.any(it => it.is_me and it.has_submitted) {
+    <SubmittedAnswer question={question} answer={answer}/>
+  } else {
+    <OutcomeList outcomes={question.wording.outcomes}/>
+  }
 }
 
 table reached(stage: Stage) -> Str {

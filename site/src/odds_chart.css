@@ -1,0 +1,24 @@
+ul { display: grid; gap: 1.25rem; margin: 0; padding: 0 }
+li { display: grid; grid-template-columns: minmax(0, 3fr) 6.5rem minmax(0, 7fr); gap: .5rem 1.25rem; align-items: center }
+li:last-child { margin-top: -.75rem }
+
+.what { display: grid; gap: .15rem; justify-items: start }
+.figures { display: grid; text-align: end }
+.pooled { font-size: 1.6rem; line-height: 1.2; font-variant-numeric: tabular-nums; white-space: nowrap }
+
+.plot { --track-height: 1rem; display: grid; grid-column: 3; gap: 3px }
+.thick { --track-height: 1.6rem }
+.bar { height: 100%; min-width: 2px; border-radius: 3px; background: var(--primary) }
+.gap { --span-color: var(--gap-color) }
+.dot { width: .7rem; height: .7rem; border: 1px solid var(--card); border-radius: 50%; background: var(--foreground); opacity: .75 }
+.plot .dot { position: absolute; top: 50%; translate: -50% -50% }
+
+.legend { --gap: .25rem 1.25rem; color: var(--muted-foreground); font-size: .8rem; print-color-adjust: exact }
+.legend span { display: flex; gap: .4rem; align-items: center }
+.legend :is(.bar, .gap) { width: 1.25rem; height: .7rem; border-radius: 3px }
+.legend .gap { background: var(--gap-color) }
+
+@media (width < 40rem) {
+  li { grid-template-columns: minmax(0, 1fr) auto }
+  .plot { grid-column: 1 / -1 }
+}

@@ -1,0 +1,52 @@
+// The chart of a closed question's pooled odds.
+import ../../share/chances { estimate_label }
+import ../../src/results { PooledOutcome, Results }
+import ./scale { Axis, Span, Track, along }
+
+pub view OddsChart(pooled: Results) {
+  live widest = pooled.outcomes.filter_map(it => it.gap?.width()).max()
+
+  <section class="card stack odds" aria-label="Pooled odds">
+    <hgroup>
+      <h2>"Pooled odds"</h2>
+      <p>
+        "The average of {pooled.answer_count.with_noun("answer", "answers")}, each with the same weight."
+      </p>
+    </hgroup>
+    <ul>
+      for row in pooled.outcomes key row.outcome.id {
+        <OddsRow row={row} is_widest={row.gap is some(gap) and @widest == gap.width()}/>
+      }
+      <li aria-hidden="true"><Axis class="plot"/></li>
+    </ul>
+    <div class="row legend" aria-hidden="true">
+      <span><i class="bar"></i>"Pooled odds"</span>
+      <span><i class="dot"></i>"One scientist's best estimate"</span>
+      <span><i class="gap"></i>"Gap between the furthest ranges"</span>
+    </div>
+  </section>
+}
+
+view OddsRow(row: PooledOutcome, is_widest: Bool) {
+  <li>
+    <div class="what">
+      <strong>{row.outcome.name}</strong>
+      <small class="muted">{row.outcome.definition}</small>
+      if is_widest { <span class="badge warning">"Widest disagreement"</span> }
+    </div>
+    <div class="figures"><strong class="pooled">{estimate_label(row.odds)}</strong></div>
+    <div class="plot">
+      <Track class="thick"><div class="bar" style.width="{along(row.odds)}%"></div></Track>
+      <Track>
+        if row.gap is some(gap) { <Span class="gap" range={gap}/> }
+        for opinion in row.opinions {
+          <div
+            class="dot"
+            style.left="{along(opinion.estimate)}%"
+            data-tip="{opinion.name}: {estimate_label(opinion.estimate)}"
+          ></div>
+        }
+      </Track>
+    </div>
+  </li>
+}

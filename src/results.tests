@@ -1,0 +1,74 @@
+import test_tabs { BrowserTab, css, wait }
+import server/scenarios
+import ./account { joined, signed_in }
+import ./main { play }
+import ./observatory { Observatory, answer, bet_on, new_observatory }
+import ./panels
+import ./people { invited }
+
+// Three submit, and Di's ready answer isn't submitted. Worked out by hand:
+//
+//              Fades          Persists       Erupts
+//     Ann      60–65: 62.1    30–35: 32.1     5–7:   5.8   (5/12 of the way along each)
+//     Bo       20–25: 20      30–35: 30      50–55: 50     (the low ends)
+//     Cy       30–35: 35      35–40: 40      20–25: 25     (the high ends)
+//     Average  39.03          34.03          26.93
+//
+// Those round down to a total of 99.9. They tie for the last tenth, so the first gets it.
+pub fn with_answers() -> Observatory {
+  (lab, (cy, cy_id), (di, di_id)) = (new_observatory(), invited("cy"), invited("di"))
+  lab.fay.send(Server.panels.add(lab.id, [cy_id, di_id]))
+  answer(lab.ann, lab.id, [620, 320, 60], reasoning: "Gas is falling.")
+  answer(lab.bo, lab.id, [220, 320, 520])
+  answer(cy, lab.id, [320, 370, 220])
+  bet_on(di, lab.id, [0, 0, 1_000])
+  lab
+}
+
+// Returns where each element that matches is drawn, in each of the three outcomes' rows.
+fn drawn(tab: BrowserTab, selector: Str) -> List<Text?> {
+  [1, 2, 3].map(row => tab.attribute(css(".odds li:nth-child({row}) {selector}"), "style"))
+}
+
+test "closing shows the panel the average of the submitted answers" with scenarios, test_tabs {
+  play(() => {
+    lab = with_answers()
+    (tab, office) =
+      (lab.ann.open_tab("/questions/{lab.id}"), lab.fay.open_tab("/questions/{lab.id}"))
+    expect not tab.is_visible("Pooled odds") and not office.is_visible("Pooled odds")
+    office.click("Close and pool")
+    expect office.screen().contains("leave out those who haven't submitted: di.")
+    office.click("Close it")
+    wait(5s)
+
+    expect tab.is_visible("The average of 3 answers, each with the same weight.")
+    expect tab.texts(css(".odds .what strong")) == ["Fades", "Persists", "Erupts"]
+    expect tab.texts(css(".odds .pooled")) == ["39.1%", "34%", "26.9%"]
+    expect drawn(tab, ".bar") == ["width: 39.1%;", "width: 34%;", "width: 26.9%;"]
+    expect drawn(tab, ".dot:last-child") == ["left: 62.1%;", "left: 40%;", "left: 50%;"]
+    expect tab.attribute(css(".odds li:nth-child(3) .gap"), "style") == "left: 7%; width: 43%;"
+    expect tab.count(css(".odds .badge")) == 1
+      and tab.count(css(".odds li:nth-child(3) .badge")) == 1
+  })
+}
+
+test "nobody gets results while it's open, and a stranger never does" with scenarios {
+  play(() => {
+    lab = with_answers()
+    for asker in [copy lab.ann, copy lab.fay, signed_in("admin")] {
+      expect asker.send(Server.results.pooled(lab.id)) is none
+    }
+
+    lab.close()
+    expect joined("mal").send(Server.results.pooled(lab.id)) fails e and e.kind is :not_found
+  })
+}
+
+test "a question that nobody answered has no odds" with scenarios, test_tabs {
+  play(() => {
+    lab = new_observatory()
+    lab.close()
+    tab = lab.ann.open_tab("/questions/{lab.id}")
+    expect tab.is_visible("This question was closed before anyone submitted, so it has no odds.")
+  })
+}
