@@ -72,3 +72,38 @@ test "a question that nobody answered has no odds" with scenarios, test_tabs {
     expect tab.is_visible("This question was closed before anyone submitted, so it has no odds.")
   })
 }
+
+test "the disagreements come widest first, with everyone's range" with scenarios, test_tabs {
+  play(() => {
+    lab = with_answers()
+    lab.close()
+    tab = lab.bo.open_tab("/questions/{lab.id}")
+    expect tab.texts(css(".disagreement h3")) == ["Erupts", "Fades", "Persists"]
+    expect tab.texts(css(".disagreement .badge"))
+      == ["43 points apart", "35 points apart", "No gap"]
+    expect tab.texts(css(".disagreement p")) == [
+      "From at most 7% (ann) to at least 50% (bo), a factor of 7 or more.",
+      "From at most 25% (bo) to at least 60% (ann), a factor of 2 or more.",
+      "Everyone's range has a value in common.",
+    ]
+
+    widest = ".disagreement:first-of-type"
+    expect tab.texts(css("{widest} .name")) == ["ann", "cy", "bo"]
+    expect tab.texts(css("{widest} .figure")) == ["5–7%", "20–25%", "50–55%"]
+    expect tab.attribute(css("{widest} .mine .own"), "style") == "left: 50%; width: 5%;"
+    expect tab.attribute(css("{widest} .mine .marker"), "style") == "left: 26.9%;"
+    expect tab.texts(css(".remark strong, .remark p")) == ["ann", "Gas is falling."]
+  })
+}
+
+test "a panel that agrees has no widest disagreement, and no outcome is called impossible"
+    with scenarios, test_tabs {
+  play(() => {
+    lab = new_observatory()
+    for scientist in [copy lab.ann, copy lab.bo] { answer(scientist, lab.id, [1_000, 0, 0]) }
+    lab.close()
+    tab = lab.fay.open_tab("/questions/{lab.id}")
+    expect tab.texts(css(".odds .pooled")) == [">99.9%", "<0.1%", "<0.1%"]
+    expect not tab.is_visible("Widest disagreement") and not tab.is_visible("Their reasoning")
+  })
+}

@@ -4,6 +4,7 @@ import ../../share/wording { Outcome }
 import ../../src/answers { OwnAnswer }
 import ../../src/questions { Details, Stage }
 import ../../src/results
+import ./disagreements { Disagreements, Remarks }
 import ./layout { Shell }
 import ./odds_chart { OddsChart }
 import ./panel { Panel }
@@ -24,9 +25,16 @@ view QuestionScreen(id: Text) at "/questions/{id}" in Shell {
   <div class="with-aside">
     <div class="stack">
       <Briefing text={@question.wording.briefing}/>
-      if @pooled is none { <BeforeResults question={@question} answer={@answer}/> }
+      if @pooled is some(pooled) {
+        <Disagreements outcomes={pooled.outcomes}/>
+      } else {
+        <BeforeResults question={@question} answer={@answer}/>
+      }
     </div>
-    <Panel question={@question}/>
+    <div class="stack">
+      if @pooled is some(pooled) { <Remarks remarks={pooled.remarks}/> }
+      <Panel question={@question}/>
+    </div>
   </div>
 }
 
