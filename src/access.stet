@@ -3,9 +3,10 @@
 import calls
 import server/backend { Staff, User }
 import server/private_rows
+import server/store
 import ../share/chances { full_range }
 import ./roles { Role }
-import ./state { Answer, Question, Stage, State }
+import ./state { Answer, Question, Seat, SeatKey, Stage, State }
 
 pub fn is_facilitator(user: User) -> Bool { user.role >= Role.facilitator.rank() }
 
@@ -88,14 +89,22 @@ pub fn answer_to_change(db: State, user: User, id: Str) -> Answer {
   answer
 }
 
-// Returns every submitted answer to a closed question, with its author's id.
-pub fn revealed_answers(db: State, user: User, id: Str) -> List<(Text, Answer)> {
-  keys = db.seats.all().under(id).keys()
-  keys.filter_map(key => some((copy key.1, try revealed_answer(db, user, id, key.1))))
+pub data Revealed { author_id: Text, answer: Answer }
+
+// Returns every submitted answer to a closed question. For secrecy.stet to be proved, the answers
+// are read only in this `map`, and the steps on each side of it aren't given `db`.
+pub fn revealed_answers(db: State, user: User, id: Str) -> List<Revealed> {
+  present(panel_ids(db.seats, id).map(author_id => revealed_answer(db, user, id, author_id)))
 }
 
+pub fn panel_ids(seats: store.Table<SeatKey, Seat>, id: Str) -> List<Text> {
+  seats.all().under(id).keys().map(key => key.1)
+}
+
+fn present(found: [Revealed?]) -> List<Revealed> { found.filter_map(it => it) }
+
 // This is the only way to a colleague's answer.
-pub fn revealed_answer(db: State, user: User, id: Str, author_id: Str) -> Answer? {
+pub fn revealed_answer(db: State, user: User, id: Str, author_id: Str) -> Revealed? {
   claim if result is not none {
     db.questions.row(id)?.stage == :closed
       and db.seats.row((id, author_id))?.has_submitted == true
@@ -105,5 +114,5 @@ pub fn revealed_answer(db: State, user: User, id: Str, author_id: Str) -> Answer
   if db.questions.get(id)?.stage != :closed or not may_see(db, user, id, :closed) { return none }
   if db.seats.get((id, author_id))?.has_submitted != true { return none }
   stored = try db.answers.get((id, author_id))
-  stored.read(private_rows.read_as(author_id))
+  Revealed { author_id, answer: try stored.read(private_rows.read_as(author_id)) }
 }

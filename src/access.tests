@@ -1,13 +1,19 @@
+import calls { Seen }
 import server/access_test { Customer }
-import server/scenarios { anonymous }
+import server/scenarios { Reply, TestClient, anonymous }
 import server/two_worlds
+import ../share/chances { Range, full_range }
+import ../share/wording { Outcome, Wording }
 import ./account { joined, signed_in }
+import ./answers { Reasoning }
 import ./main { play }
-import ./people { invited }
+import ./observatory { answer, bet_on, new_observatory, open_question, submission }
+import ./people { id_of, invited }
+import ./questions
+import ./results
 
 // This fails if a user can see or change what's another's, or use what's only for staff. It finds
-// each export by itself, so keep it when you replace the example. If the app is meant to share
-// something, list that here.
+// each export by itself.
 test "each route keeps users apart" with scenarios {
   set_time_limit(5m)
   access_test.run(play, set_up_users, [
@@ -16,9 +22,8 @@ test "each route keeps users apart" with scenarios {
   ])
 }
 
-// The test above lets a `:shared` route send anything. This one plays a scene twice, changing only
-// a secret, and fails if any route then sends an outsider something different. Copy it for each
-// thing that your app hides, such as a private title or a bid.
+// The test above lets a `:shared` route send anything. Each of the next three plays a scene twice,
+// changing only a secret, and fails if any route then sends an outsider something different.
 test "only facilitators can tell what a scientist's email address is" with scenarios {
   set_time_limit(5m)
   two_worlds.run(play, worlds => {
@@ -29,6 +34,43 @@ test "only facilitators can tell what a scientist's email address is" with scena
       () => admin.post_call(Server.people.invite("Ann", "ann@example.com", :scientist)),
       () => admin.post_call(Server.people.invite("Ann", "amy@example.com", :scientist)),
     )
+  })
+}
+
+test "nobody can tell what a colleague has submitted while the question is open" with scenarios {
+  set_time_limit(5m)
+  two_worlds.run(
+    play,
+    worlds => {
+      lab = new_observatory()
+      answer(lab.bo, lab.id, [320, 370, 220])
+      _ = worlds.secretly_either(
+        owner: lab.ann,
+        outsiders: [lab.bo, lab.fay, signed_in("admin")],
+        () => post_answer(lab.ann, lab.id, [620, 320, 60], "Gas is falling."),
+        () => post_answer(lab.ann, lab.id, [220, 320, 520], "Magma is rising."),
+      )
+    },
+    except: ["POST /_calls/questions/close"],
+  )
+}
+
+fn post_answer(scientist: TestClient, id: Str, beliefs: [Int], reasoning: Reasoning) -> Reply {
+  bet_on(scientist, id, beliefs)
+  scientist.post_call(submission(scientist, id, reasoning))
+}
+
+test "nobody can tell that a colleague made bets that she never submitted" with scenarios {
+  set_time_limit(5m)
+  two_worlds.run(play, worlds => {
+    lab = new_observatory()
+    answer(lab.bo, lab.id, [320, 370, 220])
+    _ = worlds.secretly(
+      owner: lab.ann,
+      outsiders: [lab.bo, lab.fay],
+      () => lab.ann.post_call(Server.answers.choose(lab.id, 0, Seen.of(full_range), :outcome)),
+    )
+    lab.close()
   })
 }
 
@@ -50,6 +92,7 @@ fn set_up_users(name: Str) -> Customer {
   expect signed_out.post("/_calls/sign_out", "").status() == 204
   ((clerk, _), (leaver, leaver_id)) =
     (invited("clerk-{name}", :facilitator), invited("left-{name}", :facilitator))
+  take_part(name, user, admin, panel: [id_of(admin, name), copy leaver_id])
   Customer {
     people: [user],
     staff: [copy admin, copy clerk],  // They may see every user's data.
@@ -57,4 +100,27 @@ fn set_up_users(name: Str) -> Customer {
     refused: [(signed_out, "/_calls/account/my_name"), (clerk, only_for_admins)],
     leavers: [(leaver, admin.new_call(Server.people.set_disabled(leaver_id, true)))],
   }
+}
+
+// Gives a scientist a closed question that she answered, and an open one that she has begun.
+fn take_part(name: Str, scientist: TestClient, admin: TestClient, panel: List<Text>) {
+  asked = Wording {
+    volcano: "Mount {name}",
+    title: "What next for {name}?",
+    briefing: "For {name} only",
+    outcomes: [
+      Outcome { id: 1, name: "{name} sleeps", definition: "No tremor at {name}" },
+      Outcome { id: 2, name: "{name} erupts" },
+    ],
+  }
+
+  closed_id = open_question(admin, asked, panel)
+  answer(scientist, closed_id, [620, 370], reasoning: "So thinks {name}")
+  admin.send(Server.questions.close(closed_id))
+  expect scientist.send(Server.results.pooled(closed_id)) is not none
+
+  (id, upper_half) = (open_question(admin, asked, panel), Range { low: 500, high: 1_000 })
+  scientist.send(Server.answers.choose(id, 0, Seen.of(full_range), :outcome))
+  scientist.send(Server.answers.undo(id, 0, Seen.of(upper_half)))
+  scientist.send(Server.answers.redo(id, 0, Seen.of(full_range)))
 }

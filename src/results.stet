@@ -1,11 +1,11 @@
 // What a closed question shows.
 import server/backend { User }
+import server/store
 import ../share/chances { Chance, Range }
 import ../share/wording { Outcome }
-import ./access
-import ./account
+import ./access { Revealed }
 import ./pooling
-import ./state { State }
+import ./state { State, UserName }
 
 // What one scientist said of one outcome.
 pub data Opinion { key id: Text, name: Text, is_me: Bool, range: Range, estimate: Chance }
@@ -20,18 +20,21 @@ pub data Results { answer_count: Int, outcomes: List<PooledOutcome>, remarks: Li
 // Returns none until the question has closed, and also if nobody submitted.
 export query pooled(user: User, db: State, id: Text) -> Results? {
   outcomes = access.question(db, user, id).wording.outcomes
-  panel = access.revealed_answers(db, user, id).map(((author_id, answer)) => Submission {
-    id: author_id,
-    name: account.name_of(db, author_id),
-    ranges: answer.ranges,
-    estimates: pooling.best_estimates(answer.ranges),
-    reasoning: answer.reasoning,
-  })
-
+  panel = submissions(access.revealed_answers(db, user, id), db.names)
   if panel.is_empty() { none } else { pool(outcomes, panel, user.id) }
 }
 
 data Submission { id: Text, name: Text, ranges: List<Range>, estimates: List<Int>, reasoning: Text }
+
+fn submissions(revealed: [Revealed], names: store.Table<Text, UserName>) -> List<Submission> {
+  revealed.map(it => Submission {
+    id: it.author_id,
+    name: names.get(it.author_id) else panic("everyone on a panel has a name"),
+    ranges: it.answer.ranges,
+    estimates: pooling.best_estimates(it.answer.ranges),
+    reasoning: it.answer.reasoning,
+  })
+}
 
 fn pool(outcomes: [Outcome], panel: [Submission], viewer_id: Str) -> Results {
   odds = pooling.average(panel.map(it => it.estimates), outcomes.size)
