@@ -103,3 +103,16 @@ test "an address with no such outcome says so" with scenarios, test_tabs {
     }
   })
 }
+
+test "a bet that another tab has just brought up isn't answered unseen" with scenarios, test_tabs {
+  play(() => {
+    lab = new_observatory()
+    (first, second) = (first_outcome(lab), first_outcome(lab))
+    click_choices(first, "o")
+    wait(2s)
+    click_choices(second, "l")
+    expect second.screen().contains("has changed") and second.is_visible("Your range: 50–100%")
+    click_choices(second, "l")
+    expect second.is_visible("Your range: 50–90%")
+  })
+}

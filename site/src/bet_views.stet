@@ -1,7 +1,8 @@
 // A bet on offer, and what the bets so far have shown.
+import icons { Icon }
 import widgets/shortcuts
 import ../../share/bets { Bet, Choice, bets_per_outcome }
-import ../../share/chances { Chance, Range, percent }
+import ../../share/chances { Chance, Range, full_range, percent }
 import ../../share/wording { Outcome }
 import ./scale { Axis, Marker, Span, Track }
 
@@ -93,12 +94,20 @@ view Balls(urn: Urn) {
   </svg>
 }
 
-// `children` are the buttons that change the range.
-pub view RangeSoFar(range: Range, children: view()) {
+pub view RangeSoFar(range: Range, on.undo, on.redo) {
   <section class="stack">
     <div class="row">
       <h2 class="range-so-far" aria-live="polite">"Your range: {range.label()}"</h2>
-      <div class="row end">children()</div>
+      <div class="row end">
+        <button class="ghost" disabled={range == full_range} on.click={await on.undo()}>
+          <Icon name={icons.undo_2}/>
+          "Undo"
+        </button>
+        <button class="ghost" disabled={range == full_range} on.click={await on.redo()}>
+          <Icon name={icons.rotate_ccw}/>
+          "Redo this outcome"
+        </button>
+      </div>
     </div>
     <div class="drawing">
       <Track>

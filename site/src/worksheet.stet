@@ -64,11 +64,12 @@ view OwnRanges(question: Details, ranges: [Range]) {
 view BetButton(question: Details, ranges: [Range], position: Size) {
   live name = question.wording.outcomes[position].name
   live range = ranges[position]
+  live decision = calls.deciding_on(@range)
 
   action redo() {
     skip if running
 
-    await Server.answers.redo(question.id, position, calls.Seen.of(@range))
+    await Server.answers.redo(question.id, position, @decision.seen)
     router.push(bet_screen.address(question.id, position))
   }
 
