@@ -1,5 +1,6 @@
 // Listing, showing, opening and closing the questions.
 import calls { Seen }
+import fields
 import server/backend { Staff, Tx, User }
 import ../share/wording { Wording }
 import ./access
@@ -9,7 +10,19 @@ import ./state { Question, State }
 
 pub type Stage = state.Stage
 
-pub data Summary { key id: Text, volcano: Text, title: Text, stage: Stage, since: Moment }
+// `awaits_me` says whether this user still has to answer it.
+pub data Summary {
+  key id: Text,
+  volcano: Text,
+  title: Text,
+  stage: Stage,
+  since: Moment,
+  panel_size: Int,
+  submitted: Int,
+  awaits_me: Bool,
+}
+
+pub Summary is fields.Fields
 
 // Those that changed stage most recently come first.
 export query list(user: User, db: State) -> List<Summary> {
@@ -19,6 +32,9 @@ export query list(user: User, db: State) -> List<Summary> {
     title: question.wording.title,
     stage: question.stage,
     since: question.since,
+    panel_size: db.seats.count_under(id),
+    submitted: db.seats.all().under(id).values().count(seat => seat.has_submitted),
+    awaits_me: access.why_no_bets(db, user, id, question.stage) is none,
   })
 
   summaries.sorted_by(summary => summary.since).reversed()

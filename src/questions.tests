@@ -1,10 +1,10 @@
 import calls { Edit }
-import test_tabs { open_tab }
+import test_tabs { css, open_tab }
 import server/scenarios { anonymous }
 import ./account { join_by_form }
 import ./drafts { unrest }
 import ./main { play }
-import ./observatory { new_observatory }
+import ./observatory { answer, new_observatory, open_question }
 
 test "a newcomer has no questions, and a sign-out clears every tab" with scenarios, test_tabs {
   play(() => {
@@ -55,5 +55,30 @@ test "only a facilitator closes a question, and only once" with scenarios, test_
     tab.click("Close and pool")
     tab.click("Close it")
     expect lab.close() fails e and e.message == "This question has already been closed."
+  })
+}
+
+test "the first screen groups each person's questions by what's needed of them"
+    with scenarios, test_tabs {
+  play(() => {
+    lab = new_observatory()
+    both: List<Text> = [copy lab.ann_id, copy lab.bo_id]
+    for title in ["Older?", "Newer?", "Answered?"] {
+      id = open_question(lab.fay, Wording { ..unrest(), title }, both)
+      if title != "Older?" { answer(lab.ann, id, [620, 320, 60]) }
+      if title != "Answered?" { lab.fay.send(Server.questions.close(id)) }
+    }
+
+    _ = lab.fay.send(Server.drafts.add(Wording { ..unrest(), title: "Drafted?" }))
+
+    tab = lab.ann.open_tab("/")
+    expect tab.texts(css("h2, h3"))
+      == ["Waiting for your answer", "What next?", "Open", "Answered?", "Closed"]
+    expect tab.texts(css(".cards small")).map(it => Text(it.cut_text(" · ").0))
+      == ["0 of 2 submitted", "1 of 2 submitted"]
+    expect tab.texts(css(".row-link")) == ["Newer?", "Older?"]
+    expect tab.texts(css("td:last-child")) == ["1 of 2", "0 of 2"]
+    expect lab.fay.open_tab("/").texts(css("h2, h3"))
+      == ["Open", "Answered?", "What next?", "Drafts", "Drafted?", "Closed"]
   })
 }
