@@ -26,9 +26,14 @@ pub fn question(db: State, user: User, id: Str) -> Question {
   fail calls.not_found("There's no such question, or you aren't on its panel.")
 }
 
+pub fn earlier_round(db: State, user: User, later: Question) -> Text? {
+  id = try later.earlier_id
+  if may_see(db, user, id, :closed) { id } else { none }
+}
+
 // ## Running a question
 
-pub type Action = reword | delete | change_panel | open | close
+pub type Action = reword | delete | change_panel | open | close | ask_again
 
 // Returns the question if it's at a stage that allows `action`. Any facilitator may run any.
 pub fn question_to_run(db: State, _: Staff, id: Str, action: Action) -> Question {
@@ -39,6 +44,8 @@ pub fn question_to_run(db: State, _: Staff, id: Str, action: Action) -> Question
 
 // The first row that matches wins.
 table refusal(action: Action, stage: Stage) -> Str? {
+  :ask_again              | :closed => none
+  :ask_again              | _       => "This question has to close before it's asked again."
   :close                  | :draft  => "This question hasn't been opened yet."
   _                       | :draft  => none
   :change_panel or :close | :open   => none

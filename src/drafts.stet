@@ -4,7 +4,8 @@ import unicode
 import server/backend { Staff, Tx }
 import ../share/wording { Wording }
 import ./access
-import ./state { Question, State }
+import ./panels
+import ./state { Question, Seat, State }
 
 // Returns the new draft's id.
 export mutation add(staff: Staff, edit db: State, edit tx: Tx, asked: Wording) -> Text {
@@ -12,6 +13,19 @@ export mutation add(staff: Staff, edit db: State, edit tx: Tx, asked: Wording) -
   id = tx.new_id()
   db.questions.insert(id, Question { wording: asked, author_id: staff.id, since: tx.now })
   id
+}
+
+// Drafts a new round of a closed question, with its wording and its panel, and returns its id.
+export mutation ask_again(staff: Staff, edit db: State, edit tx: Tx, id: Text) -> Text {
+  earlier = access.question_to_run(db, staff, id, :ask_again)
+  new_id = tx.new_id()
+  draft = Question { wording: earlier.wording, author_id: staff.id, since: tx.now, earlier_id: id }
+  db.questions.insert(new_id, draft)
+  for person_id in access.panel_ids(db.seats, id) {
+    if panels.can_take_part(tx, person_id) { db.seats.insert((new_id, person_id), Seat {}) }
+  }
+
+  new_id
 }
 
 export mutation reword(staff: Staff, edit db: State, id: Text, change: Edit<Wording>) -> Wording {

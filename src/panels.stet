@@ -20,10 +20,14 @@ pub fn members_of(db: State, user: User, question_id: Str) -> List<Panelist> {
   panel.sorted_by(panelist => unicode.name_key(panelist.name))
 }
 
+pub fn can_take_part(tx: Tx, person_id: Str) -> Bool {
+  tx.members.get(person_id) is some(member) and not member.disabled
+}
+
 export mutation add(staff: Staff, edit db: State, edit tx: Tx, id: Text, person_ids: List<Text>) {
   _ = access.question_to_run(db, staff, id, :change_panel)
   for person_id in person_ids {
-    if tx.members.get(person_id)?.disabled != false {
+    if not can_take_part(tx, person_id) {
       fail calls.invalid("Someone whom you chose has been disabled or removed.")
     }
 

@@ -50,6 +50,7 @@ pub data Details {
   panel: List<Panelist>,
   may_run: Bool,
   why_no_bets: Text?,
+  earlier_id: Text?,  // the last round, if she may see it
 }
 
 export query details(user: User, db: State, id: Text) -> Details {
@@ -63,6 +64,7 @@ export query details(user: User, db: State, id: Text) -> Details {
     panel: panels.members_of(db, user, id),
     may_run: access.is_facilitator(user),
     why_no_bets: access.why_no_bets(db, user, id, question.stage),
+    earlier_id: access.earlier_round(db, user, question),
   }
 }
 

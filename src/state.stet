@@ -15,8 +15,14 @@ pub type UserName = Text
 
 pub type Stage = draft | open | closed
 
-// `since` is when it reached its stage.
-pub data Question { wording: Wording, author_id: Text, stage: Stage = :draft, since: Moment }
+// `since` is when it reached its stage. `earlier_id` is the closed question that it asks again.
+pub data Question {
+  wording: Wording,
+  author_id: Text,
+  stage: Stage = :draft,
+  since: Moment,
+  earlier_id: Text? = none,
+}
 
 // A place on a question's panel. The whole panel can see it, so the answer is kept apart from it.
 pub data Seat { has_submitted: Bool = false }

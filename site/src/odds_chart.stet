@@ -1,9 +1,10 @@
 // The chart of a closed question's pooled odds.
 import ../../share/chances { estimate_label }
+import ../../share/wording { Outcome }
 import ../../src/results { PooledOutcome, Results }
 import ./scale { Axis, Span, Track, along }
 
-pub view OddsChart(pooled: Results) {
+pub view OddsChart(pooled: Results, earlier_id: Text?) {
   live widest = pooled.outcomes.filter_map(it => it.gap?.width()).max()
 
   <section class="card stack odds" aria-label="Pooled odds">
@@ -15,7 +16,11 @@ pub view OddsChart(pooled: Results) {
     </hgroup>
     <ul>
       for row in pooled.outcomes key row.outcome.id {
-        <OddsRow row={row} is_widest={row.gap is some(gap) and @widest == gap.width()}/>
+        <OddsRow
+          row={row}
+          earlier_id={earlier_id}
+          is_widest={row.gap is some(gap) and @widest == gap.width()}
+        />
       }
       <li aria-hidden="true"><Axis class="plot"/></li>
     </ul>
@@ -27,14 +32,17 @@ pub view OddsChart(pooled: Results) {
   </section>
 }
 
-view OddsRow(row: PooledOutcome, is_widest: Bool) {
+view OddsRow(row: PooledOutcome, earlier_id: Text?, is_widest: Bool) {
   <li>
     <div class="what">
       <strong>{row.outcome.name}</strong>
       <small class="muted">{row.outcome.definition}</small>
       if is_widest { <span class="badge warning">"Widest disagreement"</span> }
     </div>
-    <div class="figures"><strong class="pooled">{estimate_label(row.odds)}</strong></div>
+    <div class="figures">
+      <strong class="pooled">{estimate_label(row.odds)}</strong>
+      if earlier_id is some(id) { <EarlierOdds id={id} outcome={row.outcome}/> }
+    </div>
     <div class="plot">
       <Track class="thick"><div class="bar" style.width="{along(row.odds)}%"></div></Track>
       <Track>
@@ -49,4 +57,14 @@ view OddsRow(row: PooledOutcome, is_widest: Bool) {
       </Track>
     </div>
   </li>
+}
+
+// An outcome that has been reworded is a different bet, so it isn't compared.
+view EarlierOdds(id: Text, outcome: Outcome) {
+  live earlier = Server.results.pooled(id)
+
+  if @earlier is some(some(pooled)) {
+    same = pooled.outcomes.first_where(it => it.outcome == outcome) else return
+    <small class="muted earlier">"was {estimate_label(same.odds)}"</small>
+  }
 }

@@ -10,7 +10,7 @@ pub view QuestionButtons(question: Details) {
   match question.stage {
     :draft => <DraftButtons question={question}/>
     :open => <CloseButton question={question}/>
-    :closed => {}
+    :closed => <AskAgainButton id={question.id}/>
   }
 }
 
@@ -64,4 +64,17 @@ fn left_out(panel: [Panelist]) -> Text {
   if missing.size == panel.size { return "Nobody has submitted, so there will be no odds." }
   if missing.is_empty() { return "Everyone has submitted." }
   "The odds will leave out those who haven't submitted: {missing.join(", ")}."
+}
+
+view AskAgainButton(id: Text) {
+  <button
+    class="primary"
+    data-tip="Draft a new round, with the same wording and panel"
+    on.click={
+      new_id = await Server.drafts.ask_again(id)
+      router.push("/questions/{new_id}")
+    }
+  >
+    "Ask again"
+  </button>
 }

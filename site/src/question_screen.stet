@@ -21,7 +21,9 @@ view QuestionScreen(id: Text) at "/questions/{id}" in Shell {
     <Heading question={@question}/>
     if @question.may_run { <QuestionButtons question={@question}/> }
   </header>
-  if @pooled is some(pooled) { <OddsChart pooled={pooled}/> }
+  if @pooled is some(pooled) {
+    <OddsChart pooled={pooled} earlier_id={@question.earlier_id}/>
+  }
   <div class="with-aside">
     <div class="stack">
       <Briefing text={@question.wording.briefing}/>
@@ -65,6 +67,7 @@ view Heading(question: Details) {
       "{reached(question.stage)} "
       <RelativeTime at={question.since} is_past={true}/>
       " · Posed by {question.author}"
+      if question.earlier_id is some(id) { " · " <a href="/questions/{id}">"Last round"</a> }
     </p>
   </hgroup>
 }

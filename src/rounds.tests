@@ -1,0 +1,54 @@
+// Asking a question again.
+import calls { Edit, Seen }
+import test_tabs { css }
+import server/scenarios
+import ./answers { range_labels }
+import ./drafts { unrest }
+import ./main { play }
+import ./observatory { answer, new_observatory }
+import ./panels
+import ./people { invited }
+import ./questions
+
+test "a new round keeps the panel, but for those who left, and starts afresh"
+    with scenarios, test_tabs {
+  play(() => {
+    lab = new_observatory()
+    answer(lab.ann, lab.id, [620, 320, 60])
+    expect lab.fay.send(Server.drafts.ask_again(lab.id)) fails e
+      and e.message == "This question has to close before it's asked again."
+    lab.close()
+    lab.fay.send(Server.people.set_disabled(lab.bo_id, true))
+
+    tab = lab.fay.open_tab("/questions/{lab.id}")
+    tab.click("Ask again")
+    expect tab.texts(css(".panel .name")) == ["ann"]
+    tab.click("Open to the panel")
+    tab.click("Open it")
+    id = lab.ann.send(Server.questions.list())[0].id
+    expect range_labels(lab.ann, id) == ["0–100%", "0–100%", "0–100%"]
+  })
+}
+
+test "unchanged outcomes show their last odds, to those who may see them"
+    with scenarios, test_tabs {
+  play(() => {
+    (lab, (cy, cy_id)) = (new_observatory(), invited("cy"))
+    answer(lab.ann, lab.id, [620, 320, 60])
+    lab.close()
+
+    id = lab.fay.send(Server.drafts.ask_again(lab.id))
+    var asked = unrest()
+    asked.outcomes[1].definition = "For a month or more"
+    _ = lab.fay.send(Server.drafts.reword(id, Edit.of(unrest(), asked)))
+    lab.fay.send(Server.panels.add(id, [cy_id]))
+    lab.fay.send(Server.questions.open(id, Seen.of(asked)))
+    answer(lab.ann, id, [220, 320, 520])
+    lab.fay.send(Server.questions.close(id))
+
+    (veteran, newcomer) = (lab.bo.open_tab("/questions/{id}"), cy.open_tab("/questions/{id}"))
+    expect veteran.texts(css(".figures > *")) == ["20%", "was 62.1%", "30%", "50%", "was 5.8%"]
+    expect newcomer.texts(css(".figures > *")) == ["20%", "30%", "50%"]
+    expect veteran.is_visible("Last round") and not newcomer.is_visible("Last round")
+  })
+}
