@@ -14,6 +14,7 @@ fieldset[name=code] { display: contents }
 main { overflow-wrap: anywhere }
 .eyebrow { color: var(--primary-text); font-size: .8rem; font-weight: 650; letter-spacing: .06em; text-transform: uppercase }
 .prose { max-width: 46rem; white-space: pre-line }
+@media print { .unprinted { display: none } }
 
 .with-aside { display: grid; grid-template-columns: minmax(0, 1fr) 20rem; gap: 2.5rem; align-items: start }
 .with-aside > div { gap: 2rem }

@@ -107,3 +107,17 @@ test "a panel that agrees has no widest disagreement, and no outcome is called i
     expect not tab.is_visible("Widest disagreement") and not tab.is_visible("Their reasoning")
   })
 }
+
+test "the spreadsheet has each scientist's range for each outcome" with scenarios, test_tabs {
+  play(() => {
+    lab = with_answers()
+    lab.close()
+    tab = lab.ann.open_tab("/questions/{lab.id}")
+    tab.click("Download CSV")
+    file = copy tab.downloads()[0]
+    expect file.name == "Etna odds 2027-03-01.csv"
+    lines = file.text().replace(`"`, "").lines()
+    expect lines.size == 10 and lines[1] == "Fades,39.1,bo,20,25,20"
+    expect lines[7] == "Erupts,26.9,ann,5,7,5.8"
+  })
+}

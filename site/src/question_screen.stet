@@ -5,6 +5,7 @@ import ../../src/answers { OwnAnswer }
 import ../../src/questions { Details, Stage }
 import ../../src/results
 import ./disagreements { Disagreements, Remarks }
+import ./download { DownloadButton }
 import ./layout { Shell }
 import ./odds_chart { OddsChart }
 import ./panel { Panel }
@@ -19,7 +20,10 @@ view QuestionScreen(id: Text) at "/questions/{id}" in Shell {
   <title>{@question.wording.title}</title>
   <header>
     <Heading question={@question}/>
-    if @question.may_run { <QuestionButtons question={@question}/> }
+    <div class="row unprinted">
+      if @pooled is some(pooled) { <DownloadButton question={@question} pooled={pooled}/> }
+      if @question.may_run { <QuestionButtons question={@question}/> }
+    </div>
   </header>
   if @pooled is some(pooled) {
     <OddsChart pooled={pooled} earlier_id={@question.earlier_id}/>

@@ -1,0 +1,40 @@
+// A closed question's results as a spreadsheet. The page makes it from what it has been sent, so
+// the server needs no second way to the answers.
+import browser
+import csv
+import icons { Icon }
+import time
+import ../../share/chances { percent_number }
+import ../../src/questions { Details }
+import ../../src/results { Results }
+
+pub view DownloadButton(question: Details, pooled: Results) {
+  live name = "{question.wording.volcano} odds {time.date(question.since)}.csv"
+
+  <button on.click={Files.download(File([spreadsheet(pooled)], @name))}>
+    <Icon name={icons.download}/>
+    "Download CSV"
+  </button>
+}
+
+// Excel only reads a file as UTF-8 if it begins with this.
+const byte_order_mark = "\u{feff}"
+
+fn spreadsheet(pooled: Results) -> Text {
+  var sheet = csv.Writer.for_people(',', [:words, :general, :words])
+  sheet.write_row(["Outcome", "Pooled %", "Scientist", "Low %", "High %", "Best estimate %"])
+  for row in pooled.outcomes {
+    for opinion in row.opinions {
+      sheet.write_row([
+        row.outcome.name,
+        percent_number(row.odds),
+        opinion.name,
+        percent_number(opinion.range.low),
+        percent_number(opinion.range.high),
+        percent_number(opinion.estimate),
+      ])
+    }
+  }
+
+  "{byte_order_mark}{sheet.take_text()}"
+}
