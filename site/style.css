@@ -23,5 +23,3 @@ main { overflow-wrap: anywhere }
 :root { --lottery: light-dark(#0369a1, #56b8ec); --gap-color: light-dark(#fbd982, #6b4f12) }
 .betting { --gap: 1.25rem; width: 100%; max-width: 50rem; margin-inline: auto; outline: none }
 .back { display: flex; gap: .4rem; align-items: center }
-.settled { display: grid; gap: .75rem; justify-items: center; padding-block: 2.5rem; text-align: center }
-.settled strong { font-size: 3rem; line-height: 1.1 }

@@ -116,3 +116,14 @@ test "a bet that another tab has just brought up isn't answered unseen" with sce
     expect second.is_visible("Your range: 50–90%")
   })
 }
+
+test "the practice bets close in on a die's true chance" with scenarios, test_tabs {
+  play(() => {
+    tab = new_observatory().ann.open_tab("/")
+    tab.click("How it works")
+    click_choices(tab, "lollo")
+    expect tab.is_visible("Your range: 15–20%")
+    tab.click("Undo")
+    expect tab.is_visible("Your range: 10–20%")
+  })
+}

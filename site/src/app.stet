@@ -6,6 +6,7 @@ import ./layout { Layout }
 import ./account_screen
 import ./bet_screen
 import ./draft_screens
+import ./guide_screen
 import ./home_screen
 import ./people_screen
 import ./question_screen

@@ -5,7 +5,7 @@ import ../../share/bets { Choice }
 import ../../share/chances { Range }
 import ../../src/answers
 import ../../src/questions { Details }
-import ./bet_views { Offer, RangeSoFar, choice_for }
+import ./bet_views { Offer, RangeSoFar, Settled, Volcano, choice_for }
 import ./contradiction { Contradiction }
 import ./layout { Shell }
 
@@ -55,9 +55,11 @@ view Bets(question: Details, ranges: [Range], position: Int) {
       <p>{@outcome.definition}</p>
     </hgroup>
     if bets.next_lottery(@range) is some(lottery) {
-      <Offer outcome={@outcome} range={@range} lottery={lottery} on.choose={choose(value)}/>
+      <Offer name={@outcome.name} range={@range} lottery={lottery} on.choose={choose(value)}>
+        <Volcano/>
+      </Offer>
     } else {
-      <Settled question={question} ranges={ranges} range={@range}/>
+      <Settled range={@range}><NextLink id={question.id} ranges={ranges}/></Settled>
     }
     <Contradiction outcomes={question.wording.outcomes} ranges={ranges}/>
     <RangeSoFar
@@ -68,14 +70,10 @@ view Bets(question: Details, ranges: [Range], position: Int) {
   </div>
 }
 
-view Settled(question: Details, ranges: [Range], range: Range) {
-  <div class="card settled">
-    <p class="muted">"Your bets put this outcome at"</p>
-    <strong>{range.label()}</strong>
-    if ranges.find_where(it => not bets.is_settled(it)) is some(next) {
-      <a class="button primary" href={address(question.id, next)} autofocus>"Next outcome"</a>
-    } else {
-      <a class="button primary" href="/questions/{question.id}" autofocus>"Review your answer"</a>
-    }
-  </div>
+view NextLink(id: Str, ranges: [Range]) {
+  if ranges.find_where(range => not bets.is_settled(range)) is some(next) {
+    <a class="button primary" href={address(id, next)} autofocus>"Next outcome"</a>
+  } else {
+    <a class="button primary" href="/questions/{id}" autofocus>"Review your answer"</a>
+  }
 }

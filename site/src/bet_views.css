@@ -28,11 +28,14 @@
 .terms span { color: var(--muted-foreground) }
 
 .picture { width: 100% }
-.picture svg { width: 100%; height: 11rem }
+.picture :global(svg) { width: 100%; height: 11rem }
 .cone { fill: light-dark(#78716c, #6b645f) }
 .cap { fill: light-dark(#44403c, #a8a29e) }
 .ball { fill: var(--border) }
 .ball.winner { fill: var(--lottery) }
+
+.settled { display: grid; gap: .75rem; justify-items: center; padding-block: 2.5rem; text-align: center }
+.settled strong { font-size: 3rem; line-height: 1.1 }
 
 .drawing { --track-height: 1.5rem; display: grid; gap: .4rem }
 .history { margin: 0; font-size: .9rem }
@@ -42,5 +45,5 @@
   .side { padding: .75rem .5rem }
   .side .eyebrow { font-size: .7rem }
   .terms strong { font-size: 1.05rem }
-  .picture svg { height: 7rem }
+  .picture :global(svg) { height: 7rem }
 }

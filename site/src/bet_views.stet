@@ -3,10 +3,10 @@ import icons { Icon }
 import widgets/shortcuts
 import ../../share/bets { Bet, Choice, bets_per_outcome }
 import ../../share/chances { Chance, Range, full_range, percent }
-import ../../share/wording { Outcome }
 import ./scale { Axis, Marker, Span, Track }
 
-pub view Offer(outcome: Outcome, range: Range, lottery: Chance, on.choose: Choice) {
+// `name` is the outcome's, and `children` is its picture.
+pub view Offer(name: Str, range: Range, lottery: Chance, children: view(), on.choose: Choice) {
   live urn = Urn.with_odds(lottery)
 
   <hgroup>
@@ -24,9 +24,9 @@ pub view Offer(outcome: Outcome, range: Range, lottery: Chance, on.choose: Choic
       on.click={on.choose(:outcome)}
     >
       <span class="eyebrow">"Bet on the outcome"</span>
-      <span class="picture"><Volcano/></span>
+      <span class="picture">children()</span>
       <span id="outcome-terms" class="terms">
-        <strong>{outcome.name}</strong>
+        <strong>{name}</strong>
         <span>"You win if this is what happens."</span>
       </span>
       <span class="wide-only"><shortcuts.KeyCaps keys="left"/></span>
@@ -62,7 +62,7 @@ pub fn choice_for(key: KeyEvent) -> Choice? {
 }
 
 // It's drawn at rest, so that it doesn't suggest any outcome.
-view Volcano() {
+pub view Volcano() {
   <svg class="volcano" viewBox="0 0 100 50" aria-hidden="true">
     <path class="cone" d="M2 49 C22 42 33 26 41 7 L46 9 L51 7.5 L55 9 L59 7 C67 26 78 42 98 49 Z"/>
     <path
@@ -92,6 +92,15 @@ view Balls(urn: Urn) {
       />
     }
   </svg>
+}
+
+// Takes the offer's place once there are no bets left.
+pub view Settled(range: Range, children: view()) {
+  <div class="card settled">
+    <p class="muted">"Your bets put this outcome at"</p>
+    <strong>{range.label()}</strong>
+    children()
+  </div>
 }
 
 pub view RangeSoFar(range: Range, on.undo, on.redo) {

@@ -39,6 +39,10 @@ pub view Shell(children: view()) in Layout {
           <Icon name={icons.activity}/>
           "Questions"
         </a>
+        <a href="/guide" aria-current={if @section == "guide" { "page" }}>
+          <Icon name={icons.dices}/>
+          "How it works"
+        </a>
         if @is_facilitator {
           <a href="/people" aria-current={if @section == "people" { "page" }}>
             <Icon name={icons.users}/>

@@ -1,0 +1,60 @@
+// The method, explained, with a bet to practice on.
+import icons { Icon }
+import ../../share/bets { Choice }
+import ../../share/chances { full_range }
+import ./bet_views { Offer, RangeSoFar, Settled, choice_for }
+import ./layout { Shell }
+
+// Everyone knows this chance, so they can see that the bets find it.
+const practice = "A fair die rolls a six"
+
+view GuideScreen() at "/guide" in Shell {
+  var range = full_range
+
+  fn choose(choice: Choice) { @range = bets.narrowed(@range, choice) else return }
+
+  <title>"How it works"</title>
+  <div class="betting stack" on.keydown={if choice_for(event) is some(choice) { choose(choice) }}>
+    <hgroup>
+      <h1>"How it works"</h1>
+      <p>
+        "It's hard to name a probability, and easier to say which of two bets you'd rather have."
+      </p>
+    </hgroup>
+    <Steps/>
+    <p class="eyebrow">"Practice · nothing is saved"</p>
+    if bets.next_lottery(@range) is some(lottery) {
+      <Offer name={practice} range={@range} lottery={lottery} on.choose={choose(value)}>
+        <Icon name={icons.dice_6} class="die"/>
+      </Offer>
+    } else {
+      <Settled range={@range}><p>"The true chance is 1 in 6, or about 16.7%."</p></Settled>
+    }
+    <RangeSoFar
+      range={@range}
+      on.undo={@range = bets.undone(@range)}
+      on.redo={@range = full_range}
+    />
+  </div>
+}
+
+view Steps() {
+  <ol class="steps">
+    <li class="card">
+      <strong>"1. Bet"</strong>
+      "For each outcome, choose five times between betting on it and betting on a lottery with known odds. Every choice narrows your range."
+    </li>
+    <li class="card">
+      <strong>"2. Check"</strong>
+      "Exactly one outcome will happen, so your ranges have to be able to total 100%. If they can't, you're shown why, and redo an outcome."
+    </li>
+    <li class="card">
+      <strong>"3. Submit"</strong>
+      "Your answer is then final. Nobody sees it until the question closes, not even the facilitator, so nobody is swayed by anyone else."
+    </li>
+    <li class="card">
+      <strong>"4. Pool"</strong>
+      "Your best estimates lie the same fraction of the way along each of your ranges, where they total 100%. The pooled odds are everyone's average."
+    </li>
+  </ol>
+}
