@@ -31,9 +31,11 @@ test "an admin invites a facilitator, demotes them, and disables them" with scen
 
     ann = signed_in("ann")
     expect ann.send(Server.people.list()).size == 2
-    office.click("Make ann@example.com scientist")
+    office.click("Change ann@example.com")
+    office.click("Make scientist")
     expect ann.send(Server.people.list()) fails e and e.kind is :forbidden
-    office.click("Disable ann@example.com")
+    office.click("Change ann@example.com")
+    office.click("Disable")
     expect ann.send(Server.people.list()) fails e and e.kind is :signed_out
   })
 }
@@ -55,5 +57,20 @@ test "an admin can disable another, even the first, but not themselves" with sce
     ann.send(Server.people.set_disabled(id_of(ann, "admin"), true))
     expect first.send(Server.people.list()) fails e and e.kind is :signed_out
     expect ann.send(Server.people.set_disabled(ann_id, true)) fails e and e.kind is :forbidden
+  })
+}
+
+test "the first admin has the name that the settings give" with scenarios {
+  play(() => {
+    expect signed_in("admin").send(Server.account.my_name()) == "Ada"
+  })
+}
+
+test "inviting someone who has already joined doesn't rename her" with scenarios {
+  play(() => {
+    (ann, _) = invited("ann")
+    expect signed_in("admin")
+      .send(Server.people.invite("bo", "ann@example.com", :scientist)) fails _
+    expect ann.send(Server.account.my_name()) == "ann"
   })
 }
