@@ -47,6 +47,7 @@ pub data Details {
   author: Text,
   stage: Stage,
   since: Moment,
+  opened_at: Moment?,
   panel: List<Panelist>,
   may_run: Bool,
   why_no_bets: Text?,
@@ -61,6 +62,7 @@ export query details(user: User, db: State, id: Text) -> Details {
     author: account.name_of(db, question.author_id),
     stage: question.stage,
     since: question.since,
+    opened_at: question.opened_at,
     panel: panels.members_of(db, user, id),
     may_run: access.is_facilitator(user),
     why_no_bets: access.why_no_bets(db, user, id, question.stage),
@@ -73,7 +75,7 @@ export mutation open(staff: Staff, edit db: State, edit tx: Tx, id: Text, seen: 
   draft = access.question_to_run(db, staff, id, :open)
   seen.check_unchanged(draft.wording)
   if db.seats.count_under(id) == 0 { fail calls.invalid("Put someone on the panel first.") }
-  db.questions.put(id, Question { ..draft, stage: :open, since: tx.now })
+  db.questions.put(id, Question { ..draft, stage: :open, since: tx.now, opened_at: tx.now })
 }
 
 // This takes no `Seen`, since an answer that arrives at the last moment is only welcome.

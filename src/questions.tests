@@ -1,5 +1,5 @@
 import calls { Edit }
-import test_tabs { css, open_tab }
+import test_tabs { css, open_tab, wait }
 import server/scenarios { anonymous }
 import ./account { join_by_form }
 import ./drafts { unrest }
@@ -80,5 +80,16 @@ test "the first screen groups each person's questions by what's needed of them"
     expect tab.texts(css("td:last-child")) == ["1 of 2", "0 of 2"]
     expect lab.fay.open_tab("/").texts(css("h2, h3"))
       == ["Open", "Answered?", "What next?", "Drafts", "Drafted?", "Closed"]
+  })
+}
+
+test "a closed question shows when it was opened and when it closed" with scenarios, test_tabs {
+  play(() => {
+    lab = new_observatory()
+    wait(26h)
+    lab.close()
+    tab = lab.ann.open_tab("/questions/{lab.id}")
+    expect tab.texts(css("main > header p:last-child")).map(it => it.replace("\u{202f}", " "))
+      == ["Opened Mar 1, 2027, 9:00 AM · Closed Mar 2, 2027, 11:00 AM · Posed by fay"]
   })
 }

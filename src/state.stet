@@ -21,6 +21,7 @@ pub data Question {
   author_id: Text,
   stage: Stage = :draft,
   since: Moment,
+  opened_at: Moment? = none,
   earlier_id: Text? = none,
 }
 

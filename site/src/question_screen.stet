@@ -1,5 +1,5 @@
 // One question. What it shows depends on its stage, and on who is looking.
-import widgets/relative_time { RelativeTime }
+import locale
 import ../../share/wording { Outcome }
 import ../../src/answers { OwnAnswer }
 import ../../src/questions { Details, Stage }
@@ -57,19 +57,18 @@ view BeforeResults(question: Details, answer: OwnAnswer) {
   }
 }
 
-table reached(stage: Stage) -> Str {
-  :draft  => "Drafted"
-  :open   => "Opened"
-  :closed => "Closed"
-}
-
+// A question may ask about "the next 30 days", so it always shows when it was opened.
 view Heading(question: Details) {
   <hgroup>
     <p class="eyebrow">{question.wording.volcano}</p>
     <h1>{question.wording.title}</h1>
     <p>
-      "{reached(question.stage)} "
-      <RelativeTime at={question.since} is_past={true}/>
+      if question.opened_at is some(opened_at) {
+        "Opened {locale.date_time(opened_at)}"
+      } else {
+        "Draft"
+      }
+      if question.stage is :closed { " · Closed {locale.date_time(question.since)}" }
       " · Posed by {question.author}"
       if question.earlier_id is some(id) { " · " <a href="/questions/{id}">"Last round"</a> }
     </p>
