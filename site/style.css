@@ -1,7 +1,27 @@
 @import "stet/look";
 
-/* The build works out the page's colors from this one. `stet doc PAGE-PARTS.look` has the other settings, and the classes. */
+/* The build works out the page's colors from this one, which is lava's. */
 @palette { color: #c2410c; gray: warm }
+
+:root {
+  --lottery: light-dark(#0369a1, #56b8ec);
+  --gap-color: light-dark(#fbe09c, #5c4514);
+}
+
+main { overflow-wrap: anywhere }
+hgroup > p { max-width: none }
+.eyebrow { color: var(--primary-text); font-size: .8rem; font-weight: 650; letter-spacing: .06em; text-transform: uppercase }
+.prose { max-width: 46rem; white-space: pre-line }
+.briefing { display: grid; gap: .5rem }
+.betting { --gap: 1.25rem; width: 100%; max-width: 50rem; margin-inline: auto; outline: none }
+.back { display: flex; gap: .4rem; align-items: center }
+
+.with-aside { display: grid; grid-template-columns: minmax(0, 1fr) 22rem; gap: 2.5rem; align-items: start }
+.with-aside > .stack { gap: 2rem }
+
+.panel li { flex-wrap: nowrap; align-items: center; gap: .6rem; padding-block: .5rem }
+.panel .name { flex: 1 1 0; min-width: 0 }
+.panel .list:not(:has(li)) { display: none }
 
 .sign-in { width: 100%; max-width: 24rem; margin-inline: auto }
 .signed-out { visibility: hidden }
@@ -11,15 +31,5 @@
 .sign-in-again::backdrop { background: var(--background) }
 fieldset[name=code] { display: contents }
 
-main { overflow-wrap: anywhere }
-.eyebrow { color: var(--primary-text); font-size: .8rem; font-weight: 650; letter-spacing: .06em; text-transform: uppercase }
-.prose { max-width: 46rem; white-space: pre-line }
-@media print { .unprinted { display: none } }
-
-.with-aside { display: grid; grid-template-columns: minmax(0, 1fr) 20rem; gap: 2.5rem; align-items: start }
-.with-aside > div { gap: 2rem }
 @media (width < 60rem) { .with-aside { grid-template-columns: minmax(0, 1fr) } }
-
-:root { --lottery: light-dark(#0369a1, #56b8ec); --gap-color: light-dark(#fbd982, #6b4f12) }
-.betting { --gap: 1.25rem; width: 100%; max-width: 50rem; margin-inline: auto; outline: none }
-.back { display: flex; gap: .4rem; align-items: center }
+@media print { .unprinted { display: none } }

@@ -18,8 +18,7 @@ import ./state { database, State }
 // If the role went to whoever joined first, a stranger could take over a new server. If no admin
 // can sign in, a new ADMIN_EMAIL adds another, who can then disable the old ones.
 pub fn add_first_admin() {
-  setting: Text = copy Str(Env.get("ADMIN_NAME") else "")
-  name = UserName.of(setting) else "Admin"
+  name = UserName.of("{Env.get("ADMIN_NAME") else ""}") else "Admin"
   members.add_admin_from_env_with(
     "ADMIN_EMAIL",
     "ADMIN_PASSWORD",

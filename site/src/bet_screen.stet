@@ -61,12 +61,12 @@ view Bets(question: Details, ranges: [Range], position: Int) {
     } else {
       <Settled range={@range}><NextLink id={question.id} ranges={ranges}/></Settled>
     }
-    <Contradiction outcomes={question.wording.outcomes} ranges={ranges}/>
     <RangeSoFar
       range={@range}
       on.undo={await Server.answers.undo(question.id, position, @decision.seen)}
       on.redo={await Server.answers.redo(question.id, position, @decision.seen)}
     />
+    <Contradiction outcomes={question.wording.outcomes} ranges={ranges}/>
   </div>
 }
 

@@ -104,7 +104,7 @@ pub view Settled(range: Range, children: view()) {
 }
 
 pub view RangeSoFar(range: Range, on.undo, on.redo) {
-  <section class="stack">
+  <div class="stack">
     <div class="row">
       <h2 class="range-so-far" aria-live="polite">"Your range: {range.label()}"</h2>
       <div class="row end">
@@ -128,7 +128,7 @@ pub view RangeSoFar(range: Range, on.undo, on.redo) {
     <ol class="history muted">
       for i, bet in bets.behind(range) key i { <li>{meaning(bet)}</li> }
     </ol>
-  </section>
+  </div>
 }
 
 fn meaning(bet: Bet) -> Text {

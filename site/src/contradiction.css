@@ -1,5 +1,6 @@
 .contradiction { --gap: .5rem }
 .contradiction ul { margin: 0 }
+.contradiction p { max-width: none }
 .room { display: block }
 
 .gauge { --span-color: var(--warning); display: grid; gap: .5rem }

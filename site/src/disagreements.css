@@ -1,4 +1,5 @@
 .disagreement, .remark { display: grid; gap: .4rem }
+.disagreement > p { max-width: none; margin: 0 }
 
 ul { margin: .5rem 0 0; padding: 0; font-size: .875rem }
 li { --track-height: 1.6rem; display: grid; grid-template-columns: 10rem minmax(0, 1fr) 5.25rem; column-gap: .75rem; align-items: center }

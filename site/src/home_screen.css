@@ -1,4 +1,4 @@
-.cards { display: grid; grid-template-columns: repeat(auto-fill, minmax(min(20rem, 100%), 1fr)); gap: 1rem; padding: 0; list-style: none }
+.cards { display: grid; grid-template-columns: repeat(auto-fill, minmax(min(20rem, 100%), 1fr)); gap: 1rem; margin-top: .75rem; padding: 0; list-style: none }
 .cards li { display: grid; margin: 0 }
 
 .card { display: flex; flex-direction: column; gap: .5rem; color: inherit; text-decoration: none }

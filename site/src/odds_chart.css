@@ -1,3 +1,5 @@
+.odds { margin-block: 1rem 2rem }
+
 ul { display: grid; gap: 1.25rem; margin: 0; padding: 0 }
 li { display: grid; grid-template-columns: minmax(0, 3fr) 6.5rem minmax(0, 7fr); gap: .5rem 1.25rem; align-items: center }
 li:last-child { margin-top: -.75rem }

@@ -30,10 +30,11 @@ view QuestionScreen(id: Text) at "/questions/{id}" in Shell {
   }
   <div class="with-aside">
     <div class="stack">
-      <Briefing text={@question.wording.briefing}/>
       if @pooled is some(pooled) {
         <Disagreements outcomes={pooled.outcomes}/>
+        <Briefing text={@question.wording.briefing}/>
       } else {
+        <Briefing text={@question.wording.briefing}/>
         <BeforeResults question={@question} answer={@answer}/>
       }
     </div>
@@ -77,7 +78,7 @@ view Heading(question: Details) {
 
 view Briefing(text: Str) {
   if text.is_blank() { return }
-  <section class="stack"><h2>"Briefing"</h2><p class="prose">{text}</p></section>
+  <section class="briefing"><h2>"Briefing"</h2><p class="prose">{text}</p></section>
 }
 
 view OutcomeList(outcomes: [Outcome]) {
