@@ -6,9 +6,12 @@ import ./chances { Range, certain }
 pub fn least_total(ranges: [Range]) -> Int { ranges.sum(range => range.low) }
 pub fn greatest_total(ranges: [Range]) -> Int { ranges.sum(range => range.high) }
 
-// `allows_any_fit` proves that this is never too strict, and `pooling.best_estimates` that it's
-// never too lax.
+// `allows_any_fit` proves that this is never too strict. Whenever it's true,
+// `pooling.best_estimates` finds chances that do total 100%.
 pub fn can_total_100(ranges: [Range]) -> Bool {
+  // The rules and the code both call this, so only this claim would notice if it were loosened.
+  claim result == (ranges.sum(it => it.low) <= 1_000 and ranges.sum(it => it.high) >= 1_000)
+
   least_total(ranges) <= certain <= greatest_total(ranges)
 }
 
