@@ -1,0 +1,104 @@
+#!/usr/bin/env python3
+"""Puts the largest question to a panel that bets all at once, on the built server, and checks the
+pooled odds against exact fractions."""
+import json, os, random, re, subprocess, time, urllib.request
+from concurrent.futures import ThreadPoolExecutor
+from fractions import Fraction
+from pathlib import Path
+
+PANEL_SIZE, OUTCOMES, PASSWORD = 12, 8, "a-long-password"
+LOW_LOTTERIES = [1, 3, 10, 20, 30, 50, 70, *range(100, 500, 50)]
+LOTTERIES = [*LOW_LOTTERIES, 500, *(1000 - odds for odds in reversed(LOW_LOTTERIES))]
+LOG = Path("server.log")
+
+
+class Client:
+    def __init__(self):
+        self.opener = urllib.request.build_opener(
+            urllib.request.ProxyHandler({}), urllib.request.HTTPCookieProcessor())
+
+    def call(self, export, **arguments):
+        request = urllib.request.Request(
+            f"{os.environ['URL']}/_calls/{export}", json.dumps(arguments).encode(),
+            {"content-type": "application/json", "origin": os.environ["URL"]})
+        return json.loads(self.opener.open(request, timeout=60).read() or "null")
+
+
+def wait_for(find):
+    for _ in range(600):
+        try:
+            if found := find():
+                return found
+        except OSError:
+            pass
+        time.sleep(0.1)
+    raise TimeoutError(LOG.read_text())
+
+
+def signed_in(email):
+    client = Client()
+    client.call("account/sign_in", email=email, password=PASSWORD)
+    return client
+
+
+def invited(admin, number):
+    email = f"scientist{number}@example.com"
+    admin.call("people/invite", name=f"Scientist {number}", email=email, role="scientist")
+    code = wait_for(lambda: re.findall(r"/reset#([\w.-]+)", LOG.read_text())[number:])[0]
+    Client().call("reset/set_password", code=code, password=PASSWORD)
+    return signed_in(email)
+
+
+def open_largest_question(admin):
+    outcomes = [{"id": i, "name": f"{i}" + "🌋" * 79, "definition": "🌋" * 300} for i in range(OUTCOMES)]
+    asked = {"volcano": "🌋" * 60, "title": "🌋" * 200, "briefing": "🌋" * 4000, "outcomes": outcomes}
+    question = admin.call("drafts/add", asked=asked)
+    admin.call("panels/add", id=question, person_ids=[it["id"] for it in admin.call("people/list")])
+    admin.call("questions/open", id=question, seen=asked)
+    return question
+
+
+def answer(scientist, question, seed):
+    """Bets honestly on random beliefs, submits, and returns her exact best estimates."""
+    cuts = [0, *sorted(random.Random(seed).sample(range(1000), OUTCOMES - 1)), 1000]
+    ranges = []
+    for outcome in range(OUTCOMES):
+        belief, low, high = cuts[outcome + 1] - cuts[outcome], 0, 1000
+        while inside := [odds for odds in LOTTERIES if low < odds < high]:
+            odds = inside[len(inside) // 2]
+            scientist.call("answers/choose", id=question, outcome=outcome, seen={"low": low, "high": high},
+                           choice="outcome" if belief >= odds else "lottery")
+            low, high = (odds, high) if belief >= odds else (low, odds)
+        ranges.append({"low": low, "high": high})
+
+    scientist.call("answers/submit", id=question, seen=ranges, reasoning="🌋" * 2000)
+    lows, highs = sum(it["low"] for it in ranges), sum(it["high"] for it in ranges)
+    return [it["low"] + Fraction(1000 - lows, highs - lows) * (it["high"] - it["low"]) for it in ranges]
+
+
+def run():
+    wait_for(lambda: Client().opener.open(f"{os.environ['URL']}/healthz", timeout=5))
+    admin = signed_in("admin@example.com")
+    panel = [invited(admin, number) for number in range(PANEL_SIZE)]
+    question = open_largest_question(admin)
+    with ThreadPoolExecutor(PANEL_SIZE) as threads:
+        estimates = list(threads.map(lambda i: answer(panel[i], question, i), range(PANEL_SIZE)))
+
+    assert admin.call("results/pooled", id=question) is None
+    admin.call("questions/close", id=question)
+    odds = [row["odds"] for row in admin.call("results/pooled", id=question)["outcomes"]]
+    assert len(odds) == OUTCOMES and sum(odds) == 1000, odds
+
+    # Each estimate is rounded to a tenth of a point, and then so is their average.
+    for pooled, column in zip(odds, zip(*estimates)):
+        assert abs(pooled - sum(column) / PANEL_SIZE) < 2, (odds, estimates)
+
+
+settings = {"ADMIN_EMAIL": "admin@example.com", "ADMIN_PASSWORD": PASSWORD, "SMTP": "log"}
+with LOG.open("w") as log:
+    server = subprocess.Popen([os.environ["PROGRAM"]], env=os.environ | settings, stdout=log, stderr=log)
+    try:
+        run()
+    finally:
+        server.terminate()
+        server.wait()
