@@ -95,3 +95,13 @@ test "only the panel answers" with scenarios {
     }
   })
 }
+
+test "someone who is put back on the panel still has her bets" with scenarios {
+  play(() => {
+    lab = new_observatory()
+    bet_on(lab.ann, lab.id, [620])
+    lab.fay.send(Server.panels.remove(lab.id, lab.ann_id))
+    lab.fay.send(Server.panels.add(lab.id, [lab.ann_id]))
+    expect range_labels(lab.ann, lab.id) == ["60–65%", "0–100%", "0–100%"]
+  })
+}

@@ -76,6 +76,8 @@ test "the first screen groups each person's questions by what's needed of them"
       == ["Waiting for your answer", "What next?", "Open", "Answered?", "Closed"]
     expect tab.texts(css(".cards small")).map(it => Text(it.cut_text(" · ").0))
       == ["0 of 2 submitted", "1 of 2 submitted"]
+    bar = css(".card:not(.awaited) progress")
+    expect tab.attribute(bar, "value") == "1" and tab.attribute(bar, "max") == "2"
     expect tab.texts(css(".row-link")) == ["Newer?", "Older?"]
     expect tab.texts(css("td:last-child")) == ["1 of 2", "0 of 2"]
     expect lab.fay.open_tab("/").texts(css("h2, h3"))

@@ -91,6 +91,7 @@ test "the disagreements come widest first, with everyone's range" with scenarios
     expect tab.texts(css("{widest} .name")) == ["ann", "cy", "bo"]
     expect tab.texts(css("{widest} .figure")) == ["5–7%", "20–25%", "50–55%"]
     expect tab.attribute(css("{widest} .mine .own"), "style") == "left: 50%; width: 5%;"
+    expect tab.attribute(css("{widest} .mine .gap"), "style") == "left: 7%; width: 43%;"
     expect tab.attribute(css("{widest} .mine .marker"), "style") == "left: 26.9%;"
     expect tab.texts(css(".remark strong, .remark p")) == ["ann", "Gas is falling."]
   })
@@ -119,5 +120,18 @@ test "the spreadsheet has each scientist's range for each outcome" with scenario
     lines = file.text().replace(`"`, "").lines()
     expect lines.size == 10 and lines[1] == "Fades,39.1,bo,20,25,20"
     expect lines[7] == "Erupts,26.9,ann,5,7,5.8"
+  })
+}
+
+test "disagreements that tie are both the widest, and a small factor isn't named"
+    with scenarios, test_tabs {
+  play(() => {
+    lab = new_observatory()
+    answer(lab.ann, lab.id, [620, 320, 60])
+    answer(lab.bo, lab.id, [470, 470, 60])
+    lab.close()
+    tab = lab.fay.open_tab("/questions/{lab.id}")
+    expect tab.count(css(".odds .badge")) == 2
+    expect tab.texts(css(".disagreement p"))[0] == "From at most 50% (bo) to at least 60% (ann)."
   })
 }

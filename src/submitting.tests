@@ -14,6 +14,8 @@ test "she's shown a contradiction, redoes an outcome, and can then submit"
     (tab, watching) =
       (lab.ann.open_tab("/questions/{lab.id}"), lab.fay.open_tab("/questions/{lab.id}"))
     expect tab.texts(css(".figure")) == ["60–65%", "45–50%", "10–15%"]
+    expect tab.attribute(css(".own-ranges li:last-child .span"), "style") == "left: 10%; width: 5%;"
+    expect tab.count(css(".gauge.fits")) == 0
     expect tab.is_visible("Together, your ranges allow a total of 115–130%")
     expect tab.attribute(css(".gauge .span"), "style") == "left: 57.5%; width: 7.5%;"
     expect tab.texts(css(".contradiction li")) == ["Fades: 60%", "Persists: 45%", "Erupts: 10%"]
@@ -27,6 +29,7 @@ test "she's shown a contradiction, redoes an outcome, and can then submit"
     tab.click("Review your answer")
     expect tab.texts(css(".figure")) == ["60–65%", "25–30%", "10–15%"]
     expect tab.count(css(".contradiction")) == 0 and tab.count(css(".room")) == 0
+    expect tab.count(css(".gauge.fits")) == 1
 
     tab.type("Your reasoning (optional)", "Gas is falling.")
     tab.click("Submit your answer")
@@ -34,6 +37,8 @@ test "she's shown a contradiction, redoes an outcome, and can then submit"
     expect tab.is_visible("Gas is falling.") and not tab.is_visible("Redo Fades")
     wait(5s)
     expect watching.is_visible("1 of 2 submitted") and not watching.screen().contains("%")
+    expect watching.texts(css(".panel .name, .panel .status"))
+      == ["ann", "Submitted", "bo", "Waiting"]
   })
 }
 
