@@ -9,7 +9,7 @@
 }
 
 main { overflow-wrap: anywhere }
-hgroup > p { max-width: none }
+hgroup > p, p.alert { max-width: none }
 .eyebrow { color: var(--primary-text); font-size: .8rem; font-weight: 650; letter-spacing: .06em; text-transform: uppercase }
 .prose { max-width: 46rem; white-space: pre-line }
 .briefing { display: grid; gap: .5rem }

@@ -37,7 +37,9 @@ pub view SubmittedAnswer(question: Details, answer: OwnAnswer) {
       "Submitted. Nobody else can see it until the question closes."
     </p>
     <OwnRanges question={question} ranges={answer.ranges}/>
-    if not answer.reasoning.is_blank() { <blockquote class="prose">{answer.reasoning}</blockquote> }
+    if not answer.reasoning.is_blank() {
+      <div><h3>"Your reasoning"</h3><p class="prose">{answer.reasoning}</p></div>
+    }
   </section>
 }
 
