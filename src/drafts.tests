@@ -75,3 +75,16 @@ test "a scientist can't pose a question, or see a draft" with scenarios, test_ta
     expect ann.send(Server.questions.details(id)) fails e and e.kind is :not_found
   })
 }
+
+test "outcomes can be put in another order" with scenarios, test_tabs {
+  set_time_limit(2m)  // Moving a row needs a layout, so this runs in Chromium.
+  play(() => {
+    admin = signed_in("admin")
+    tab = admin.open_tab("/questions/{admin.send(Server.drafts.add(unrest()))}/edit")
+    tab.press_in("Move Erupts", "space")
+    for key in ["up", "up", "space"] { tab.press(key) }
+    tab.type("Outcome 2", "Dies away")
+    tab.click("Save draft")
+    expect tab.texts(css(".outcomes strong")) == ["Erupts", "Dies away", "Persists"]
+  })
+}

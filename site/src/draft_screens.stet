@@ -2,7 +2,8 @@
 import editing { Draft }
 import icons { Icon }
 import router
-import ../../share/wording { Outcome, Wording, max_outcomes, min_outcomes }
+import extra/sortable { Sortable }
+import ../../share/wording { Outcome, Outcomes, Wording, max_outcomes, min_outcomes }
 import ../../src/account
 import ../../src/drafts
 import ../../src/questions
@@ -87,16 +88,7 @@ view WordingFields(edit draft: Draft<Wording>) {
       "Exactly one has to happen, so they mustn't overlap, and together they must cover every case."
     </p>
   </hgroup>
-  <ol class="outcome-fields">
-    for i, outcome in @draft.outcomes {
-      <OutcomeFields
-        outcome={edit @draft.outcomes[i]}
-        number={i + 1}
-        may_remove={@draft.outcomes.size > min_outcomes}
-        on.remove={_ = @draft.outcomes.remove(i)}
-      />
-    }
-  </ol>
+  <OutcomeRows outcomes={edit @draft.outcomes}/>
   <div>
     <button
       type="button"
@@ -109,9 +101,39 @@ view WordingFields(edit draft: Draft<Wording>) {
   </div>
 }
 
+data Row { id: Int, name: Text }
+
+view OutcomeRows(edit outcomes: Draft<Outcomes>) {
+  live rows = @outcomes.map(it => Row {
+    id: it.id.value() else panic("each row is given an id"),
+    name: it.name.text(),
+  })
+
+  <Sortable
+    items={@rows}
+    id={row => row.id}
+    name={row => if row.name.is_blank() { "Unnamed outcome" } else { row.name }}
+    label="Outcomes"
+    by_handle_only={true}
+    on.move={
+      moved = @outcomes.remove(value.from.index)
+      @outcomes.insert(value.to.index, moved)
+    }
+  >
+    view row(row) {
+      i = @outcomes.find_where(it => it.id.value() == row.id) else return
+      <OutcomeFields
+        outcome={edit @outcomes[i]}
+        number={i + 1}
+        may_remove={@outcomes.size > min_outcomes}
+        on.remove={_ = @outcomes.remove(i)}
+      />
+    }
+  </Sortable>
+}
+
 view OutcomeFields(edit outcome: Draft<Outcome>, number: Int, may_remove: Bool, on.remove) {
-  <li>
-    <span class="muted">"{number}"</span>
+  <div class="outcome-fields">
     <div>
       <input
         aria-label="Outcome {number}"
@@ -136,5 +158,5 @@ view OutcomeFields(edit outcome: Draft<Outcome>, number: Int, may_remove: Bool, 
     >
       <Icon name={icons.x}/>
     </button>
-  </li>
+  </div>
 }
