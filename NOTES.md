@@ -22,3 +22,12 @@
 - A **scientist** sees the open and closed questions whose panel she's on, who else is on it, and who has submitted. Anyone who joins is a scientist, and sees nothing until she's put on a panel.
 - A **facilitator** sees every question, drafts too, and may run any of them, since its author may be away in a crisis. A facilitator can also sit on a panel, and can invite and disable scientists.
 - An **admin** is a facilitator who also gives out roles.
+- A question has 2 to 8 outcomes, with different names. It starts as a draft, which can be reworded or deleted, and can't be opened with an empty panel.
+- A panel can change while its question is open. Someone who is taken off and put back still has her bets.
+- A question has no deadline, and stays open until a facilitator closes it. That can happen before everyone has submitted, and closing it before anyone has is how to call it off.
+- A scientist can undo her last choices as well as redo a whole outcome. She's told of a contradiction as soon as her ranges can't total 100%, even with bets left.
+- A disagreement is the gap between the two ranges that are furthest apart, in points. Ranges that touch don't disagree.
+- Estimates and odds are rounded to tenths of a percent, and a tenth that's tied goes to the earlier outcome. The page shows 0 as "<0.1%", and 100 as ">99.9%".
+- "Ask again" drafts a new round of a closed question, with the same wording and panel, less anyone who has been disabled. Its chart gives the last round's odds for each outcome that wasn't reworded, to those who may see that round.
+- A submitted answer still counts if its author is later disabled.
+- The app sends no mail about questions. They appear on each panelist's first screen.
