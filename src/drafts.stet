@@ -39,6 +39,10 @@ export mutation reword(staff: Staff, edit db: State, id: Text, change: Edit<Word
 export mutation delete(staff: Staff, edit db: State, id: Text, seen: Seen<Wording>) {
   seen.check_unchanged(access.question_to_run(db, staff, id, :delete).wording)
   db.questions.remove(id)
+  for person_id in access.panel_ids(db.seats, id) {
+    if db.seats.get((id, person_id))?.has_submitted == true { panic("nobody can answer a draft") }
+    db.seats.remove((id, person_id))
+  }
 }
 
 fn check_outcomes_differ(asked: Wording) {

@@ -60,3 +60,13 @@ test "a closed question keeps its panel" with scenarios {
     }
   })
 }
+
+test "a draft is deleted along with its panel" with scenarios {
+  play(() => {
+    lab = new_observatory()
+    id = lab.fay.send(Server.drafts.add(unrest()))
+    lab.fay.send(Server.panels.add(id, [lab.ann_id, lab.bo_id]))
+    lab.fay.send(Server.drafts.delete(id, calls.Seen.of(unrest())))
+    expect lab.fay.send(Server.questions.list()).map(it => it.panel_size) == [2]
+  })
+}

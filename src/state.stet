@@ -122,6 +122,17 @@ pub State is saved_state.Stored {
     )
     proved require kept_submissions
   }
+
+  fn invariants(before: State, after: State, edit checks: saved_state.Checks) {
+    State { questions, seats, .. } = after
+    checks.guard_rule(
+      "a seat's question exists",
+      seats.all_changes(before.seats, (key, _, now) => now is none or questions.has(key.0))
+        and questions.all_changes(before.questions, (id, _, now) => {
+          now is not none or seats.count_under(id) == 0
+        }),
+    )
+  }
 }
 
 // A question is none before it's added, and after it's deleted.

@@ -46,7 +46,17 @@ test "only a facilitator poses, opens, closes or deletes a question" {
   expect may == is_allowed(user_id, db => db.questions.put("new", question_at(:draft)))
   expect may == is_allowed(user_id, db => db.questions.put("draft", question_at(:open)))
   expect may == is_allowed(user_id, db => db.questions.put("open", question_at(:closed)))
-  expect may == is_allowed(user_id, db => db.questions.remove("draft"))
+  expect may == is_allowed(user_id, db => delete_draft(edit db))
+}
+
+fn delete_draft(edit db: State) {
+  db.questions.remove("draft")
+  for name in ["ann", "bo"] { db.seats.remove(("draft", name)) }
+}
+
+test "there's no seat without a question" {
+  expect not is_allowed("fay", db => db.questions.remove("draft"))
+  expect not is_allowed("fay", db => db.seats.put(("missing", "ann"), Seat {}))
 }
 
 test "a question never skips a stage or goes back" {

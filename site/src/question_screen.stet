@@ -2,7 +2,7 @@
 import locale
 import ../../share/wording { Outcome }
 import ../../src/answers { OwnAnswer }
-import ../../src/questions { Details, Stage }
+import ../../src/questions { Details }
 import ../../src/results
 import ./disagreements { Disagreements, Remarks }
 import ./download { DownloadButton }
