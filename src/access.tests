@@ -11,6 +11,7 @@ import ./observatory { answer, bet_on, new_observatory, open_question, submissio
 import ./people { id_of, invited }
 import ./questions
 import ./results
+import ./drafts
 
 // This fails if a user can see or change what's another's, or use what's only for staff. It finds
 // each export by itself.
@@ -42,17 +43,26 @@ test "nobody can tell what a colleague has submitted while the question is open"
   two_worlds.run(
     play,
     worlds => {
-      lab = new_observatory()
+      (lab, admin) = (new_observatory(), signed_in("admin"))
       answer(lab.bo, lab.id, [320, 370, 220])
       _ = worlds.secretly_either(
         owner: lab.ann,
-        outsiders: [lab.bo, lab.fay, signed_in("admin")],
+        outsiders: [lab.bo, lab.fay, admin],
         () => post_answer(lab.ann, lab.id, [620, 320, 60], "Gas is falling."),
         () => post_answer(lab.ann, lab.id, [220, 320, 520], "Magma is rising."),
       )
+      for facilitator in [copy lab.fay, admin] { reword_and_delete_a_draft(facilitator) }
     },
     except: ["POST /_calls/questions/close"],
   )
+}
+
+// `two_worlds` can't make up these calls, since they have to match the saved wording.
+fn reword_and_delete_a_draft(facilitator: TestClient) {
+  asked = drafts.unrest()
+  id = facilitator.send(Server.drafts.add(asked))
+  _ = facilitator.send(Server.drafts.reword(id, calls.Edit.of(asked, asked)))
+  facilitator.send(Server.drafts.delete(id, Seen.of(asked)))
 }
 
 fn post_answer(scientist: TestClient, id: Str, beliefs: [Int], reasoning: Reasoning) -> Reply {
@@ -71,6 +81,7 @@ test "nobody can tell that a colleague made bets that she never submitted" with 
       () => lab.ann.post_call(Server.answers.choose(lab.id, 0, Seen.of(full_range), :outcome)),
     )
     lab.close()
+    reword_and_delete_a_draft(lab.fay)
   })
 }
 
