@@ -4,6 +4,7 @@ import server/members
 import server/private_rows { Private }
 import server/saved_state
 import server/store
+import ../share/bets
 import ../share/chances { Range }
 import ../share/coherence
 import ../share/wording { Wording }
@@ -110,7 +111,7 @@ pub State is saved_state.Stored {
     proved require kept_answers
 
     kept_submissions = tx.keeps_rule(
-      "only its author submits an answer, and only if its ranges can total 100%",
+      "only its author submits an answer, once her bets are finished and can total 100%",
       seats.all_changes(before.seats, (key, _, now) => {
         if now?.has_submitted != true { return true }
         before.is_answering(key, tx.user_id)
@@ -118,6 +119,7 @@ pub State is saved_state.Stored {
           and stored.read(private_rows.read_as(tx.user_id)) is some(answer)
           and questions.get(key.0)?.wording.outcomes.size == answer.ranges.size
           and coherence.can_total_100(answer.ranges)
+          and answer.ranges.all(range => bets.is_settled(range))
       }),
     )
     proved require kept_submissions

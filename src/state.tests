@@ -115,6 +115,13 @@ test "a submission needs a range for each outcome, and they have to be able to t
   expect not is_allowed("ann", db => submit(edit db, key, [(90, 100)]))
 }
 
+test "a submission has no bets left, even if its ranges can total 100%" {
+  key: SeatKey = ("open", "ann")
+  expect not is_allowed("ann", db => submit(edit db, key, [(0, 100), (0, 100)]))
+  expect not is_allowed("ann", db => submit(edit db, key, [(60, 70), (35, 40)]))
+  expect not is_allowed("ann", db => submit(edit db, key, [(60, 65), (30, 40)]))
+}
+
 test "nobody submits for a colleague, even if her answer is ready" {
   user_id = each("ann", "bo", "fay")
   expect (user_id == "ann")
