@@ -86,6 +86,29 @@ pub State is saved_state.Stored {
     )
     proved require kept_stages
 
+    kept_origins = tx.keeps_rule(
+      "a question names whoever posed it, and any closed round that it follows, for good",
+      questions.all_changes(before.questions, (_, was, now) => {
+        later = now else return true
+        if was is some(earlier) {
+          return later.author_id == earlier.author_id and later.earlier_id == earlier.earlier_id
+        }
+
+        if later.earlier_id is some(id) and before.questions.get(id)?.stage != :closed {
+          return false
+        }
+
+        later.author_id == tx.user_id
+      }),
+    )
+    proved require kept_origins
+
+    kept_dates = tx.keeps_rule(
+      "a question's dates are when it was opened, and when it reached its stage",
+      questions.all_changes(before.questions, (_, was, now) => has_true_dates(was, now, tx.now)),
+    )
+    proved require kept_dates
+
     kept_panels = tx.keeps_rule(
       "only a facilitator changes who is on a panel",
       seats.all_changes(before.seats, (_, was, now) => {
@@ -145,6 +168,17 @@ fn is_next_step(was: Question?, now: Question?) -> Bool {
     :open => now is some(later) and later.stage is :closed and later.wording == earlier.wording
     :closed => false
   }
+}
+
+// A question may ask about "the next 30 days", so its dates are part of what it means.
+fn has_true_dates(was: Question?, now: Question?, changed_at: Moment) -> Bool {
+  later = now else return true
+  if was is some(earlier) and earlier.stage == later.stage {
+    return later.since == earlier.since and later.opened_at == earlier.opened_at
+  }
+
+  opened_at = if later.stage is :open { some(changed_at) } else { was?.opened_at }
+  later.since == changed_at and later.opened_at == opened_at
 }
 
 // Whether this is the user's own seat, on an open question that she hasn't yet submitted to.

@@ -5,7 +5,8 @@ import ../share/wording { Outcome, Title }
 fn question_at(stage: Stage, title: Title = "What next?") -> Question {
   outcomes: List<Outcome> = [Outcome { id: 1, name: "Fades" }, Outcome { id: 2, name: "Erupts" }]
   asked = Wording { volcano: "Etna", title, outcomes }
-  Question { wording: asked, author_id: "fay", stage, since: Moment.epoch() }
+  opened_at: Moment? = if stage is :draft { none } else { Moment.epoch() }
+  Question { wording: asked, author_id: "fay", stage, since: Moment.epoch(), opened_at }
 }
 
 // There's a question at each stage, whose id is the stage's name. Ann is on each panel. So is Bo,
@@ -70,6 +71,33 @@ test "only a draft is reworded or deleted" {
   (id, stage) = (each("open", "closed"), each(Stage.open, Stage.closed))
   expect not is_allowed("fay", db => db.questions.put(id, question_at(stage, title: "Other?")))
   expect not is_allowed("fay", db => db.questions.remove(id))
+}
+
+test "posing, editing, opening or closing a question can't falsify its author or its dates" {
+  (id, stage) = each(("new", Stage.draft), ("draft", :draft), ("draft", :open), ("open", :closed))
+  (honest, other_time) = (question_at(stage), Moment.epoch() + 1h)
+  expect is_allowed("fay", db => db.questions.put(id, honest))
+  for falsified in [
+    Question { ..honest, author_id: "ann" },
+    Question { ..honest, since: other_time },
+    Question { ..honest, opened_at: other_time },
+  ] {
+    expect not is_allowed("fay", db => db.questions.put(id, falsified))
+  }
+}
+
+test "opening or closing a question can't leave it with no opening date" {
+  (id, stage) = each(("draft", Stage.open), ("open", :closed))
+  undated = Question { ..question_at(stage), opened_at: none }
+  expect not is_allowed("fay", db => db.questions.put(id, undated))
+}
+
+test "only a new question is given a last round, and that has to be closed" {
+  (id, stage) = each(("new", Stage.draft), ("draft", :draft), ("draft", :open), ("open", :closed))
+  earlier_id = each("draft", "open", "closed", "missing")
+  next_round = Question { ..question_at(stage), earlier_id }
+  expect (id == "new" and earlier_id == "closed")
+    == is_allowed("fay", db => db.questions.put(id, next_round))
 }
 
 test "only a facilitator changes a panel, and only until its question closes" {
