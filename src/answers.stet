@@ -14,6 +14,8 @@ pub type Reasoning = state.Reasoning
 pub data OwnAnswer { ranges: List<Range>, reasoning: Text }
 
 export query mine(user: User, db: State, id: Text) -> OwnAnswer {
+  claim if succeeds { result.ranges == ranges_of(db, user, id) }
+
   answer = access.own_answer(db, user, id)
   OwnAnswer { ranges: answer.ranges, reasoning: answer.reasoning }
 }
@@ -26,16 +28,38 @@ export mutation choose(
   seen: Seen<Range>,
   choice: Choice,
 ) {
+  claim succeeds
+    == (is_current(old db, user, id, outcome, seen) and not bets.is_settled(seen.value))
+  claim if succeeds {
+    bets.narrowed(seen.value, choice) is some(range) and saves(old db, db, user, id, outcome, range)
+  }
+
+  // Whatever the bets are, no choice lets back in a chance that she had ruled out, or is wasted.
+  claim if succeeds {
+    (was, now) = (ranges_of(old db, user, id)[outcome], ranges_of(db, user, id)[outcome])
+    was.low <= now.low and now.high <= was.high and now != was
+  }
+
   change_range(user, edit db, id, outcome, seen, :choose(choice))
 }
 
 // Takes back her last choice for this outcome.
 export mutation undo(user: User, edit db: State, id: Text, outcome: Int, seen: Seen<Range>) {
+  claim succeeds == is_current(old db, user, id, outcome, seen)
+  claim if succeeds {
+    saves(old db, db, user, id, outcome, bets.undone(seen.value))
+  }
+
   change_range(user, edit db, id, outcome, seen, :undo)
 }
 
 // Starts this outcome's bets again.
 export mutation redo(user: User, edit db: State, id: Text, outcome: Int, seen: Seen<Range>) {
+  claim succeeds == is_current(old db, user, id, outcome, seen)
+  claim if succeeds {
+    saves(old db, db, user, id, outcome, Range { low: 0, high: 1_000 })
+  }
+
   change_range(user, edit db, id, outcome, seen, :redo)
 }
 
@@ -46,6 +70,17 @@ export mutation submit(
   seen: Seen<List<Range>>,
   reasoning: Reasoning,
 ) {
+  claim succeeds
+    == (may_answer(old db, user, id)
+      and ranges_of(old db, user, id) == seen.value
+      and coherence.verdict(seen.value) is :ready)
+  claim if succeeds {
+    db.answers.row((id, user.id)) == Private(user.id, Answer { ranges: seen.value, reasoning })
+      and db.seats.row((id, user.id))?.has_submitted == true
+      and db.answers.differs_only_at(old db.answers, (id, user.id))
+      and db.seats.differs_only_at(old db.seats, (id, user.id))
+  }
+
   ranges = access.answer_to_change(db, user, id).ranges
   seen.check_unchanged(ranges, message: changed_elsewhere)
   if coherence.verdict(ranges).objection() is some(reason) { fail calls.invalid(reason) }
@@ -69,4 +104,36 @@ fn change_range(user: User, edit db: State, id: Str, outcome: Int, seen: Seen<Ra
   }
 
   db.answers.put((id, user.id), Private(user.id, answer))
+}
+
+// ## What the claims above mean
+
+// Her saved ranges. Until her first choice, each is 0–100%.
+spec fn ranges_of(db: State, user: User, id: Text) -> [Range] {
+  if access.saved_answer(db, user, id) is some(answer) { return answer.ranges }
+  question = db.questions.row(id) else return []
+  question.wording.outcomes.map(_ => Range { low: 0, high: 1_000 })
+}
+
+spec fn may_answer(db: State, user: User, id: Text) -> Bool {
+  db.questions.row(id)?.stage == :open and db.seats.row((id, user.id))?.has_submitted == false
+}
+
+// Whether she may answer, and the range that she saw is the one that's saved.
+spec fn is_current(db: State, user: User, id: Text, outcome: Int, seen: Seen<Range>) -> Bool {
+  may_answer(db, user, id) and ranges_of(db, user, id).get(outcome) == seen.value
+}
+
+// Whether her range for this outcome is now `range`, with no other range or seat changed.
+spec fn saves(
+  before: State,
+  after: State,
+  user: User,
+  id: Text,
+  outcome: Int,
+  range: Range,
+) -> Bool {
+  ranges_of(after, user, id) == ranges_of(before, user, id).with_item_at(outcome, range)
+    and after.answers.differs_only_at(before.answers, (id, user.id))
+    and identical(after.seats, before.seats)
 }

@@ -19,7 +19,13 @@ export mutation add(staff: Staff, edit db: State, edit tx: Tx, asked: Wording) -
 export mutation ask_again(staff: Staff, edit db: State, edit tx: Tx, id: Text) -> Text {
   earlier = access.question_to_run(db, staff, id, :ask_again)
   new_id = tx.new_id()
-  draft = Question { wording: earlier.wording, author_id: tx.user_id, since: tx.now, earlier_id: id }
+  draft = Question {
+    wording: earlier.wording,
+    author_id: tx.user_id,
+    since: tx.now,
+    earlier_id: id,
+  }
+
   db.questions.insert(new_id, draft)
   for person_id in access.panel_ids(db.seats, id) {
     if panels.can_take_part(tx, person_id) { db.seats.insert((new_id, person_id), Seat {}) }
