@@ -25,6 +25,10 @@ pub fn verdict(ranges: [Range]) -> Verdict {
     == (can_total_100(ranges) and every range in ranges { bets.is_settled(range) })
   claim (result is :too_high(_) | :too_low(_)) == (not can_total_100(ranges))
 
+  // The total that she's told is her own, and is on the side of 100% that she's told it is.
+  claim if result is :too_high(total) { total == ranges.sum(it => it.low) and total > 1_000 }
+  claim if result is :too_low(total) { total == ranges.sum(it => it.high) and total < 1_000 }
+
   (least, greatest) = (least_total(ranges), greatest_total(ranges))
   if least > certain { return :too_high(least) }
   if greatest < certain { return :too_low(greatest) }
@@ -46,10 +50,30 @@ pub fn Verdict.objection(self) -> Text? {
 // Returns the least and the most that the other outcomes leave for this one, or none if they're
 // over 100% by themselves.
 pub fn room_for(ranges: [Range], outcome: Size) -> (Int, Int)? {
+  spec others = ranges[..outcome] + ranges[outcome + 1..]
+  claim (result is none) == (others.sum(it => it.low) > 1_000)
+  claim if result is some(room) {
+    room.0 == max(1_000 - others.sum(it => it.high), 0)
+      and room.1 == 1_000 - others.sum(it => it.low)
+      and 0 <= room.0 <= room.1 <= 1_000
+  }
+
   own = ranges[outcome]
   least = certain - (greatest_total(ranges) - own.high)
   most = certain - (least_total(ranges) - own.low)
   if most < 0 { none } else { (max(least, 0), most) }
+}
+
+// The room never misleads her. Redoing just this outcome ends the contradiction if its new range
+// reaches the room, and otherwise it doesn't.
+pub proof fn room_is_the_cure(ranges: [Range], outcome: Size, redone: Range) {
+  require outcome < ranges.size
+
+  spec after = ranges.with_item_at(outcome, redone)
+  claim (after.sum(it => it.low) <= 1_000 <= after.sum(it => it.high))
+    == (room_for(ranges, outcome) is some((least, most))
+      and least <= redone.high
+      and redone.low <= most)
 }
 
 pub spec fn lie_within(values: [Int], ranges: [Range]) -> Bool {
