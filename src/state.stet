@@ -149,7 +149,7 @@ pub State is saved_state.Stored {
   }
 
   fn invariants(before: State, after: State, edit checks: saved_state.Checks) {
-    State { questions, seats, .. } = after
+    State { questions, seats, answers, .. } = after
     checks.guard_rule(
       "a seat's question exists",
       seats.all_changes(before.seats, (key, _, now) => now is none or questions.has(key.0))
@@ -157,7 +157,28 @@ pub State is saved_state.Stored {
           now is not none or seats.count_under(id) == 0
         }),
     )
+
+    kept_submitted = checks.keeps_rule(
+      "whoever has submitted has an answer saved, under her own name",
+      seats.all_changes(before.seats, (key, _, _) => after.has_answer_if_submitted(key))
+        and answers.all_changes(before.answers, (key, _, _) => after.has_answer_if_submitted(key)),
+    )
+    proved require kept_submitted
+    proved require if before.is_valid() and checks.have_passed() { after.is_valid() }
   }
+}
+
+// No submission has been lost. A new server starts out so, and `invariants` keeps it so.
+pub spec fn State.is_valid(self) -> Bool {
+  every key: SeatKey {
+    if @seats.row(key)?.has_submitted == true { @answers.row(key)?.owner == key.1 }
+  }
+}
+
+pub proof fn new_state_is_valid() { claim State {}.is_valid() }
+
+fn State.has_answer_if_submitted(self, key: SeatKey) -> Bool {
+  @seats.get(key)?.has_submitted != true or @answers.get(key)?.owner == key.1
 }
 
 // A question is none before it's added, and after it's deleted.
