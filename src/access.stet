@@ -101,10 +101,21 @@ pub data Revealed { author_id: Text, answer: Answer }
 // Returns every submitted answer to a closed question. For secrecy.stet to be proved, the answers
 // are read only in this `map`, and the steps on each side of it aren't given `db`.
 pub fn revealed_answers(db: State, user: User, id: Str) -> List<Revealed> {
+  claim result.all_distinct(it => it.author_id)
+  claim every it in result { revealed_answer(db, user, id, it.author_id) == it }
+  claim every author_id: Text {
+    if revealed_answer(db, user, id, author_id) is some(found) { result.has(found) }
+  }
+
   present(panel_ids(db.seats, id).map(author_id => revealed_answer(db, user, id, author_id)))
 }
 
 pub fn panel_ids(seats: store.Table<SeatKey, Seat>, id: Str) -> List<Text> {
+  claim result.all_distinct(it => it)
+  claim every person_id: Text {
+    result.has(person_id) == (seats.row((id, person_id)) is not none)
+  }
+
   seats.all().under(id).keys().map(key => key.1)
 }
 

@@ -1,11 +1,13 @@
 // What a closed question shows.
 import server/backend { User }
+import server/private_rows
 import server/store
 import ../share/chances { Chance, Range }
+import ../share/coherence
 import ../share/wording { Outcome }
 import ./access { Revealed }
 import ./pooling
-import ./state { State, UserName }
+import ./state { Answer, State, UserName }
 
 // What one scientist said of one outcome.
 pub data Opinion { key id: Text, name: Text, is_me: Bool, range: Range, estimate: Chance }
@@ -19,14 +21,85 @@ pub data Results { answer_count: Int, outcomes: List<PooledOutcome>, remarks: Li
 
 // Returns none until the question has closed, and also if nobody submitted.
 export query pooled(user: User, db: State, id: Text) -> Results? {
+  spec question = db.questions.row(id)
+  claim if succeeds and result is not none { question?.stage == :closed }
+  claim if succeeds and result is none and db.is_valid() and question?.stage == :closed {
+    every author_id: Text { not has_submitted(db, id, author_id) }
+  }
+
+  // There are odds for each of the question's outcomes, and they total 100%.
+  claim if succeeds and result is some(sent) {
+    question is some(asked)
+      and sent.outcomes.map(row => row.outcome) == asked.wording.outcomes
+      and sent.outcomes.sum(row => row.odds) == 1_000
+  }
+
+  // Everyone who submitted is counted,
+  claim if succeeds and result is some(sent) and db.is_valid() {
+    every row in sent.outcomes {
+      every author_id: Text {
+        if has_submitted(db, id, author_id) {
+          any it in row.opinions { it.id == author_id }
+        }
+      }
+    }
+  }
+
+  // nobody is counted twice,
+  claim if succeeds and result is some(sent) {
+    every row in sent.outcomes {
+      row.opinions.all_distinct(it => it.id) and row.opinions.size == sent.answer_count
+    }
+  }
+
+  // and nothing is counted but the ranges that they submitted.
+  claim if succeeds and result is some(sent) {
+    every i, row in sent.outcomes {
+      every it in row.opinions {
+        submitted(db, id, it.id) is some(answer)
+          and answer.ranges.get(i) == it.range
+          and db.names.row(it.id) == it.name
+          and it.range.low <= it.estimate <= it.range.high
+      }
+    }
+  }
+
+  claim if succeeds and result is some(sent) {
+    every row in sent.outcomes { is_average(row) }
+  }
+
+  // Whatever the method, the odds are never below everyone's range, or above everyone's.
+  claim if succeeds and result is some(sent) {
+    every row in sent.outcomes {
+      (any it in row.opinions { it.range.low <= row.odds })
+        and (any it in row.opinions { row.odds <= it.range.high })
+    }
+  }
+
   outcomes = access.question(db, user, id).wording.outcomes
   panel = submissions(access.revealed_answers(db, user, id), db.names)
+  prove panel.all_distinct(it => it.id)
+  prove every it in panel { submitted(db, id, it.id)?.ranges == it.ranges }
+  prove every author_id: Text {
+    if db.is_valid() and question?.stage == :closed and has_submitted(db, id, author_id) {
+      any it in panel { it.id == author_id }
+    }
+  }
+
   if panel.is_empty() { none } else { pool(outcomes, panel, user.id) }
 }
 
 data Submission { id: Text, name: Text, ranges: List<Range>, estimates: List<Int>, reasoning: Text }
 
 fn submissions(revealed: [Revealed], names: store.Table<Text, UserName>) -> List<Submission> {
+  claim result.size == revealed.size
+  claim every i, it in result {
+    it.id == revealed[i].author_id
+      and it.ranges == revealed[i].answer.ranges
+      and names.row(it.id) == it.name
+      and coherence.lie_within(it.estimates, it.ranges)
+  }
+
   revealed.map(it => Submission {
     id: it.author_id,
     name: names.get(it.author_id) else panic("everyone on a panel has a name"),
@@ -37,6 +110,14 @@ fn submissions(revealed: [Revealed], names: store.Table<Text, UserName>) -> List
 }
 
 fn pool(outcomes: [Outcome], panel: [Submission], viewer_id: Str) -> Results {
+  claim result.answer_count == panel.size and result.outcomes.size == outcomes.size
+  claim result.outcomes.sum(row => row.odds) == 1_000
+  claim every i, row in result.outcomes {
+    row.outcome == outcomes[i] and row.opinions.size == panel.size and is_average(row)
+  }
+
+  claim every i, row in result.outcomes { are_opinions_of(row.opinions, panel, i) }
+
   odds = pooling.average(panel.map(it => it.estimates), outcomes.size)
   Results {
     answer_count: panel.size,
@@ -53,6 +134,10 @@ fn pool(outcomes: [Outcome], panel: [Submission], viewer_id: Str) -> Results {
 }
 
 fn opinions_of(panel: [Submission], outcome: Size, viewer_id: Str) -> List<Opinion> {
+  claim result.size == panel.size
+  claim result.sum(it => it.estimate) == panel.sum(it => it.estimates[outcome])
+  claim are_opinions_of(result, panel, outcome)
+
   opinions = panel.map(it => Opinion {
     id: it.id,
     name: it.name,
@@ -62,4 +147,37 @@ fn opinions_of(panel: [Submission], outcome: Size, viewer_id: Str) -> List<Opini
   })
 
   opinions.sorted_by(it => (it.estimate, it.range.low, it.name[..]))
+}
+
+// ## What the claims above mean
+
+// Whether the odds are less than a tenth of a point from the average of the best estimates.
+spec fn is_average(row: PooledOutcome) -> Bool {
+  count = row.opinions.size
+  -count < row.odds * count - row.opinions.sum(it => it.estimate) < count
+}
+
+spec fn has_submitted(db: State, id: Text, author_id: Text) -> Bool {
+  db.seats.row((id, author_id))?.has_submitted == true
+}
+
+spec fn submitted(db: State, id: Text, author_id: Text) -> Answer? {
+  if not has_submitted(db, id, author_id) { return none }
+  (try db.answers.row((id, author_id))).read(private_rows.read_as(author_id))
+}
+
+// Whether these are the panel's opinions of this outcome, in any order.
+spec fn are_opinions_of(opinions: [Opinion], panel: [Submission], outcome: Int) -> Bool {
+  opinions.all_distinct(it => it.id) == panel.all_distinct(it => it.id)
+    and (every member in panel {
+      any it in opinions { it.id == member.id }
+    })
+    and every it in opinions {
+      any member in panel {
+        it.id == member.id
+          and it.name == member.name
+          and member.ranges.get(outcome) == it.range
+          and member.estimates.get(outcome) == it.estimate
+      }
+    }
 }
