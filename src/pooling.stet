@@ -11,6 +11,13 @@ pub fn best_estimates(ranges: [Range]) -> List<Int> {
   // Nobody is counted as believing something that her own choices ruled out.
   claim result.sum() == 1_000 and coherence.lie_within(result, ranges)
 
+  // Each is less than a tenth of a point from `spare / whole` of the way along its range.
+  spec spare = 1_000 - ranges.sum(it => it.low)
+  spec whole = ranges.sum(it => it.high) - ranges.sum(it => it.low)
+  claim every i, range in ranges {
+    -whole < (result[i] - range.low) * whole - spare * (range.high - range.low) < whole
+  }
+
   extra = apportion(certain - least_total(ranges), widths(ranges))
   var estimates = List<Int>()
   for at, range in ranges {
@@ -73,21 +80,23 @@ fn added(a: [Int], b: [Int]) -> List<Int> {
 
 // The chances that separate the panel's lowest range for an outcome from its highest.
 pub fn gap(ranges: [Range]) -> Range? {
-  // There's a gap only if two scientists' ranges have no chance in common.
-  claim (result is none) == (every a in ranges {
-    every b in ranges { b.low <= a.high }
-  })
-
-  // It's between two of them, and no two are further apart.
-  claim if result is some(found) {
-    (any a in ranges { a.high == found.low })
-      and (any b in ranges { b.low == found.high })
-      and (every a in ranges {
-        every b in ranges { b.low - a.high <= found.width() }
-      })
-  }
+  claim is_widest_gap(result, ranges)
 
   low = (try ranges.min_by(range => range.high)).high
   high = (try ranges.max_by(range => range.low)).low
   if low < high { Range { low, high } } else { none }
+}
+
+pub spec fn is_widest_gap(candidate: Range?, ranges: [Range]) -> Bool {
+  // There's no gap if every two scientists' ranges have a chance in common.
+  found = candidate else return every a in ranges {
+    every b in ranges { b.low <= a.high }
+  }
+
+  // Otherwise it's between two of them, and no two are further apart.
+  (any a in ranges { a.high == found.low })
+    and (any b in ranges { b.low == found.high })
+    and (every a in ranges {
+      every b in ranges { b.low - a.high <= found.high - found.low }
+    })
 }

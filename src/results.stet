@@ -59,13 +59,21 @@ export query pooled(user: User, db: State, id: Text) -> Results? {
         submitted(db, id, it.id) is some(answer)
           and answer.ranges.get(i) == it.range
           and db.names.row(it.id) == it.name
+          and pooling.best_estimates(answer.ranges).get(i) == it.estimate
           and it.range.low <= it.estimate <= it.range.high
       }
     }
   }
 
   claim if succeeds and result is some(sent) {
-    every row in sent.outcomes { is_average(row) }
+    every row in sent.outcomes { is_average(row) and has_widest_gap(row) }
+  }
+
+  // Nobody is quoted under another's name, or from an answer that she didn't submit.
+  claim if succeeds and result is some(sent) {
+    every it in sent.remarks {
+      submitted(db, id, it.id)?.reasoning == it.text and db.names.row(it.id) == it.name
+    }
   }
 
   // Whatever the method, the odds are never below everyone's range, or above everyone's.
@@ -97,6 +105,8 @@ fn submissions(revealed: [Revealed], names: store.Table<Text, UserName>) -> List
     it.id == revealed[i].author_id
       and it.ranges == revealed[i].answer.ranges
       and names.row(it.id) == it.name
+      and it.reasoning == revealed[i].answer.reasoning
+      and it.estimates == pooling.best_estimates(it.ranges)
       and coherence.lie_within(it.estimates, it.ranges)
   }
 
@@ -113,7 +123,10 @@ fn pool(outcomes: [Outcome], panel: [Submission], viewer_id: Str) -> Results {
   claim result.answer_count == panel.size and result.outcomes.size == outcomes.size
   claim result.outcomes.sum(row => row.odds) == 1_000
   claim every i, row in result.outcomes {
-    row.outcome == outcomes[i] and row.opinions.size == panel.size and is_average(row)
+    row.outcome == outcomes[i]
+      and row.opinions.size == panel.size
+      and is_average(row)
+      and has_widest_gap(row)
   }
 
   claim every i, row in result.outcomes { are_opinions_of(row.opinions, panel, i) }
@@ -121,11 +134,10 @@ fn pool(outcomes: [Outcome], panel: [Submission], viewer_id: Str) -> Results {
   odds = pooling.average(panel.map(it => it.estimates), outcomes.size)
   Results {
     answer_count: panel.size,
-    outcomes: List.filled_by(outcomes.size, i => PooledOutcome {
-      outcome: outcomes[i],
-      odds: odds[i],
-      gap: pooling.gap(panel.map(it => it.ranges[i])),
-      opinions: opinions_of(panel, i, viewer_id),
+    outcomes: List.filled_by(outcomes.size, i => {
+      opinions = opinions_of(panel, i, viewer_id)
+      gap = pooling.gap(opinions.map(it => it.range))
+      PooledOutcome { outcome: outcomes[i], odds: odds[i], gap, opinions }
     }),
     remarks: panel
       .filter(it => not it.reasoning.is_blank())
@@ -155,6 +167,10 @@ fn opinions_of(panel: [Submission], outcome: Size, viewer_id: Str) -> List<Opini
 spec fn is_average(row: PooledOutcome) -> Bool {
   count = row.opinions.size
   -count < row.odds * count - row.opinions.sum(it => it.estimate) < count
+}
+
+spec fn has_widest_gap(row: PooledOutcome) -> Bool {
+  pooling.is_widest_gap(row.gap, row.opinions.map(it => it.range))
 }
 
 spec fn has_submitted(db: State, id: Text, author_id: Text) -> Bool {
