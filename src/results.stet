@@ -34,34 +34,13 @@ export query pooled(user: User, db: State, id: Text) -> Results? {
       and sent.outcomes.sum(row => row.odds) == 1_000
   }
 
-  // Everyone who submitted is counted,
-  claim if succeeds and result is some(sent) and db.is_valid() {
-    every row in sent.outcomes {
-      every author_id: Text {
-        if has_submitted(db, id, author_id) {
-          any it in row.opinions { it.id == author_id }
-        }
-      }
-    }
-  }
-
-  // nobody is counted twice,
-  claim if succeeds and result is some(sent) {
-    every row in sent.outcomes {
-      row.opinions.all_distinct(it => it.id) and row.opinions.size == sent.answer_count
-    }
-  }
-
-  // and nothing is counted but the ranges that they submitted.
+  // Each submitted answer is counted exactly once, and nothing else is.
   claim if succeeds and result is some(sent) {
     every i, row in sent.outcomes {
-      every it in row.opinions {
-        submitted(db, id, it.id) is some(answer)
-          and answer.ranges.get(i) == it.range
-          and db.names.row(it.id) == it.name
-          and pooling.best_estimates(answer.ranges).get(i) == it.estimate
-          and it.range.low <= it.estimate <= it.range.high
-      }
+      (if db.is_valid() { has_every_author(db, id, row.opinions) })
+        and row.opinions.all_distinct(it => it.id)
+        and row.opinions.size == sent.answer_count
+        and every opinion in row.opinions { is_as_submitted(db, id, i, opinion) }
     }
   }
 
@@ -180,6 +159,20 @@ spec fn has_submitted(db: State, id: Text, author_id: Text) -> Bool {
 spec fn submitted(db: State, id: Text, author_id: Text) -> Answer? {
   if not has_submitted(db, id, author_id) { return none }
   (try db.answers.row((id, author_id))).read(private_rows.read_as(author_id))
+}
+
+spec fn has_every_author(db: State, id: Text, opinions: [Opinion]) -> Bool {
+  every author_id: Text {
+    if has_submitted(db, id, author_id) { opinions.any(it => it.id == author_id) }
+  }
+}
+
+spec fn is_as_submitted(db: State, id: Text, outcome: Int, opinion: Opinion) -> Bool {
+  submitted(db, id, opinion.id) is some(answer)
+    and db.names.row(opinion.id) == opinion.name
+    and answer.ranges.get(outcome) == opinion.range
+    and pooling.best_estimates(answer.ranges).get(outcome) == opinion.estimate
+    and opinion.range.low <= opinion.estimate <= opinion.range.high
 }
 
 // Whether these are the panel's opinions of this outcome, in any order.
