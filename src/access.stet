@@ -12,12 +12,25 @@ pub fn is_facilitator(user: User) -> Bool { user.role >= Role.facilitator.rank()
 
 // ## Seeing a question
 
+// Each query claims that it answers for just these questions. It's `may_see` said again from
+// NOTES.md, so that a slip in either is noticed.
+pub spec fn is_shown_to(db: State, user: User, id: Text) -> Bool {
+  found = db.questions.row(id) else return false
+  is_panelist = db.seats.row((id, user.id)) is not none
+  user.role >= Role.facilitator.rank() or (is_panelist and found.stage is :open | :closed)
+}
+
 fn may_see(db: State, user: User, id: Str, stage: Stage) -> Bool {
   is_facilitator(user) or (stage is not :draft and db.seats.has((id, user.id)))
 }
 
 // Returns the questions that `user` may see, with their ids.
 pub fn questions(db: State, user: User) -> List<(Text, Question)> {
+  claim every (id, _) in result { is_shown_to(db, user, id) }
+  claim every id: Text {
+    if is_shown_to(db, user, id) { result.any(it => it.0 == id) }
+  }
+
   db.questions.all().to_list().filter(((id, found)) => may_see(db, user, id, found.stage))
 }
 

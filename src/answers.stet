@@ -14,6 +14,7 @@ pub type Reasoning = state.Reasoning
 pub data OwnAnswer { ranges: List<Range>, reasoning: Text }
 
 export query mine(user: User, db: State, id: Text) -> OwnAnswer {
+  claim succeeds == access.is_shown_to(db, user, id)
   claim if succeeds { result.ranges == ranges_of(db, user, id) }
 
   answer = access.own_answer(db, user, id)

@@ -26,6 +26,11 @@ pub Summary is fields.Fields
 
 // Those that changed stage most recently come first.
 export query list(user: User, db: State) -> List<Summary> {
+  claim succeeds and every summary in result { access.is_shown_to(db, user, summary.id) }
+  claim succeeds and every id: Text {
+    if access.is_shown_to(db, user, id) { result.any(it => it.id == id) }
+  }
+
   summaries = access.questions(db, user).map(((id, question)) => Summary {
     id,
     volcano: question.wording.volcano,
@@ -36,6 +41,10 @@ export query list(user: User, db: State) -> List<Summary> {
     submitted: db.seats.all().under(id).values().count(seat => seat.has_submitted),
     awaits_me: access.why_no_bets(db, user, id, question.stage) is none,
   })
+
+  prove every id: Text {
+    if access.is_shown_to(db, user, id) { summaries.any(it => it.id == id) }
+  }
 
   summaries.sorted_by(summary => summary.since).reversed()
 }
@@ -55,6 +64,8 @@ pub data Details {
 }
 
 export query details(user: User, db: State, id: Text) -> Details {
+  claim succeeds == access.is_shown_to(db, user, id)
+
   question = access.question(db, user, id)
   Details {
     id,
@@ -80,6 +91,9 @@ export mutation open(staff: Staff, edit db: State, edit tx: Tx, id: Text, seen: 
 
 // This takes no `Seen`, since an answer that arrives at the last moment is only welcome.
 export mutation close(staff: Staff, edit db: State, edit tx: Tx, id: Text) {
+  claim succeeds == ((old db.questions).row(id)?.stage == :open)
+  claim if succeeds { db.questions.row(id)?.stage == :closed }
+
   question = access.question_to_run(db, staff, id, :close)
   db.questions.put(id, Question { ..question, stage: :closed, since: tx.now })
 }

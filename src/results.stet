@@ -22,6 +22,7 @@ pub data Results { answer_count: Int, outcomes: List<PooledOutcome>, remarks: Li
 // Returns none until the question has closed, and also if nobody submitted.
 export query pooled(user: User, db: State, id: Text) -> Results? {
   spec question = db.questions.row(id)
+  claim succeeds == access.is_shown_to(db, user, id)
   claim if succeeds and result is not none { question?.stage == :closed }
   claim if succeeds and result is none and db.is_valid() and question?.stage == :closed {
     every author_id: Text { not has_submitted(db, id, author_id) }
