@@ -5,6 +5,7 @@ import ./main { play }
 import ./observatory { Observatory, answer, bet_on, new_observatory }
 import ./panels
 import ./people { invited }
+import ./answers
 
 // Three submit, and Di's ready answer isn't submitted. Worked out by hand:
 //
@@ -61,6 +62,26 @@ test "nobody gets results while it's open, and a stranger never does" with scena
 
     lab.close()
     expect joined("mal").send(Server.results.pooled(lab.id)) fails e and e.kind is :not_found
+  })
+}
+
+test "a submitted answer still counts, under her name, after its author is disabled"
+    with scenarios {
+  play(() => {
+    (lab, was_closed) = (with_answers(), each(false, true))
+    if was_closed { lab.close() }
+    lab.fay.send(Server.people.set_disabled(lab.ann_id, true))
+    expect lab.ann.send(Server.answers.mine(lab.id)) fails e and e.kind is :signed_out
+    if not was_closed {
+      expect lab.fay.send(Server.panels.remove(lab.id, lab.ann_id)) fails e
+        and e.message == "ann has submitted, and stays on the panel."
+      lab.close()
+    }
+
+    sent = lab.bo.send(Server.results.pooled(lab.id)) else panic("there are no results")
+    expect sent.answer_count == 3 and sent.outcomes.map(it => it.odds) == [391, 340, 269]
+    expect sent.outcomes[0].opinions.map(it => it.name) == ["bo", "cy", "ann"]
+    expect sent.remarks == [Remark { id: lab.ann_id, name: "ann", text: "Gas is falling." }]
   })
 }
 
