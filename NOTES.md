@@ -28,6 +28,6 @@
 - A scientist can undo her last choices as well as redo a whole outcome. She's told of a contradiction as soon as her ranges can't total 100%, even with bets left.
 - A disagreement is the gap between the two ranges that are furthest apart, in points. Ranges that touch don't disagree.
 - Estimates and odds are rounded to tenths of a percent, and a tenth that's tied goes to the earlier outcome. The page shows 0 as "<0.1%", and 100 as ">99.9%".
-- "Ask again" drafts a new round of a closed question, with the same wording and panel, less anyone who has been disabled. Its chart gives the last round's odds for each outcome that wasn't reworded, to those who may see that round.
+- "Ask again" drafts a new round of a closed question, with the same wording and panel, less anyone who has been disabled. Its chart gives the last round's odds for each outcome whose name and definition are the same, wherever it now comes, to those who may see that round.
 - A submitted answer still counts if its author is later disabled.
 - The app sends no mail about questions. They appear on each panelist's first screen.

@@ -2,6 +2,7 @@
 import calls { Edit, Seen }
 import test_tabs { css }
 import server/scenarios
+import ../share/wording { Outcome, Wording }
 import ./answers { range_labels }
 import ./drafts { unrest }
 import ./main { play }
@@ -50,5 +51,35 @@ test "unchanged outcomes show their last odds, to those who may see them"
     expect veteran.texts(css(".figures > *")) == ["20%", "was 62.1%", "30%", "50%", "was 5.8%"]
     expect newcomer.texts(css(".figures > *")) == ["20%", "30%", "50%"]
     expect veteran.is_visible("Last round") and not newcomer.is_visible("Last round")
+  })
+}
+
+test "the last odds follow their outcomes when a new round reorders them"
+    with scenarios, test_tabs {
+  // The rows' ids depend on how it was done: by dragging Erupts to the top, by typing over each
+  // row, or by removing the other two and adding them again.
+  ids = each([3, 1, 2], [1, 2, 3], [3, 8, 9])
+  play(() => {
+    lab = new_observatory()
+    answer(lab.ann, lab.id, [620, 320, 60])
+    lab.close()
+
+    id = lab.fay.send(Server.drafts.ask_again(lab.id))
+    asked = Wording {
+      ..unrest(),
+      outcomes: [
+        Outcome { id: ids[0], name: "Erupts" },
+        Outcome { id: ids[1], name: "Fades" },
+        Outcome { id: ids[2], name: "Persists" },
+      ],
+    }
+
+    _ = lab.fay.send(Server.drafts.reword(id, Edit.of(unrest(), asked)))
+    lab.fay.send(Server.questions.open(id, Seen.of(asked)))
+    answer(lab.ann, id, [520, 220, 320])
+    lab.fay.send(Server.questions.close(id))
+
+    expect lab.bo.open_tab("/questions/{id}").texts(css(".odds .what strong, .figures > *"))
+      == ["Erupts", "50%", "was 5.8%", "Fades", "20%", "was 62.1%", "Persists", "30%", "was 32.1%"]
   })
 }

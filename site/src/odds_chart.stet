@@ -59,12 +59,15 @@ view OddsRow(row: PooledOutcome, earlier_id: Text?, is_widest: Bool) {
   </li>
 }
 
-// An outcome that has been reworded is a different bet, so it isn't compared.
+// An outcome that has been reworded is a different bet, so it isn't compared. Only its words count,
+// since its id is a form's row, and changes if it's typed in again somewhere else.
 view EarlierOdds(id: Text, outcome: Outcome) {
   live earlier = Server.results.pooled(id)
 
   if @earlier is some(some(pooled)) {
-    same = pooled.outcomes.first_where(it => it.outcome == outcome) else return
+    same = pooled.outcomes.first_where(it => {
+      it.outcome.name == outcome.name and it.outcome.definition == outcome.definition
+    }) else return
     <small class="muted earlier">"was {estimate_label(same.odds)}"</small>
   }
 }
