@@ -1,11 +1,15 @@
+import csv
 import test_tabs { BrowserTab, css, wait }
 import server/scenarios
+import ../share/wording { Wording }
 import ./account { joined, signed_in }
+import ./drafts { unrest }
 import ./main { play }
-import ./observatory { Observatory, answer, bet_on, new_observatory }
+import ./observatory { Observatory, answer, bet_on, new_observatory, open_question }
 import ./panels
 import ./people { invited }
 import ./answers
+import ./questions
 
 // Three submit, and Di's ready answer isn't submitted. Worked out by hand:
 //
@@ -138,9 +142,46 @@ test "the spreadsheet has each scientist's range for each outcome" with scenario
     tab.click("Download CSV")
     file = copy tab.downloads()[0]
     expect file.name == "Etna odds 2027-03-01.csv"
-    lines = file.text().replace(`"`, "").lines()
-    expect lines.size == 10 and lines[1] == "Fades,39.1,bo,20,25,20"
-    expect lines[7] == "Erupts,26.9,ann,5,7,5.8"
+    expect cells(file.text()) == [
+      ["Outcome", "Pooled %", "Scientist", "Low %", "High %", "Best estimate %"],
+      ["Fades", "39.1", "bo", "20", "25", "20"],
+      ["Fades", "39.1", "cy", "30", "35", "35"],
+      ["Fades", "39.1", "ann", "60", "65", "62.1"],
+      ["Persists", "34", "bo", "30", "35", "30"],
+      ["Persists", "34", "ann", "30", "35", "32.1"],
+      ["Persists", "34", "cy", "35", "40", "40"],
+      ["Erupts", "26.9", "ann", "5", "7", "5.8"],
+      ["Erupts", "26.9", "cy", "20", "25", "25"],
+      ["Erupts", "26.9", "bo", "50", "55", "50"],
+    ]
+  })
+}
+
+fn cells(sheet: Str) -> List<List<Text>> {
+  csv.rows(sheet.strip_prefix("\u{feff}") else panic("Excel needs a byte order mark"), ',')
+}
+
+test "in the spreadsheet, an awkward name stays in its cell, and isn't run or converted"
+    with scenarios, test_tabs {
+  (name, cell) = each(
+    (`Ólafsdóttir, "Sigga"`, `Ólafsdóttir, "Sigga"`),
+    ("Two\nlines", "Two\nlines"),
+    (`=HYPERLINK("x","y")`, `'=HYPERLINK("x","y")`),
+    ("@SUM(B2)", "'@SUM(B2)"),
+    ("3-4", "'3-4"),  // Excel would make this a date.
+  )
+  play(() => {
+    admin = signed_in("admin")
+    (ann, ann_id) = invited("ann", shown_as: name)
+    outcomes: List<Outcome> = [Outcome { id: 1, name }, Outcome { id: 2, name: "Erupts" }]
+    id = open_question(admin, Wording { ..unrest(), outcomes }, [ann_id])
+    answer(ann, id, [620, 370])
+    admin.send(Server.questions.close(id))
+
+    tab = admin.open_tab("/questions/{id}")
+    tab.click("Download CSV")
+    expect cells(tab.downloads()[0].text())[1..]
+      == [[cell, "62.5", cell, "60", "65", "62.5"], ["Erupts", "37.5", cell, "35", "40", "37.5"]]
   })
 }
 
