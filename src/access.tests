@@ -12,6 +12,7 @@ import ./people { id_of, invited }
 import ./questions
 import ./results
 import ./drafts
+import ./panels
 
 // This fails if a user can see or change what's another's, or use what's only for staff. It finds
 // each export by itself.
@@ -28,14 +29,31 @@ test "each route keeps users apart" with scenarios {
 test "only facilitators can tell what a scientist's email address is" with scenarios {
   set_time_limit(5m)
   two_worlds.run(play, worlds => {
-    (admin, (bo, _)) = (signed_in("admin"), invited("bo"))
+    (admin, (bo, bo_id)) = (signed_in("admin"), invited("bo"))
     _ = worlds.secretly_either(
       owner: admin,
       outsiders: [bo, anonymous()],
       () => admin.post_call(Server.people.invite("Ann", "ann@example.com", :scientist)),
       () => admin.post_call(Server.people.invite("Ann", "amy@example.com", :scientist)),
     )
+
+    // Bo shares a panel with her, and they're both on a draft's.
+    ann = admin.send(Server.people.list()).first_where(it => it.name == "Ann") else never
+    panel: List<Text> = [copy ann.id, bo_id]
+    answer(bo, open_question(admin, drafts.unrest(), panel), [320, 370, 220])
+    draft_id = admin.send(Server.drafts.add(drafts.unrest()))
+    admin.send(Server.panels.add(draft_id, panel))
+    try_to_run_draft(bo, draft_id, refusal: :forbidden)
+    try_to_run_draft(anonymous(), draft_id, refusal: :signed_out)
   })
+}
+
+fn try_to_run_draft(outsider: TestClient, id: Str, refusal: calls.CallErrorKind) {
+  asked = drafts.unrest()
+  change = calls.Edit.of(asked, Wording { ..asked, title: "By May?" })
+  expect outsider.send(Server.questions.open(id, Seen.of(asked))) fails e and e.kind == refusal
+  expect outsider.send(Server.drafts.reword(id, change)) fails e and e.kind == refusal
+  expect outsider.send(Server.drafts.delete(id, Seen.of(asked))) fails e and e.kind == refusal
 }
 
 test "nobody can tell what a colleague has submitted while the question is open" with scenarios {
@@ -113,7 +131,8 @@ fn set_up_users(name: Str) -> Customer {
   }
 }
 
-// Gives a scientist a closed question that she answered, and an open one that she has begun.
+// Gives a scientist a closed question that she answered, an open one that she has begun, and a
+// place on a draft that's ready to open.
 fn take_part(name: Str, scientist: TestClient, admin: TestClient, panel: List<Text>) {
   asked = Wording {
     volcano: "Mount {name}",
