@@ -18,7 +18,7 @@ import ./panels
 // each export by itself.
 test "each route keeps users apart" with scenarios {
   set_time_limit(5m)
-  access_test.run(play, set_up_users, [
+  access_test.run(play_with_questions, set_up_users, [
     :shared("/_calls/account/join"),
     :shared("/_calls/reset/*"),
   ])
@@ -114,14 +114,31 @@ const only_for_admins = """
   /_calls/people/set_disabled
   """
 
+// A draft only opens once, so the test has the others try that just before the set-up does, which
+// has to be its last step. So the questions that the set-up answers are opened here, before it.
+fn play_with_questions(scene: fn()) {
+  play(() => {
+    admin = signed_in("admin")
+    for name in access_test.names {
+      _ = joined(name)
+      for _ in 0..2 {
+        _ = open_question(admin, asked_of(name), [id_of(admin, name)])
+      }
+    }
+
+    scene()
+  })
+}
+
 // This is called for each of two users, on one server. If the test can't make an export work, it
 // prints a line to add here, and a release waits for that.
 fn set_up_users(name: Str) -> Customer {
-  (user, signed_out, admin) = (joined(name), joined("old-{name}"), signed_in("admin"))
+  (user, signed_out, admin) = (signed_in(name), joined("old-{name}"), signed_in("admin"))
   expect signed_out.post("/_calls/sign_out", "").status() == 204
   ((clerk, _), (leaver, leaver_id)) =
     (invited("clerk-{name}", :facilitator), invited("left-{name}", :facilitator))
-  take_part(name, user, admin, panel: [id_of(admin, name), copy leaver_id])
+  take_part(name, user, admin, leaver_id)
+  _ = open_question(admin, asked_of(name), [id_of(admin, name), copy leaver_id])
   Customer {
     people: [user],
     staff: [copy admin, copy clerk],  // They may see every user's data.
@@ -131,10 +148,8 @@ fn set_up_users(name: Str) -> Customer {
   }
 }
 
-// Gives a scientist a closed question that she answered, an open one that she has begun, and a
-// place on a draft that's ready to open.
-fn take_part(name: Str, scientist: TestClient, admin: TestClient, panel: List<Text>) {
-  asked = Wording {
+fn asked_of(name: Str) -> Wording {
+  Wording {
     volcano: "Mount {name}",
     title: "What next for {name}?",
     briefing: "For {name} only",
@@ -143,13 +158,19 @@ fn take_part(name: Str, scientist: TestClient, admin: TestClient, panel: List<Te
       Outcome { id: 2, name: "{name} erupts" },
     ],
   }
+}
 
-  closed_id = open_question(admin, asked, panel)
+// She answers one of her two questions, which is then closed, and begins the other.
+fn take_part(name: Str, scientist: TestClient, admin: TestClient, colleague_id: Text) {
+  hers = scientist.send(Server.questions.list()).filter(it => it.title.contains(name))
+  [id, closed_id] = hers.map(it => it.id) else panic("she was asked two questions")
+  for shared_id in [id, closed_id] { admin.send(Server.panels.add(shared_id, [colleague_id])) }
+
   answer(scientist, closed_id, [620, 370], reasoning: "So thinks {name}")
   admin.send(Server.questions.close(closed_id))
   expect scientist.send(Server.results.pooled(closed_id)) is not none
 
-  (id, upper_half) = (open_question(admin, asked, panel), Range { low: 500, high: 1_000 })
+  upper_half = Range { low: 500, high: 1_000 }
   scientist.send(Server.answers.choose(id, 0, Seen.of(full_range), :outcome))
   scientist.send(Server.answers.undo(id, 0, Seen.of(upper_half)))
   scientist.send(Server.answers.redo(id, 0, Seen.of(full_range)))
