@@ -1,7 +1,9 @@
 // Several people acting at once, and a server that fails under them.
+import calls { ExportCall, Seen }
 import tasks
 import test_tabs { wait }
-import server/scenarios { kill, start }
+import server/scenarios { TestClient, kill, start }
+import ../share/chances { Range, full_range }
 import ./account { signed_in }
 import ./answers { range_labels }
 import ./main { play }
@@ -10,42 +12,104 @@ import ./panels
 import ./questions
 import ./results
 
+// Sends the calls side by side, and returns why each was refused, or none if it was accepted. A
+// simulation only tries a few orders of a whole scene. So this runs one for each way of staggering
+// the calls: together, overlapping, or with one over before another starts.
+fn race(racers: [(TestClient, ExportCall<()>)]) -> List<Text?> {
+  delays = racers.map(_ => each(0ms, 2ms, 50ms))
+  simulate(only: [], () => tasks.map_index(racers.size, i => {
+    scenarios.wait(delays[i])
+    refusal(racers[i].0, racers[i].1)
+  }))
+}
+
+fn refusal(sender: TestClient, call: ExportCall<()>) -> Text? {
+  sender.send(call) catch e { return e.message }
+  none
+}
+
 test "when submissions race a close, just those that were accepted are pooled" with scenarios {
   play(() => {
     lab = new_observatory()
     bet_on(lab.ann, lab.id, [620, 320, 60])
     bet_on(lab.bo, lab.id, [220, 320, 520])
-    racers = [
+    refusals = race([
       (copy lab.ann, submission(lab.ann, lab.id)),
       (copy lab.fay, Server.questions.close(lab.id)),
       (copy lab.bo, submission(lab.bo, lab.id)),
-    ]
-
-    accepted = simulate(only: [], () => {
-      tasks.map_index(racers.size, i => racers[i].0.post_call(racers[i].1).status() == 200)
-    })
+    ])
 
     pooled = lab.fay.send(Server.results.pooled(lab.id))
     names = pooled?.outcomes[0].opinions.map(it => it.name) else []
-    expect accepted == [names.has("ann"), true, names.has("bo")]
+    expect refusals.map(it => it is none) == [names.has("ann"), true, names.has("bo")]
+    expect refusals.all(
+      it => it is none or it == "This question has closed, so no answer can change."
+    )
+    expect pooled?.outcomes[2].odds == odds_of_eruption(names.has("ann"), names.has("bo"))
   })
+}
+
+table odds_of_eruption(counts_ann: Bool, counts_bo: Bool) -> Int? {
+  true  | true  => 279
+  true  | false => 58
+  false | true  => 500
+  false | false => none
 }
 
 test "when a submission races her removal, exactly one of them happens" with scenarios {
   play(() => {
     lab = new_observatory()
     bet_on(lab.ann, lab.id, [620, 320, 60])
-    racers = [
+    refusals = race([
       (copy lab.ann, submission(lab.ann, lab.id)),
       (copy lab.fay, Server.panels.remove(lab.id, lab.ann_id)),
-    ]
+    ])
 
-    accepted = simulate(only: [], () => {
-      tasks.map_index(racers.size, i => racers[i].0.post_call(racers[i].1).status() == 200)
-    })
+    if lab.fay.send(Server.questions.details(lab.id)).panel.any(it => it.name == "ann") {
+      expect refusals == [none, "ann has submitted, and stays on the panel."]
+    } else {
+      expect refusals == ["There's no such question, or you aren't on its panel.", none]
+    }
+  })
+}
 
-    is_seated = lab.fay.send(Server.questions.details(lab.id)).panel.any(it => it.name == "ann")
-    expect accepted == [is_seated, not is_seated]
+test "when a submission races a redo in her other window, exactly one of them happens"
+    with scenarios {
+  play(() => {
+    lab = new_observatory()
+    bet_on(lab.ann, lab.id, [620, 320, 60])
+    refusals = race([
+      (copy lab.ann, submission(lab.ann, lab.id)),
+      (copy lab.ann, Server.answers.redo(lab.id, 0, Seen.of(Range { low: 600, high: 650 }))),
+    ])
+
+    lab.close()
+    if lab.fay.send(Server.results.pooled(lab.id)) is some(pooled) {
+      expect refusals == [none, "You've submitted your answer, so it can't change."]
+      expect pooled.outcomes.map(it => it.odds) == [621, 321, 58]
+    } else {
+      expect refusals == ["You've changed your bets in another window. Please look again.", none]
+      expect range_labels(lab.ann, lab.id) == ["0–100%", "30–35%", "5–7%"]
+    }
+  })
+}
+
+test "when her choices race, a bet is answered once, and another outcome's isn't lost"
+    with scenarios {
+  play(() => {
+    lab = new_observatory()
+    refusals = race([
+      (copy lab.ann, Server.answers.choose(lab.id, 0, Seen.of(full_range), :outcome)),
+      (copy lab.ann, Server.answers.choose(lab.id, 0, Seen.of(full_range), :lottery)),
+      (copy lab.ann, Server.answers.choose(lab.id, 1, Seen.of(full_range), :lottery)),
+    ])
+
+    (accepted, ranges) = (refusals.map(it => it is none), range_labels(lab.ann, lab.id))
+    if accepted[0] {
+      expect accepted == [true, false, true] and ranges == ["50–100%", "0–50%", "0–100%"]
+    } else {
+      expect accepted == [false, true, true] and ranges == ["0–50%", "0–50%", "0–100%"]
+    }
   })
 }
 
