@@ -5,10 +5,11 @@
 - **May she take a submission back while the question is open?** The brief only lets her redo an outcome "before submitting", so for now a submission is final.
 - **Are answers named once the question closes?** For now they are, so that the panel can talk its disagreements through. She's told so before she submits.
 - **How do ranges become one average?** For now, every scientist counts equally. Her best estimates lie the same fraction of the way along each of her ranges, at the point where they total 100%.
+- **Is a new round still the same question if its title or volcano is changed?** For now it is. So if "the next 30 days" becomes "the next year", outcomes with the same words still show the last round's odds.
 
 ## Rules that must always hold
 1. Every choice narrows the scientist's range for that outcome, and leaves her other ranges alone.
-2. Nobody submits until her ranges allow the outcomes to total exactly 100%. The ends of a range count.
+2. Nobody submits until her bets are finished, and her ranges allow the outcomes to total exactly 100%. The ends of a range count.
 3. Nobody sees a colleague's answers or the pooled odds before the question closes, not even a facilitator or an admin.
 4. No answer changes once it's submitted, or once its question has closed.
 5. Only the scientist herself makes, changes or submits her answer, and only while she's on the panel.
@@ -16,7 +17,8 @@
 7. A question's wording doesn't change once it's open. A closed question is never reopened or deleted, and keeps its panel.
 8. Only facilitators pose, open and close questions, and choose their panels.
 9. A submitted answer can't be dropped by taking its author off the panel.
-10. The pooled odds total exactly 100%.
+10. The pooled odds count each submitted answer exactly once, and total exactly 100%.
+11. A question's author and its last round never change, and its dates are when it was really opened and closed.
 
 ## Other rules
 - A **scientist** sees the open and closed questions whose panel she's on, who else is on it, and who has submitted. Anyone who joins is a scientist, and sees nothing until she's put on a panel.

@@ -9,30 +9,46 @@ A facilitator drafts a question, picks its panel and opens it. For each outcome,
 Open http://127.0.0.1:8081, sign in, and invite some scientists under People. With no mail settings, their links are printed in the terminal. An admin can do all that a facilitator can, and can demote or disable any other admin. `stet prove` checks the proofs, and `stet test --scripts` runs the tests, which need Node 22.15 or later, Chromium and Python 3.
 
 ## What's proved
-These take Stet's own store and sign-in on trust, and are about calls that don't panic.
+These take Stet's own store and sign-in on trust, and are about calls that don't panic. They stop at what the server's functions save and return, so none covers what the page makes of that.
 
 Of every mutation (src/state.stet):
-- Only a panelist herself changes or submits her answer. It never changes after she submits it, or after the question closes.
-- An answer is only submitted if it has a range for each outcome, and those can total 100%.
+- Only a panelist herself changes or submits her answer. It never changes after she submits it, or after the question closes, and a submitted answer is never lost.
+- An answer is only submitted if it has a range for each outcome, none of them has a bet left, and they can total 100%.
 - Only facilitators change a question or its panel. An open question's wording never changes, and nothing about a closed one does. Nobody who has submitted is taken off the panel.
+- A question's author is whoever posed it, and its last round, if it has one, is a closed question. Neither ever changes. Its opening and closing dates are when those happened.
 
-Of the four queries about questions (src/secrecy.stet):
-- A colleague's answer makes no difference to what you're sent, unless she submitted it and its question has closed. That goes for facilitators and admins too. Whoever runs the server can still read its files.
+Of a scientist's bets (src/answers.stet):
+- Every choice saves a narrower range, on the side that she chose. Her other ranges and everyone else's answers stay as they were.
+- Redo puts one range back to 0–100%, and Undo changes only one range. Which range Undo goes back to is only tested. Submitting saves the ranges that she saw, and the reasoning that she sent.
+- While she may answer, each of those is accepted if what she saw is up to date. A choice also needs a bet to be left, and a submission needs finished ranges that can total 100%.
 
-Of the functions that do the arithmetic (share/bets.stet, share/coherence.stet and src/pooling.stet):
-- Every choice narrows the range, on the side that was chosen.
-- Ranges that allow a total of 100% are never called a contradiction.
-- A scientist's best estimates lie within her ranges, and total exactly 100%.
-- The pooled odds total exactly 100%, and each is within a tenth of a point of the best estimates' average.
+Of the four queries about questions (src/secrecy.stet, and the claims on each):
+- A facilitator is shown every question. A scientist is shown just the open and closed ones whose panel she's on.
+- What a colleague's answer says makes no difference to what you're sent, or to a refusal, unless she submitted it and its question has closed. That goes for facilitators and admins too. Whoever runs the server can still read its files.
+
+Of the results (src/results.stet and src/pooling.stet):
+- A facilitator can always close an open question. It has results once it has closed, if anyone submitted, and never before.
+- Each submitted answer is counted exactly once, under its author's name, and nothing else is. Any reasoning that's quoted is what that scientist submitted.
+- A scientist's best estimates lie within her ranges, and total exactly 100%. They're the same fraction of the way along each range, to within a tenth of a point.
+- The odds total exactly 100%, and each is within a tenth of a point of the best estimates' average. None is below everyone's range, or above everyone's.
 - An outcome's gap is the widest between any two of its ranges.
 
+Of the functions that explain a contradiction (share/coherence.stet):
+- Ranges are called a contradiction exactly when they can't total 100%. The total that's given is the sum of their low ends if it's too high, and of their high ends if it's too low.
+- The room for an outcome is what her other ranges leave for it. Redoing just that outcome ends the contradiction if its new range reaches that room, and otherwise it doesn't.
+
+## What's only checked as it runs
+- That every seat on a panel belongs to a question. A change that broke this wouldn't be saved.
+- Rows that an earlier release saved. The server won't start if a seat has no question, or a submission has no answer. The other rules are only about new changes.
+- That only a facilitator sets someone else's name.
+
 ## What's only tested
-- That the server accepts what it should, hands those functions the right answers, and saves or sends what they return.
-- That each outcome takes five bets, that all have to be made before submitting, and that Undo and Redo work.
-- Where in her ranges a scientist's best estimates lie.
-- That the other routes leak no answer, and that a scientist sees only her own panels' questions.
-- Races, stale screens, lost replies, crashes and restarts.
-- Everything on the page, including its charts, the order of the disagreements and the spreadsheet.
+- That no call panics, and that the server accepts a facilitator's other changes and saves what was asked. src/model.tests compares it with a plain model, on generated histories.
+- Which lotteries are offered, that each outcome takes five bets, and that Undo takes back the last.
+- The counts of who has submitted, that nobody's reasoning is left out, and where a tied tenth goes.
+- That the other routes leak no answer, and that only facilitators can tell someone's email address.
+- Accounts, races, stale screens, lost replies, crashes and restarts. A race is tried with its calls sent in every order and together, but in only a sample of the server's own orders.
+- Everything on the page, including the words of a contradiction, the charts, the last round's odds, the order of the disagreements and the spreadsheet.
 
 ## Reading the code
 Start with src/state.stet, which has the data and its rules, and src/access.stet, which says who may see and do what. share/ has what both sides need, and the page starts in site/src/app.stet. NOTES.md has the rules in plain words, and the open questions.

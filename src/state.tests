@@ -1,5 +1,6 @@
 // These tests break each rule in `State.rules` on purpose. The mutations never do, so nothing else
-// would notice if a rule were weakened or removed.
+// would notice if a rule were weakened or removed. The invariant that a submission has an answer
+// can't be broken alone, but the proof of `is_valid` fails without it.
 import ../share/wording { Outcome, Title }
 
 fn question_at(stage: Stage, title: Title = "What next?") -> Question {
