@@ -6,6 +6,8 @@ import ./main { play }
 import ./observatory { bet_on, new_observatory }
 import ./questions
 
+const reasoning_box = "Your reasoning (optional)"
+
 test "she's shown a contradiction, redoes an outcome, and can then submit"
     with scenarios, test_tabs {
   play(() => {
@@ -31,7 +33,7 @@ test "she's shown a contradiction, redoes an outcome, and can then submit"
     expect tab.count(css(".contradiction")) == 0 and tab.count(css(".room")) == 0
     expect tab.count(css(".gauge.fits")) == 1
 
-    tab.type("Your reasoning (optional)", "Gas is falling.")
+    tab.type(reasoning_box, "Gas is falling.")
     tab.click("Submit your answer")
     tab.click("Submit it")
     expect tab.is_visible("Gas is falling.") and not tab.is_visible("Redo Fades")
@@ -80,5 +82,18 @@ test "ranges that changed in another tab aren't submitted unseen" with scenarios
     laptop.click("Submit it")
     expect laptop.screen().contains("changed")
     expect not lab.fay.send(Server.questions.details(lab.id)).panel.any(it => it.has_submitted)
+  })
+}
+
+test "her reasoning is still there after she redoes an outcome" with scenarios, test_tabs {
+  play(() => {
+    lab = new_observatory()
+    bet_on(lab.ann, lab.id, [620, 470, 120])
+    tab = lab.ann.open_tab("/questions/{lab.id}")
+    tab.type(reasoning_box, "Gas is falling.")
+    tab.click("Redo Persists")
+    click_choices(tab, "loloo")
+    tab.click("Review your answer")
+    expect tab.value(reasoning_box) == "Gas is falling."
   })
 }
