@@ -6,7 +6,7 @@ import ./main { play }
 import ./observatory { bet_on, new_observatory }
 import ./questions
 
-const reasoning_box = "Your reasoning (optional)"
+pub const reasoning_box = "Your reasoning (optional)"
 
 test "she's shown a contradiction, redoes an outcome, and can then submit"
     with scenarios, test_tabs {

@@ -1,0 +1,87 @@
+// What someone has typed and not yet saved stays in its form, wherever they go meanwhile.
+import test_tabs { BrowserTab, css, wait }
+import server/scenarios
+import ./account { signed_in }
+import ./answers
+import ./betting { click_choices }
+import ./drafts { unrest }
+import ./main { play }
+import ./observatory { Observatory, bet_on, new_observatory }
+import ./panels
+import ./submitting { reasoning_box }
+
+type Detour = redo | reload | read_the_guide | think_again | lose_her_seat
+type Detours = List<Detour> where it.size <= 4
+
+fn take_detour(lab: Observatory, tab: BrowserTab, detour: Detour) {
+  match detour {
+    :redo => {
+      tab.click("Redo Persists")
+      click_choices(tab, "loloo")
+      tab.click("Review your answer")
+    }
+    :reload => tab.reload()
+    :read_the_guide => {
+      tab.click("How it works")
+      tab.back()
+    }
+    :think_again => {
+      tab.click("Submit your answer")
+      tab.click("Cancel")
+    }
+    :lose_her_seat => {
+      lab.fay.send(Server.panels.remove(lab.id, lab.ann_id))
+      wait(5s)
+      lab.fay.send(Server.panels.add(lab.id, [lab.ann_id]))
+      tab.reload()
+    }
+  }
+}
+
+test "she submits all the reasoning that she typed, whatever she did in between" (detours: Detours)
+    with scenarios, test_tabs {
+  play(() => {
+    lab = new_observatory()
+    bet_on(lab.ann, lab.id, [620, 270, 120])
+    tab = lab.ann.open_tab("/questions/{lab.id}")
+    var typed = ""
+    for detour in detours {
+      typed.add("Gas is falling.")
+      tab.type(reasoning_box, typed)
+      take_detour(lab, tab, detour)
+      expect tab.value(reasoning_box) == typed
+    }
+
+    tab.click("Submit your answer")
+    tab.click("Submit it")
+    expect lab.ann.send(Server.answers.mine(lab.id)).reasoning == typed
+  })
+}
+
+test "a question's unsaved wording keeps its added outcomes" with scenarios, test_tabs {
+  (is_new, is_reloaded) = (each(true, false), each(true, false))
+  play(() => {
+    tab = with_unsaved_wording(is_new)
+    if is_reloaded {
+      tab.reload()
+    } else {
+      tab.click("People")
+      tab.back()
+    }
+
+    expect tab.value("Volcano") == "Hekla"
+    tab.click("Save draft")
+    expect tab.texts(css(".outcomes strong")) == ["Fades", "Persists", "Steam", "Lava"]
+  })
+}
+
+fn with_unsaved_wording(is_new: Bool) -> BrowserTab {
+  admin = signed_in("admin")
+  id = admin.send(Server.drafts.add(unrest()))
+  tab = admin.open_tab(if is_new { "/questions/new" } else { "/questions/{id}/edit" })
+  tab.type("Volcano", "Hekla")
+  tab.type("Question", "By May?")
+  tab.click("Add an outcome")
+  for i, name in ["Fades", "Persists", "Steam", "Lava"] { tab.type("Outcome {i + 1}", name) }
+  tab
+}
