@@ -28,6 +28,7 @@
 - A panel can change while its question is open. Someone who is taken off and put back still has her bets.
 - A question has no deadline, and stays open until a facilitator closes it. That can happen before everyone has submitted, and closing it before anyone has is how to call it off.
 - A scientist can undo her last choices as well as redo a whole outcome. She's told of a contradiction as soon as her ranges can't total 100%, even with bets left.
+- Reasoning or wording that hasn't been saved is kept on the device, and comes back with its form. Signing out erases it, since a computer may be shared.
 - A disagreement is the gap between the two ranges that are furthest apart, in points. Ranges that touch don't disagree.
 - Estimates and odds are rounded to tenths of a percent, and a tenth that's tied goes to the earlier outcome. The page shows 0 as "<0.1%", and 100 as ">99.9%".
 - "Ask again" drafts a new round of a closed question, with the same wording and panel, less anyone who has been disabled. Its chart gives the last round's odds for each outcome whose name and definition are the same, wherever it now comes, to those who may see that round.

@@ -1,7 +1,7 @@
 // What someone has typed and not yet saved stays in its form, wherever they go meanwhile.
-import test_tabs { BrowserTab, css, wait }
+import test_tabs { BrowserTab, css, open_tab, wait }
 import server/scenarios
-import ./account { signed_in }
+import ./account { sign_in_by_form, signed_in }
 import ./answers
 import ./betting { click_choices }
 import ./drafts { unrest }
@@ -84,4 +84,55 @@ fn with_unsaved_wording(is_new: Bool) -> BrowserTab {
   tab.click("Add an outcome")
   for i, name in ["Fades", "Persists", "Steam", "Lava"] { tab.type("Outcome {i + 1}", name) }
   tab
+}
+
+test "wording that was saved or canceled isn't offered again" with scenarios, test_tabs {
+  (is_new, button) = (each(true, false), each("Save draft", "Cancel"))
+  play(() => {
+    tab = with_unsaved_wording(is_new)
+    address = tab.address()
+    tab.click(button)
+    tab.visit(address)
+    saved = if is_new { "" } else if button == "Cancel" { "Etna" } else { "Hekla" }
+    expect tab.value("Volcano") == saved and not is_on_device(tab, "Hekla")
+  })
+}
+
+fn is_on_device(tab: BrowserTab, text: Str) -> Bool {
+  test_tabs.TabStorageArea.all.any(area => {
+    tab.stored_keys(area).any(key => tab.stored(area, key)?.contains(text) == true)
+  })
+}
+
+test "her reasoning leaves the device when she submits it or signs out" with scenarios, test_tabs {
+  buttons: List<Str> = each(["Sign out"], ["Submit your answer", "Submit it"])
+  play(() => {
+    (lab, tab) = (new_observatory(), open_tab("/"))
+    bet_on(lab.ann, lab.id, [620, 320, 60])
+    sign_in_by_form(tab, "ann", "a-password")
+    tab.visit("/questions/{lab.id}")
+    tab.type(reasoning_box, "Gas is falling.")
+    wait(5s)
+    expect is_on_device(tab, "Gas is falling.")
+    tab.set_allowed(:dialogs, true)
+    for button in buttons { tab.click(button) }
+    expect not is_on_device(tab, "Gas is falling.")
+  })
+}
+
+test "she can still read her reasoning if its form goes as she types" with scenarios, test_tabs {
+  play(() => {
+    lab = new_observatory()
+    bet_on(lab.ann, lab.id, [620, 320, 60])
+    tab = lab.ann.open_tab("/questions/{lab.id}")
+    tab.type(reasoning_box, "Gas is falling.")
+    if each(true, false) {
+      lab.close()
+    } else {
+      lab.fay.send(Server.panels.remove(lab.id, lab.ann_id))
+    }
+
+    wait(5s)
+    expect tab.count(css("form")) == 0 and tab.screen().contains("Gas is falling.")
+  })
 }

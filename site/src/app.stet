@@ -2,7 +2,7 @@
 // import that file here.
 import calls { CallError }
 import site
-import ./layout { Layout }
+import ./layout { Layout, LeftoverTyping }
 import ./account_screen
 import ./bet_screen
 import ./draft_screens
@@ -13,8 +13,8 @@ import ./question_screen
 import ./reset_screens
 import ./welcome { Welcome }
 
-// The page's settings, which an ordinary app leaves as they are.
-const config = site.Config {}
+// A scientist's unsubmitted reasoning is private, and an observatory's computers may be shared.
+const config = site.Config { erase_unsent_at_sign_out: true }
 
 // This takes a screen's place if there's no such address, or if a query that the screen awaits is
 // refused.
@@ -26,6 +26,7 @@ view ErrorPage(error: CallError) at else in Layout {
     <main class="flow narrow">
       <h1>{error.message}</h1>
       <a href="/">"Go to your questions"</a>
+      <LeftoverTyping/>
     </main>
   }
 }

@@ -1,4 +1,5 @@
 // The screens on which a facilitator words a question.
+import drafts as unsaved
 import editing { Draft }
 import icons { Icon }
 import router
@@ -32,9 +33,18 @@ view NewQuestionScreen() at "/questions/new" in Shell {
     }
   >
     <WordingFields draft={edit @draft}/>
+    <unsaved.Autosave name="wording"/>
     <footer>
       <button class="primary">"Save draft"</button>
-      <button type="button" on.click={router.push("/")}>"Cancel"</button>
+      <button
+        type="button"
+        on.click={
+          form.reset()
+          router.push("/")
+        }
+      >
+        "Cancel"
+      </button>
     </footer>
   </form>
 }
@@ -60,9 +70,18 @@ view RewordScreen(id: Text) at "/questions/{id}/edit" in Shell {
     }
   >
     <WordingFields draft={edit @draft}/>
+    <unsaved.Autosave name="wording"/>
     <footer>
       <button class="primary">"Save draft"</button>
-      <button type="button" on.click={router.push("/questions/{id}")}>"Cancel"</button>
+      <button
+        type="button"
+        on.click={
+          form.reset()
+          router.push("/questions/{id}")
+        }
+      >
+        "Cancel"
+      </button>
     </footer>
   </form>
 }

@@ -1,5 +1,6 @@
 // What the screens share.
 import avatar { Avatar }
+import drafts { UnsavedDrafts }
 import icons { Icon }
 import router
 import widgets/dialog
@@ -58,9 +59,12 @@ pub view Shell(children: view()) in Layout {
         <button class="ghost" on.click={Server.sign_out("/")}>"Sign out"</button>
       </div>
     </header>
-    <main class="flow">children()</main>
+    <main class="flow">children() <LeftoverTyping/></main>
   </div>
 }
+
+// What was typed in a form that has since gone. It's private, so it isn't printed with the results.
+pub view LeftoverTyping() { <div class="unprinted"><UnsavedDrafts/></div> }
 
 // Goes around a form that needs no account.
 pub view NarrowPage(children: view()) in Layout { <main class="flow narrow">children()</main> }

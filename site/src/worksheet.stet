@@ -1,5 +1,7 @@
 // A scientist's own answer to a question: her ranges, how they add up, and submitting them.
 import calls
+import drafts { Autosave }
+import editing { Draft }
 import icons { Icon }
 import router
 import widgets/dialog
@@ -93,24 +95,26 @@ view BetButton(question: Details, ranges: [Range], position: Size) {
 view SubmitForm(id: Text, ranges: List<Range>) {
   live decision = calls.deciding_on(ranges)
   live objection = coherence.verdict(ranges).objection()
+  var reasoning = Draft<Reasoning>.blank()
 
-  action submit(reasoning: Reasoning) {
-    skip if running
-
-    detail = "You can't change it afterward. Once the question closes, the panel and the facilitators will see it under your name."
-    if await dialog.confirm("Submit your answer?", detail, accept: "Submit it") {
-      await Server.answers.submit(id, @decision.seen, reasoning)
+  <form
+    edits={edit @reasoning}
+    key={id}
+    on.submit={
+      detail = "You can't change it afterward. Once the question closes, the panel and the facilitators will see it under your name."
+      if await dialog.confirm("Submit your answer?", detail, accept: "Submit it") {
+        await Server.answers.submit(id, @decision.seen, form)
+      }
     }
-  }
-
-  <form on.submit={submit(form)}>
+  >
     <label>
       "Your reasoning (optional)"
       <textarea
-        name="reasoning"
+        value={edit @reasoning}
         placeholder="Which signals or past eruptions weighed most with you?"
       ></textarea>
     </label>
+    <Autosave name="reasoning"/>
     <div class="row">
       <button class.primary={@objection is none} disabled={@objection is not none}>
         "Submit your answer"
