@@ -27,7 +27,8 @@ Of the four queries about questions (src/secrecy.stet, and the claims on each):
 - What a colleague's answer says makes no difference to what you're sent, or to a refusal, unless she submitted it and its question has closed. That goes for facilitators and admins too. Whoever runs the server can still read its files.
 
 Of the results (src/results.stet and src/pooling.stet):
-- A facilitator can always close an open question. It has results once it has closed, if anyone submitted, and never before.
+- A facilitator can close an open question exactly when her warning still holds: that nobody has submitted, or that only those it named will be left out. That the page shows her the warning that it sends is only tested.
+- A question has results once it has closed, if anyone submitted, and never before.
 - Each submitted answer is counted exactly once, under its author's name, and nothing else is. Any reasoning that's quoted is what that scientist submitted.
 - A scientist's best estimates lie within her ranges, and total exactly 100%. They're the same fraction of the way along each range, to within a tenth of a point.
 - The odds total exactly 100%, and each is within a tenth of a point of the best estimates' average. None is below everyone's range, or above everyone's.

@@ -9,7 +9,7 @@ import ./answers { Reasoning }
 import ./main { play }
 import ./observatory { answer, bet_on, new_observatory, open_question, submission }
 import ./people { id_of, invited }
-import ./questions
+import ./questions { Warning }
 import ./results
 import ./drafts
 import ./panels
@@ -167,7 +167,10 @@ fn take_part(name: Str, scientist: TestClient, admin: TestClient, colleague_id: 
   for shared_id in [id, closed_id] { admin.send(Server.panels.add(shared_id, [colleague_id])) }
 
   answer(scientist, closed_id, [620, 370], reasoning: "So thinks {name}")
-  admin.send(Server.questions.close(closed_id))
+
+  // This names the whole panel, so that the test can close her other question with the same call.
+  warning = Warning { has_odds: true, left_out: [id_of(admin, name), colleague_id] }
+  admin.send(Server.questions.close(closed_id, warning))
   expect scientist.send(Server.results.pooled(closed_id)) is not none
 
   upper_half = Range { low: 500, high: 1_000 }

@@ -5,7 +5,7 @@ import server/scenarios { TestClient, kill, start }
 import ./answers
 import ./drafts { unrest }
 import ./main { play }
-import ./observatory { Observatory, bet_on, new_observatory }
+import ./observatory { Observatory, bet_on, closing, new_observatory }
 import ./panels
 import ./people { id_of }
 import ./questions { Stage }
@@ -104,7 +104,7 @@ fn attempt(edit lab: Observatory, action: Action) -> Bool {
     :add(who) => is_accepted(lab.fay, Server.panels.add(lab.id, [id_of(lab.fay, who.name)]))
     :remove(who) => is_accepted(lab.fay, Server.panels.remove(lab.id, id_of(lab.fay, who.name)))
     :open => is_accepted(lab.fay, Server.questions.open(lab.id, Seen.of(unrest())))
-    :close => is_accepted(lab.fay, Server.questions.close(lab.id))
+    :close => is_accepted(lab.fay, closing(lab.fay, lab.id))
     :ask_again => {
       lab.id = lab.fay.send(Server.drafts.ask_again(lab.id)) catch _ { return false }
       true

@@ -7,7 +7,7 @@ import ./answers { Reasoning }
 import ./drafts { unrest }
 import ./panels
 import ./people { invited }
-import ./questions
+import ./questions { Warning }
 
 // Fay is a facilitator. Ann and Bo are the panel of an open question, whose id is `id`.
 pub data Observatory {
@@ -33,7 +33,17 @@ pub fn open_question(facilitator: TestClient, asked: Wording, panel: List<Text>)
   id
 }
 
-pub fn Observatory.close(self) { @fay.send(Server.questions.close(@id)) }
+pub fn Observatory.close(self) { close_question(@fay, @id) }
+
+pub fn close_question(facilitator: TestClient, id: Str) {
+  facilitator.send(closing(facilitator, id))
+}
+
+// The call that closes a question, leaving out whoever hasn't submitted by now.
+pub fn closing(facilitator: TestClient, id: Str) -> calls.ExportCall<()> {
+  waiting = facilitator.send(Server.questions.details(id)).panel.filter(it => not it.has_submitted)
+  Server.questions.close(id, Warning { has_odds: true, left_out: waiting.map(it => it.id) })
+}
 
 // Makes all the bets that are left, as someone would who believes these chances.
 pub fn bet_on(scientist: TestClient, id: Str, beliefs: [Int]) {

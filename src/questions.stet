@@ -89,11 +89,39 @@ export mutation open(staff: Staff, edit db: State, edit tx: Tx, id: Text, seen: 
   db.questions.put(id, Question { ..draft, stage: :open, since: tx.now, opened_at: tx.now })
 }
 
-// This takes no `Seen`, since an answer that arrives at the last moment is only welcome.
-export mutation close(staff: Staff, edit db: State, edit tx: Tx, id: Text) {
-  claim succeeds == ((old db.questions).row(id)?.stage == :open)
+// What a facilitator was told that closing would do. With no odds, she's calling the question off.
+// `left_out` has the ids of those who hadn't submitted.
+pub data Warning { has_odds: Bool, left_out: List<Text> }
+
+// This takes no `Seen` of the panel, since one more answer at the last moment needn't stop her.
+export mutation close(staff: Staff, edit db: State, edit tx: Tx, id: Text, warning: Warning) {
+  claim succeeds == ((old db.questions).row(id)?.stage == :open and is_fair(old db, id, warning))
   claim if succeeds { db.questions.row(id)?.stage == :closed }
 
   question = access.question_to_run(db, staff, id, :close)
+  for person_id in access.panel_ids(db.seats, id) {
+    has_submitted = db.seats.get((id, person_id))?.has_submitted == true
+    if has_submitted and not warning.has_odds {
+      fail calls.invalid("Someone has just submitted, so there would be odds. Please look again.")
+    }
+
+    if not has_submitted and warning.has_odds and not warning.left_out.has(person_id) {
+      fail calls.invalid("Someone has just been added to the panel. Please look again.")
+    }
+  }
+
   db.questions.put(id, Question { ..question, stage: :closed, since: tx.now })
+}
+
+// Calling a question off reveals nobody's answer, and pooling it shuts nobody out unannounced.
+spec fn is_fair(db: State, id: Text, warning: Warning) -> Bool {
+  every person_id: Text {
+    if db.seats.row((id, person_id)) is some(seat) {
+      if warning.has_odds {
+        seat.has_submitted or warning.left_out.has(person_id)
+      } else {
+        not seat.has_submitted
+      }
+    }
+  }
 }

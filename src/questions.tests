@@ -4,7 +4,7 @@ import server/scenarios { anonymous }
 import ./account { join_by_form }
 import ./drafts { unrest }
 import ./main { play }
-import ./observatory { answer, new_observatory, open_question }
+import ./observatory { answer, close_question, closing, new_observatory, open_question }
 
 test "a newcomer has no questions, and a sign-out clears every tab" with scenarios, test_tabs {
   play(() => {
@@ -27,7 +27,7 @@ test "a draft isn't opened without a panel, or with wording that wasn't seen" wi
     reworded = Wording { ..unrest(), title: "By May?" }
     _ = lab.fay.send(Server.drafts.reword(id, Edit.of(unrest(), reworded)))
     expect lab.fay.send(opening) fails e and e.code == "changed_elsewhere"
-    expect lab.fay.send(Server.questions.close(id)) fails e
+    expect close_question(lab.fay, id) fails e
       and e.message == "This question hasn't been opened yet."
   })
 }
@@ -50,7 +50,7 @@ test "only a facilitator closes a question, and only once" with scenarios, test_
   play(() => {
     lab = new_observatory()
     expect not lab.ann.open_tab("/questions/{lab.id}").is_visible("Close and pool")
-    expect lab.ann.send(Server.questions.close(lab.id)) fails e and e.kind is :forbidden
+    expect lab.ann.send(closing(lab.fay, lab.id)) fails e and e.kind is :forbidden
     tab = lab.fay.open_tab("/questions/{lab.id}")
     tab.click("Close and pool")
     tab.click("Close it")
@@ -66,7 +66,7 @@ test "the first screen groups each person's questions by what's needed of them"
     for title in ["Older?", "Newer?", "Answered?"] {
       id = open_question(lab.fay, Wording { ..unrest(), title }, both)
       if title != "Older?" { answer(lab.ann, id, [620, 320, 60]) }
-      if title != "Answered?" { lab.fay.send(Server.questions.close(id)) }
+      if title != "Answered?" { close_question(lab.fay, id) }
     }
 
     _ = lab.fay.send(Server.drafts.add(Wording { ..unrest(), title: "Drafted?" }))

@@ -7,9 +7,9 @@ import ../share/chances { Range, full_range }
 import ./account { signed_in }
 import ./answers { range_labels }
 import ./main { play }
-import ./observatory { answer, bet_on, new_observatory, submission }
+import ./observatory { answer, bet_on, close_question, closing, new_observatory, submission }
 import ./panels
-import ./questions
+import ./questions { Warning }
 import ./results
 
 // Sends the calls side by side, and returns why each was refused, or none if it was accepted. A
@@ -35,7 +35,7 @@ test "when submissions race a close, just those that were accepted are pooled" w
     bet_on(lab.bo, lab.id, [220, 320, 520])
     refusals = race([
       (copy lab.ann, submission(lab.ann, lab.id)),
-      (copy lab.fay, Server.questions.close(lab.id)),
+      (copy lab.fay, closing(lab.fay, lab.id)),
       (copy lab.bo, submission(lab.bo, lab.id)),
     ])
 
@@ -54,6 +54,26 @@ table odds_of_eruption(counts_ann: Bool, counts_bo: Bool) -> Int? {
   true  | false => 58
   false | true  => 500
   false | false => none
+}
+
+test "when a submission races calling the question off, exactly one of them happens"
+    with scenarios {
+  play(() => {
+    lab = new_observatory()
+    bet_on(lab.ann, lab.id, [620, 320, 60])
+    refusals = race([
+      (copy lab.ann, submission(lab.ann, lab.id)),
+      (copy lab.fay, Server.questions.close(lab.id, Warning { has_odds: false, left_out: [] })),
+    ])
+
+    expect lab.fay.send(Server.results.pooled(lab.id)) is none
+    if lab.fay.send(Server.questions.details(lab.id)).stage is :open {
+      expect refusals
+        == [none, "Someone has just submitted, so there would be odds. Please look again."]
+    } else {
+      expect refusals == ["This question has closed, so no answer can change.", none]
+    }
+  })
 }
 
 test "when a submission races her removal, exactly one of them happens" with scenarios {
@@ -140,7 +160,7 @@ test "bets and submissions outlast a restart, and stay sealed as the days pass"
     (ann, fay) = (signed_in("ann"), signed_in("fay"))
     expect range_labels(ann, lab.id) == ["60–65%", "0–100%", "0–100%"]
     expect ann.send(Server.results.pooled(lab.id)) is none
-    fay.send(Server.questions.close(lab.id))
+    close_question(fay, lab.id)
     expect ann.send(Server.results.pooled(lab.id))?.answer_count == 1
   })
 }

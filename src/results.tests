@@ -5,11 +5,10 @@ import ../share/wording { Wording }
 import ./account { joined, signed_in }
 import ./drafts { unrest }
 import ./main { play }
-import ./observatory { Observatory, answer, bet_on, new_observatory, open_question }
+import ./observatory { Observatory, answer, bet_on, close_question, new_observatory, open_question }
 import ./panels
 import ./people { invited }
 import ./answers
-import ./questions
 
 // Three submit, and Di's ready answer isn't submitted. Worked out by hand:
 //
@@ -176,7 +175,7 @@ test "in the spreadsheet, an awkward name stays in its cell, and isn't run or co
     outcomes: List<Outcome> = [Outcome { id: 1, name }, Outcome { id: 2, name: "Erupts" }]
     id = open_question(admin, Wording { ..unrest(), outcomes }, [ann_id])
     answer(ann, id, [620, 370])
-    admin.send(Server.questions.close(id))
+    close_question(admin, id)
 
     tab = admin.open_tab("/questions/{id}")
     tab.click("Download CSV")

@@ -6,7 +6,7 @@ import ../share/wording { Outcome, Wording }
 import ./answers { range_labels }
 import ./drafts { unrest }
 import ./main { play }
-import ./observatory { answer, new_observatory }
+import ./observatory { answer, close_question, new_observatory }
 import ./panels
 import ./people { invited }
 import ./questions
@@ -45,7 +45,7 @@ test "unchanged outcomes show their last odds, to those who may see them"
     lab.fay.send(Server.panels.add(id, [cy_id]))
     lab.fay.send(Server.questions.open(id, Seen.of(asked)))
     answer(lab.ann, id, [220, 320, 520])
-    lab.fay.send(Server.questions.close(id))
+    close_question(lab.fay, id)
 
     (veteran, newcomer) = (lab.bo.open_tab("/questions/{id}"), cy.open_tab("/questions/{id}"))
     expect veteran.texts(css(".figures > *")) == ["20%", "was 62.1%", "30%", "50%", "was 5.8%"]
@@ -77,7 +77,7 @@ test "the last odds follow their outcomes when a new round reorders them"
     _ = lab.fay.send(Server.drafts.reword(id, Edit.of(unrest(), asked)))
     lab.fay.send(Server.questions.open(id, Seen.of(asked)))
     answer(lab.ann, id, [520, 220, 320])
-    lab.fay.send(Server.questions.close(id))
+    close_question(lab.fay, id)
 
     expect lab.bo.open_tab("/questions/{id}").texts(css(".odds .what strong, .figures > *"))
       == ["Erupts", "50%", "was 5.8%", "Fades", "20%", "was 62.1%", "Persists", "30%", "was 32.1%"]

@@ -85,7 +85,8 @@ def run():
         estimates = list(threads.map(lambda i: answer(panel[i], question, i), range(PANEL_SIZE)))
 
     assert admin.call("results/pooled", id=question) is None
-    admin.call("questions/close", id=question)
+    waiting = [it["id"] for it in admin.call("questions/details", id=question)["panel"] if not it["has_submitted"]]
+    admin.call("questions/close", id=question, warning={"has_odds": True, "left_out": waiting})
     odds = [row["odds"] for row in admin.call("results/pooled", id=question)["outcomes"]]
     assert len(odds) == OUTCOMES and sum(odds) == 1000, odds
 

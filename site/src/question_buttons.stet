@@ -4,7 +4,7 @@ import router
 import widgets/dialog
 import ../../src/drafts
 import ../../src/panels { Panelist }
-import ../../src/questions { Details }
+import ../../src/questions { Details, Warning }
 
 pub view QuestionButtons(question: Details) {
   match question.stage {
@@ -48,15 +48,24 @@ view CloseButton(question: Details) {
   action close() {
     skip if running
 
+    warning = warning_for(question.panel)
     detail = "{left_out(question.panel)} A closed question can't be reopened."
     if await dialog.confirm("Close this question?", detail, accept: "Close it") {
-      await Server.questions.close(question.id)
+      await Server.questions.close(question.id, warning)
     }
   }
 
   <button class.primary={question.panel.all(it => it.has_submitted)} on.click={close()}>
     "Close and pool"
   </button>
+}
+
+// What `left_out` says, for the server to check that it still holds when she confirms.
+fn warning_for(panel: [Panelist]) -> Warning {
+  Warning {
+    has_odds: panel.any(it => it.has_submitted),
+    left_out: panel.filter(it => not it.has_submitted).map(it => it.id),
+  }
 }
 
 fn left_out(panel: [Panelist]) -> Text {
