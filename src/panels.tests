@@ -4,7 +4,7 @@ import ./account { joined, signed_in }
 import ./drafts { unrest }
 import ./main { play }
 import ./observatory { new_observatory }
-import ./people { invited }
+import ./people { id_of, invited }
 import ./questions
 
 test "a question reaches its panel once it's opened, and nobody else" with scenarios, test_tabs {
@@ -68,5 +68,18 @@ test "a draft is deleted along with its panel" with scenarios {
     lab.fay.send(Server.panels.add(id, [lab.ann_id, lab.bo_id]))
     lab.fay.send(Server.drafts.delete(id, calls.Seen.of(unrest())))
     expect lab.fay.send(Server.questions.list()).map(it => it.panel_size) == [2]
+  })
+}
+
+test "a panel stops waiting for someone whose invitation is withdrawn" with scenarios, test_tabs {
+  play(() => {
+    lab = new_observatory()
+    lab.fay.send(Server.people.invite("cy", "cy@example.com", :scientist))
+    lab.fay.send(Server.panels.add(lab.id, [id_of(lab.fay, "cy")]))
+    tab = lab.fay.open_tab("/people")
+    tab.click("Change cy@example.com")
+    tab.click("Withdraw invitation")
+    tab.visit("/questions/{lab.id}")
+    expect tab.texts(css(".panel .name")) == ["ann", "bo"]
   })
 }
