@@ -3,7 +3,7 @@ import server/scenarios
 import ./account { joined, signed_in }
 import ./drafts { unrest }
 import ./main { play }
-import ./observatory { new_observatory }
+import ./observatory { close_question, new_observatory }
 import ./people { id_of, invited }
 import ./questions
 
@@ -82,4 +82,68 @@ test "a panel stops waiting for someone whose invitation is withdrawn" with scen
     tab.visit("/questions/{lab.id}")
     expect tab.texts(css(".panel .name")) == ["ann", "bo"]
   })
+}
+
+type Invitee = cy | di
+type Step = seat(Invitee) | withdraw(Invitee) | move_on | new_draft
+type Steps = List<Step> where it.size <= 16
+
+// Each question's stage and the names on its panel, as they ought to be.
+data Expected {
+  id: Text,
+  stage: questions.Stage = :draft,
+  names: Set<Text> = Set.of([Text("Ada")]),
+}
+
+test "a withdrawal takes just that person off just the panels that can change" (steps: Steps)
+    with scenarios {
+  play(() => {
+    admin = signed_in("admin")
+    var asked = List<Expected>()
+
+    // So that even a short history has someone to withdraw, from more than one panel.
+    opening: List<Step> = [:new_draft, :seat(:cy), :new_draft, :seat(:cy), :seat(:di)]
+    for step in opening + steps + [:withdraw(:cy)] {
+      take_step(admin, edit asked, step)
+      for question in asked {
+        panel = admin.send(Server.questions.details(question.id)).panel
+        expect panel.map(it => it.name) == question.names.into_list().sorted()
+      }
+    }
+  })
+}
+
+// Seating someone and moving on are done to the newest question.
+fn take_step(admin: scenarios.TestClient, edit asked: List<Expected>, step: Step) {
+  match step {
+    :new_draft => {
+      asked.insert(0, Expected { id: admin.send(Server.drafts.add(unrest())) })
+      admin.send(Server.panels.add(asked[0].id, [id_of(admin, "admin")]))
+    }
+    :move_on | :seat(_) if asked[0].stage is :closed => {}
+    :move_on if asked[0].stage is :draft => {
+      admin.send(Server.questions.open(asked[0].id, calls.Seen.of(unrest())))
+      asked[0].stage = :open
+    }
+    :move_on => {
+      close_question(admin, asked[0].id)
+      asked[0].stage = :closed
+    }
+    :seat(who) => {
+      admin.send(Server.panels.add(asked[0].id, [invite(admin, who)]))
+      asked[0].names.add(who.name)
+    }
+    :withdraw(who) => {
+      admin.send(Server.people.withdraw(invite(admin, who)))
+      for edit question in asked {
+        if question.stage is not :closed { question.names.swap_remove(who.name) }
+      }
+    }
+  }
+}
+
+// Returns her id, which stays the same if she has already been invited.
+fn invite(admin: scenarios.TestClient, who: Invitee) -> Text {
+  admin.send(Server.people.invite(who.name, "{who.name}@example.com", :scientist))
+  id_of(admin, who.name)
 }
