@@ -26,6 +26,7 @@
 - An **admin** is a facilitator who also gives out roles.
 - A question has 2 to 8 outcomes, with different names. It starts as a draft, which can be reworded or deleted, and can't be opened with an empty panel.
 - A panel can change while its question is open. Someone who is taken off and put back still has her bets.
+- Withdrawing an invitation takes that person off every panel but a closed question's. If she's invited afresh, she has to be added again.
 - A question has no deadline, and stays open until a facilitator closes it. That can happen before everyone has submitted, and closing it before anyone has is how to call it off.
 - Closing is refused, and she has to look again, if it would leave out someone whom she wasn't warned of, or if she's calling the question off and someone has just submitted.
 - A scientist can undo her last choices as well as redo a whole outcome. She's told of a contradiction as soon as her ranges can't total 100%, even with bets left.

@@ -45,3 +45,12 @@ export mutation remove(staff: Staff, edit db: State, id: Text, person_id: Text) 
 
   db.seats.remove((id, person_id))
 }
+
+// For someone whose invitation has been withdrawn. A closed question keeps its panel.
+pub fn remove_invitee(edit db: State, person_id: Str) {
+  for key in db.seats.all().keys() {
+    if key.1 != person_id or db.questions.get(key.0)?.stage == :closed { continue }
+    if db.seats.get(key)?.has_submitted == true { panic("nobody answers before accepting") }
+    db.seats.remove(key)
+  }
+}

@@ -11,6 +11,7 @@ import server/password_reset
 import ./account
 import ./account { UserName }
 import ./account_mail
+import ./panels
 import ./roles
 import ./roles { Role }
 import ./state { database, State }
@@ -73,9 +74,10 @@ Invitation is backend.Change {
 }
 
 // Removes someone who hasn't accepted, which ends their link and frees their address. Their name
-// stays, since they may be on a panel.
-export mutation withdraw(staff: Staff, edit _db: State, edit tx: Tx, id: Text) {
+// stays, since they may be on a closed question's panel.
+export mutation withdraw(staff: Staff, edit db: State, edit tx: Tx, id: Text) {
   members.withdraw_invitation(edit tx, id, members.as_staff(staff), database)
+  panels.remove_invitee(edit db, id)
 }
 
 export mutation set_role(staff: Staff, edit _db: State, edit tx: Tx, id: Text, role: Role) {
