@@ -83,3 +83,23 @@ test "the last odds follow their outcomes when a new round reorders them"
       == ["Erupts", "50%", "was 5.8%", "Fades", "20%", "was 62.1%", "Persists", "30%", "was 32.1%"]
   })
 }
+
+// Returns what the chart says of the last round, once a new one with this wording has closed.
+fn last_odds_shown(asked: Wording) -> List<Text> {
+  lab = new_observatory()
+  answer(lab.ann, lab.id, [620, 320, 60])
+  lab.close()
+
+  id = lab.fay.send(Server.drafts.ask_again(lab.id))
+  _ = lab.fay.send(Server.drafts.reword(id, Edit.of(unrest(), asked)))
+  lab.fay.send(Server.questions.open(id, Seen.of(asked)))
+  answer(lab.ann, id, [220, 320, 520])
+  close_question(lab.fay, id)
+  lab.bo.open_tab("/questions/{id}").texts(css(".earlier"))
+}
+
+test "one volcano's odds aren't given as another's last" with scenarios, test_tabs {
+  play(() => {
+    expect last_odds_shown(Wording { ..unrest(), volcano: "Hekla" }) == []
+  })
+}
