@@ -103,3 +103,19 @@ test "one volcano's odds aren't given as another's last" with scenarios, test_ta
     expect last_odds_shown(Wording { ..unrest(), volcano: "Hekla" }) == []
   })
 }
+
+test "an outcome shows its last odds exactly if it's the same bet" with scenarios, test_tabs {
+  // Every field is given, in every combination of kept and changed.
+  asked = Wording {
+    volcano: each("Etna", "Hekla"),
+    title: each("What next?", "What next year?"),
+    briefing: each("", "Gas is falling."),
+    outcomes: unrest().outcomes[..2]
+      + [Outcome { id: 3, name: each("Erupts", "Explodes"), definition: each("", "Any ash") }],
+  }
+
+  is_same_question = asked.volcano == "Etna" and asked.title == "What next?"
+  same_bets = if is_same_question { 2 + Int(asked.outcomes == unrest().outcomes) } else { 0 }
+  last_odds: List<Text> = ["was 62.1%", "was 32.1%", "was 5.8%"]
+  play(() => { expect last_odds_shown(asked) == last_odds[..same_bets] })
+}
