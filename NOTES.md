@@ -5,7 +5,7 @@
 - **May she take a submission back while the question is open?** The brief only lets her redo an outcome "before submitting", so for now a submission is final.
 - **Are answers named once the question closes?** For now they are, so that the panel can talk its disagreements through. She's told so before she submits.
 - **How do ranges become one average?** For now, every scientist counts equally. Her best estimates lie the same fraction of the way along each of her ranges, at the point where they total 100%.
-- **Is a new round still the same question if its title or volcano is changed?** For now it is. So if "the next 30 days" becomes "the next year", outcomes with the same words still show the last round's odds.
+- **Is a new round still the same question if its title or volcano is changed?** For now it isn't, since "the next 30 days" may have become "the next year". It links to the last round, but doesn't show those odds, even if only a typo was mended.
 
 ## Rules that must always hold
 1. Every choice narrows the scientist's range for that outcome, and leaves her other ranges alone.
@@ -33,6 +33,6 @@
 - Reasoning or wording that hasn't been saved is kept on the device, and comes back with its form. Signing out erases it, since a computer may be shared.
 - A disagreement is the gap between the two ranges that are furthest apart, in points. Ranges that touch don't disagree.
 - Estimates and odds are rounded to tenths of a percent, and a tenth that's tied goes to the earlier outcome. The page shows 0 as "<0.1%", and 100 as ">99.9%".
-- "Ask again" drafts a new round of a closed question, with the same wording and panel, less anyone who has been disabled. Its chart gives the last round's odds for each outcome whose name and definition are the same, wherever it now comes, to those who may see that round.
+- "Ask again" drafts a new round of a closed question, with the same wording and panel, less anyone who has been disabled. If its volcano and title are unchanged, its chart gives the last round's odds for each outcome whose name and definition are the same, wherever it now comes, to those who may see that round.
 - A submitted answer still counts if its author is later disabled.
 - The app sends no mail about questions. They appear on each panelist's first screen.

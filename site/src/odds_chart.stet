@@ -1,10 +1,11 @@
 // The chart of a closed question's pooled odds.
 import ../../share/chances { estimate_label }
-import ../../share/wording { Outcome }
+import ../../share/wording { Outcome, Wording }
+import ../../src/questions { Details }
 import ../../src/results { PooledOutcome, Results }
 import ./scale { Axis, Span, Track, along }
 
-pub view OddsChart(pooled: Results, earlier_id: Text?) {
+pub view OddsChart(pooled: Results, question: Details) {
   live widest = pooled.outcomes.filter_map(it => it.gap?.width()).max()
 
   <section class="card stack odds" aria-label="Pooled odds">
@@ -18,7 +19,7 @@ pub view OddsChart(pooled: Results, earlier_id: Text?) {
       for row in pooled.outcomes key row.outcome.id {
         <OddsRow
           row={row}
-          earlier_id={earlier_id}
+          question={question}
           is_widest={row.gap is some(gap) and @widest == gap.width()}
         />
       }
@@ -32,7 +33,7 @@ pub view OddsChart(pooled: Results, earlier_id: Text?) {
   </section>
 }
 
-view OddsRow(row: PooledOutcome, earlier_id: Text?, is_widest: Bool) {
+view OddsRow(row: PooledOutcome, question: Details, is_widest: Bool) {
   <li>
     <div class="what">
       <strong>{row.outcome.name}</strong>
@@ -41,7 +42,9 @@ view OddsRow(row: PooledOutcome, earlier_id: Text?, is_widest: Bool) {
     </div>
     <div class="figures">
       <strong class="pooled">{estimate_label(row.odds)}</strong>
-      if earlier_id is some(id) { <EarlierOdds id={id} outcome={row.outcome}/> }
+      if question.earlier_id is some(id) {
+        <EarlierOdds id={id} asked={question.wording} outcome={row.outcome}/>
+      }
     </div>
     <div class="plot">
       <Track class="thick"><div class="bar" style.width="{along(row.odds)}%"></div></Track>
@@ -59,11 +62,16 @@ view OddsRow(row: PooledOutcome, earlier_id: Text?, is_widest: Bool) {
   </li>
 }
 
-// An outcome that has been reworded is a different bet, so it isn't compared. Only its words count,
-// since its id is a form's row, and changes if it's typed in again somewhere else.
-view EarlierOdds(id: Text, outcome: Outcome) {
+// An outcome is a different bet if it or its question has been reworded, and then isn't compared.
+// Only words count, since its id is a form's row, and changes if it's typed in again somewhere
+// else.
+view EarlierOdds(id: Text, asked: Wording, outcome: Outcome) {
+  live last_round = Server.questions.details(id)
   live earlier = Server.results.pooled(id)
 
+  asked_then = @last_round?.wording else return
+
+  if asked_then.volcano != asked.volcano or asked_then.title != asked.title { return }
   if @earlier is some(some(pooled)) {
     same = pooled.outcomes.first_where(it => {
       it.outcome.name == outcome.name and it.outcome.definition == outcome.definition

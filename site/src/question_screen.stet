@@ -26,7 +26,7 @@ view QuestionScreen(id: Text) at "/questions/{id}" in Shell {
     </div>
   </header>
   if @pooled is some(pooled) {
-    <OddsChart pooled={pooled} earlier_id={@question.earlier_id}/>
+    <OddsChart pooled={pooled} question={@question}/>
   }
   <div class="with-aside">
     <div class="stack">
