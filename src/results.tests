@@ -2,7 +2,7 @@ import csv
 import test_tabs { BrowserTab, css, wait }
 import server/scenarios
 import ../share/wording { Wording }
-import ./account { joined, signed_in }
+import ./account { joined, sign_in_by_form, signed_in }
 import ./drafts { unrest }
 import ./main { play }
 import ./observatory { Observatory, answer, bet_on, close_question, new_observatory, open_question }
@@ -153,6 +153,19 @@ test "the spreadsheet has each scientist's range for each outcome" with scenario
       ["Erupts", "26.9", "cy", "20", "25", "25"],
       ["Erupts", "26.9", "bo", "50", "55", "50"],
     ]
+  })
+}
+
+test "the spreadsheet is named for the day that the page says it closed" with scenarios, test_tabs {
+  play(() => {
+    (lab, tab) = (with_answers(), test_tabs.open_blank_tab())
+    lab.close()
+    tab.set_time_zone("Pacific/Honolulu")
+    tab.visit("/questions/{lab.id}")
+    sign_in_by_form(tab, "ann", "a-password")
+    tab.click("Download CSV")
+    expect tab.screen().contains("Closed Feb 28, 2027")
+    expect tab.downloads()[0].name == "Etna odds 2027-02-28.csv"
   })
 }
 
