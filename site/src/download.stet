@@ -3,13 +3,16 @@
 import browser
 import csv
 import icons { Icon }
+import locale
 import time
 import ../../share/chances { percent_number }
 import ../../src/questions { Details }
 import ../../src/results { Results }
 
 pub view DownloadButton(question: Details, pooled: Results) {
-  live name = "{question.wording.volcano} odds {time.date(question.since)}.csv"
+  // The heading's dates are the reader's too, and are only in UTC if her zone isn't known.
+  live closed_on = locale.local_date(question.since) else time.date(question.since)
+  live name = "{question.wording.volcano} odds {@closed_on}.csv"
 
   <button on.click={Files.download(File([spreadsheet(pooled)], @name))}>
     <Icon name={icons.download}/>
