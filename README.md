@@ -20,14 +20,16 @@ Of every mutation (src/state.stet):
 Of a scientist's bets (src/answers.stet):
 - Every choice saves a narrower range, on the side that she chose. Her other ranges and everyone else's answers stay as they were.
 - Redo puts one range back to 0–100%, and Undo changes only one range. Which range Undo goes back to is only tested. Submitting saves the ranges that she saw, and the reasoning that she sent.
+- Those save nothing outside her own answer, apart from the fact that she has submitted.
 - While she may answer, each of those is accepted if what she saw is up to date. A choice also needs a bet to be left, and a submission needs finished ranges that can total 100%.
 
 Of the four queries about questions (src/secrecy.stet, and the claims on each):
 - A facilitator is shown every question. A scientist is shown just the open and closed ones whose panel she's on.
 - What a colleague's answer says makes no difference to what you're sent, or to a refusal, unless she submitted it and its question has closed. That goes for facilitators and admins too. Whoever runs the server can still read its files.
 
-Of the results (src/results.stet and src/pooling.stet):
+Of closing and the results (src/questions.stet, src/results.stet and src/pooling.stet):
 - A facilitator can close an open question exactly when her warning still holds: that nobody has submitted, or that only those it named will be left out. That the page shows her the warning that it sends is only tested.
+- Opening or closing a question changes no other, and it opens with the wording that the facilitator saw.
 - A question has results once it has closed, if anyone submitted, and never before.
 - Each submitted answer is counted exactly once, under its author's name, and nothing else is. Any reasoning that's quoted is what that scientist submitted.
 - A scientist's best estimates lie within her ranges, and total exactly 100%. They're the same fraction of the way along each range, to within a tenth of a point.

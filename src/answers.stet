@@ -77,10 +77,13 @@ export mutation submit(
       and coherence.verdict(seen.value) is :ready)
   claim if succeeds {
     db.answers.row((id, user.id)) == Private(user.id, Answer { ranges: seen.value, reasoning })
-      and db.seats.row((id, user.id))?.has_submitted == true
+      and db.seats.row((id, user.id)) == Seat { has_submitted: true }
       and db.answers.differs_only_at(old db.answers, (id, user.id))
       and db.seats.differs_only_at(old db.seats, (id, user.id))
   }
+
+  // secrecy.stet only covers the table of answers, so nothing that she says may go in another.
+  claim identical(db, State { ..old db, answers: db.answers, seats: db.seats })
 
   ranges = access.answer_to_change(db, user, id).ranges
   seen.check_unchanged(ranges, message: changed_elsewhere)
@@ -125,7 +128,7 @@ spec fn is_current(db: State, user: User, id: Text, outcome: Int, seen: Seen<Ran
   may_answer(db, user, id) and ranges_of(db, user, id).get(outcome) == seen.value
 }
 
-// Whether her range for this outcome is now `range`, with no other range or seat changed.
+// Whether her range for this outcome is now `range`, with nothing else changed in any table.
 spec fn saves(
   before: State,
   after: State,
@@ -136,5 +139,5 @@ spec fn saves(
 ) -> Bool {
   ranges_of(after, user, id) == ranges_of(before, user, id).with_item_at(outcome, range)
     and after.answers.differs_only_at(before.answers, (id, user.id))
-    and identical(after.seats, before.seats)
+    and identical(after, State { ..before, answers: after.answers })
 }

@@ -83,6 +83,12 @@ export query details(user: User, db: State, id: Text) -> Details {
 
 // The wording can't be changed afterward, so it has to be the one that the facilitator saw.
 export mutation open(staff: Staff, edit db: State, edit tx: Tx, id: Text, seen: Seen<Wording>) {
+  claim if succeeds {
+    db.questions.row(id) is some(opened) and opened.stage is :open and opened.wording == seen.value
+  }
+
+  claim db.questions.differs_only_at(old db.questions, id)
+
   draft = access.question_to_run(db, staff, id, :open)
   seen.check_unchanged(draft.wording)
   if db.seats.count_under(id) == 0 { fail calls.invalid("Put someone on the panel first.") }
@@ -97,6 +103,9 @@ pub data Warning { has_odds: Bool, left_out: List<Text> }
 export mutation close(staff: Staff, edit db: State, edit tx: Tx, id: Text, warning: Warning) {
   claim succeeds == ((old db.questions).row(id)?.stage == :open and is_fair(old db, id, warning))
   claim if succeeds { db.questions.row(id)?.stage == :closed }
+
+  // Closing any other question would reveal its answers too.
+  claim db.questions.differs_only_at(old db.questions, id)
 
   question = access.question_to_run(db, staff, id, :close)
   for person_id in access.panel_ids(db.seats, id) {
