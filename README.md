@@ -24,7 +24,7 @@ Of a scientist's bets (src/answers.stet):
 - While she may answer, each of those is accepted if what she saw is up to date. A choice also needs a bet to be left, and a submission needs finished ranges that can total 100%.
 
 Of the four queries about questions (src/secrecy.stet, and the claims on each):
-- A facilitator is shown every question. A scientist is shown just the open and closed ones whose panel she's on.
+- A facilitator is shown every question. A scientist is shown just the open and closed ones whose panel she's on. Each is listed and shown with its own wording.
 - What a colleague's answer says makes no difference to what you're sent, or to a refusal, unless she submitted it and its question has closed. That goes for facilitators and admins too. Whoever runs the server can still read its files.
 
 Of closing and the results (src/questions.stet, src/results.stet and src/pooling.stet):

@@ -27,6 +27,7 @@ fn may_see(db: State, user: User, id: Str, stage: Stage) -> Bool {
 // Returns the questions that `user` may see, with their ids.
 pub fn questions(db: State, user: User) -> List<(Text, Question)> {
   claim every (id, _) in result { is_shown_to(db, user, id) }
+  claim every (id, found) in result { db.questions.row(id) == found }
   claim every id: Text {
     if is_shown_to(db, user, id) { result.any(it => it.0 == id) }
   }

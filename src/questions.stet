@@ -31,6 +31,8 @@ export query list(user: User, db: State) -> List<Summary> {
     if access.is_shown_to(db, user, id) { result.any(it => it.id == id) }
   }
 
+  claim succeeds and every summary in result { has_own_words(db, summary) }
+
   summaries = access.questions(db, user).map(((id, question)) => Summary {
     id,
     volcano: question.wording.volcano,
@@ -46,7 +48,13 @@ export query list(user: User, db: State) -> List<Summary> {
     if access.is_shown_to(db, user, id) { summaries.any(it => it.id == id) }
   }
 
+  prove every summary in summaries { has_own_words(db, summary) }
   summaries.sorted_by(summary => summary.since).reversed()
+}
+
+spec fn has_own_words(db: State, summary: Summary) -> Bool {
+  asked = db.questions.row(summary.id) else return false
+  asked.wording.volcano == summary.volcano and asked.wording.title == summary.title
 }
 
 // `may_run` says whether this user is a facilitator. `why_no_bets` is none if she may bet.
@@ -65,6 +73,7 @@ pub data Details {
 
 export query details(user: User, db: State, id: Text) -> Details {
   claim succeeds == access.is_shown_to(db, user, id)
+  claim if succeeds { db.questions.row(id)?.wording == result.wording }
 
   question = access.question(db, user, id)
   Details {
