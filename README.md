@@ -16,6 +16,7 @@ Of every mutation (src/state.stet):
 - An answer is only submitted if it has a range for each outcome, none of them has a bet left, and they can total 100%.
 - Only facilitators change a question or its panel. An open question's wording never changes, and nothing about a closed one does. Nobody who has submitted is taken off the panel.
 - A question's author is whoever posed it, and its last round, if it has one, is a closed question. Neither ever changes. Its opening and closing dates are when those happened.
+- Nobody's name is removed.
 
 Of a scientist's bets (src/answers.stet):
 - Every choice saves a narrower range, on the side that she chose. Her other ranges and everyone else's answers stay as they were.
@@ -43,7 +44,7 @@ Of the functions that explain a contradiction (share/coherence.stet):
 ## What's only checked as it runs
 - That every seat on a panel belongs to a question. A change that broke this wouldn't be saved.
 - Rows that an earlier release saved. The server won't start if a seat has no question, or a submission has no answer. The other rules are only about new changes.
-- That only a facilitator sets someone else's name.
+- That only a facilitator sets someone else's name, and that it's only changed for her while she's still invited.
 
 ## What's only tested
 - That no call panics, and that the server accepts a facilitator's other changes and saves what was asked. src/model.tests compares it with a plain model, on generated histories.

@@ -74,3 +74,14 @@ test "inviting someone who has already joined doesn't rename her" with scenarios
     expect ann.send(Server.account.my_name()) == "ann"
   })
 }
+
+test "inviting someone again before she accepts can correct her name" with scenarios {
+  play(() => {
+    admin = signed_in("admin")
+    for name in ["Anne", "Ann"] {
+      admin.send(Server.people.invite(name, "ann@example.com", :scientist))
+    }
+
+    expect admin.send(Server.people.list()).map(it => it.name) == ["Ada", "Ann"]
+  })
+}

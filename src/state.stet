@@ -74,6 +74,19 @@ pub State is saved_state.Stored {
     only_own_name = names.all_changes(before.names, (member_id, _, _) => member_id == tx.user_id)
     tx.guard_rule("only a facilitator can set someone else's name", only_own_name or is_facilitator)
 
+    // A closed question's answers are shown under these names, and can't be shown without them.
+    only_invitees_renamed = names.all_changes(before.names, (member_id, was, _) => {
+      was is none or member_id == tx.user_id or tx.members.get(member_id)?.invited == true
+    })
+
+    tx.guard_rule("once she has joined, nobody else changes her name", only_invitees_renamed)
+
+    kept_names = tx.keeps_rule(
+      "a name is never removed",
+      names.all_changes(before.names, (_, _, now) => now is not none),
+    )
+    proved require kept_names
+
     kept_facilitators = tx.keeps_rule(
       "only a facilitator changes a question",
       is_facilitator or questions.all_changes(before.questions, (_, _, _) => false),

@@ -14,6 +14,7 @@ fn question_at(stage: Stage, title: Title = "What next?") -> Question {
 // who has submitted wherever he could.
 fn sample_state() -> State {
   var db = State {}
+  db.names.put("bo", "Bo")
   for stage in Stage.all {
     db.questions.put(stage.name, question_at(stage))
     db.seats.put((stage.name, "ann"), Seat {})
@@ -40,6 +41,12 @@ fn is_allowed(user_id: Str, make_edit: fn(edit State)) -> Bool {
 test "only a facilitator can set someone else's name" {
   expect is_allowed(each("ann", "fay"), db => db.names.put("ann", "Ann"))
   expect not is_allowed("bo", db => db.names.put("ann", "Ann"))
+}
+
+test "nobody removes a name, or renames someone else who isn't just invited" {
+  expect is_allowed("bo", db => db.names.put("bo", "Ann"))
+  expect not is_allowed("fay", db => db.names.put("bo", "Ann"))
+  expect not is_allowed(each("bo", "fay"), db => db.names.remove("bo"))
 }
 
 test "only a facilitator poses, opens, closes or deletes a question" {
