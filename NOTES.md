@@ -6,6 +6,10 @@
 - **Are answers named once the question closes?** For now they are, so that the panel can talk its disagreements through. She's told so before she submits.
 - **How do ranges become one average?** For now, every scientist counts equally. Her best estimates lie the same fraction of the way along each of her ranges, at the point where they total 100%.
 - **Is a new round still the same question if its title or volcano is changed?** For now it isn't, since "the next 30 days" may have become "the next year". It links to the last round, but doesn't show those odds, even if only a typo was mended.
+- **Is a tenth of a percent fine enough for a rare outcome?** For now it is. So four outcomes that are all at 0–0.1% can come out as 0.1%, 0.1%, 0 and 0, by their order alone. The spreadsheet gives a plain 0 or 100, so that it can be summed, though that reads as impossible or certain. The alternative is more decimals.
+- **Should strangers be able to join?** For now anyone with an email address can. They see no question, but no account's calls are limited, and each change that's tried is logged, so one could fill the disk. The alternative is invitations only, which is a line in share/joining.stet.
+- **May two people have the same name?** For now they may, and only the facilitators' lists of people, which have addresses, tell them apart. A panel, its results and the spreadsheet don't. There's no screen for changing a name.
+- **Should a panel show that someone has been disabled?** For now she keeps her seat, in case she's enabled again, and shows as "Waiting" though she can't sign in.
 
 ## Rules that must always hold
 1. Every choice narrows the scientist's range for that outcome, and leaves her other ranges alone.
@@ -19,6 +23,7 @@
 9. A submitted answer can't be dropped by taking its author off the panel.
 10. The pooled odds count each submitted answer exactly once, and total exactly 100%.
 11. A question's author and its last round never change, and its dates are when it was really opened and closed.
+12. Nobody's name is removed, and once she has joined, nobody else changes it.
 
 ## Other rules
 - A **scientist** sees the open and closed questions whose panel she's on, who else is on it, and who has submitted. Anyone who joins is a scientist, and sees nothing until she's put on a panel.

@@ -52,12 +52,13 @@ Of the functions that explain a contradiction (share/coherence.stet):
 - The counts of who has submitted, that nobody's reasoning is left out, and where a tied tenth goes.
 - That the other routes leak no answer, and that only facilitators can tell someone's email address.
 - Accounts, races, stale screens, lost replies, crashes and restarts. A race is tried with its calls sent in every order and together, but in only a sample of the server's own orders.
-- Everything on the page, including the words of a contradiction, the charts, the last round's odds, the order of the disagreements and the spreadsheet.
+- That withdrawing an invitation takes that person off the panels.
+- Everything on the page, including unsaved typing, the words of a contradiction, the charts, the last round's odds, the order of the disagreements and the spreadsheet.
 
 ## Reading the code
 Start with src/state.stet, which has the data and its rules, and src/access.stet, which says who may see and do what. share/ has what both sides need, and the page starts in site/src/app.stet. NOTES.md has the rules in plain words, and the open questions.
 
-The page uses Stet's look, data_table, sortable, combobox, dialog, menus, shortcuts, toasts, tooltips and icons. Stet has no part for charts, so those are drawn by hand. Tabs were left out, so that the odds and the disagreements can be read and printed together.
+The page uses Stet's look, data_table, sortable, combobox, dialog, drafts, menus, shortcuts, toasts, tooltips and icons. Stet has no part for charts, so those are drawn by hand. Tabs were left out, so that the odds and the disagreements can be read and printed together.
 
 ## Putting it online
 Stet's pages are experimental, and `stet doc KNOWN.pages` lists their known bugs.
