@@ -33,7 +33,7 @@
 - A panel can change while its question is open. Someone who is taken off and put back still has her bets.
 - Withdrawing an invitation takes that person off every panel but a closed question's. If she's invited afresh, she has to be added again.
 - A question has no deadline, and stays open until a facilitator closes it. That can happen before everyone has submitted, and closing it before anyone has is how to call it off.
-- Closing is refused, and she has to look again, if it would leave out someone whom she wasn't warned of, or if she's calling the question off and someone has just submitted.
+- Closing is refused, and the facilitator has to look again, if it would leave out someone whom she wasn't warned of, or if she's calling the question off and someone has just submitted.
 - A scientist can undo her last choices as well as redo a whole outcome. She's told of a contradiction as soon as her ranges can't total 100%, even with bets left.
 - Reasoning or wording that hasn't been saved is kept on the device, and comes back with its form. Signing out erases it, since a computer may be shared.
 - A disagreement is the gap between the two ranges that are furthest apart, in points. Ranges that touch don't disagree.

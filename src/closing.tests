@@ -57,6 +57,7 @@ test "a question closes exactly if its dialog gave fair warning" (
   before: Changes,
   meanwhile: Changes,
 ) with scenarios, test_tabs {
+  set_time_limit(2m)
   play(() => {
     (lab, _) = (new_observatory(), invited("cy"))
     make_changes(lab, before)

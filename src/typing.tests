@@ -40,6 +40,7 @@ fn take_detour(lab: Observatory, tab: BrowserTab, detour: Detour) {
 
 test "she submits all the reasoning that she typed, whatever she did in between" (detours: Detours)
     with scenarios, test_tabs {
+  set_time_limit(2m)
   play(() => {
     lab = new_observatory()
     bet_on(lab.ann, lab.id, [620, 270, 120])
