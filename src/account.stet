@@ -28,6 +28,9 @@ export mutation join(
 ) by anyone {
   safe to repeat
 
+  // The call that's never made is the one that would mail a code or add an account.
+  claim fails and backend.sign_up_with_code never called
+
   if not anyone_may_join { fail calls.forbidden("You need an invitation to join.") }
   account_mail.check_can_send()
   backend.sign_up_with_code(edit session, email, password, code, database, (draft, user) => {
