@@ -4,6 +4,7 @@
 //
 // Nothing here sets a password or an address, since whoever can do that can sign in as anyone, and
 // read what's private to them. People choose their own passwords, by a link that's mailed to them.
+import calls
 import fields
 import server/backend { After, Staff, Tx }
 import server/members
@@ -69,7 +70,16 @@ Invitation is backend.Change {
     if @role is not :scientist { roles.check_at_least(staff.role, :admin) }
     member = password_reset.invite(edit tx, @email, members.as_staff(staff), database)
     members.set_role(edit tx, member.id, @role.rank(), members.as_staff(staff), database)
+    old_name = db.names.get(member.id)
     db.names.put(member.id, @name)
+
+    // Failing undoes all of the above, so nothing is mailed, and any link that she had still works.
+    if not db.may_be_named(tx.members, member.id, old_name, @name) {
+      fail calls.invalid(
+        "Someone else has that name. Add an initial or an institute to tell them apart.",
+        field: "name",
+      )
+    }
   }
 }
 

@@ -4,11 +4,12 @@ import tasks
 import test_tabs { wait }
 import server/scenarios { TestClient, kill, start }
 import ../share/chances { Range, full_range }
-import ./account { signed_in }
+import ./account { mail_count, signed_in }
 import ./answers { range_labels }
 import ./main { play }
 import ./observatory { answer, bet_on, close_question, closing, new_observatory, submission }
 import ./panels
+import ./people { invited, name_is_taken }
 import ./questions { Warning }
 import ./results
 
@@ -130,6 +131,27 @@ test "when her choices race, a bet is answered once, and another outcome's isn't
     } else {
       expect accepted == [false, true, true] and ranges == ["0–50%", "0–50%", "0–100%"]
     }
+  })
+}
+
+test "when two facilitators invite the same name, exactly one invitation is sent" with scenarios {
+  play(() => {
+    ((fay, _), (gus, _)) = (invited("fay", :facilitator), invited("gus", :facilitator))
+    since = scenarios.checkpoint()
+    refusals = race([
+      (copy fay, Server.people.invite("Dee Park", "dee@example.com", :scientist)),
+      (gus, Server.people.invite("Dee Park", "park@example.com", :scientist)),
+    ])
+
+    addresses =
+      fay.send(Server.people.list()).filter(it => it.name == "Dee Park").map(it => it.email)
+    if refusals[0] is none {
+      expect refusals == [none, name_is_taken] and addresses == ["dee@example.com"]
+    } else {
+      expect refusals == [name_is_taken, none] and addresses == ["park@example.com"]
+    }
+
+    expect mail_count(since) == 1 and since.outgoing_calls("MAIL {addresses[0]}").size == 1
   })
 }
 

@@ -1,13 +1,12 @@
 // What a closed question shows.
 import server/backend { User }
 import server/private_rows
-import server/store
 import ../share/chances { Chance, Range }
 import ../share/coherence
 import ../share/wording { Outcome }
 import ./access { Revealed }
 import ./pooling
-import ./state { Answer, State, UserName }
+import ./state { Answer, Names, State, UserName }
 
 // What one scientist said of one outcome.
 pub data Opinion { key id: Text, name: Text, is_me: Bool, range: Range, estimate: Chance }
@@ -79,7 +78,7 @@ export query pooled(user: User, db: State, id: Text) -> Results? {
 
 data Submission { id: Text, name: Text, ranges: List<Range>, estimates: List<Int>, reasoning: Text }
 
-fn submissions(revealed: [Revealed], names: store.Table<Text, UserName>) -> List<Submission> {
+fn submissions(revealed: [Revealed], names: Names) -> List<Submission> {
   claim result.size == revealed.size
   claim every i, it in result {
     it.id == revealed[i].author_id

@@ -8,6 +8,7 @@ import ../share/bets
 import ../share/chances { Range }
 import ../share/coherence
 import ../share/wording { Wording }
+import ./name_keys
 import ./roles { Role }
 
 // A form shows the message that follows each `where`.
@@ -39,13 +40,22 @@ pub type SeatKey = (Text, Text)
 
 pub type State {
   // By user id. Show these to others, and not email addresses.
-  pub names: store.Table<Text, UserName> = store.Table(),
+  pub names: Names = store.Table(),
   pub questions: store.Table<Text, Question> = store.Table(),  // by id
   pub seats: store.Table<SeatKey, Seat> = store.Table(),
   pub answers: store.Table<SeatKey, Private<Answer>> = store.Table(),
 }
 
 pub State is store.Tables
+
+pub type Names = store.Table<Text, UserName, store.InMemory, NameIndexes>
+
+// This isn't unique, since some people already share a name, and a withdrawn invitee's row stays.
+pub data NameIndexes { name_key: store.Index<Text> }
+
+pub NameIndexes is store.Indexes<Text, UserName> {
+  fn add_keys(edit self, _id: Text, name: UserName) { @name_key.add(name_keys.of(name)) }
+}
 
 pub const database = saved_state.Database<State>.new()
 
@@ -80,6 +90,17 @@ pub State is saved_state.Stored {
     })
 
     tx.guard_rule("once she has joined, nobody else changes her name", only_invitees_renamed)
+
+    // Only an admin who is added from the server's settings arrives with a name of her own.
+    kept_names_apart = tx.keeps_rule(
+      "nobody is given a name that another account has",
+      names.all_changes(before.names, (member_id, was, now) => {
+        name = now else return true
+        arrives_with_it = was is none and member_id == tx.user_id
+        arrives_with_it or after.may_be_named(tx.members, member_id, was, name)
+      }),
+    )
+    proved require kept_names_apart
 
     kept_names = tx.keeps_rule(
       "a name is never removed",
@@ -192,6 +213,32 @@ pub proof fn new_state_is_valid() { claim State {}.is_valid() }
 
 fn State.has_answer_if_submitted(self, key: SeatKey) -> Bool {
   @seats.get(key)?.has_submitted != true or @answers.get(key)?.owner == key.1
+}
+
+// She may keep the name that she had, or take one that no other account has. A withdrawn invitee
+// still has a row in `names`, but no account.
+pub fn State.may_be_named(
+  self,
+  accounts: members.Members,
+  member_id: Str,
+  old_name: UserName?,
+  name: Str,
+) -> Bool {
+  // This is about the rows themselves, so that a slip in the index is noticed.
+  spec is_taken = any id: Text {
+    id != member_id and accounts.get(id) is not none and is_same_name(@names.row(id), name)
+  }
+
+  claim result == (is_same_name(old_name, name) or not is_taken)
+
+  key = name_keys.of(name)
+  if old_name is some(had) and name_keys.of(had) == key { return true }
+  namesakes = @names.all_with_key(it => it.name_key, key).keys()
+  namesakes.all(id => id == member_id or accounts.get(id) is none)
+}
+
+spec fn is_same_name(saved: UserName?, name: Str) -> Bool {
+  saved is some(other) and name_keys.of(other) == name_keys.of(name)
 }
 
 // A question is none before it's added, and after it's deleted.

@@ -49,6 +49,21 @@ test "nobody removes a name, or renames someone else who isn't just invited" {
   expect not is_allowed(each("bo", "fay"), db => db.names.remove("bo"))
 }
 
+test "nobody is given another account's name, unless she arrives with it" {
+  (user_id, has_account) = (each("ann", "fay"), each(false, true))
+  had_name = user_id == "ann" and each(false, true)
+  var before = State {}, tx = saved_state.fake_tx(user_id, Moment.epoch(), Role.admin.rank())
+  bo = members.add_account(edit tx, "bo@example.com", members.no_password(), database)
+  before.names.put(if has_account { bo.id } else { "withdrawn" }, "Bo Lee")
+  if had_name { before.names.put("ann", "Ann") }
+
+  var after = copy before
+  after.names.put("ann", " bo  LEE")
+  saved_state.run_rules(before, after, edit tx)
+  is_from_settings = user_id == "ann" and not had_name
+  expect (tx.broken_rule is none) == (is_from_settings or not has_account)
+}
+
 test "only a facilitator poses, opens, closes or deletes a question" {
   user_id = each("ann", "fay")
   may = user_id == "fay"

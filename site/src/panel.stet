@@ -60,7 +60,7 @@ view AddToPanel(question: Details) {
   var chosen: List<combobox.Option> = []
   live everyone = Server.people.list()
 
-  // Anyone can join under any name, but an address has to be their own, so both are shown.
+  // A few people may share a name, but never an address, so both are shown.
   live options = (@everyone else [])
     .filter(person => not person.is_disabled and not question.panel.any(it => it.id == person.id))
     .map(person => combobox.Option { value: person.id, label: "{person.name} ({person.email})" })
