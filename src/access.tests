@@ -24,7 +24,7 @@ test "each route keeps users apart" with scenarios {
   ])
 }
 
-// The test above lets a `:shared` route send anything. Each of the next three plays a scene twice,
+// The test above lets a `:shared` route send anything. Each of the next four plays a scene twice,
 // changing only a secret, and fails if any route then sends an outsider something different.
 test "only facilitators can tell what a scientist's email address is" with scenarios {
   set_time_limit(5m)
@@ -101,6 +101,29 @@ test "nobody can tell that a colleague made bets that she never submitted" with 
     lab.close()
     reword_and_delete_a_draft(lab.fay)
   })
+}
+
+// Signing in is left out, since the test would have Bo try it with Ann's own password.
+test "a scientist can't tell who on her panel is disabled" with scenarios {
+  set_time_limit(5m)
+  two_worlds.run(
+    play,
+    worlds => {
+      lab = new_observatory()
+      _ = worlds.secretly(
+        owner: lab.fay,
+        outsiders: [lab.bo],
+        () => lab.fay.post_call(Server.people.set_disabled(lab.ann_id, true)),
+      )
+      answer(lab.bo, lab.id, [320, 370, 220])
+      try_to_run_draft(
+        lab.bo,
+        lab.fay.send(Server.drafts.add(drafts.unrest())),
+        refusal: :forbidden,
+      )
+    },
+    except: ["POST /_calls/account/sign_in"],
+  )
 }
 
 const only_for_facilitators = """

@@ -1,9 +1,10 @@
-import test_tabs { css }
+import test_tabs { BrowserTab, css, wait }
 import server/scenarios
 import ./account { joined, signed_in }
+import ./answers { range_labels }
 import ./drafts { unrest }
 import ./main { play }
-import ./observatory { close_question, new_observatory }
+import ./observatory { answer, bet_on, close_question, new_observatory }
 import ./people { id_of, invited }
 import ./questions
 
@@ -81,6 +82,67 @@ test "a panel stops waiting for someone whose invitation is withdrawn" with scen
     tab.click("Withdraw invitation")
     tab.visit("/questions/{lab.id}")
     expect tab.texts(css(".panel .name")) == ["ann", "bo"]
+  })
+}
+
+fn statuses(tab: BrowserTab) -> List<Text> { tab.texts(css(".panel .name, .panel .status")) }
+
+test "a facilitator sees that a panelist is disabled, until he's enabled again with his bets"
+    with scenarios, test_tabs {
+  play(() => {
+    (lab, (cy, cy_id)) = (new_observatory(), invited("cy"))
+    lab.fay.send(Server.panels.add(lab.id, [cy_id]))
+    answer(lab.ann, lab.id, [620, 320, 60])
+    bet_on(lab.bo, lab.id, [220])
+    sent_to_cy = cy.send(Server.questions.details(lab.id))
+    for id in [lab.ann_id, lab.bo_id] { lab.fay.send(Server.people.set_disabled(id, true)) }
+
+    office = signed_in(each("fay", "admin")).open_tab("/questions/{lab.id}")
+    expect statuses(office) == ["ann", "Submitted", "bo", "Disabled", "cy", "Waiting"]
+    expect office.is_visible("1 of 3 submitted")
+    office.click("Close and pool")
+    expect office.screen().contains("leave out those who haven't submitted: bo, cy.")
+    office.click("Cancel")
+
+    expect statuses(cy.open_tab("/questions/{lab.id}"))
+      == ["ann", "Submitted", "bo", "Waiting", "cy", "Waiting"]
+    expect cy.send(Server.questions.details(lab.id)) == sent_to_cy
+
+    lab.fay.send(Server.people.set_disabled(lab.bo_id, false))
+    wait(5s)
+    expect statuses(office) == ["ann", "Submitted", "bo", "Waiting", "cy", "Waiting"]
+    expect range_labels(signed_in("bo"), lab.id) == ["20–25%", "0–100%", "0–100%"]
+  })
+}
+
+test "on a slow line, a disabled panelist isn't called waiting even at first"
+    with scenarios, test_tabs {
+  play(() => {
+    lab = new_observatory()
+    lab.fay.send(Server.people.set_disabled(lab.bo_id, true))
+    tab = lab.fay.open_tab("/")
+    tab.set_network(:late_reply(3s), only: "people/list")
+    tab.click(css("a[href='/questions/{lab.id}']"))
+    expect statuses(tab) == ["ann", "bo"]
+    wait(5s)
+    expect statuses(tab) == ["ann", "Waiting", "bo", "Disabled"]
+  })
+}
+
+test "a draft's panel shows who is disabled, and a closed question's doesn't"
+    with scenarios, test_tabs {
+  play(() => {
+    lab = new_observatory()
+    draft_id = lab.fay.send(Server.drafts.add(unrest()))
+    lab.fay.send(Server.panels.add(draft_id, [lab.ann_id, lab.bo_id]))
+    tab = lab.fay.open_tab("/questions/{draft_id}")
+    lab.fay.send(Server.people.set_disabled(lab.bo_id, true))
+    wait(5s)
+    expect statuses(tab) == ["ann", "bo", "Disabled"]
+
+    lab.close()
+    tab.visit("/questions/{lab.id}")
+    expect statuses(tab) == ["ann", "No answer", "bo", "No answer"]
   })
 }
 

@@ -4,7 +4,7 @@ import icons { Icon }
 import text_search
 import widgets/combobox
 import ../../src/panels { Panelist }
-import ../../src/people
+import ../../src/people { Person }
 import ../../src/questions { Details }
 
 pub view Panel(question: Details) {
@@ -22,22 +22,52 @@ pub view Panel(question: Details) {
         }
       </p>
     </hgroup>
-    <ul class="list" tabindex="-1">
-      for panelist in question.panel {
-        <PanelistRow question={question} panelist={panelist} may_change={@may_change}/>
-      }
-    </ul>
-    if @may_change { <AddToPanel question={question}/> }
+    if @may_change {
+      <PanelToRun question={question}/>
+    } else {
+      <ul class="list">
+        for panelist in question.panel {
+          <PanelistRow question={question} panelist={panelist}/>
+        }
+      </ul>
+    }
   </aside>
 }
 
-view PanelistRow(question: Details, panelist: Panelist, may_change: Bool) {
+// Who is disabled comes from the list of people, which the server only sends to facilitators.
+view PanelToRun(question: Details) {
+  live everyone = Server.people.list()
+  live disabled_ids =
+    @everyone.map(all => Set.of(all.filter(it => it.is_disabled).map(it => it.id)))
+
+  <ul class="list" tabindex="-1">
+    for panelist in question.panel {
+      <PanelistRow
+        question={question}
+        panelist={panelist}
+        may_change={true}
+        is_disabled={@disabled_ids?.has(panelist.id)}
+      />
+    }
+  </ul>
+  <AddToPanel question={question} everyone={@everyone else []}/>
+}
+
+// `is_disabled` is none until that list has come, and she isn't called "Waiting" before then.
+view PanelistRow(
+  question: Details,
+  panelist: Panelist,
+  may_change: Bool = false,
+  is_disabled: Bool? = false,
+) {
   <li>
     <Avatar name={panelist.name}/>
     <div class="name">{panelist.name}</div>
     if panelist.has_submitted {
       <span class="status success">"Submitted"</span>
-    } else if question.stage is :open {
+    } else if is_disabled == true {
+      <span class="status danger">"Disabled"</span>
+    } else if question.stage is :open and is_disabled == false {
       <span class="status">"Waiting"</span>
     } else if question.stage is :closed {
       <span class="status">"No answer"</span>
@@ -55,13 +85,12 @@ view PanelistRow(question: Details, panelist: Panelist, may_change: Bool) {
   </li>
 }
 
-view AddToPanel(question: Details) {
+view AddToPanel(question: Details, everyone: [Person]) {
   var search = ""
   var chosen: List<combobox.Option> = []
-  live everyone = Server.people.list()
 
   // A few people may share a name, but never an address, so both are shown.
-  live options = (@everyone else [])
+  live options = everyone
     .filter(person => not person.is_disabled and not question.panel.any(it => it.id == person.id))
     .map(person => combobox.Option { value: person.id, label: "{person.name} ({person.email})" })
     .filter(option => text_search.contains(option.label, @search))
