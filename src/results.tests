@@ -142,18 +142,63 @@ test "the spreadsheet has each scientist's range for each outcome" with scenario
     file = copy tab.downloads()[0]
     expect file.name == "Etna odds 2027-03-01.csv"
     expect cells(file.text()) == [
-      ["Outcome", "Pooled %", "Scientist", "Low %", "High %", "Best estimate %"],
-      ["Fades", "39.1", "bo", "20", "25", "20"],
-      ["Fades", "39.1", "cy", "30", "35", "35"],
-      ["Fades", "39.1", "ann", "60", "65", "62.1"],
-      ["Persists", "34", "bo", "30", "35", "30"],
-      ["Persists", "34", "ann", "30", "35", "32.1"],
-      ["Persists", "34", "cy", "35", "40", "40"],
-      ["Erupts", "26.9", "ann", "5", "7", "5.8"],
-      ["Erupts", "26.9", "cy", "20", "25", "25"],
-      ["Erupts", "26.9", "bo", "50", "55", "50"],
+      [
+        "Outcome",
+        "Pooled %",
+        "Scientist",
+        "Low %",
+        "High %",
+        "Best estimate %",
+        "Pooled odds to quote",
+      ],
+      ["Fades", "39.1", "bo", "20", "25", "20", "39.1%"],
+      ["Fades", "39.1", "cy", "30", "35", "35", "39.1%"],
+      ["Fades", "39.1", "ann", "60", "65", "62.1", "39.1%"],
+      ["Persists", "34", "bo", "30", "35", "30", "34%"],
+      ["Persists", "34", "ann", "30", "35", "32.1", "34%"],
+      ["Persists", "34", "cy", "35", "40", "40", "34%"],
+      ["Erupts", "26.9", "ann", "5", "7", "5.8", "26.9%"],
+      ["Erupts", "26.9", "cy", "20", "25", "25", "26.9%"],
+      ["Erupts", "26.9", "bo", "50", "55", "50", "26.9%"],
     ]
   })
+}
+
+test "the spreadsheet doesn't pass a rare outcome off as impossible" with scenarios, test_tabs {
+  play(() => {
+    expect sheet_of_one_answer(["Fades", "Steam", "Dome", "Plinian", "Collapse"], [998, 0, 0, 0, 0])
+      == [
+        ["Fades", "99.8", "ann", "99.7", "99.9", "99.8", "99.8%"],
+        ["Steam", "0.1", "ann", "0", "0.1", "0.1", "0.1%"],
+        ["Dome", "0.1", "ann", "0", "0.1", "0.1", "0.1%"],
+        ["Plinian", "0", "ann", "0", "0.1", "0", "<0.1%"],
+        ["Collapse", "0", "ann", "0", "0.1", "0", "<0.1%"],
+      ]
+  })
+}
+
+test "the spreadsheet doesn't pass a likely outcome off as certain" with scenarios, test_tabs {
+  play(() => {
+    expect sheet_of_one_answer(["Fades", "Erupts"], [1_000, 0]) == [
+      ["Fades", "100", "ann", "99.9", "100", "100", ">99.9%"],
+      ["Erupts", "0", "ann", "0", "0.1", "0", "<0.1%"],
+    ]
+  })
+}
+
+// Returns the rows below the heading, once it has checked that their last column matches the chart.
+fn sheet_of_one_answer(names: [wording.OutcomeName], beliefs: [Int]) -> List<List<Text>> {
+  (admin, (ann, ann_id)) = (signed_in("admin"), invited("ann"))
+  outcomes = List.filled_by(names.size, i => Outcome { id: i, name: names[i] })
+  id = open_question(admin, Wording { ..unrest(), outcomes }, [ann_id])
+  answer(ann, id, beliefs)
+  close_question(admin, id)
+
+  tab = admin.open_tab("/questions/{id}")
+  tab.click("Download CSV")
+  rows = cells(tab.downloads()[0].text())
+  expect rows[1..].map(row => row[6]) == tab.texts(css(".odds .pooled"))
+  rows[1..]
 }
 
 test "the spreadsheet is named for the day that the page says it closed" with scenarios, test_tabs {
@@ -192,8 +237,10 @@ test "in the spreadsheet, an awkward name stays in its cell, and isn't run or co
 
     tab = admin.open_tab("/questions/{id}")
     tab.click("Download CSV")
-    expect cells(tab.downloads()[0].text())[1..]
-      == [[cell, "62.5", cell, "60", "65", "62.5"], ["Erupts", "37.5", cell, "35", "40", "37.5"]]
+    expect cells(tab.downloads()[0].text())[1..] == [
+      [cell, "62.5", cell, "60", "65", "62.5", "62.5%"],
+      ["Erupts", "37.5", cell, "35", "40", "37.5", "37.5%"],
+    ]
   })
 }
 

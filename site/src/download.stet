@@ -5,7 +5,7 @@ import csv
 import icons { Icon }
 import locale
 import time
-import ../../share/chances { percent_number }
+import ../../share/chances { estimate_label, percent_number }
 import ../../src/questions { Details }
 import ../../src/results { Results }
 
@@ -25,7 +25,15 @@ const byte_order_mark = "\u{feff}"
 
 fn spreadsheet(pooled: Results) -> Text {
   var sheet = csv.Writer.for_people(',', [:words, :general, :words])
-  sheet.write_row(["Outcome", "Pooled %", "Scientist", "Low %", "High %", "Best estimate %"])
+  sheet.write_row([
+    "Outcome",
+    "Pooled %",
+    "Scientist",
+    "Low %",
+    "High %",
+    "Best estimate %",
+    "Pooled odds to quote",
+  ])
   for row in pooled.outcomes {
     for opinion in row.opinions {
       sheet.write_row([
@@ -35,6 +43,7 @@ fn spreadsheet(pooled: Results) -> Text {
         percent_number(opinion.range.low),
         percent_number(opinion.range.high),
         percent_number(opinion.estimate),
+        estimate_label(row.odds),
       ])
     }
   }
