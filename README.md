@@ -8,6 +8,11 @@ A facilitator drafts a question, picks its panel and opens it. For each outcome,
 
 Open http://127.0.0.1:8081, sign in, and invite some scientists under People. With no mail settings, their links are printed in the terminal. An admin can do all that a facilitator can, and can demote or disable any other admin. `stet prove` checks the proofs, and `stet test --scripts` runs the tests, which need Node 22.15 or later, Chromium and Python 3.
 
+Nobody joins without an invitation, and an invitation is refused if another account has its name. There are three limits to know of:
+- **A signed-in person's calls aren't limited.** Each change that's tried is logged, so one account could fill the disk. That includes anyone who joined before invitations were needed, so look through People and disable any stranger.
+- **People who already share a name keep it.** A panel, its results and the spreadsheet can't tell them apart.
+- **An admin who's added through the server's settings is never refused for her name,** so choose an ADMIN_NAME that nobody has.
+
 ## What's proved
 These take Stet's own store and sign-in on trust, and are about calls that don't panic. They stop at what the server's functions save and return, so none covers what the page makes of that.
 
@@ -17,6 +22,11 @@ Of every mutation (src/state.stet):
 - Only facilitators change a question or its panel. An open question's wording never changes, and nothing about a closed one does. Nobody who has submitted is taken off the panel.
 - A question's author is whoever posed it, and its last round, if it has one, is a closed question. Neither ever changes. Its opening and closing dates are when those happened.
 - Nobody's name is removed.
+- Nobody is given a name that another account has, unless she already had it, or arrives with it as an admin from the settings does. Which spellings count as the same name is only tested.
+
+Of new accounts (src/account.stet and src/main.stet):
+- Every request to join is refused, before it can add an account or mail a code.
+- Of Stet's ways to add an account, which src/main.stet lists by hand, the server only uses an invitation and its admin settings.
 
 Of a scientist's bets (src/answers.stet):
 - Every choice saves a narrower range, on the side that she chose. Her other ranges and everyone else's answers stay as they were.
@@ -50,10 +60,11 @@ Of the functions that explain a contradiction (share/coherence.stet):
 - That no call panics, and that the server accepts a facilitator's other changes and saves what was asked. src/model.tests compares it with a plain model, on generated histories.
 - Which lotteries are offered, that each outcome takes five bets, and that Undo takes back the last.
 - The counts of who has submitted, that nobody's reasoning is left out, and where a tied tenth goes.
-- That the other routes leak no answer, and that only facilitators can tell someone's email address.
+- That the other routes leak no answer, and that only facilitators can tell someone's email address, or that she's disabled.
 - Accounts, races, stale screens, lost replies, crashes and restarts. A race is tried with its calls sent in every order and together, but in only a sample of the server's own orders.
-- That withdrawing an invitation takes that person off the panels.
-- Everything on the page, including unsaved typing, the words of a contradiction, the charts, the last round's odds, the order of the disagreements and the spreadsheet.
+- That withdrawing an invitation takes that person off the panels, and frees her name.
+- That an invitation under a free name, or sent again under her own, is accepted, and that a refused one saves and mails nothing.
+- Everything on the page, including unsaved typing, the words of a contradiction, who shows as disabled, the charts, the last round's odds, the order of the disagreements and the spreadsheet.
 
 ## Reading the code
 Start with src/state.stet, which has the data and its rules, and src/access.stet, which says who may see and do what. share/ has what both sides need, and the page starts in site/src/app.stet. NOTES.md has the rules in plain words, and the open questions.
