@@ -72,7 +72,7 @@ Start with src/state.stet, which has the data and its rules, and src/access.stet
 The page uses Stet's look, data_table, sortable, combobox, dialog, drafts, menus, shortcuts, toasts, tooltips and icons. Stet has no part for charts, so those are drawn by hand. Tabs were left out, so that the odds and the disagreements can be read and printed together.
 
 ## Putting it online
-Stet's pages are experimental, and `stet doc KNOWN.pages` lists their known bugs.
+Stet's pages are experimental, and `stet doc KNOWN.pages` lists their known bugs. Cap or rotate the server's log, since even a stranger's refused request to join adds about 50 bytes to it.
 
 For a hosting service, run `stet release --verify --target x86_64-linux-gnu` and then `stet deploy docker`, which adds a Dockerfile and out/backup. Ship everything in out/, and give it these settings. `stet doc DEPLOY BACKUPS` has the rest.
 - HOST=0.0.0.0 serves other machines, and PORT is 8080 by default. HOSTS lists the names that people call it by, separated by commas, such as notes.example.com or a router's nas.lan or nas.fritz.box. The server refuses any other, apart from an address or a local name such as localhost.
