@@ -1,7 +1,7 @@
 # Notes
 
 ## Open questions
-- **Should an invitation that's sent again reach someone who has been disabled?** The ticket says that sending it again "always works", which is taken to mean that her name never stands in the way. So for now she has to be enabled first, since a new link would undo the disabling. Likewise, only an admin invites a facilitator again.
+- **Should a scientist's follow-up leave her tree when a question above it, which she may not see, is called off?** The ticket leaves out everything below a called-off follow-up, but also has her learn nothing else of a question that she may not see. For now it's left out for everyone, so she could guess that something above hers was called off. She isn't told so, and it gives away no odds.
 
 ## Rules that must always hold
 1. Every choice narrows the scientist's range for that outcome, and leaves her other ranges alone.
@@ -18,6 +18,9 @@
 12. Nobody's name is removed, and once she has joined, nobody else changes it.
 13. A new account only ever comes from an invitation, or from the server's own admin settings.
 14. No invitation gives someone a name that another account has, even when two are sent at the same moment.
+15. As exact products, with a pooled 0 as 0, a follow-up's overall odds total exactly the overall odds of the outcome that it follows. At the top, those are its pooled odds.
+16. Nothing in a tree lets anyone work out the odds of a question that's still open, or that she may not see.
+17. What a follow-up supposes never changes, and no outcome has two follow-ups, called-off ones aside, even when they're added at the same moment.
 
 ## Other rules
 - A **scientist** sees the open and closed questions whose panel she's on, who else is on it, and who has submitted. She sees nothing until she's put on a panel.
@@ -26,7 +29,7 @@
 - The sign-in screen tells a visitor to ask a facilitator for an invitation. A request to join is refused, and mails nothing.
 - A name is held by an account that has joined, is still invited or is disabled, and withdrawing an invitation frees it. An invitation under a name that's held is refused on its form, which keeps what was typed and suggests an initial or an institute. Nothing is saved or mailed.
 - Names are the same if they differ only in capitals, in spaces at the ends, or in how many spaces come between words. Accents count, but not how they were typed. The Turkish ı counts as i, since both have the capital I.
-- An invitation that's sent again under the name that she has is never refused for that name, even if she shares it.
+- An invitation that's sent again under the name that she has is never refused for that name, even if she shares it. A disabled invitee has to be enabled first, and only an admin invites a facilitator again.
 - A question has 2 to 8 outcomes, with different names. It starts as a draft, which can be reworded or deleted, and can't be opened with an empty panel.
 - A panel can change while its question is open. Someone who is taken off and put back still has her bets.
 - On a draft or an open question, facilitators see "Disabled" beside a disabled panelist who hasn't submitted. She keeps her seat and her bets, and the warning on closing names her. Scientists aren't told who is disabled, and a closed question's panel doesn't show it.
@@ -37,7 +40,19 @@
 - Reasoning or wording that hasn't been saved is kept on the device, and comes back with its form. Signing out erases it, since a computer may be shared.
 - Answers are named once the question closes, and a scientist is told so before she submits.
 - A disagreement is the gap between the two ranges that are furthest apart, in points. Ranges that touch don't disagree.
-- Estimates and odds are rounded to tenths of a percent, and a tenth that's tied goes to the earlier outcome. The page shows 0 as "<0.1%", and 100 as ">99.9%". So does the spreadsheet's last column, "Pooled odds to quote". Its other figures are plain numbers, so that they can be summed.
-- "Ask again" drafts a new round of a closed question, with the same wording and panel, less anyone who has been disabled. If its volcano and title are unchanged, its chart gives the last round's odds for each outcome whose name and definition are the same, wherever it now comes, to those who may see that round. With another title or volcano, it links to the last round, but doesn't show its odds.
+- Estimates and odds are rounded to tenths of a percent, and a tenth that's tied goes to the earlier outcome. The page shows 0 as "<0.1%", and 100 as ">99.9%". So does the spreadsheet's column "Pooled odds to quote". Its other figures are plain numbers, so that they can be summed.
+- "Ask again" drafts a new round of a closed question that isn't a follow-up, with the same wording and panel, less anyone who has been disabled. If its volcano and title are unchanged, its chart gives the last round's odds for each outcome whose name and definition are the same, wherever it now comes, to those who may see that round. With another title or volcano, it links to the last round, but doesn't show its odds.
 - A submitted answer still counts if its author is later disabled.
 - The app sends no mail about questions. They appear on each panelist's first screen.
+
+### Event trees
+- A facilitator can add a **follow-up** to an outcome of an open or closed question, but not of a draft or a called-off one. A path has at most five questions, counting the top one.
+- A follow-up starts with its parent's volcano and panel, less anyone disabled or withdrawn. It then runs like any question, and may close before its parent.
+- It takes its outcome when its draft is saved, and not while it's first being worded. Deleting the draft, or calling it off, frees the outcome.
+- A follow-up's screen, its entry in the lists and its bets name the supposed outcomes from the top down, and its screen and bets give their definitions. Its whole panel sees those, and nothing else of a question above that they may not see.
+- **Overall odds** are an outcome's pooled odds times those of every supposed outcome. They need every question on the path to have closed with odds, and a viewer who may see them all. Otherwise the chart says that they aren't available, but not which of those is the reason.
+- They're multiplied exactly, and shown to a tenth from 1% up, and to two significant figures below that. Halves go up, and trailing zeros are dropped. If a product has any pooled 0, each counts as 0.1%, and it's rounded upward with "<" in front. A product of 100% shows as ">99.9%".
+- A follow-up's spreadsheet ends with two more columns, "Supposing" and "Overall odds to quote". The second is empty when the chart has none.
+- **The tree** has the questions that the viewer may see, less called-off follow-ups and everything below them. One whose parent she may not see branches from the nearest question above that she may. A top question only links to its tree if she'd see a follow-up in it.
+- Calling a question off doesn't stop the follow-ups below it, which still run and can be given their own, but never have overall odds. A called-off top question stays in its tree.
+- A new round starts with no follow-ups. Where an outcome is unchanged, by the rule for "was" odds, and its follow-up in the last round has closed with odds, "Add a follow-up" drafts a new round of that one, with its wording and panel. Its "was" figures are pooled odds. If that one closes while she's wording another, hers becomes its new round, in her words.
