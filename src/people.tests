@@ -1,4 +1,4 @@
-import test_tabs { open_tab }
+import test_tabs { css, open_tab }
 import server/scenarios { TestClient, anonymous, checkpoint }
 import ./account { mail_count, mailed_code, signed_in }
 import ./main { play }
@@ -209,4 +209,17 @@ fn take_step(admin: TestClient, edit invitees: Map<Mailbox, Invitee>, step: Step
     }
     :restart => scenarios.start([])
   }
+}
+
+test "on a phone, the Disabled badge is clear of the name" with scenarios, test_tabs {
+  set_time_limit(2m)  // This needs a layout, so it runs in Chromium.
+  name = "Ann Lee"
+  play(() => {
+    (admin, (_, id)) = (signed_in("admin"), invited("ann", shown_as: name))
+    admin.send(Server.people.set_disabled(id, true))
+    tab = admin.open_tab("/people")
+    tab.resize(390, 800)
+    (words, badge) = (tab.bounding_box(css(".name", text: name)), tab.bounding_box(css(".badge")))
+    expect badge.x > words.x + words.width
+  })
 }

@@ -39,7 +39,9 @@ view PeopleScreen() at "/people" in Shell {
 }
 
 view NameAndStatus(person: Person) {
-  "{person.name} "
+  // On a phone, a badge that's its cell's first element is pulled back, over any bare text.
+  <span class="name">{person.name}</span>
+  " "
   if person.is_disabled {
     <span class="badge danger">"Disabled"</span>
   } else if person.is_invited {
