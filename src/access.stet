@@ -6,7 +6,7 @@ import server/private_rows
 import server/store
 import ../share/chances { full_range }
 import ./roles { Role }
-import ./state { Answer, Question, Seat, SeatKey, Stage, State }
+import ./state { Answer, Branch, Question, Seat, SeatKey, Stage, State, longest_path }
 
 pub fn is_facilitator(user: User) -> Bool { user.role >= Role.facilitator.rank() }
 
@@ -47,19 +47,45 @@ pub fn earlier_round(db: State, user: User, later: Question) -> Text? {
 
 // ## Running a question
 
-pub type Action = reword | delete | change_panel | open | close | ask_again
+pub type Action = reword | delete | change_panel | open | close | ask_again | follow_up
 
 // Returns the question if it's at a stage that allows `action`. Any facilitator may run any.
 pub fn question_to_run(db: State, _: Staff, id: Str, action: Action) -> Question {
   found = db.questions.get(id) else fail calls.not_found("That draft has been deleted.")
   if refusal(action, found.stage) is some(reason) { fail calls.forbidden(reason) }
+  if action is :ask_again and not found.supposes.is_empty() {
+    fail calls.forbidden("Only the top question of a tree can be asked again.")
+  }
+
   found
+}
+
+// Returns the question if this outcome of it can be given a follow-up.
+pub fn question_to_follow(db: State, staff: Staff, branch: Branch) -> Question {
+  parent = question_to_run(db, staff, branch.question_id, :follow_up)
+  if db.is_called_off(branch.question_id) {
+    fail calls.forbidden("This question was called off, so it can't be given a follow-up.")
+  }
+
+  if parent.supposes.size + 1 >= longest_path {
+    fail calls.forbidden("A path has at most {longest_path} questions, counting the top one.")
+  }
+
+  outcome = parent.wording.outcomes.get(branch.outcome)
+    else fail calls.not_found("There's no such outcome.")
+  if db.follow_up_id(branch) is not none {
+    fail calls.invalid("“{outcome.name.trim()}” already has a follow-up.")
+  }
+
+  parent
 }
 
 // The first row that matches wins.
 table refusal(action: Action, stage: Stage) -> Str? {
   :ask_again              | :closed => none
   :ask_again              | _       => "This question has to close before it's asked again."
+  :follow_up              | :draft  => "A draft has to be opened before it's given a follow-up."
+  :follow_up              | _       => none
   :close                  | :draft  => "This question hasn't been opened yet."
   _                       | :draft  => none
   :change_panel or :close | :open   => none

@@ -5,7 +5,7 @@ import server/backend { Staff, Tx }
 import ../share/wording { Wording }
 import ./access
 import ./panels
-import ./state { Question, Seat, State }
+import ./state { Branch, Question, Seat, State }
 
 // Returns the new draft's id.
 export mutation add(staff: Staff, edit db: State, edit tx: Tx, asked: Wording) -> Text {
@@ -18,16 +18,44 @@ export mutation add(staff: Staff, edit db: State, edit tx: Tx, asked: Wording) -
 // Drafts a new round of a closed question, with its wording and its panel, and returns its id.
 export mutation ask_again(staff: Staff, edit db: State, edit tx: Tx, id: Text) -> Text {
   earlier = access.question_to_run(db, staff, id, :ask_again)
-  new_id = tx.new_id()
   draft = Question {
     wording: earlier.wording,
     author_id: tx.user_id,
     since: tx.now,
     earlier_id: id,
+    supposes: [],
   }
 
+  add_with_panel(edit db, edit tx, draft, panel_of: id)
+}
+
+// Drafts a question that supposes one of this one's outcomes, and returns its id.
+export mutation add_follow_up(
+  staff: Staff,
+  edit db: State,
+  edit tx: Tx,
+  id: Text,
+  outcome: Int,
+  asked: Wording,
+) -> Text {
+  branch = Branch { question_id: id, outcome }
+  parent = access.question_to_follow(db, staff, branch)
+  check_outcomes_differ(asked)
+  draft = Question {
+    wording: asked,
+    author_id: tx.user_id,
+    since: tx.now,
+    supposes: parent.supposes + [branch],
+  }
+
+  add_with_panel(edit db, edit tx, draft, panel_of: id)
+}
+
+// The draft starts with another question's panel, less anyone who is disabled or withdrawn.
+fn add_with_panel(edit db: State, edit tx: Tx, take draft: Question, panel_of: Str) -> Text {
+  new_id = tx.new_id()
   db.questions.insert(new_id, draft)
-  for person_id in access.panel_ids(db.seats, id) {
+  for person_id in access.panel_ids(db.seats, panel_of) {
     if panels.can_take_part(tx, person_id) { db.seats.insert((new_id, person_id), Seat {}) }
   }
 

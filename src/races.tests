@@ -6,6 +6,8 @@ import server/scenarios { TestClient, kill, start }
 import ../share/chances { Range, full_range }
 import ./account { mail_count, signed_in }
 import ./answers { range_labels }
+import ./drafts
+import ./follow_ups { how_large }
 import ./main { play }
 import ./observatory { answer, bet_on, close_question, closing, new_observatory, submission }
 import ./panels
@@ -16,7 +18,7 @@ import ./results
 // Sends the calls side by side, and returns why each was refused, or none if it was accepted. A
 // simulation only tries a few orders of a whole scene. So this runs one for each way of staggering
 // the calls: together, overlapping, or with one over before another starts.
-fn race(racers: [(TestClient, ExportCall<()>)]) -> List<Text?> {
+fn race<T: Owned>(racers: [(TestClient, ExportCall<T>)]) -> List<Text?> {
   delays = racers.map(_ => each(0ms, 2ms, 50ms))
   simulate(only: [], () => tasks.map_index(racers.size, i => {
     scenarios.wait(delays[i])
@@ -24,8 +26,8 @@ fn race(racers: [(TestClient, ExportCall<()>)]) -> List<Text?> {
   }))
 }
 
-fn refusal(sender: TestClient, call: ExportCall<()>) -> Text? {
-  sender.send(call) catch e { return e.message }
+fn refusal<T: Owned>(sender: TestClient, call: ExportCall<T>) -> Text? {
+  _ = sender.send(call) catch e { return e.message }
   none
 }
 
@@ -152,6 +154,20 @@ test "when two facilitators invite the same name, exactly one invitation is sent
     }
 
     expect mail_count(since) == 1 and since.outgoing_calls("MAIL {addresses[0]}").size == 1
+  })
+}
+
+test "when two facilitators add a follow-up to one outcome, exactly one is accepted"
+    with scenarios {
+  play(() => {
+    (lab, (gus, _)) = (new_observatory(), invited("gus", :facilitator))
+    refusals = race([
+      (copy lab.fay, Server.drafts.add_follow_up(lab.id, 1, how_large())),
+      (gus, Server.drafts.add_follow_up(lab.id, 1, how_large())),
+    ])
+
+    expect refusals.filter_map(it => it) == ["“Persists” already has a follow-up."]
+    expect lab.fay.send(Server.questions.list()).count(it => it.stage is :draft) == 1
   })
 }
 

@@ -17,7 +17,15 @@ pub type UserName = Text
 
 pub type Stage = draft | open | closed
 
+// One outcome of a question, by its position.
+pub data Branch { question_id: Text, outcome: Int }
+
+// The most questions on a path through a tree, counting the top one.
+pub const longest_path = 5
+
 // `since` is when it reached its stage. `earlier_id` is the closed question that it asks again.
+// `supposes` runs from the top of its tree down to the outcome that it follows, and is empty unless
+// it's a follow-up.
 pub data Question {
   wording: Wording,
   author_id: Text,
@@ -25,6 +33,7 @@ pub data Question {
   since: Moment,
   opened_at: Moment? = none,
   earlier_id: Text? = none,
+  supposes: List<Branch> = [],
 }
 
 // A place on a question's panel. The whole panel can see it, so the answer is kept apart from it.
@@ -41,7 +50,7 @@ pub type SeatKey = (Text, Text)
 pub type State {
   // By user id. Show these to others, and not email addresses.
   pub names: Names = store.Table(),
-  pub questions: store.Table<Text, Question> = store.Table(),  // by id
+  pub questions: Questions = store.Table(),  // by id
   pub seats: store.Table<SeatKey, Seat> = store.Table(),
   pub answers: store.Table<SeatKey, Private<Answer>> = store.Table(),
 }
@@ -55,6 +64,18 @@ pub data NameIndexes { name_key: store.Index<Text> }
 
 pub NameIndexes is store.Indexes<Text, UserName> {
   fn add_keys(edit self, _id: Text, name: UserName) { @name_key.add(name_keys.of(name)) }
+}
+
+pub type Questions = store.Table<Text, Question, store.InMemory, QuestionIndexes>
+
+// `follows` isn't unique, since a follow-up that's called off keeps its row.
+pub data QuestionIndexes { follows: store.Index<(Text, Int)> }
+
+pub QuestionIndexes is store.Indexes<Text, Question> {
+  fn add_keys(edit self, _id: Text, question: Question) {
+    branch = question.supposes.last() else return
+    @follows.add((branch.question_id, branch.outcome))
+  }
 }
 
 pub const database = saved_state.Database<State>.new()
@@ -136,6 +157,24 @@ pub State is saved_state.Stored {
       }),
     )
     proved require kept_origins
+
+    tx.guard_rule(
+      "a follow-up supposes an outcome and all that its question does, for good",
+      questions.all_changes(before.questions, (_, was, now) => {
+        later = now else return true
+        if was is some(earlier) { return later.supposes == earlier.supposes }
+        before.may_be_supposed(later.supposes)
+      }),
+    )
+
+    // The other rules keep a follow-up from moving, or from coming back once it's called off.
+    tx.guard_rule(
+      "a new follow-up is its outcome's only one, called-off ones aside",
+      questions.all_changes(before.questions, (id, was, now) => {
+        branch = now?.supposes.last() else return true
+        was is not none or after.follow_up_ids(branch).all(it => it == id)
+      }),
+    )
 
     kept_dates = tx.keeps_rule(
       "a question's dates are when it was opened, and when it reached its stage",
@@ -239,6 +278,30 @@ pub fn State.may_be_named(
 
 spec fn is_same_name(saved: UserName?, name: Str) -> Bool {
   saved is some(other) and name_keys.of(other) == name_keys.of(name)
+}
+
+// Whether it was closed before anyone had submitted.
+pub fn State.is_called_off(self, id: Str) -> Bool {
+  @questions.get(id)?.stage == :closed
+    and not @seats.all().under(id).values().any(seat => seat.has_submitted)
+}
+
+// Returns an outcome's follow-up, called-off ones aside.
+pub fn State.follow_up_id(self, branch: Branch) -> Text? { @follow_up_ids(branch).first() }
+
+fn State.follow_up_ids(self, branch: Branch) -> List<Text> {
+  added = @questions.all_with_key(it => it.follows, (branch.question_id, branch.outcome)).keys()
+  added.filter(id => not @is_called_off(id))
+}
+
+fn State.may_be_supposed(self, supposes: [Branch]) -> Bool {
+  branch = supposes.last() else return true
+  parent = @questions.get(branch.question_id) else return false
+  parent.stage is not :draft
+    and not @is_called_off(branch.question_id)
+    and 0 <= branch.outcome < parent.wording.outcomes.size
+    and supposes[..supposes.size - 1] == parent.supposes
+    and supposes.size < longest_path
 }
 
 // A question is none before it's added, and after it's deleted.

@@ -30,8 +30,11 @@ fn sample_state() -> State {
 
 // Returns whether the rules let `user_id` make this edit. Fay is the only facilitator.
 fn is_allowed(user_id: Str, make_edit: fn(edit State)) -> Bool {
+  is_allowed_from(sample_state(), user_id, make_edit)
+}
+
+fn is_allowed_from(before: State, user_id: Str, make_edit: fn(edit State)) -> Bool {
   role: Role = if user_id == "fay" { :facilitator } else { :scientist }
-  before = sample_state()
   var after = copy before, tx = saved_state.fake_tx(user_id, Moment.epoch(), role.rank())
   make_edit(edit after)
   saved_state.run_rules(before, after, edit tx)
@@ -121,6 +124,49 @@ test "only a new question is given a last round, and that has to be closed" {
   next_round = Question { ..question_at(stage), earlier_id }
   expect (id == "new" and earlier_id == "closed")
     == is_allowed("fay", db => db.questions.put(id, next_round))
+}
+
+fn supposing(path: [(Str, Int)], stage: Stage = :draft) -> Question {
+  supposes = path.map(((question_id, outcome)) => Branch { question_id, outcome })
+  Question { ..question_at(stage), supposes }
+}
+
+test "only a new question supposes an outcome, and that has to be an opened question's" {
+  (id, stage) = each(("new", Stage.draft), ("draft", :draft), ("draft", :open), ("open", :closed))
+  (parent_id, outcome) = (each("draft", "open", "closed", "missing"), each(-1..=2))
+  expect (id == "new" and parent_id is "open" | "closed" and outcome is 0 | 1)
+    == is_allowed("fay", db => db.questions.put(id, supposing([(parent_id, outcome)], stage)))
+}
+
+// Returns whether Fay may save this question, once the sample also has `existing` as "follow-up".
+fn is_allowed_beside(existing: Question, id: Str, saved: Question) -> Bool {
+  var before = sample_state()
+  before.questions.put("follow-up", existing)
+  is_allowed_from(before, "fay", db => db.questions.put(id, saved))
+}
+
+test "what a follow-up supposes never changes" {
+  path: List<(Str, Int)> = each([("open", 0)], [("open", 1)], [("closed", 0)], [])
+  changed = supposing(path, each(Stage.draft, Stage.open))
+  expect (path == [("open", 0)])
+    == is_allowed_beside(supposing([("open", 0)]), "follow-up", changed)
+}
+
+test "a follow-up supposes all that its parent does, which isn't called off or a path's fifth" {
+  (above, stage) = (List.filled(each(1..=4), ("open", 0)), each(Stage.open, Stage.closed))
+  kept = each(above.size, above.size - 1)
+  added = supposing(above[..kept] + [("follow-up", 1)])
+  expect (kept == above.size and stage is :open and above.size < 4)
+    == is_allowed_beside(supposing(above, stage), "new", added)
+}
+
+test "no outcome has two follow-ups, called-off ones aside" {
+  (stage, outcome) = (each(Stage.draft, Stage.open, Stage.closed), each(0, 1))
+  expect (stage is :closed or outcome == 1)
+    == is_allowed_beside(supposing([("open", 0)], stage), "new", supposing([("open", outcome)]))
+  expect not is_allowed("fay", db => {
+    for id in ["one", "two"] { db.questions.put(id, supposing([("open", 0)])) }
+  })
 }
 
 test "only a facilitator changes a panel, and only until its question closes" {
