@@ -28,3 +28,8 @@ pub data Wording { volcano: Volcano, title: Title, briefing: Briefing = "", outc
 fn has_distinct_ids(outcomes: [Outcome]) -> Bool {
   outcomes.all(outcome => outcomes.count(other => other.id == outcome.id) == 1)
 }
+
+// An outcome that a follow-up supposes. This is all that its panel is told of that question.
+pub data Supposed { name: Text, definition: Text }
+
+pub fn path_label(path: [Supposed]) -> Text { path.map(it => it.name).join(" → ") }

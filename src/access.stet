@@ -5,8 +5,9 @@ import server/backend { Staff, User }
 import server/private_rows
 import server/store
 import ../share/chances { full_range }
+import ../share/wording { Supposed }
 import ./roles { Role }
-import ./state { Answer, Branch, Question, Seat, SeatKey, Stage, State, longest_path }
+import ./state { Answer, Branch, Question, Questions, Seat, SeatKey, Stage, State, longest_path }
 
 pub fn is_facilitator(user: User) -> Bool { user.role >= Role.facilitator.rank() }
 
@@ -43,6 +44,15 @@ pub fn question(db: State, user: User, id: Str) -> Question {
 pub fn earlier_round(db: State, user: User, later: Question) -> Text? {
   id = try later.earlier_id
   if may_see(db, user, id, :closed) { id } else { none }
+}
+
+// Whoever may see a follow-up is told this, even if she may not see the questions above it.
+pub fn supposed(saved: Questions, follow_up: Question) -> List<Supposed> {
+  follow_up.supposes.map(branch => {
+    above = saved.get(branch.question_id) else panic("an opened question is never deleted")
+    outcome = above.wording.outcomes[branch.outcome]
+    Supposed { name: outcome.name, definition: outcome.definition }
+  })
 }
 
 // ## Running a question

@@ -1,12 +1,14 @@
 // Adding a follow-up to an outcome, and what it tells its panel.
 import calls { ExportCall, Seen }
+import test_tabs { css }
 import server/scenarios { TestClient }
 import ../share/wording { Outcome, OutcomeName, Title, Wording }
+import ./betting { click_choices }
 import ./drafts
 import ./main { play }
-import ./observatory { answer, close_question, new_observatory }
+import ./observatory { answer, close_question, new_observatory, open_question }
 import ./panels
-import ./people { id_of }
+import ./people { id_of, invited }
 import ./questions
 
 pub fn worded(title: Title, names: [OutcomeName]) -> Wording {
@@ -19,7 +21,11 @@ pub fn worded(title: Title, names: [OutcomeName]) -> Wording {
   Wording { volcano: "Etna", title, outcomes }
 }
 
+pub fn what_next() -> Wording { worded("What next?", ["Fades", "Persists", "Erupts"]) }
+
 pub fn how_large() -> Wording { worded("How large?", ["Small", "Moderate", "Large"]) }
+
+pub fn flows() -> Wording { worded("Do flows reach the town?", ["No", "Yes"]) }
 
 pub fn open_draft(facilitator: TestClient, id: Str) {
   asked = facilitator.send(Server.questions.details(id)).wording
@@ -34,6 +40,27 @@ pub fn open_follow_up(
 ) -> Text {
   id = facilitator.send(Server.drafts.add_follow_up(parent_id, outcome, asked))
   open_draft(facilitator, id)
+  id
+}
+
+// Fay is a facilitator. Ann, Bo and Cy have answered "What next?", which is still open.
+pub data Etna { fay: TestClient, ann: TestClient, bo: TestClient, top_id: Text }
+
+pub fn new_etna() -> Etna {
+  (fay, _) = invited("fay", :facilitator)
+  ((ann, ann_id), (bo, bo_id), (cy, cy_id)) = (invited("ann"), invited("bo"), invited("cy"))
+  top_id = open_question(fay, what_next(), [ann_id, bo_id, cy_id])
+  answer(ann, top_id, [620, 320, 60])
+  answer(bo, top_id, [220, 320, 520])
+  answer(cy, top_id, [320, 370, 220])
+  Etna { fay, ann, bo, top_id }
+}
+
+// Adds a follow-up, which Ann alone answers before it's closed.
+pub fn Etna.settle(self, parent_id: Str, outcome: Int, asked: Wording, beliefs: [Int]) -> Text {
+  id = open_follow_up(@fay, parent_id, outcome, asked)
+  answer(@ann, id, beliefs)
+  close_question(@fay, id)
   id
 }
 
@@ -104,5 +131,54 @@ test "a follow-up that breaks a rule is refused, and saves nothing" with scenari
     }
 
     expect lab.fay.send(Server.questions.list()) == listed
+  })
+}
+
+test "once it's open, its entry, its screen and each bet say what a follow-up supposes"
+    with scenarios, test_tabs {
+  play(() => {
+    etna = new_etna()
+    id = etna.fay.send(adding(etna.top_id, 2))
+    expect etna.ann.send(Server.questions.list()).map(it => it.title) == ["What next?"]
+
+    open_draft(etna.fay, id)
+    said: List<Text> = ["Supposing: Erupts", "Erupts: Erupts, as defined"]
+    tab = etna.ann.open_tab("/")
+    expect tab.texts(css(".supposed, .card h3")) == [said[0], "How large?", "What next?"]
+    tab.click(css(".awaited"))
+    expect tab.texts(css(".supposing > *")) == said
+    tab.click("Start Small")
+    for _ in 0..5 {
+      expect tab.texts(css(".supposing > *")) == said
+      click_choices(tab, "o")
+    }
+  })
+}
+
+test "a follow-up's panelist is told what it supposes, and nothing else of the questions above"
+    with scenarios, test_tabs {
+  play(() => {
+    (etna, (di, di_id)) = (new_etna(), invited("di"))
+    size_id = etna.settle(etna.top_id, 2, how_large(), [820, 170, 15])
+    close_question(etna.fay, etna.top_id)
+    id = open_follow_up(etna.fay, size_id, 2, flows())
+    etna.fay.send(Server.panels.add(id, [di_id]))
+    cy_id = id_of(etna.fay, "cy")
+    etna.fay.send(Server.panels.remove(id, cy_id))
+    answer(di, id, [870, 120])
+    close_question(etna.fay, id)
+    expect not etna.fay.open_tab("/questions/{id}").is_visible("Ask again")
+
+    tab = di.open_tab("/")
+    expect tab.texts(css("td .supposed")) == ["Supposing: Erupts → Large"]
+    tab.click("Do flows reach the town?")
+    expect tab.texts(css(".supposing > *"))
+      == ["Supposing: Erupts → Large", "Erupts: Erupts, as defined", "Large: Large, as defined"]
+    expect tab.texts(css(".odds .pooled")) == ["87.5%", "12.5%"]
+
+    sent = tab.received_text()
+    expect sent.contains("Large, as defined")
+    secrets: [Str] = ["What next?", "How large?", "Fades", "Moderate", etna.top_id, size_id, cy_id]
+    for secret in secrets { expect not sent.contains(secret) }
   })
 }

@@ -2,7 +2,7 @@
 import calls { Seen }
 import fields
 import server/backend { Staff, Tx, User }
-import ../share/wording { Wording }
+import ../share/wording { Supposed, Wording, path_label }
 import ./access
 import ./account
 import ./panels { Panelist }
@@ -10,11 +10,12 @@ import ./state { Question, State }
 
 pub type Stage = state.Stage
 
-// `awaits_me` says whether this user still has to answer it.
+// `awaits_me` says whether this user still has to answer it. Only a follow-up has `supposing`.
 pub data Summary {
   key id: Text,
   volcano: Text,
   title: Text,
+  supposing: Text,
   stage: Stage,
   since: Moment,
   panel_size: Int,
@@ -37,6 +38,7 @@ export query list(user: User, db: State) -> List<Summary> {
     id,
     volcano: question.wording.volcano,
     title: question.wording.title,
+    supposing: path_label(access.supposed(db.questions, question)),
     stage: question.stage,
     since: question.since,
     panel_size: db.seats.count_under(id),
@@ -61,6 +63,7 @@ spec fn has_own_words(db: State, summary: Summary) -> Bool {
 pub data Details {
   id: Text,
   wording: Wording,
+  supposing: List<Supposed>,
   author: Text,
   stage: Stage,
   since: Moment,
@@ -79,6 +82,7 @@ export query details(user: User, db: State, id: Text) -> Details {
   Details {
     id,
     wording: question.wording,
+    supposing: access.supposed(db.questions, question),
     author: account.name_of(db, question.author_id),
     stage: question.stage,
     since: question.since,

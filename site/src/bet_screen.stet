@@ -8,6 +8,7 @@ import ../../src/questions { Details }
 import ./bet_views { Offer, RangeSoFar, Settled, Volcano, choice_for }
 import ./contradiction { Contradiction }
 import ./layout { Shell }
+import ./supposing { Supposing }
 
 // Outcomes are numbered from 1 in an address.
 pub fn address(question_id: Str, outcome: Int) -> Href {
@@ -49,6 +50,7 @@ view Bets(question: Details, ranges: [Range], position: Int) {
 
   <div class="betting stack" on.keydown={if choice_for(event) is some(choice) { choose(choice) }}>
     <BackLink question={question}/>
+    <Supposing path={question.supposing}/>
     <hgroup>
       <p class="eyebrow">"Outcome {position + 1} of {ranges.size}"</p>
       <h1>{@outcome.name}</h1>

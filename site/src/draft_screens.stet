@@ -9,6 +9,7 @@ import ../../src/account
 import ../../src/drafts
 import ../../src/questions
 import ./layout { Field, Shell }
+import ./supposing { Supposing }
 
 view NewQuestionScreen() at "/questions/new" in Shell {
   live is_facilitator = await Server.account.is_facilitator()
@@ -55,6 +56,7 @@ view RewordScreen(id: Text) at "/questions/{id}/edit" in Shell {
 
   <title>"Edit the draft"</title>
   <h1>"Edit the draft"</h1>
+  <Supposing path={@question.supposing}/>
   if @question.stage is not :draft {
     <p class="alert warning">"This question has been opened, so its wording can't change."</p>
     <a href="/questions/{id}">"Go to the question"</a>

@@ -7,3 +7,4 @@
 .card h3 { flex: 1; font-size: 1.1rem }
 .card progress { width: 100% }
 .awaited { border-color: color-mix(in oklab, var(--primary) 45%, var(--border)); background: color-mix(in oklab, var(--primary) 4%, var(--card)) }
+.supposed { display: block; color: var(--muted-foreground); font-weight: 500 }

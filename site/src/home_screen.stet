@@ -54,6 +54,7 @@ view Cards(heading: Str, listed: [Summary]) {
 view Card(question: Summary) {
   <a class="card" class.awaited={question.awaits_me} href="/questions/{question.id}">
     <span class="eyebrow">{question.volcano}</span>
+    <SupposingLine question={question}/>
     <h3>{question.title}</h3>
     if question.stage is :draft {
       <small class="muted">"{question.panel_size} on the panel"</small>
@@ -71,9 +72,14 @@ view Card(question: Summary) {
   </a>
 }
 
+view SupposingLine(question: Summary) {
+  if question.supposing.is_empty() { return }
+  <small class="supposed">"Supposing: {question.supposing}"</small>
+}
+
 view ClosedQuestions(listed: List<Summary>) {
   live columns = [
-    data_table.column("title", "Question", cell_class: "wrap"),
+    data_table.column("title", "Question", cell_class: "wrap", also_shows: ["supposing"]),
     data_table.column("volcano", "Volcano", filter: true),
     data_table.column("since", "Closed"),
     data_table.column("submitted", "Answers"),
@@ -85,7 +91,10 @@ view ClosedQuestions(listed: List<Summary>) {
     <DataTable table={@table} label="Closed questions">
       view cell(question, field) {
         match field {
-          "title" => <a class="row-link" href="/questions/{question.id}">{question.title}</a>
+          "title" => {
+            <a class="row-link" href="/questions/{question.id}">{question.title}</a>
+            <SupposingLine question={question}/>
+          }
           "since" => "{locale.date_time(question.since)}"
           "submitted" => "{question.submitted} of {question.panel_size}"
           else => "{@table.cell_text(question, field)}"

@@ -10,7 +10,7 @@ pub view QuestionButtons(question: Details) {
   match question.stage {
     :draft => <DraftButtons question={question}/>
     :open => <CloseButton question={question}/>
-    :closed => <AskAgainButton id={question.id}/>
+    :closed => if question.supposing.is_empty() { <AskAgainButton id={question.id}/> }
   }
 }
 

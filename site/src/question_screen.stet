@@ -10,6 +10,7 @@ import ./layout { Shell }
 import ./odds_chart { OddsChart }
 import ./panel { Panel }
 import ./question_buttons { QuestionButtons }
+import ./supposing { Supposing }
 import ./worksheet { SubmittedAnswer, Worksheet }
 
 view QuestionScreen(id: Text) at "/questions/{id}" in Shell {
@@ -25,6 +26,7 @@ view QuestionScreen(id: Text) at "/questions/{id}" in Shell {
       if @question.may_run { <QuestionButtons question={@question}/> }
     </div>
   </header>
+  <Supposing path={@question.supposing}/>
   if @pooled is some(pooled) {
     <OddsChart pooled={pooled} question={@question}/>
   }
