@@ -32,4 +32,6 @@ fn has_distinct_ids(outcomes: [Outcome]) -> Bool {
 // An outcome that a follow-up supposes. This is all that its panel is told of that question.
 pub data Supposed { name: Text, definition: Text }
 
+pub fn Outcome.supposed(self) -> Supposed { Supposed { name: @name, definition: @definition } }
+
 pub fn path_label(path: [Supposed]) -> Text { path.map(it => it.name).join(" → ") }

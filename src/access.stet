@@ -50,14 +50,13 @@ pub fn earlier_round(db: State, user: User, later: Question) -> Text? {
 pub fn supposed(saved: Questions, follow_up: Question) -> List<Supposed> {
   follow_up.supposes.map(branch => {
     above = saved.get(branch.question_id) else panic("an opened question is never deleted")
-    outcome = above.wording.outcomes[branch.outcome]
-    Supposed { name: outcome.name, definition: outcome.definition }
+    above.wording.outcomes[branch.outcome].supposed()
   })
 }
 
 // ## Running a question
 
-pub type Action = reword | delete | change_panel | open | close | ask_again | follow_up
+pub type Action = reword | delete | change_panel | open | close | ask_again
 
 // Returns the question if it's at a stage that allows `action`. Any facilitator may run any.
 pub fn question_to_run(db: State, _: Staff, id: Str, action: Action) -> Question {
@@ -70,15 +69,28 @@ pub fn question_to_run(db: State, _: Staff, id: Str, action: Action) -> Question
   found
 }
 
-// Returns the question if this outcome of it can be given a follow-up.
-pub fn question_to_follow(db: State, staff: Staff, branch: Branch) -> Question {
-  parent = question_to_run(db, staff, branch.question_id, :follow_up)
-  if db.is_called_off(branch.question_id) {
-    fail calls.forbidden("This question was called off, so it can't be given a follow-up.")
-  }
+// The first row that matches wins.
+table refusal(action: Action, stage: Stage) -> Str? {
+  :ask_again              | :closed => none
+  :ask_again              | _       => "This question has to close before it's asked again."
+  :close                  | :draft  => "This question hasn't been opened yet."
+  _                       | :draft  => none
+  :change_panel or :close | :open   => none
+  :reword                 | _       => "This question has been opened, so its wording can't change."
+  :delete                 | _       => "This question has been opened, so it can't be deleted."
+  :open                   | _       => "This question has already been opened."
+  :change_panel           | :closed => "This question has closed, so its panel can't change."
+  :close                  | :closed => "This question has already been closed."
+}
 
-  if parent.supposes.size + 1 >= longest_path {
-    fail calls.forbidden("A path has at most {longest_path} questions, counting the top one.")
+// ## Following a question up
+
+// Returns the question if this outcome of it can be given a follow-up.
+pub fn question_to_follow(db: State, _: Staff, branch: Branch) -> Question {
+  parent =
+    db.questions.get(branch.question_id) else fail calls.not_found("That draft has been deleted.")
+  if why_no_follow_up(db, branch.question_id, parent) is some(reason) {
+    fail calls.forbidden(reason)
   }
 
   outcome = parent.wording.outcomes.get(branch.outcome)
@@ -90,20 +102,22 @@ pub fn question_to_follow(db: State, staff: Staff, branch: Branch) -> Question {
   parent
 }
 
-// The first row that matches wins.
-table refusal(action: Action, stage: Stage) -> Str? {
-  :ask_again              | :closed => none
-  :ask_again              | _       => "This question has to close before it's asked again."
-  :follow_up              | :draft  => "A draft has to be opened before it's given a follow-up."
-  :follow_up              | _       => none
-  :close                  | :draft  => "This question hasn't been opened yet."
-  _                       | :draft  => none
-  :change_panel or :close | :open   => none
-  :reword                 | _       => "This question has been opened, so its wording can't change."
-  :delete                 | _       => "This question has been opened, so it can't be deleted."
-  :open                   | _       => "This question has already been opened."
-  :change_panel           | :closed => "This question has closed, so its panel can't change."
-  :close                  | :closed => "This question has already been closed."
+// Returns why none of its outcomes can be given a follow-up, or none if the free ones can.
+fn why_no_follow_up(db: State, id: Str, parent: Question) -> Text? {
+  if parent.stage is :draft {
+    return "A draft has to be opened before it's given a follow-up."
+  }
+
+  if db.is_called_off(id) {
+    return "This question was called off, so it can't be given a follow-up."
+  }
+
+  if parent.supposes.size + 1 < longest_path { return none }
+  "A path has at most {longest_path} questions, counting the top one."
+}
+
+pub fn may_follow_up(db: State, user: User, id: Str, parent: Question) -> Bool {
+  is_facilitator(user) and why_no_follow_up(db, id, parent) is none
 }
 
 // ## Answers

@@ -1,8 +1,9 @@
 // Adding a follow-up to an outcome, and what it tells its panel.
 import calls { ExportCall, Seen }
-import test_tabs { css }
+import test_tabs { BrowserTab, css }
 import server/scenarios { TestClient }
 import ../share/wording { Outcome, OutcomeName, Title, Wording }
+import ./account { signed_in }
 import ./betting { click_choices }
 import ./drafts
 import ./main { play }
@@ -180,5 +181,52 @@ test "a follow-up's panelist is told what it supposes, and nothing else of the q
     expect sent.contains("Large, as defined")
     secrets: [Str] = ["What next?", "How large?", "Fades", "Moderate", etna.top_id, size_id, cy_id]
     for secret in secrets { expect not sent.contains(secret) }
+  })
+}
+
+test "a facilitator words a follow-up, which starts with its parent's volcano and panel"
+    with scenarios, test_tabs {
+  play(() => {
+    etna = new_etna()
+    if each(false, true) { close_question(etna.fay, etna.top_id) }
+    tab = etna.fay.open_tab("/questions/{etna.top_id}")
+    tab.click("Add a follow-up to Erupts")
+    expect tab.is_visible("Supposing: Erupts") and tab.value("Volcano") == "Etna"
+    type_how_large(tab)
+    tab.click("Save draft")
+    expect tab.texts(css(".eyebrow, h1")) == ["Etna", "How large?"]
+    expect tab.texts(css(".panel .name")) == ["ann", "bo", "cy"]
+    expect tab.is_visible("Supposing: Erupts") and not tab.is_visible("Follow-ups")
+
+    tab.visit("/questions/{etna.top_id}")
+    expect tab.texts(css(".follow-ups button, .follow-ups a"))
+      == ["Add a follow-up", "Add a follow-up", "How large?"]
+
+    hers = etna.ann.open_tab("/questions/{etna.top_id}")
+    expect not hers.is_visible("Follow-ups") and not hers.received_text().contains("How large?")
+    hers.visit("/questions/{etna.top_id}/outcomes/1/follow-up")
+    expect hers.is_visible("You can't add a follow-up here.")
+  })
+}
+
+pub fn type_how_large(tab: BrowserTab) {
+  tab.type("Question", "How large?")
+  for i, name in ["Small", "Moderate", "Large"] { tab.type("Outcome {i + 1}", name) }
+}
+
+test "if a colleague takes the outcome first, she's told so and keeps her typing"
+    with scenarios, test_tabs {
+  play(() => {
+    lab = new_observatory()
+    tab = lab.fay.open_tab("/questions/{lab.id}")
+    tab.click("Add a follow-up to Persists")
+    type_how_large(tab)
+    _ = signed_in("admin").send(adding(lab.id, 1))
+    tab.reload()
+    tab.click("Save draft")
+    expect tab.is_visible("“Persists” already has a follow-up.")
+    expect tab.value("Question") == "How large?"
+    tab.click("Cancel")
+    expect tab.address() == "/questions/{lab.id}"
   })
 }

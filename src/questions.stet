@@ -6,7 +6,7 @@ import ../share/wording { Supposed, Wording, path_label }
 import ./access
 import ./account
 import ./panels { Panelist }
-import ./state { Question, State }
+import ./state { Branch, Question, State }
 
 pub type Stage = state.Stage
 
@@ -71,8 +71,11 @@ pub data Details {
   panel: List<Panelist>,
   may_run: Bool,
   why_no_bets: Text?,
-  earlier_id: Text?,  // the last round, if she may see it
+  earlier_id: Text?,             // the last round, if she may see it
+  follow_ups: List<FollowUp?>?,  // by outcome, if she may add them
 }
+
+pub data FollowUp { id: Text, title: Text }
 
 export query details(user: User, db: State, id: Text) -> Details {
   claim succeeds == access.is_shown_to(db, user, id)
@@ -91,7 +94,20 @@ export query details(user: User, db: State, id: Text) -> Details {
     may_run: access.is_facilitator(user),
     why_no_bets: access.why_no_bets(db, user, id, question.stage),
     earlier_id: access.earlier_round(db, user, question),
+    follow_ups: follow_ups_of(db, user, id, question),
   }
+}
+
+fn follow_ups_of(db: State, user: User, id: Str, parent: Question) -> List<FollowUp?>? {
+  if not access.may_follow_up(db, user, id, parent) { return none }
+  List.filled_by(parent.wording.outcomes.size, outcome => {
+    follow_up_of(db, Branch { question_id: id, outcome })
+  })
+}
+
+fn follow_up_of(db: State, branch: Branch) -> FollowUp? {
+  id = try db.follow_up_id(branch)
+  FollowUp { id, title: (try db.questions.get(id)).wording.title }
 }
 
 // The wording can't be changed afterward, so it has to be the one that the facilitator saw.

@@ -4,7 +4,7 @@ import editing { Draft }
 import icons { Icon }
 import router
 import extra/sortable { Sortable }
-import ../../share/wording { Outcome, Outcomes, Wording, max_outcomes, min_outcomes }
+import ../../share/wording { Outcome, Outcomes, Volcano, Wording, max_outcomes, min_outcomes }
 import ../../src/account
 import ../../src/drafts
 import ../../src/questions
@@ -13,9 +13,6 @@ import ./supposing { Supposing }
 
 view NewQuestionScreen() at "/questions/new" in Shell {
   live is_facilitator = await Server.account.is_facilitator()
-  var draft = Draft<Wording>.blank().preset((edit new) => {
-    for id in 1..=3 { new.outcomes.add().id.set(id) }
-  })
 
   <title>"New question"</title>
   <h1>"New question"</h1>
@@ -23,12 +20,45 @@ view NewQuestionScreen() at "/questions/new" in Shell {
     <p class="alert">"Only a facilitator can pose a question."</p>
     return
   }
+  <NewDraftForm/>
+}
+
+// The form stays if a colleague takes the outcome meanwhile, so that what she has typed does too.
+view NewFollowUpScreen(
+  id: Text,
+  number: u8,
+) at "/questions/{id}/outcomes/{number}/follow-up" in Shell {
+  live parent = await Server.questions.details(id)
+  live position = Int(number) - 1
+
+  <title>"New follow-up"</title>
+  <h1>"New follow-up"</h1>
+  if @parent.follow_ups is not none and @parent.wording.outcomes.get(@position) is some(outcome) {
+    <Supposing path={@parent.supposing + [outcome.supposed()]}/>
+    <NewDraftForm volcano={@parent.wording.volcano} follows={(id, @position)}/>
+  } else {
+    <p class="alert">"You can't add a follow-up here."</p>
+    <a href="/questions/{id}">"Go to the question"</a>
+  }
+}
+
+// For a follow-up, `follows` is its parent's id and the outcome's position.
+view NewDraftForm(volcano: Volcano? = none, follows: (Text, Int)? = none) {
+  var draft = Draft<Wording>.blank().preset((edit new) => {
+    if volcano is some(name) { new.volcano.set(name) }
+    for id in 1..=3 { new.outcomes.add().id.set(id) }
+  })
+
   <form
     class="wording"
     edits={edit @draft}
     key={1}
     on.submit={
-      id = await Server.drafts.add(form)
+      id = match follows {
+        some((parent_id, position)) => await Server.drafts.add_follow_up(parent_id, position, form)
+        none => await Server.drafts.add(form)
+      }
+
       form.reset()
       router.push("/questions/{id}")
     }
@@ -41,7 +71,7 @@ view NewQuestionScreen() at "/questions/new" in Shell {
         type="button"
         on.click={
           form.reset()
-          router.push("/")
+          router.push(if follows is some((parent_id, _)) { "/questions/{parent_id}" } else { "/" })
         }
       >
         "Cancel"

@@ -6,6 +6,7 @@ import ../../src/questions { Details }
 import ../../src/results
 import ./disagreements { Disagreements, Remarks }
 import ./download { DownloadButton }
+import ./follow_up_list { FollowUpList }
 import ./layout { Shell }
 import ./odds_chart { OddsChart }
 import ./panel { Panel }
@@ -39,6 +40,7 @@ view QuestionScreen(id: Text) at "/questions/{id}" in Shell {
         <Briefing text={@question.wording.briefing}/>
         <BeforeResults question={@question} answer={@answer}/>
       }
+      <FollowUpList question={@question}/>
     </div>
     <div class="stack">
       if @pooled is some(pooled) { <Remarks remarks={pooled.remarks}/> }
