@@ -1,0 +1,49 @@
+// Overall odds, which are pooled odds multiplied down a path. They're only rounded for showing.
+import ./chances { Chance, certain }
+
+// A product of pooled odds, as `parts` out of `whole`. A pooled 0 means "<0.1%", so it counts as
+// 0.1% in `parts`, and `has_zero` says that the product is then just an upper bound.
+pub data Overall { parts: Int, whole: Int, has_zero: Bool }
+
+// Returns each outcome's overall odds, or none if any of the pooled odds on its path are missing.
+pub fn of_outcomes(supposed: [Chance?], pooled: List<Chance>?) -> List<Overall>? {
+  reached = try product(supposed)
+  (try pooled).map(chance => reached.times(chance))
+}
+
+fn product(factors: [Chance?]) -> Overall? {
+  var reached = Overall { parts: 1, whole: 1, has_zero: false }
+  for factor in factors { reached = reached.times(try factor) }
+
+  reached
+}
+
+fn Overall.times(self, chance: Chance) -> Overall {
+  Overall {
+    parts: if chance == 0 { @parts } else { @parts * chance },
+    whole: @whole * certain,
+    has_zero: @has_zero or chance == 0,
+  }
+}
+
+pub fn Overall.label(self) -> Text {
+  if @parts == @whole { return ">99.9%" }
+
+  // `step` is what the last digit is worth. That's a tenth, or less until two figures are shown.
+  var places = 1, step = @whole / certain
+  while step > 1 and @parts < 10 * step {
+    places += 1
+    step /= 10
+  }
+
+  if @has_zero { return "<{decimal(@parts.ceil_div(step), places)}%" }
+  "{decimal((@parts + step / 2) / step, places)}%"
+}
+
+// Puts a point before the last `places` digits, and drops any trailing zeros after it.
+fn decimal(digits: Int, places: Int) -> Text {
+  if places == 0 { return "{digits}" }
+  if digits % 10 == 0 { return decimal(digits / 10, places - 1) }
+  one = 10.pow(places)
+  "{digits / one}.{(digits % one).zero_pad(places)}"
+}
