@@ -41,7 +41,7 @@ pub fn Overall.label(self) -> Text {
 }
 
 // Puts a point before the last `places` digits, and drops any trailing zeros after it.
-fn decimal(digits: Int, places: Int) -> Text {
+fn decimal(digits: Int, places: Size) -> Text {
   if places == 0 { return "{digits}" }
   if digits % 10 == 0 { return decimal(digits / 10, places - 1) }
   one = 10.pow(places)

@@ -214,7 +214,7 @@ test "the spreadsheet is named for the day that the page says it closed" with sc
   })
 }
 
-fn cells(sheet: Str) -> List<List<Text>> {
+pub fn cells(sheet: Str) -> List<List<Text>> {
   csv.rows(sheet.strip_prefix("\u{feff}") else panic("Excel needs a byte order mark"), ',')
 }
 

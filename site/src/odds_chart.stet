@@ -1,11 +1,12 @@
-// The chart of a closed question's pooled odds.
+// The chart of a closed question's pooled odds, with its overall odds if it's a follow-up.
 import ../../share/chances { estimate_label }
-import ../../share/wording { Outcome, Wording }
+import ../../share/overall { Overall }
+import ../../share/wording { Outcome, Supposed, Wording, path_label }
 import ../../src/questions { Details }
 import ../../src/results { PooledOutcome, Results }
 import ./scale { Axis, Span, Track, along }
 
-pub view OddsChart(pooled: Results, question: Details) {
+pub view OddsChart(pooled: Results, overall: List<Overall>?, question: Details) {
   live widest = pooled.outcomes.filter_map(it => it.gap?.width()).max()
 
   <section class="card stack odds" aria-label="Pooled odds">
@@ -14,11 +15,16 @@ pub view OddsChart(pooled: Results, question: Details) {
       <p>
         "The average of {pooled.answer_count.with_noun("answer", "answers")}, each with the same weight."
       </p>
+      <WhichIsWhich path={question.supposing} has_overall={overall is not none}/>
     </hgroup>
-    <ul>
-      for row in pooled.outcomes key row.outcome.id {
+    <ul
+      class.with-overall={overall is not none}
+      class.conditional={not question.supposing.is_empty()}
+    >
+      for i, row in pooled.outcomes key row.outcome.id {
         <OddsRow
           row={row}
+          overall={overall.map(it => it[i])}
           question={question}
           is_widest={row.gap is some(gap) and @widest == gap.width()}
         />
@@ -33,7 +39,23 @@ pub view OddsChart(pooled: Results, question: Details) {
   </section>
 }
 
-view OddsRow(row: PooledOutcome, question: Details, is_widest: Bool) {
+view WhichIsWhich(path: [Supposed], has_overall: Bool) {
+  if path.is_empty() { return }
+  <p>
+    <strong>"Pooled odds are conditional."</strong>" They only hold supposing {path_label(path)}."
+  </p>
+  <p>
+    if has_overall {
+      <strong>"Overall odds suppose nothing."</strong>
+      " They're the chance that all of that happens, and then this outcome."
+    } else {
+      <strong>"Overall odds aren't available."</strong>
+      " They need every question above this one to have closed with odds, and to be one that you may see."
+    }
+  </p>
+}
+
+view OddsRow(row: PooledOutcome, overall: Overall?, question: Details, is_widest: Bool) {
   <li>
     <div class="what">
       <strong>{row.outcome.name}</strong>
@@ -41,11 +63,17 @@ view OddsRow(row: PooledOutcome, question: Details, is_widest: Bool) {
       if is_widest { <span class="badge warning">"Widest disagreement"</span> }
     </div>
     <div class="figures">
+      if not question.supposing.is_empty() { <small class="muted">"Pooled (conditional)"</small> }
       <strong class="pooled">{estimate_label(row.odds)}</strong>
       if question.earlier_id is some(id) {
         <EarlierOdds id={id} asked={question.wording} outcome={row.outcome}/>
       }
     </div>
+    if overall is some(product) {
+      <div class="figures boxed">
+        <small>"Overall"</small><strong class="overall">{product.label()}</strong>
+      </div>
+    }
     <div class="plot">
       <Track class="thick"><div class="bar" style.width="{along(row.odds)}%"></div></Track>
       <Track>

@@ -4,6 +4,7 @@ import ../../share/wording { Outcome }
 import ../../src/answers { OwnAnswer }
 import ../../src/questions { Details }
 import ../../src/results
+import ../../src/trees
 import ./disagreements { Disagreements, Remarks }
 import ./download { DownloadButton }
 import ./follow_up_list { FollowUpList }
@@ -18,18 +19,21 @@ view QuestionScreen(id: Text) at "/questions/{id}" in Shell {
   live question = await Server.questions.details(id)
   live answer = await Server.answers.mine(id)
   live pooled = await Server.results.pooled(id)
+  live overall = await Server.trees.overall_odds(id)
 
   <title>{@question.wording.title}</title>
   <header>
     <Heading question={@question}/>
     <div class="row unprinted">
-      if @pooled is some(pooled) { <DownloadButton question={@question} pooled={pooled}/> }
+      if @pooled is some(pooled) {
+        <DownloadButton question={@question} pooled={pooled} overall={@overall}/>
+      }
       if @question.may_run { <QuestionButtons question={@question}/> }
     </div>
   </header>
   <Supposing path={@question.supposing}/>
   if @pooled is some(pooled) {
-    <OddsChart pooled={pooled} question={@question}/>
+    <OddsChart pooled={pooled} overall={@overall} question={@question}/>
   }
   <div class="with-aside">
     <div class="stack">

@@ -1,0 +1,110 @@
+// A follow-up's overall odds, on its chart and in its spreadsheet.
+import test_tabs { css, wait }
+import server/scenarios { TestClient }
+import ./account { signed_in }
+import ./follow_ups { Etna, flows, how_large, new_etna, open_follow_up, worded }
+import ./main { play }
+import ./observatory { answer, close_question, open_question }
+import ./panels
+import ./people { id_of, invited }
+import ./results { cells }
+import ./trees
+
+pub fn overall_shown(viewer: TestClient, id: Str) -> List<Text> {
+  tab = viewer.open_tab("/questions/{id}")
+  shown = tab.texts(css(".odds .overall"))
+  expect shown.is_empty() == tab.screen().contains("Overall odds aren't available.")
+  shown
+}
+
+// Returns each row's cells from "Pooled odds to quote" on.
+fn sheet_endings(viewer: TestClient, id: Str) -> List<List<Text>> {
+  tab = viewer.open_tab("/questions/{id}")
+  tab.click("Download CSV")
+  sheet = tab.downloads().last() else panic("nothing was downloaded")
+  cells(sheet.text()).map(row => row[6..].list())
+}
+
+test "overall odds wait for the whole path to close, and are then multiplied exactly"
+    with scenarios, test_tabs {
+  play(() => {
+    etna = new_etna()
+    size_id = etna.settle(etna.top_id, 2, how_large(), [820, 170, 15])
+    tab = etna.bo.open_tab("/questions/{size_id}")
+    expect tab.texts(css(".odds .pooled")) == ["81.8%", "16.8%", "1.4%"]
+    expect overall_shown(signed_in("admin"), size_id) == []
+
+    close_question(etna.fay, etna.top_id)
+    wait(5s)
+    expect tab.texts(css(".odds .overall")) == ["22%", "4.5%", "0.38%"]
+    expect tab.texts(css(".figures > *"))[..4]
+      == ["Pooled (conditional)", "81.8%", "Overall", "22%"]
+
+    flows_id = etna.settle(size_id, 2, flows(), [870, 120])
+    expect overall_shown(etna.bo, flows_id) == ["0.33%", "0.047%"]
+    expect sheet_endings(etna.bo, flows_id) == [
+      ["Pooled odds to quote", "Supposing", "Overall odds to quote"],
+      ["87.5%", "Erupts → Large", "0.33%"],
+      ["12.5%", "Erupts → Large", "0.047%"],
+    ]
+
+    airport_id =
+      etna.settle(size_id, 0, worded("Is the airport buried?", ["No", "Yes"]), [1_000, 0])
+    expect overall_shown(etna.bo, airport_id) == ["22%", "<0.023%"]
+    expect sheet_endings(etna.bo, airport_id)[1..]
+      == [[">99.9%", "Erupts → Small", "22%"], ["<0.1%", "Erupts → Small", "<0.023%"]]
+
+    expect sheet_endings(etna.bo, etna.top_id).all(row => row.size == 1)
+    expect not etna.bo.open_tab("/questions/{etna.top_id}").screen().contains("Overall")
+  })
+}
+
+fn closed_top(etna: Etna, beliefs: [Int]) -> Text {
+  id = open_question(etna.fay, worded("Which VEI?", ["1-2", "=3"]), [id_of(etna.fay, "ann")])
+  answer(etna.ann, id, beliefs)
+  close_question(etna.fay, id)
+  id
+}
+
+test "overall odds are never shown as certain or impossible, and halves go up"
+    with scenarios, test_tabs {
+  play(() => {
+    (etna, sure, quarter) = (new_etna(), [1_000, 0], [270, 770])
+    top_id = closed_top(etna, sure)
+    expect overall_shown(etna.ann, etna.settle(top_id, 0, flows(), sure)) == [">99.9%", "<0.1%"]
+    expect overall_shown(etna.ann, etna.settle(top_id, 1, flows(), sure)) == ["<0.1%", "<0.0001%"]
+    id = etna.settle(closed_top(etna, quarter), 0, flows(), quarter)
+    expect overall_shown(etna.ann, id) == ["6.3%", "18.8%"]
+  })
+}
+
+test "a scientist has overall odds only if she may see every question on the path"
+    with scenarios, test_tabs {
+  (sees_top, sees_size) = (each(false, true), each(false, true))
+  play(() => {
+    (etna, (di, di_id)) = (new_etna(), invited("di"))
+    size_id = open_follow_up(etna.fay, etna.top_id, 2, how_large())
+    id = open_follow_up(etna.fay, size_id, 2, flows())
+    answer(etna.ann, size_id, [820, 170, 15])
+    answer(etna.ann, id, [870, 120])
+    for (question_id, is_seen) in [(etna.top_id[..], sees_top), (size_id, sees_size), (id, true)] {
+      if is_seen { etna.fay.send(Server.panels.add(question_id, [di_id])) }
+      close_question(etna.fay, question_id)
+    }
+
+    sees_all = sees_top and sees_size
+    expect (di.send(Server.trees.overall_odds(id)) is not none) == sees_all
+    expect overall_shown(di, id).is_empty() != sees_all
+    expect sheet_endings(di, id)[2]
+      == ["12.5%", "Erupts → Large", if sees_all { "0.047%" } else { "" }]
+  })
+}
+
+test "a spreadsheet doesn't run what's supposed, or make it a date" with scenarios, test_tabs {
+  (outcome, cell) = each((0, "'1-2"), (1, "'=3"))
+  play(() => {
+    etna = new_etna()
+    id = etna.settle(closed_top(etna, [270, 770]), outcome, flows(), [870, 120])
+    expect sheet_endings(etna.ann, id)[1][1] == cell
+  })
+}
