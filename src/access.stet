@@ -54,6 +54,30 @@ pub fn supposed(saved: Questions, follow_up: Question) -> List<Supposed> {
   })
 }
 
+// ## Seeing a tree
+
+// Returns those of a tree's questions that are drawn for `user`, with their ids.
+pub fn tree(db: State, user: User, top_id: Str) -> List<(Text, Question)> {
+  top = db.questions.get(top_id) else panic("an opened question is never deleted")
+  var whole = db.questions.all_with_key(it => it.top_id, top_id).to_list()
+  whole.insert(0, (top_id, top))
+  whole.filter(((id, found)) => is_drawn(db, user, id, found))
+}
+
+// A follow-up that she may not see mustn't give itself away by a link to the tree.
+pub fn has_tree(db: State, user: User, id: Str, asked: Question) -> Bool {
+  if not asked.supposes.is_empty() { return true }
+  below = db.questions.all_with_key(it => it.top_id, id).keys()
+  below.any(it => db.questions.get(it) is some(found) and is_drawn(db, user, it, found))
+}
+
+// A called-off follow-up is left out with all below it, but a called-off top question stays.
+fn is_drawn(db: State, user: User, id: Str, asked: Question) -> Bool {
+  if not may_see(db, user, id, asked.stage) { return false }
+  if asked.supposes.is_empty() { return true }
+  not db.is_called_off(id) and not asked.supposes[1..].any(it => db.is_called_off(it.question_id))
+}
+
 // ## Running a question
 
 pub type Action = reword | delete | change_panel | open | close | ask_again

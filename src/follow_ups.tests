@@ -177,6 +177,15 @@ test "a follow-up's panelist is told what it supposes, and nothing else of the q
       == ["Supposing: Erupts → Large", "Erupts: Erupts, as defined", "Large: Large, as defined"]
     expect tab.texts(css(".odds .pooled")) == ["87.5%", "12.5%"]
 
+    tab.click("Event tree")
+    expect tab.texts(css(".supposed, .asked a, .badge, .figure")) == [
+      "Supposing: Erupts → Large",
+      "Do flows reach the town?",
+      "Closed",
+      "87.5% pooled",
+      "12.5% pooled",
+    ]
+
     sent = tab.received_text()
     expect sent.contains("Large, as defined")
     secrets: [Str] = ["What next?", "How large?", "Fades", "Moderate", etna.top_id, size_id, cy_id]

@@ -73,6 +73,7 @@ pub data Details {
   why_no_bets: Text?,
   earlier_id: Text?,             // the last round, if she may see it
   follow_ups: List<FollowUp?>?,  // by outcome, if she may add them
+  has_tree: Bool,
 }
 
 pub data FollowUp { id: Text, title: Text }
@@ -95,6 +96,7 @@ export query details(user: User, db: State, id: Text) -> Details {
     why_no_bets: access.why_no_bets(db, user, id, question.stage),
     earlier_id: access.earlier_round(db, user, question),
     follow_ups: follow_ups_of(db, user, id, question),
+    has_tree: access.has_tree(db, user, id, question),
   }
 }
 

@@ -11,6 +11,7 @@ import ./home_screen
 import ./people_screen
 import ./question_screen
 import ./reset_screens
+import ./tree_screen
 import ./welcome { Welcome }
 
 // A scientist's unsubmitted reasoning is private, and an observatory's computers may be shared.

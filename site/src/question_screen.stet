@@ -1,4 +1,5 @@
 // One question. What it shows depends on its stage, and on who is looking.
+import icons { Icon }
 import locale
 import ../../share/wording { Outcome }
 import ../../src/answers { OwnAnswer }
@@ -25,6 +26,9 @@ view QuestionScreen(id: Text) at "/questions/{id}" in Shell {
   <header>
     <Heading question={@question}/>
     <div class="row unprinted">
+      if @question.has_tree {
+        <a class="button" href="/questions/{id}/tree"><Icon name={icons.list_tree}/>"Event tree"</a>
+      }
       if @pooled is some(pooled) {
         <DownloadButton question={@question} pooled={pooled} overall={@overall}/>
       }
