@@ -42,8 +42,9 @@ pub fn Overall.label(self) -> Text {
 
 // Puts a point before the last `places` digits, and drops any trailing zeros after it.
 fn decimal(digits: Int, places: Size) -> Text {
-  if places == 0 { return "{digits}" }
-  if digits % 10 == 0 { return decimal(digits / 10, places - 1) }
   one = 10.pow(places)
-  "{digits / one}.{(digits % one).zero_pad(places)}"
+  var fraction = (digits % one).zero_pad(places)
+  while fraction.ends_with("0") { fraction.truncate(fraction.size - 1) }
+
+  if fraction.is_empty() { "{digits / one}" } else { "{digits / one}.{fraction}" }
 }
