@@ -41,14 +41,50 @@ export mutation add_follow_up(
   branch = Branch { question_id: id, outcome }
   parent = access.question_to_follow(db, staff, branch)
   check_outcomes_differ(asked)
+  save_follow_up(edit db, edit tx, parent, branch, asked)
+}
+
+// Drafts a new round of this outcome's follow-up in the last round, and returns its id. If there's
+// none to repeat, it saves nothing, and she has to word one.
+export mutation repeat_follow_up(
+  staff: Staff,
+  edit db: State,
+  edit tx: Tx,
+  id: Text,
+  outcome: Int,
+) -> Text? {
+  branch = Branch { question_id: id, outcome }
+  parent = access.question_to_follow(db, staff, branch)
+  earlier = try db.questions.get(try last_follow_up_id(db, parent, outcome))
+  save_follow_up(edit db, edit tx, parent, branch, earlier.wording)
+}
+
+fn save_follow_up(
+  edit db: State,
+  edit tx: Tx,
+  parent: Question,
+  branch: Branch,
+  asked: Wording,
+) -> Text {
+  earlier_id = last_follow_up_id(db, parent, branch.outcome)
   draft = Question {
     wording: asked,
     author_id: tx.user_id,
     since: tx.now,
+    earlier_id,
     supposes: parent.supposes + [branch],
   }
 
-  add_with_panel(edit db, edit tx, draft, panel_of: id)
+  add_with_panel(edit db, edit tx, draft, panel_of: earlier_id else branch.question_id)
+}
+
+// Returns the same outcome's follow-up in the last round, if that closed with odds.
+fn last_follow_up_id(db: State, parent: Question, outcome: Int) -> Text? {
+  round_id = try parent.earlier_id
+  round = db.questions.get(round_id) else panic("a closed question is never deleted")
+  position = try round.wording.position_of_same(parent.wording, parent.wording.outcomes[outcome])
+  id = try db.follow_up_id(Branch { question_id: round_id, outcome: position })
+  if db.questions.get(id)?.stage == :closed and not db.is_called_off(id) { id } else { none }
 }
 
 // The draft starts with another question's panel, less anyone who is disabled or withdrawn.

@@ -5,11 +5,15 @@ import server/scenarios
 import ../share/wording { Outcome, Wording }
 import ./answers { range_labels }
 import ./drafts { unrest }
+import ./follow_ups {
+  Etna, flows, how_large, new_etna, open_draft, open_follow_up, type_how_large, what_next,
+}
 import ./main { play }
 import ./observatory { answer, close_question, new_observatory }
 import ./panels
-import ./people { invited }
+import ./people { id_of, invited }
 import ./questions
+import ./trees { open_tree }
 
 test "a new round keeps the panel, but for those who left, and starts afresh"
     with scenarios, test_tabs {
@@ -118,4 +122,103 @@ test "an outcome shows its last odds exactly if it's the same bet" with scenario
   same_bets = if is_same_question { 2 + Int(asked.outcomes == unrest().outcomes) } else { 0 }
   last_odds: List<Text> = ["was 62.1%", "was 32.1%", "was 5.8%"]
   play(() => { expect last_odds_shown(asked) == last_odds[..same_bets] })
+}
+
+// Closes "What next?", and opens a new round of it with this wording.
+fn next_round(etna: Etna, asked: Wording) -> Text {
+  close_question(etna.fay, etna.top_id)
+  id = etna.fay.send(Server.drafts.ask_again(etna.top_id))
+  _ = etna.fay.send(Server.drafts.reword(id, Edit.of(what_next(), asked)))
+  open_draft(etna.fay, id)
+  id
+}
+
+test "a new round has no follow-ups, and adding one repeats the last round's"
+    with scenarios, test_tabs {
+  play(() => {
+    (etna, (_, di_id)) = (new_etna(), invited("di"))
+    old_id = open_follow_up(etna.fay, etna.top_id, 2, how_large())
+    etna.fay.send(Server.panels.add(old_id, [di_id]))
+    answer(etna.ann, old_id, [820, 170, 15])
+    close_question(etna.fay, old_id)
+    _ = etna.settle(old_id, 2, flows(), [870, 120])
+    etna.fay.send(Server.people.set_disabled(id_of(etna.fay, "cy"), true))
+
+    top_id = next_round(etna, what_next())
+    tab = etna.fay.open_tab("/questions/{top_id}")
+    expect tab.count(css(".follow-ups button")) == 3 and not tab.is_visible("Event tree")
+    tab.click("Add a follow-up to Erupts")
+    id = tab.address().replace("/questions/", "")
+    draft = etna.fay.send(Server.questions.details(id))
+    expect draft.stage is :draft and draft.wording == how_large() and draft.earlier_id == old_id
+    expect tab.texts(css(".panel .name")) == ["ann", "bo", "di"]
+
+    open_draft(etna.fay, id)
+    answer(etna.bo, top_id, [220, 320, 520])
+    answer(etna.ann, id, [720, 270, 15])
+    for closed_id in [top_id[..], id] { close_question(etna.fay, closed_id) }
+
+    tab.reload()
+    expect tab.texts(css(".pooled, .earlier"))
+      == ["71.8%", "was 81.8%", "26.8%", "was 16.8%", "1.4%", "was 1.4%"]
+    expect tab.texts(css(".overall")) == ["35.9%", "13.4%", "0.7%"]
+    expect open_tree(etna.ann, id).texts(css(".overall strong"))
+      == ["20%", "30%", "50%", "35.9%", "13.4%", "0.7%"]
+    expect open_tree(etna.ann, old_id).texts(css(".overall strong"))
+      == ["39.1%", "34%", "26.9%", "22%", "4.5%", "0.38%", "0.33%", "0.047%"]
+
+    tab.click("Add a follow-up to Large")
+    expect tab.texts(css("h1")) == ["Do flows reach the town?"] and tab.is_visible("Last round")
+  })
+}
+
+test "a follow-up is repeated exactly if its outcome is the same bet, wherever that now comes"
+    with scenarios, test_tabs {
+  change = each("briefing", "volcano", "title", "name", "definition")
+  var asked = what_next()
+  asked.outcomes.reverse()
+  match change {
+    "briefing" => asked.briefing = "Gas is falling."
+    "volcano" => asked.volcano = "Hekla"
+    "title" => asked.title = "What next year?"
+    "name" => asked.outcomes[0].name = "Explodes"
+    else => asked.outcomes[0].definition = "Any ash"
+  }
+
+  play(() => {
+    etna = new_etna()
+    _ = etna.settle(etna.top_id, 0, flows(), [870, 120])
+    _ = etna.settle(etna.top_id, 2, how_large(), [820, 170, 15])
+    tab = etna.fay.open_tab("/questions/{next_round(etna, asked)}")
+    tab.click("Add a follow-up to {asked.outcomes[0].name}")
+    if change != "briefing" {
+      expect tab.value("Question") == "" and tab.value("Volcano") == asked.volcano
+      type_how_large(tab)
+      tab.click("Save draft")
+    }
+
+    expect tab.texts(css("h1")) == ["How large?"]
+    expect tab.is_visible("Last round") == (change == "briefing")
+  })
+}
+
+test "only a follow-up that has closed with odds becomes a last round" with scenarios {
+  fate = each("left as a draft", "left open", "called off", "closed as she types")
+  play(() => {
+    etna = new_etna()
+    old_id = etna.fay.send(Server.drafts.add_follow_up(etna.top_id, 2, how_large()))
+    if fate != "left as a draft" { open_draft(etna.fay, old_id) }
+    if fate == "called off" { close_question(etna.fay, old_id) }
+    if fate is "left open" | "closed as she types" { answer(etna.ann, old_id, [820, 170, 15]) }
+    top_id = next_round(etna, what_next())
+    expect etna.fay.send(Server.drafts.repeat_follow_up(top_id, 2)) is none
+
+    if fate == "closed as she types" { close_question(etna.fay, old_id) }
+    id = etna.fay.send(Server.drafts.add_follow_up(top_id, 2, flows()))
+    draft = etna.fay.send(Server.questions.details(id))
+    expect draft.wording == flows()
+    expect (draft.earlier_id is not none) == (fate == "closed as she types")
+    expect etna.fay.send(Server.drafts.repeat_follow_up(top_id, 2)) fails e
+      and e.message == "“Erupts” already has a follow-up."
+  })
 }

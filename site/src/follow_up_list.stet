@@ -1,6 +1,7 @@
 // Where a facilitator sees each outcome's follow-up, or adds one.
 import icons { Icon }
 import router
+import ../../src/drafts
 import ../../src/questions { Details }
 
 pub view FollowUpList(question: Details) {
@@ -29,7 +30,10 @@ pub view FollowUpList(question: Details) {
 view AddButton(id: Text, position: Size, name: Str) {
   <button
     aria-label="Add a follow-up to {name}"
-    on.click={router.push("/questions/{id}/outcomes/{position + 1}/follow-up")}
+    on.click={match await Server.drafts.repeat_follow_up(id, position) {
+      some(new_id) => router.push("/questions/{new_id}")
+      none => router.push("/questions/{id}/outcomes/{position + 1}/follow-up")
+    }}
   >
     <Icon name={icons.plus}/>
     "Add a follow-up"

@@ -90,20 +90,14 @@ view OddsRow(row: PooledOutcome, overall: Overall?, question: Details, is_widest
   </li>
 }
 
-// An outcome is a different bet if it or its question has been reworded, and then isn't compared.
-// Only words count, since its id is a form's row, and changes if it's typed in again somewhere
-// else.
 view EarlierOdds(id: Text, asked: Wording, outcome: Outcome) {
   live last_round = Server.questions.details(id)
   live earlier = Server.results.pooled(id)
 
   asked_then = @last_round?.wording else return
+  position = asked_then.position_of_same(asked, outcome) else return
 
-  if asked_then.volcano != asked.volcano or asked_then.title != asked.title { return }
   if @earlier is some(some(pooled)) {
-    same = pooled.outcomes.first_where(it => {
-      it.outcome.name == outcome.name and it.outcome.definition == outcome.definition
-    }) else return
-    <small class="muted earlier">"was {estimate_label(same.odds)}"</small>
+    <small class="muted earlier">"was {estimate_label(pooled.outcomes[position].odds)}"</small>
   }
 }
