@@ -7,7 +7,7 @@ import ../../src/questions { Details }
 pub view FollowUpList(question: Details) {
   follow_ups = question.follow_ups else return
 
-  <section class="stack follow-ups unprinted">
+  <section class="card stack follow-ups unprinted">
     <hgroup>
       <h2>"Follow-ups"</h2>
       <p>"A follow-up is answered supposing that its outcome happens."</p>

@@ -48,9 +48,9 @@ view QuestionScreen(id: Text) at "/questions/{id}" in Shell {
         <Briefing text={@question.wording.briefing}/>
         <BeforeResults question={@question} answer={@answer}/>
       }
-      <FollowUpList question={@question}/>
     </div>
     <div class="stack">
+      <FollowUpList question={@question}/>
       if @pooled is some(pooled) { <Remarks remarks={pooled.remarks}/> }
       <Panel question={@question}/>
     </div>
