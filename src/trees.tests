@@ -110,3 +110,11 @@ test "the longest path and the smallest odds fit a phone" with scenarios, test_t
     expect not tab.overflows_horizontally(css("main"))
   })
 }
+
+test "How it works explains trees" with scenarios, test_tabs {
+  play(() => {
+    tab = signed_in("admin").open_tab("/guide")
+    expect tab.is_visible("Event trees")
+      and tab.screen().contains("a large eruption has 2% overall")
+  })
+}

@@ -35,6 +35,7 @@ view GuideScreen() at "/guide" in Shell {
       on.undo={@range = bets.undone(@range)}
       on.redo={@range = full_range}
     />
+    <Trees/>
   </div>
 }
 
@@ -57,4 +58,29 @@ view Steps() {
       "Your best estimates lie the same fraction of the way along each of your ranges, where they total 100%. The pooled odds are everyone's average."
     </li>
   </ol>
+}
+
+view Trees() {
+  <hgroup>
+    <h2>"Event trees"</h2>
+    <p>"Will it erupt? If so, how large? Would flows then reach the town?"</p>
+  </hgroup>
+  <ul class="steps">
+    <li class="card">
+      <strong>"Follow-ups"</strong>
+      "A facilitator can give each outcome one follow-up, with up to five questions on a path. If yours says “Supposing: Erupts”, bet as if you knew that it will erupt, however unlikely you think that is."
+    </li>
+    <li class="card">
+      <strong>"Pooled or overall?"</strong>
+      "A follow-up's pooled odds only hold if what it supposes happens. Overall odds multiply down the path: if Erupts has 20%, and Large then has 10%, a large eruption has 2% overall."
+    </li>
+    <li class="card">
+      <strong>"The tree"</strong>
+      "Each question links to a drawing of its tree, with the questions that you may see. Overall odds appear once every question on the path has closed with odds, if you may see them all."
+    </li>
+    <li class="card">
+      <strong>"New rounds"</strong>
+      "Only the top question is asked again, so a tree never mixes rounds. It starts with no follow-ups. Adding one to an unchanged outcome drafts the last round's again, if that closed with odds."
+    </li>
+  </ul>
 }
