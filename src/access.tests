@@ -6,13 +6,15 @@ import ../share/chances { Range, full_range }
 import ../share/wording { Outcome, Wording }
 import ./account { joined, signed_in }
 import ./answers { Reasoning }
+import ./follow_ups { how_large, open_follow_up }
 import ./main { play }
-import ./observatory { answer, bet_on, new_observatory, open_question, submission }
+import ./observatory { answer, bet_on, close_question, new_observatory, open_question, submission }
 import ./people { id_of, invited }
 import ./questions { Warning }
 import ./results
 import ./drafts
 import ./panels
+import ./trees
 
 // This fails if a user can see or change what's another's, or use what's only for staff. It finds
 // each export by itself.
@@ -103,6 +105,29 @@ test "nobody can tell that a colleague made bets that she never submitted" with 
   })
 }
 
+test "a follow-up's panelist can't tell the odds above it, if they're open or not hers to see"
+    with scenarios {
+  set_time_limit(5m)
+  is_closed = each(false, true)
+  two_worlds.run(play, worlds => {
+    (lab, (di, di_id)) = (new_observatory(), invited("di"))
+    id = open_follow_up(lab.fay, lab.id, 2, how_large())
+    lab.fay.send(Server.panels.add(id, [di_id]))
+    answer(di, id, [820, 170, 15])
+    close_question(lab.fay, id)
+    outsider = if is_closed { di } else { lab.bo }
+    _ = worlds.secretly_either(
+      owner: lab.ann,
+      outsiders: [outsider],
+      () => post_answer(lab.ann, lab.id, [620, 320, 60], ""),
+      () => post_answer(lab.ann, lab.id, [220, 320, 520], ""),
+    )
+    if is_closed { lab.close() }
+    draft_id = lab.fay.send(Server.drafts.add_follow_up(lab.id, 0, drafts.unrest()))
+    try_to_run_draft(outsider, draft_id, refusal: :forbidden)
+  })
+}
+
 // Signing in is left out, since the test would have Bo try it with Ann's own password.
 test "a scientist can't tell who on her panel is disabled" with scenarios {
   set_time_limit(5m)
@@ -144,9 +169,9 @@ fn play_with_questions(scene: fn()) {
     admin = signed_in("admin")
     for name in access_test.names {
       _ = joined(name)
-      for _ in 0..2 {
-        _ = open_question(admin, asked_of(name), [id_of(admin, name)])
-      }
+      top_id = open_question(admin, asked_of(name), [id_of(admin, name)])
+      _ = open_follow_up(admin, top_id, 0, asked_of(name))
+      _ = open_question(admin, asked_of(name), [id_of(admin, name)])
     }
 
     scene()
@@ -183,18 +208,21 @@ fn asked_of(name: Str) -> Wording {
   }
 }
 
-// She answers one of her two questions, which is then closed, and begins the other.
+// She answers a question and its follow-up, which are then closed, and begins another.
 fn take_part(name: Str, scientist: TestClient, admin: TestClient, colleague_id: Text) {
   hers = scientist.send(Server.questions.list()).filter(it => it.title.contains(name))
-  [id, closed_id] = hers.map(it => it.id) else panic("she was asked two questions")
-  for shared_id in [id, closed_id] { admin.send(Server.panels.add(shared_id, [colleague_id])) }
-
-  answer(scientist, closed_id, [620, 370], reasoning: "So thinks {name}")
+  [id, follow_up_id, top_id] = hers.map(it => it.id) else panic("she was asked three questions")
+  for asked in hers { admin.send(Server.panels.add(asked.id, [colleague_id])) }
 
   // This names the whole panel, so that the test can close her other question with the same call.
   warning = Warning { has_odds: true, left_out: [id_of(admin, name), colleague_id] }
-  admin.send(Server.questions.close(closed_id, warning))
-  expect scientist.send(Server.results.pooled(closed_id)) is not none
+  for closed_id in [top_id, follow_up_id] {
+    answer(scientist, closed_id, [620, 370], reasoning: "So thinks {name}")
+    admin.send(Server.questions.close(closed_id, warning))
+    expect scientist.send(Server.results.pooled(closed_id)) is not none
+  }
+
+  expect scientist.send(Server.trees.overall_odds(follow_up_id)) is not none
 
   upper_half = Range { low: 500, high: 1_000 }
   scientist.send(Server.answers.choose(id, 0, Seen.of(full_range), :outcome))
