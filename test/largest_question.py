@@ -1,6 +1,6 @@
 #!/usr/bin/env python3
 """Puts the largest question to a panel that bets all at once, on the built server, and checks the
-pooled odds against exact fractions."""
+pooled odds against exact fractions. Then grows the largest tree below it."""
 import json, os, random, re, subprocess, time, urllib.request
 from concurrent.futures import ThreadPoolExecutor
 from fractions import Fraction
@@ -49,9 +49,13 @@ def invited(admin, number):
     return signed_in(email)
 
 
-def open_largest_question(admin):
+def largest_wording():
     outcomes = [{"id": i, "name": f"{i}" + "🌋" * 79, "definition": "🌋" * 300} for i in range(OUTCOMES)]
-    asked = {"volcano": "🌋" * 60, "title": "🌋" * 200, "briefing": "🌋" * 4000, "outcomes": outcomes}
+    return {"volcano": "🌋" * 60, "title": "🌋" * 200, "briefing": "🌋" * 4000, "outcomes": outcomes}
+
+
+def open_largest_question(admin):
+    asked = largest_wording()
     question = admin.call("drafts/add", asked=asked)
     admin.call("panels/add", id=question, person_ids=[it["id"] for it in admin.call("people/list")])
     admin.call("questions/open", id=question, seen=asked)
@@ -76,6 +80,41 @@ def answer(scientist, question, seed):
     return [it["low"] + Fraction(1000 - lows, highs - lows) * (it["high"] - it["low"]) for it in ranges]
 
 
+def close(admin, question):
+    waiting = [it["id"] for it in admin.call("questions/details", id=question)["panel"] if not it["has_submitted"]]
+    admin.call("questions/close", id=question, warning={"has_odds": True, "left_out": waiting})
+
+
+def check_largest_tree(admin, scientist, top):
+    """Gives every outcome a follow-up, five questions deep, and has the first path answered."""
+    asked = largest_wording() | {"briefing": ""}  # A tree doesn't show these, and they'd take 75 MB.
+    level, path = [top], [top]
+    for depth in range(2, 6):
+        def follow_up(i):
+            question = admin.call("drafts/add_follow_up", id=level[i // OUTCOMES], outcome=i % OUTCOMES, asked=asked)
+            if depth < 5 or i == 0:
+                admin.call("questions/open", id=question, seen=asked)
+            return question
+
+        with ThreadPoolExecutor(PANEL_SIZE) as threads:
+            level = list(threads.map(follow_up, range(len(level) * OUTCOMES)))
+        answer(scientist, level[0], depth)
+        close(admin, level[0])
+        path.append(level[0])
+
+    tree = {node["id"]: node for node in admin.call("trees/drawing", id=level[-1])}
+    assert len(tree) == len(admin.call("questions/list")) == 4681
+    assert len(scientist.call("trees/drawing", id=top)) == 4681 - 4095  # less the drafts
+
+    reached = 1
+    for question in path:
+        node = tree[question]
+        overall = [0 if it["has_zero"] else Fraction(it["parts"], it["whole"]) for it in node["overall"]]
+        assert overall == [reached * Fraction(odds, 1000) for odds in node["pooled"]] and sum(overall) == reached > 0
+        reached = overall[0]
+    assert admin.call("trees/overall_odds", id=path[-1]) == tree[path[-1]]["overall"]
+
+
 def run():
     wait_for(lambda: Client().opener.open(f"{os.environ['URL']}/healthz", timeout=5))
     admin = signed_in("admin@example.com")
@@ -85,14 +124,15 @@ def run():
         estimates = list(threads.map(lambda i: answer(panel[i], question, i), range(PANEL_SIZE)))
 
     assert admin.call("results/pooled", id=question) is None
-    waiting = [it["id"] for it in admin.call("questions/details", id=question)["panel"] if not it["has_submitted"]]
-    admin.call("questions/close", id=question, warning={"has_odds": True, "left_out": waiting})
+    close(admin, question)
     odds = [row["odds"] for row in admin.call("results/pooled", id=question)["outcomes"]]
     assert len(odds) == OUTCOMES and sum(odds) == 1000, odds
 
     # Each estimate is rounded to a tenth of a point, and then so is their average.
     for pooled, column in zip(odds, zip(*estimates)):
         assert abs(pooled - sum(column) / PANEL_SIZE) < 2, (odds, estimates)
+
+    check_largest_tree(admin, panel[0], question)
 
 
 settings = {"ADMIN_EMAIL": "admin@example.com", "ADMIN_PASSWORD": PASSWORD, "SMTP": "log"}
