@@ -3,11 +3,12 @@
 import calls
 import server/backend { Staff, User }
 import server/private_rows
-import server/store
 import ../share/chances { full_range }
 import ../share/wording { Supposed }
 import ./roles { Role }
-import ./state { Answer, Branch, Question, Questions, Seat, SeatKey, Stage, State, longest_path }
+import ./state {
+  Answer, Branch, Question, Questions, Seats, Stage, State, is_called_off, longest_path,
+}
 
 pub fn is_facilitator(user: User) -> Bool { user.role >= Role.facilitator.rank() }
 
@@ -21,8 +22,8 @@ pub spec fn is_shown_to(db: State, user: User, id: Text) -> Bool {
   user.role >= Role.facilitator.rank() or (is_panelist and found.stage is :open | :closed)
 }
 
-fn may_see(db: State, user: User, id: Str, stage: Stage) -> Bool {
-  is_facilitator(user) or (stage is not :draft and db.seats.has((id, user.id)))
+fn may_see(seats: Seats, user: User, id: Str, stage: Stage) -> Bool {
+  is_facilitator(user) or (stage is not :draft and seats.has((id, user.id)))
 }
 
 // Returns the questions that `user` may see, with their ids.
@@ -33,17 +34,20 @@ pub fn questions(db: State, user: User) -> List<(Text, Question)> {
     if is_shown_to(db, user, id) { result.any(it => it.0 == id) }
   }
 
-  db.questions.all().to_list().filter(((id, found)) => may_see(db, user, id, found.stage))
+  db.questions.all().to_list().filter(((id, found)) => may_see(db.seats, user, id, found.stage))
 }
 
 pub fn question(db: State, user: User, id: Str) -> Question {
-  if db.questions.get(id) is some(found) and may_see(db, user, id, found.stage) { return found }
+  if db.questions.get(id) is some(found) and may_see(db.seats, user, id, found.stage) {
+    return found
+  }
+
   fail calls.not_found("There's no such question, or you aren't on its panel.")
 }
 
 pub fn earlier_round(db: State, user: User, later: Question) -> Text? {
   id = try later.earlier_id
-  if may_see(db, user, id, :closed) { id } else { none }
+  if may_see(db.seats, user, id, :closed) { id } else { none }
 }
 
 // Whoever may see a follow-up is told this, even if she may not see the questions above it.
@@ -56,26 +60,28 @@ pub fn supposed(saved: Questions, follow_up: Question) -> List<Supposed> {
 
 // ## Seeing a tree
 
-// Returns those of a tree's questions that are drawn for `user`, with their ids.
-pub fn tree(db: State, user: User, top_id: Str) -> List<(Text, Question)> {
-  top = db.questions.get(top_id) else panic("an opened question is never deleted")
-  var whole = db.questions.all_with_key(it => it.top_id, top_id).to_list()
+// Returns those of a tree's questions that are drawn for `user`, with their ids. For secrecy.stet
+// to be proved, these three aren't given the answers.
+pub fn tree(saved: Questions, seats: Seats, user: User, top_id: Str) -> List<(Text, Question)> {
+  top = saved.get(top_id) else panic("an opened question is never deleted")
+  var whole = saved.all_with_key(it => it.top_id, top_id).to_list()
   whole.insert(0, (top_id, top))
-  whole.filter(((id, found)) => is_drawn(db, user, id, found))
+  whole.filter(((id, found)) => is_drawn(saved, seats, user, id, found))
 }
 
 // A follow-up that she may not see mustn't give itself away by a link to the tree.
-pub fn has_tree(db: State, user: User, id: Str, asked: Question) -> Bool {
+pub fn has_tree(saved: Questions, seats: Seats, user: User, id: Str, asked: Question) -> Bool {
   if not asked.supposes.is_empty() { return true }
-  below = db.questions.all_with_key(it => it.top_id, id).keys()
-  below.any(it => db.questions.get(it) is some(found) and is_drawn(db, user, it, found))
+  below = saved.all_with_key(it => it.top_id, id).keys()
+  below.any(it => saved.get(it) is some(found) and is_drawn(saved, seats, user, it, found))
 }
 
 // A called-off follow-up is left out with all below it, but a called-off top question stays.
-fn is_drawn(db: State, user: User, id: Str, asked: Question) -> Bool {
-  if not may_see(db, user, id, asked.stage) { return false }
+fn is_drawn(saved: Questions, seats: Seats, user: User, id: Str, asked: Question) -> Bool {
+  if not may_see(seats, user, id, asked.stage) { return false }
   if asked.supposes.is_empty() { return true }
-  not db.is_called_off(id) and not asked.supposes[1..].any(it => db.is_called_off(it.question_id))
+  not is_called_off(saved, seats, id)
+    and not asked.supposes[1..].any(it => is_called_off(saved, seats, it.question_id))
 }
 
 // ## Running a question
@@ -198,7 +204,7 @@ pub fn revealed_answers(db: State, user: User, id: Str) -> List<Revealed> {
   present(panel_ids(db.seats, id).map(author_id => revealed_answer(db, user, id, author_id)))
 }
 
-pub fn panel_ids(seats: store.Table<SeatKey, Seat>, id: Str) -> List<Text> {
+pub fn panel_ids(seats: Seats, id: Str) -> List<Text> {
   claim result.all_distinct(it => it)
   claim every person_id: Text {
     result.has(person_id) == (seats.row((id, person_id)) is not none)
@@ -217,7 +223,10 @@ pub fn revealed_answer(db: State, user: User, id: Str, author_id: Str) -> Reveal
       and (user.role >= Role.facilitator.rank() or db.seats.row((id, user.id)) is not none)
   }
 
-  if db.questions.get(id)?.stage != :closed or not may_see(db, user, id, :closed) { return none }
+  if db.questions.get(id)?.stage != :closed or not may_see(db.seats, user, id, :closed) {
+    return none
+  }
+
   if db.seats.get((id, author_id))?.has_submitted != true { return none }
   stored = try db.answers.get((id, author_id))
   Revealed { author_id, answer: try stored.read(private_rows.read_as(author_id)) }

@@ -5,7 +5,7 @@ import server/backend { Staff, Tx }
 import ../share/wording { Wording }
 import ./access
 import ./panels
-import ./state { Branch, Question, Seat, State }
+import ./state { Branch, Question, Seat, SeatKey, State }
 
 // Returns the new draft's id.
 export mutation add(staff: Staff, edit db: State, edit tx: Tx, asked: Wording) -> Text {
@@ -89,9 +89,17 @@ fn last_follow_up_id(db: State, parent: Question, outcome: Int) -> Text? {
 
 // The draft starts with another question's panel, less anyone who is disabled or withdrawn.
 fn add_with_panel(edit db: State, edit tx: Tx, take draft: Question, panel_of: Str) -> Text {
+  claim every id: Text {
+    id == result or db.is_called_off(id) == (old db).is_called_off(id)
+  }
+
   new_id = tx.new_id()
   db.questions.insert(new_id, draft)
   for person_id in access.panel_ids(db.seats, panel_of) {
+    invariant every key: SeatKey {
+      key.0 == new_id or db.seats.row(key) == (old db.seats).row(key)
+    }
+
     if panels.can_take_part(tx, person_id) { db.seats.insert((new_id, person_id), Seat {}) }
   }
 

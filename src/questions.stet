@@ -81,6 +81,7 @@ pub data FollowUp { id: Text, title: Text }
 export query details(user: User, db: State, id: Text) -> Details {
   claim succeeds == access.is_shown_to(db, user, id)
   claim if succeeds { db.questions.row(id)?.wording == result.wording }
+  claim if succeeds { is_supposed_by(db, id, result.supposing) }
 
   question = access.question(db, user, id)
   Details {
@@ -96,7 +97,16 @@ export query details(user: User, db: State, id: Text) -> Details {
     why_no_bets: access.why_no_bets(db, user, id, question.stage),
     earlier_id: access.earlier_round(db, user, question),
     follow_ups: follow_ups_of(db, user, id, question),
-    has_tree: access.has_tree(db, user, id, question),
+    has_tree: access.has_tree(db.questions, db.seats, user, id, question),
+  }
+}
+
+spec fn is_supposed_by(db: State, id: Text, shown: [Supposed]) -> Bool {
+  path = db.questions.row(id)?.supposes else return false
+  shown.size == path.size and every i, branch in path {
+    db.questions.row(branch.question_id)?.wording.outcomes.get(branch.outcome) is some(outcome)
+      and shown[i].name == outcome.name
+      and shown[i].definition == outcome.definition
   }
 }
 

@@ -51,11 +51,13 @@ pub type State {
   // By user id. Show these to others, and not email addresses.
   pub names: Names = store.Table(),
   pub questions: Questions = store.Table(),  // by id
-  pub seats: store.Table<SeatKey, Seat> = store.Table(),
+  pub seats: Seats = store.Table(),
   pub answers: store.Table<SeatKey, Private<Answer>> = store.Table(),
 }
 
 pub State is store.Tables
+
+pub type Seats = store.Table<SeatKey, Seat>
 
 pub type Names = store.Table<Text, UserName, store.InMemory, NameIndexes>
 
@@ -159,7 +161,7 @@ pub State is saved_state.Stored {
     )
     proved require kept_origins
 
-    tx.guard_rule(
+    kept_supposed = tx.keeps_rule(
       "a follow-up supposes an outcome and all that its question does, for good",
       questions.all_changes(before.questions, (_, was, now) => {
         later = now else return true
@@ -167,15 +169,17 @@ pub State is saved_state.Stored {
         before.may_be_supposed(later.supposes)
       }),
     )
+    proved require kept_supposed
 
     // The other rules keep a follow-up from moving, or from coming back once it's called off.
-    tx.guard_rule(
+    kept_one_follow_up = tx.keeps_rule(
       "a new follow-up is its outcome's only one, called-off ones aside",
       questions.all_changes(before.questions, (id, was, now) => {
         branch = now?.supposes.last() else return true
         was is not none or after.follow_up_ids(branch).all(it => it == id)
       }),
     )
+    proved require kept_one_follow_up
 
     kept_dates = tx.keeps_rule(
       "a question's dates are when it was opened, and when it reached its stage",
@@ -282,15 +286,33 @@ spec fn is_same_name(saved: UserName?, name: Str) -> Bool {
 }
 
 // Whether it was closed before anyone had submitted.
-pub fn State.is_called_off(self, id: Str) -> Bool {
-  @questions.get(id)?.stage == :closed
-    and not @seats.all().under(id).values().any(seat => seat.has_submitted)
+pub fn is_called_off(questions: Questions, seats: Seats, id: Str) -> Bool {
+  spec has_answers = any person_id: Text { seats.row((id, person_id))?.has_submitted == true }
+  claim result == (questions.row(id)?.stage == :closed and not has_answers)
+
+  if questions.get(id)?.stage != :closed { return false }
+  seats.all().under(id).keys().all(key => seats.get(key)?.has_submitted != true)
 }
 
+pub fn State.is_called_off(self, id: Str) -> Bool { is_called_off(@questions, @seats, id) }
+
 // Returns an outcome's follow-up, called-off ones aside.
-pub fn State.follow_up_id(self, branch: Branch) -> Text? { @follow_up_ids(branch).first() }
+pub fn State.follow_up_id(self, branch: Branch) -> Text? {
+  claim if result is none {
+    every id: Text {
+      @questions.row(id)?.supposes.last() != branch or @is_called_off(id)
+    }
+  }
+
+  @follow_up_ids(branch).first()
+}
 
 fn State.follow_up_ids(self, branch: Branch) -> List<Text> {
+  // This is about the rows themselves, so that a slip in the index is noticed.
+  claim every id: Text {
+    result.has(id) == (@questions.row(id)?.supposes.last() == branch and not @is_called_off(id))
+  }
+
   added = @questions.all_with_key(it => it.follows, (branch.question_id, branch.outcome)).keys()
   added.filter(id => not @is_called_off(id))
 }
