@@ -4,6 +4,8 @@ A web app that draws probabilities out of volcano scientists through simple bets
 
 A facilitator drafts a question, picks its panel and opens it. For each outcome, a scientist chooses five times between betting on it and betting on a lottery, which narrows her range to 5 points, or to as little as 0.1 for a rare outcome. She submits once her ranges can total 100%. Closing the question reveals the averaged odds, the widest disagreements and everyone's reasoning. It can then be downloaded, or asked again as the unrest goes on.
 
+An outcome can be given a follow-up, which is answered supposing that it happens. Follow-ups make an event tree, up to five questions deep, whose pooled odds multiply into overall odds.
+
     ADMIN_NAME=Ada ADMIN_EMAIL=ada@example.com ADMIN_PASSWORD=a-long-password stet run --watch
 
 Open http://127.0.0.1:8081, sign in, and invite some scientists under People. With no mail settings, their links are printed in the terminal. An admin can do all that a facilitator can, and can demote or disable any other admin. `stet prove` checks the proofs, and `stet test --scripts` runs the tests, which need Node 22.15 or later, Chromium and Python 3.
@@ -21,6 +23,8 @@ Of every mutation (src/state.stet):
 - An answer is only submitted if it has a range for each outcome, none of them has a bet left, and they can total 100%.
 - Only facilitators change a question or its panel. An open question's wording never changes, and nothing about a closed one does. Nobody who has submitted is taken off the panel.
 - A question's author is whoever posed it, and its last round, if it has one, is a closed question. Neither ever changes. Its opening and closing dates are when those happened.
+- A follow-up is only added to an outcome of an open or closed question that isn't called off. It supposes that outcome and all that its question does, which never changes. A path has at most five questions.
+- A follow-up is never added to an outcome that has one, called-off ones aside.
 - Nobody's name is removed.
 - Nobody is given a name that another account has, unless she already had it, or arrives with it as an admin from the settings does. Which spellings count as the same name is only tested.
 
@@ -34,9 +38,10 @@ Of a scientist's bets (src/answers.stet):
 - Those save nothing outside her own answer, apart from the fact that she has submitted.
 - While she may answer, each of those is accepted if what she saw is up to date. A choice also needs a bet to be left, and a submission needs finished ranges that can total 100%.
 
-Of the four queries about questions (src/secrecy.stet, and the claims on each):
-- A facilitator is shown every question. A scientist is shown just the open and closed ones whose panel she's on. Each is listed and shown with its own wording.
-- What a colleague's answer says makes no difference to what you're sent, or to a refusal, unless she submitted it and its question has closed. That goes for facilitators and admins too. Whoever runs the server can still read its files.
+Of the six queries about questions (src/secrecy.stet, and the claims on each):
+- A facilitator is shown every question. A scientist is shown just the open and closed ones whose panel she's on. Each is listed and shown with its own wording, and its screen is sent the names and definitions of what it supposes.
+- A tree has no question that its viewer may not see. Which of the rest it has, and their wording there, is only tested.
+- What a colleague's answer says makes no difference to what you're sent, or to a refusal, unless she submitted it, its question has closed, and you may see that question. That goes for facilitators and admins too. So no tree gives away the odds of an open or a hidden question. Whoever runs the server can still read its files.
 
 Of closing and the results (src/questions.stet, src/results.stet and src/pooling.stet):
 - A facilitator can close an open question exactly when her warning still holds: that nobody has submitted, or that only those it named will be left out. That the page shows her the warning that it sends is only tested.
@@ -46,6 +51,10 @@ Of closing and the results (src/questions.stet, src/results.stet and src/pooling
 - A scientist's best estimates lie within her ranges, and total exactly 100%. They're the same fraction of the way along each range, to within a tenth of a point.
 - The odds total exactly 100%, and each is within a tenth of a point of the best estimates' average. None is below everyone's range, or above everyone's.
 - An outcome's gap is the widest between any two of its ranges.
+
+Of overall odds (src/trees.stet and share/overall.stet):
+- A chart or a tree only has them if every question on the path has closed, and the viewer may see them all.
+- Those sent for a follow-up's chart are the exact products of the pooled odds that were found along its path. With a pooled 0 as 0, they total exactly the product for the outcome that it follows. That the odds found are those on the other charts, and that the tree has the same figures, is only tested.
 
 Of the functions that explain a contradiction (share/coherence.stet):
 - Ranges are called a contradiction exactly when they can't total 100%. The total that's given is the sum of their low ends if it's too high, and of their high ends if it's too low.
@@ -57,19 +66,21 @@ Of the functions that explain a contradiction (share/coherence.stet):
 - That only a facilitator sets someone else's name, and that it's only changed for her while she's still invited.
 
 ## What's only tested
-- That no call panics, and that the server accepts a facilitator's other changes and saves what was asked. src/model.tests compares it with a plain model, on generated histories.
+- That no call panics, and that the server accepts a facilitator's other changes and saves what was asked. src/model.tests and src/tree_model.tests compare it with plain models, on generated histories.
 - Which lotteries are offered, that each outcome takes five bets, and that Undo takes back the last.
 - The counts of who has submitted, that nobody's reasoning is left out, and where a tied tenth goes.
 - That the other routes leak no answer, and that only facilitators can tell someone's email address, or that she's disabled.
+- How overall odds are rounded, and that a follow-up's panel is sent no other words or names from the questions above it.
+- A follow-up's first panel, that only a top question is asked again, and which follow-up a new round repeats.
 - Accounts, races, stale screens, lost replies, crashes and restarts. A race is tried with its calls sent in every order and together, but in only a sample of the server's own orders.
 - That withdrawing an invitation takes that person off the panels, and frees her name.
 - That an invitation under a free name, or sent again under her own, is accepted, and that a refused one saves and mails nothing.
-- Everything on the page, including unsaved typing, the words of a contradiction, who shows as disabled, the charts, the last round's odds, the order of the disagreements and the spreadsheet.
+- Everything on the page, including unsaved typing, the words of a contradiction, who shows as disabled, the charts, the drawing of a tree, the last round's odds, the order of the disagreements and the spreadsheet.
 
 ## Reading the code
 Start with src/state.stet, which has the data and its rules, and src/access.stet, which says who may see and do what. share/ has what both sides need, and the page starts in site/src/app.stet. NOTES.md has the rules in plain words, and the open questions.
 
-The page uses Stet's look, data_table, sortable, combobox, dialog, drafts, menus, shortcuts, toasts, tooltips and icons. Stet has no part for charts, so those are drawn by hand. Tabs were left out, so that the odds and the disagreements can be read and printed together.
+The page uses Stet's look, data_table, sortable, combobox, dialog, drafts, menus, shortcuts, toasts, tooltips and icons. Stet has no part for charts, so those are drawn by hand. Tabs were left out, so that the odds and the disagreements can be read and printed together. An event tree doesn't use tree_view, which is for folding and selecting rows, and only draws those near the screen, where a briefing needs every branch shown and printed. Nor does it use zoomable, since it wraps to fit a phone.
 
 ## Putting it online
 Stet's pages are experimental, and `stet doc KNOWN.pages` lists their known bugs. Cap or rotate the server's log, since even a stranger's refused request to join adds about 50 bytes to it.
