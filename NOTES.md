@@ -1,11 +1,11 @@
 # Notes
 
 ## Open questions
-- **Should a scientist's follow-up leave her tree when a question above it, which she may not see, is called off?** The ticket leaves out everything below a called-off follow-up, but also has her learn nothing else of a question that she may not see. For now it's left out for everyone, so she could guess that something above hers was called off. She isn't told so, and it gives away no odds.
+- **May she keep her last answer if the new round has dropped an outcome?** The ticket only asks that each of the new round's outcomes is unchanged, but the ranges that are left may fall short of 100%, which rule 2 forbids. For now she may if they can still total 100%. Otherwise there's no button, and the request is refused.
 
 ## Rules that must always hold
 1. Every choice narrows the scientist's range for that outcome, and leaves her other ranges alone.
-2. Nobody submits until her bets are finished for every outcome, and her ranges allow the outcomes to total exactly 100%. The ends of a range count.
+2. Nobody submits until her bets are finished for every outcome, and her ranges allow the outcomes to total exactly 100%. The ends of a range count. A kept answer's bets were finished in an earlier round, and its ranges have to allow that total too.
 3. Nobody sees a colleague's answers or the pooled odds before the question closes, not even a facilitator or an admin.
 4. A submission is final. No answer changes once it's submitted, or once its question has closed.
 5. Only the scientist herself makes, changes or submits her answer, and only while she's on the panel.
@@ -21,6 +21,8 @@
 15. As exact products, with a pooled 0 as 0, a follow-up's overall odds total exactly the overall odds of the outcome that it follows. At the top, those are its pooled odds.
 16. Nothing in a tree lets anyone work out the odds of a question that's still open, or that she may not see.
 17. What a follow-up supposes never changes, and no outcome has two follow-ups, called-off ones aside, even when they're added at the same moment.
+18. A kept range is always exactly the one that she herself submitted for that outcome in the last round.
+19. Nothing that anyone else is shown or sent marks an answer as kept.
 
 ## Other rules
 - A **scientist** sees the open and closed questions whose panel she's on, who else is on it, and who has submitted. She sees nothing until she's put on a panel.
@@ -45,6 +47,14 @@
 - A submitted answer still counts if its author is later disabled.
 - The app sends no mail about questions. They appear on each panelist's first screen.
 
+### Keeping an answer
+- **"Keep my last answer"** is offered on a new round, a follow-up's too, if she submitted in the last round and each of the new round's outcomes is unchanged, by the rule for "was" odds. Otherwise there's no button, and the request is refused.
+- The last round is the one that "Last round" links to, even if it was called off. Rounds before it don't count, but an answer that was kept can be kept again.
+- She's shown her last range beside each outcome, in the new order, with the usual warning. Confirming submits them in one step, and cancelling changes nothing.
+- The kept ranges replace her bets in the new round, and the confirmation says so if any range is no longer 0–100%. If she has since changed her bets in another window, she has to look again.
+- Her old reasoning isn't copied. Whatever she has typed for the new round is submitted, so she has the box for it even before her first bet.
+- A kept answer counts like any other, and shows as "Submitted".
+
 ### Event trees
 - A facilitator can add a **follow-up** to an outcome of an open or closed question, but not of a draft or a called-off one. A path has at most five questions, counting the top one.
 - A follow-up starts with its parent's volcano and panel, less anyone disabled or withdrawn. It then runs like any question, and may close before its parent.
@@ -53,6 +63,6 @@
 - **Overall odds** are an outcome's pooled odds times those of every supposed outcome. They need every question on the path to have closed with odds, and a viewer who may see them all. Otherwise the chart says that they aren't available, but not which of those is the reason.
 - They're multiplied exactly, and shown to a tenth from 1% up, and to two significant figures below that. Halves go up, and trailing zeros are dropped. If a product has any pooled 0, each counts as 0.1%, and it's rounded upward with "<" in front. A product of 100% shows as ">99.9%".
 - A follow-up's spreadsheet ends with two more columns, "Supposing" and "Overall odds to quote". The second is empty when the chart has none.
-- **The tree** has the questions that the viewer may see, less called-off follow-ups and everything below them. One whose parent she may not see branches from the nearest question above that she may. A top question only links to its tree if she'd see a follow-up in it.
+- **The tree** has the questions that the viewer may see, less called-off follow-ups and everything below them. That goes for everyone, even if a scientist could guess why hers has gone. One whose parent she may not see branches from the nearest question above that she may. A top question only links to its tree if she'd see a follow-up in it.
 - Calling a question off doesn't stop the follow-ups below it, which still run and can be given their own, but never have overall odds. A called-off top question stays in its tree.
 - A new round starts with no follow-ups. Where an outcome is unchanged, by the rule for "was" odds, and its follow-up in the last round has closed with odds, "Add a follow-up" drafts a new round of that one, with its wording and panel. Its "was" figures are pooled odds. If that one closes while she's wording another, hers becomes its new round, in her words.
