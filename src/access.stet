@@ -3,7 +3,7 @@
 import calls
 import server/backend { Staff, User }
 import server/private_rows
-import ../share/chances { full_range }
+import ../share/chances { Range, full_range }
 import ../share/wording { Supposed }
 import ./roles { Role }
 import ./state {
@@ -188,6 +188,22 @@ pub fn answer_to_change(db: State, user: User, id: Str) -> Answer {
   }
 
   answer
+}
+
+// Returns the ranges that she submitted in the last round, in the order of this round's outcomes.
+// It's none if she didn't submit there, or if any of these outcomes is a different bet.
+pub fn last_ranges(db: State, user: User, id: Str) -> List<Range>? {
+  asked = try db.questions.get(id)
+  round_id = try asked.earlier_id
+  if db.seats.get((round_id, user.id))?.has_submitted != true { return none }
+  round = db.questions.get(round_id) else panic("a closed question is never deleted")
+  answer = try saved_answer(db, user, round_id)
+  var ranges = List<Range>()
+  for outcome in asked.wording.outcomes {
+    ranges.push(answer.ranges[try round.wording.position_of_same(asked.wording, outcome)])
+  }
+
+  ranges
 }
 
 pub data Revealed { author_id: Text, answer: Answer }

@@ -7,8 +7,11 @@ import ../share/wording { Outcome, Wording }
 import ./account { joined, signed_in }
 import ./answers { Reasoning }
 import ./follow_ups { how_large, open_follow_up }
+import ./kept_answers { ask_again }
 import ./main { play }
-import ./observatory { answer, bet_on, close_question, new_observatory, open_question, submission }
+import ./observatory {
+  answer, bet_on, close_question, keeping, new_observatory, open_question, submission,
+}
 import ./people { id_of, invited }
 import ./questions { Warning }
 import ./results
@@ -168,7 +171,11 @@ fn play_with_questions(scene: fn()) {
   play(() => {
     admin = signed_in("admin")
     for name in access_test.names {
-      _ = joined(name)
+      scientist = joined(name)
+      last_id = open_question(admin, asked_of(name), [id_of(admin, name)])
+      answer(scientist, last_id, [620, 370])
+      close_question(admin, last_id)
+      _ = ask_again(admin, last_id, asked_of(name))
       top_id = open_question(admin, asked_of(name), [id_of(admin, name)])
       _ = open_follow_up(admin, top_id, 0, asked_of(name))
       _ = open_question(admin, asked_of(name), [id_of(admin, name)])
@@ -208,10 +215,13 @@ fn asked_of(name: Str) -> Wording {
   }
 }
 
-// She answers a question and its follow-up, which are then closed, and begins another.
+// She answers a question and its follow-up, which are then closed, keeps her answer in a new round,
+// and begins another question.
 fn take_part(name: Str, scientist: TestClient, admin: TestClient, colleague_id: Text) {
-  hers = scientist.send(Server.questions.list()).filter(it => it.title.contains(name))
-  [id, follow_up_id, top_id] = hers.map(it => it.id) else panic("she was asked three questions")
+  hers =
+    scientist.send(Server.questions.list()).filter(it => it.title.contains(name) and it.awaits_me)
+  [id, follow_up_id, top_id, round_id] =
+    hers.map(it => it.id) else panic("four questions await her")
   for asked in hers { admin.send(Server.panels.add(asked.id, [colleague_id])) }
 
   // This names the whole panel, so that the test can close her other question with the same call.
@@ -223,6 +233,8 @@ fn take_part(name: Str, scientist: TestClient, admin: TestClient, colleague_id: 
   }
 
   expect scientist.send(Server.trees.overall_odds(follow_up_id)) is not none
+
+  scientist.send(keeping(scientist, round_id, "Still, thinks {name}"))
 
   upper_half = Range { low: 500, high: 1_000 }
   scientist.send(Server.answers.choose(id, 0, Seen.of(full_range), :outcome))

@@ -11,14 +11,24 @@ import ./state { Answer, Seat, State }
 
 pub type Reasoning = state.Reasoning
 
-pub data OwnAnswer { ranges: List<Range>, reasoning: Text }
+// `keepable` has her last round's ranges in this round's order, if she may keep them.
+pub data OwnAnswer { ranges: List<Range>, reasoning: Text, keepable: List<Range>? }
 
 export query mine(user: User, db: State, id: Text) -> OwnAnswer {
   claim succeeds == access.is_shown_to(db, user, id)
   claim if succeeds { result.ranges == ranges_of(db, user, id) }
 
   answer = access.own_answer(db, user, id)
-  OwnAnswer { ranges: answer.ranges, reasoning: answer.reasoning }
+  OwnAnswer { ranges: answer.ranges, reasoning: answer.reasoning, keepable: keepable(db, user, id) }
+}
+
+fn keepable(db: State, user: User, id: Str) -> List<Range>? {
+  stage = try db.questions.get(id)?.stage
+  if access.why_no_bets(db, user, id, stage) is not none { return none }
+  ranges = try access.last_ranges(db, user, id)
+
+  // If this round has dropped an outcome, the rest may fall short of 100%.
+  if coherence.verdict(ranges) is :ready { ranges } else { none }
 }
 
 export mutation choose(
@@ -87,10 +97,32 @@ export mutation submit(
 
   ranges = access.answer_to_change(db, user, id).ranges
   seen.check_unchanged(ranges, message: changed_elsewhere)
-  if coherence.verdict(ranges).objection() is some(reason) { fail calls.invalid(reason) }
-  db.answers.put((id, user.id), Private(user.id, Answer { ranges, reasoning }))
+  save_submission(user, edit db, id, Answer { ranges, reasoning })
+}
+
+// Submits her last round's ranges in place of `seen`, which are the bets that she has made in this
+// one. It's saved as any other submission is, so nothing can mark it as kept.
+export mutation keep(
+  user: User,
+  edit db: State,
+  id: Text,
+  seen: Seen<List<Range>>,
+  reasoning: Reasoning,
+) {
+  seen.check_unchanged(access.answer_to_change(db, user, id).ranges, message: changed_elsewhere)
+  ranges = access.last_ranges(db, user, id) else fail calls.forbidden(nothing_to_keep)
+  save_submission(user, edit db, id, Answer { ranges, reasoning })
+}
+
+fn save_submission(user: User, edit db: State, id: Str, answer: Answer) {
+  if coherence.verdict(answer.ranges).objection() is some(reason) { fail calls.invalid(reason) }
+  db.answers.put((id, user.id), Private(user.id, answer))
   db.seats.put((id, user.id), Seat { has_submitted: true })
 }
+
+// There's one message, since a newcomer mustn't learn how the last round was worded.
+const nothing_to_keep =
+  "You can only keep an answer that you submitted in the last round, to the same outcomes."
 
 const changed_elsewhere = "You've changed your bets in another window. Please look again."
 

@@ -17,6 +17,7 @@ fn every_change(id: Str, ranges: List<Range>) -> List<ExportCall<()>> {
     Server.answers.undo(id, 0, Seen.of(ranges[0])),
     Server.answers.redo(id, 0, Seen.of(ranges[0])),
     Server.answers.submit(id, Seen.of(ranges), "Second thoughts"),
+    Server.answers.keep(id, Seen.of(ranges), "Second thoughts"),
   ]
 }
 

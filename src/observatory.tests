@@ -67,6 +67,11 @@ pub fn submission(
   Server.answers.submit(id, Seen.of(scientist.send(Server.answers.mine(id)).ranges), reasoning)
 }
 
+// The call that keeps her last answer, in place of her bets as they are now.
+pub fn keeping(scientist: TestClient, id: Str, reasoning: Reasoning = "") -> calls.ExportCall<()> {
+  Server.answers.keep(id, Seen.of(scientist.send(Server.answers.mine(id)).ranges), reasoning)
+}
+
 pub fn answer(scientist: TestClient, id: Str, beliefs: [Int], reasoning: Reasoning = "") {
   bet_on(scientist, id, beliefs)
   scientist.send(submission(scientist, id, reasoning))
