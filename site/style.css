@@ -14,6 +14,7 @@ hgroup > p, p.alert { max-width: none }
 .prose { max-width: 46rem; white-space: pre-line }
 .briefing { display: grid; gap: .5rem }
 .betting { --gap: 1.25rem; width: 100%; max-width: 50rem; margin-inline: auto; outline: none }
+.form-error { scroll-margin-bottom: 6rem }  /* so that it's scrolled clear of a phone's nav */
 .back { display: flex; gap: .4rem; align-items: center }
 
 .with-aside { display: grid; grid-template-columns: minmax(0, 1fr) 22rem; gap: 2.5rem; align-items: start }

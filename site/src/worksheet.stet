@@ -12,9 +12,12 @@ import ../../src/answers { OwnAnswer, Reasoning }
 import ../../src/questions { Details }
 import ./bet_screen
 import ./contradiction { Contradiction, RoomHint, TotalGauge }
+import ./keep_answer { KeepDialog, KeepOffer, submit_warning }
 import ./scale { Span, Track }
 
 pub view Worksheet(question: Details, answer: OwnAnswer) {
+  var is_keeping = false
+
   <section class="stack">
     <hgroup>
       <h2>"Your answer"</h2>
@@ -22,14 +25,19 @@ pub view Worksheet(question: Details, answer: OwnAnswer) {
         "Exactly one of these will happen. Five quick bets on each find the odds that you give it."
       </p>
     </hgroup>
+    if answer.keepable is not none { <KeepOffer on.keep={@is_keeping = true}/> }
     <OwnRanges question={question} ranges={answer.ranges}/>
-    if answer.ranges.any(range => range != full_range) {
+    if has_bets(answer) {
       <TotalGauge ranges={answer.ranges}/>
       <Contradiction outcomes={question.wording.outcomes} ranges={answer.ranges}/>
-      <SubmitForm id={question.id} ranges={answer.ranges}/>
+    }
+    if has_bets(answer) or answer.keepable is not none {
+      <SubmitForm question={question} answer={answer} is_keeping={edit @is_keeping}/>
     }
   </section>
 }
+
+fn has_bets(answer: OwnAnswer) -> Bool { answer.ranges.any(range => range != full_range) }
 
 pub view SubmittedAnswer(question: Details, answer: OwnAnswer) {
   <section class="stack">
@@ -92,18 +100,21 @@ view BetButton(question: Details, ranges: [Range], position: Size) {
   }
 }
 
-view SubmitForm(id: Text, ranges: List<Range>) {
-  live decision = calls.deciding_on(ranges)
-  live objection = coherence.verdict(ranges).objection()
+// `is_keeping` says whether she's being asked to confirm her last answer.
+view SubmitForm(question: Details, answer: OwnAnswer, edit is_keeping: Bool) {
+  live decision = calls.deciding_on(answer.ranges)
+  live objection = coherence.verdict(answer.ranges).objection()
   var reasoning = Draft<Reasoning>.blank()
 
   <form
     edits={edit @reasoning}
-    key={id}
+    key={question.id}
     on.submit={
-      detail = "You can't change it afterward. Once the question closes, the panel and the facilitators will see it under your name."
-      if await dialog.confirm("Submit your answer?", detail, accept: "Submit it") {
-        await Server.answers.submit(id, @decision.seen, form)
+      if @is_keeping {
+        @is_keeping = false  // so that the dialog doesn't hide a refusal
+        await Server.answers.keep(question.id, @decision.seen, form)
+      } else if await dialog.confirm("Submit your answer?", submit_warning, accept: "Submit it") {
+        await Server.answers.submit(question.id, @decision.seen, form)
       }
     }
   >
@@ -121,5 +132,14 @@ view SubmitForm(id: Text, ranges: List<Range>) {
       </button>
       <p class="muted">{@objection else "Your ranges fit together."}</p>
     </div>
+    if @is_keeping and answer.keepable is some(kept) {
+      <KeepDialog
+        outcomes={question.wording.outcomes}
+        kept={kept}
+        has_bets={has_bets(answer)}
+        reasoning={@reasoning.text()}
+        on.cancel={@is_keeping = false}
+      />
+    }
   </form>
 }

@@ -1,0 +1,167 @@
+// Keeping her last answer, through the page. The first seven are the ticket's cases.
+import test_tabs { BrowserTab, css, wait }
+import server/scenarios { TestClient, kill, start }
+import ./answers { range_labels }
+import ./betting { click_choices }
+import ./drafts
+import ./follow_ups { how_large, open_draft, open_follow_up, what_next }
+import ./kept_answers { ask_again, expect_refused, has_submitted, last_round, with_outcomes }
+import ./main { play }
+import ./observatory { answer, bet_on, close_question }
+import ./panels
+import ./people { invited }
+import ./results
+import ./submitting { reasoning_box }
+
+const keep_button = "Keep my last answer"
+const bets_warning = "These ranges will replace the bets that you've made in this round."
+
+fn page(viewer: TestClient, id: Str) -> BrowserTab { viewer.open_tab("/questions/{id}") }
+
+fn keep(tab: BrowserTab) {
+  tab.click(keep_button)
+  tab.click("Submit it")
+}
+
+test "kept answers count like any other, without their old reasoning" with scenarios, test_tabs {
+  play(() => {
+    last = last_round()
+    id = ask_again(last.fay, last.id)
+    for scientist in [last.ann, last.bo] { keep(page(scientist, id)) }
+    answer(last.cy, id, [120, 220, 670])
+    expect range_labels(last.cy, id) == ["10–15%", "20–25%", "65–70%"]
+    for viewer in [last.fay, last.di] {
+      expect page(viewer, id).texts(css(".panel .status"))
+        == ["Submitted", "Submitted", "Submitted", "Waiting"]
+    }
+
+    kill()
+    start([])
+    close_question(last.fay, id)
+    tab = page(last.fay, id)
+    expect tab.texts(css(".pooled, .earlier"))
+      == ["31.3%", "was 39.1%", "27.9%", "was 34%", "40.8%", "was 26.9%"]
+    expect not tab.screen().contains("Tremor is falling.")
+    tab.click("Last round")
+    expect tab.screen().contains("Tremor is falling.")
+  })
+}
+
+test "she confirms each range beside its outcome, in the new order" with scenarios, test_tabs {
+  play(() => {
+    last = last_round()
+    id = ask_again(last.fay, last.id, with_outcomes([2, 0, 1]))
+    tab = page(last.ann, id)
+    tab.click(keep_button)
+    expect tab.texts(css(".kept li > *"))
+      == ["Erupts", "5–7%", "Fades", "60–65%", "Persists", "30–35%"]
+    expect tab.has_text(css("dialog"), "You can't change it afterward.")
+    expect tab.has_text(css("dialog"), "will see it under your name.")
+    expect tab.has_text(css("dialog"), "will have no reasoning")
+      and not tab.is_visible(bets_warning)
+
+    tab.click("Submit it")
+    expect tab.texts(css(".figure")) == ["5–7%", "60–65%", "30–35%"]
+    expect tab.is_visible("Submitted. Nobody else can see it until the question closes.")
+    expect not tab.is_visible(keep_button)
+    close_question(last.fay, id)
+    expect page(last.fay, id).texts(css(".pooled")) == ["5.8%", "62.1%", "32.1%"]
+  })
+}
+
+test "he's told that his bets will be replaced, and cancelling leaves them"
+    with scenarios, test_tabs {
+  play(() => {
+    last = last_round()
+    id = ask_again(last.fay, last.id)
+    tab = page(last.bo, id)
+    tab.click("Start Fades")
+    click_choices(tab, "o")
+    tab.back()
+    tab.click(keep_button)
+    expect tab.is_visible(bets_warning)
+    if each(true, false) { tab.click("Cancel") } else { tab.press("escape") }
+    expect tab.count(css("dialog")) == 0 and not has_submitted(last.bo, id)
+    expect range_labels(last.bo, id) == ["50–100%", "0–100%", "0–100%"]
+
+    keep(tab)
+    expect range_labels(last.bo, id) == ["20–25%", "30–35%", "50–55%"]
+    expect has_submitted(last.bo, id)
+  })
+}
+
+test "his kept ranges replace finished bets, and go with what he typed" with scenarios, test_tabs {
+  play(() => {
+    last = last_round()
+    id = ask_again(last.fay, last.id)
+    bet_on(last.cy, id, [120, 220, 670])
+    tab = page(last.cy, id)
+    tab.type(reasoning_box, "No new data.")
+    tab.click(keep_button)
+    expect tab.has_text(css("dialog"), "with the reasoning that you've typed")
+    tab.click("Submit it")
+    close_question(last.fay, id)
+
+    pooled = last.fay.send(Server.results.pooled(id)) else panic("his answer was lost")
+    expect pooled.outcomes.flat_map(row => row.opinions.map(it => "{it.name} {it.range.label()}"))
+      == ["cy 30–35%", "cy 35–40%", "cy 20–25%"]
+    expect pooled.remarks.map(it => "{it.name}: {it.text}") == ["cy: No new data."]
+  })
+}
+
+test "after a rewording she has no button, and bets as usual" with scenarios, test_tabs {
+  var asked = what_next()
+  if each(true, false) { asked.outcomes[2].definition = "Any ash" } else { asked.title = "By May?" }
+  play(() => {
+    last = last_round()
+    id = ask_again(last.fay, last.id, asked)
+    tab = page(last.ann, id)
+    expect tab.is_visible("Start Fades") and not tab.is_visible(keep_button)
+    expect_refused(last.ann, id)
+    answer(last.ann, id, [220, 320, 520])
+    expect has_submitted(last.ann, id)
+  })
+}
+
+test "only those who submitted in the very last round have the button" with scenarios, test_tabs {
+  play(() => {
+    (last, (ed, ed_id)) = (last_round(), invited("ed"))
+    second_id = ask_again(last.fay, last.id)
+    last.fay.send(Server.panels.add(second_id, [ed_id]))
+    for scientist in [last.di, ed] {
+      tab = page(scientist, second_id)
+      expect tab.is_visible("Start Fades") and not tab.is_visible(keep_button)
+      expect_refused(scientist, second_id)
+    }
+
+    keep(page(last.ann, second_id))
+    close_question(last.fay, second_id)
+    third_id = ask_again(last.fay, second_id)
+    expect not page(last.bo, third_id).is_visible(keep_button)
+    expect_refused(last.bo, third_id)
+    keep(page(last.ann, third_id))
+    expect range_labels(last.ann, third_id) == ["60–65%", "30–35%", "5–7%"]
+  })
+}
+
+test "she can keep her answer in a follow-up's new round" with scenarios, test_tabs {
+  play(() => {
+    last = last_round()
+    old_id = open_follow_up(last.fay, last.id, 2, how_large())
+    answer(last.ann, old_id, [820, 170, 15])
+    close_question(last.fay, old_id)
+
+    top_id = ask_again(last.fay, last.id)
+    id = last.fay.send(Server.drafts.repeat_follow_up(top_id, 2)) else panic("it wasn't repeated")
+    open_draft(last.fay, id)
+    expect_refused(last.bo, id)
+    keep(page(last.bo, top_id))
+    keep(page(last.ann, id))
+    expect range_labels(last.ann, id) == ["80–85%", "15–20%", "1–2%"]
+    for closed_id in [top_id, id] { close_question(last.fay, closed_id) }
+
+    tab = page(last.fay, id)
+    expect tab.texts(css(".pooled")) == ["81.8%", "16.8%", "1.4%"]
+    expect tab.texts(css(".overall")) == ["40.9%", "8.4%", "0.7%"]
+  })
+}
