@@ -12,6 +12,7 @@ import ./panels
 import ./people { invited }
 import ./results
 import ./submitting { reasoning_box }
+import ./typing { is_on_device }
 
 const keep_button = "Keep my last answer"
 const bets_warning = "These ranges will replace the bets that you've made in this round."
@@ -163,5 +164,119 @@ test "she can keep her answer in a follow-up's new round" with scenarios, test_t
     tab = page(last.fay, id)
     expect tab.texts(css(".pooled")) == ["81.8%", "16.8%", "1.4%"]
     expect tab.texts(css(".overall")) == ["40.9%", "8.4%", "0.7%"]
+  })
+}
+
+test "reasoning that she typed with no bets is submitted, and leaves the device"
+    with scenarios, test_tabs {
+  detour = each("none", "reload", "new tab", "bet and redo", "cancel")
+  play(() => {
+    last = last_round()
+    id = ask_again(last.fay, last.id)
+    var tab = page(last.ann, id)
+    expect tab.value(reasoning_box) == "" and tab.is_disabled("Submit your answer")
+    tab.type(reasoning_box, "No new data.")
+    wait(5s)
+    expect is_on_device(tab, "No new data.")
+    match detour {
+      "reload" => tab.reload()
+      "new tab" => {
+        tab.close()
+        tab = page(last.ann, id)
+      }
+      "bet and redo" => {
+        tab.click("Start Fades")
+        click_choices(tab, "o")
+        tab.click("Redo this outcome")
+        tab.back()
+      }
+      "cancel" => {
+        tab.click(keep_button)
+        tab.click("Cancel")
+      }
+      else => {}
+    }
+
+    tab.click(keep_button)
+    expect not tab.is_visible(bets_warning)
+    tab.click("Submit it")
+    expect last.ann.send(Server.answers.mine(id)).reasoning == "No new data."
+    expect not is_on_device(tab, "No new data.")
+  })
+}
+
+test "reasoning that's too long stops a kept answer, and she's shown why"
+    with scenarios, test_tabs {
+  set_time_limit(2m)
+  play(() => {
+    last = last_round()
+    id = ask_again(last.fay, last.id)
+    tab = page(last.ann, id)
+    tab.type(reasoning_box, "a".repeat(2_001))
+    keep(tab)
+    expect tab.count(css("dialog")) == 0 and not has_submitted(last.ann, id)
+    expect tab.is_visible("Keep your reasoning to 2,000 characters.")
+  })
+}
+
+test "after cancelling, Submit sends her new bets and not her last ones" with scenarios, test_tabs {
+  play(() => {
+    last = last_round()
+    id = ask_again(last.fay, last.id)
+    bet_on(last.ann, id, [220, 320, 520])
+    tab = page(last.ann, id)
+    tab.click(keep_button)
+    tab.click("Cancel")
+    tab.click("Submit your answer")
+    tab.click("Submit it")
+    expect range_labels(last.ann, id) == ["20–25%", "30–35%", "50–55%"]
+    expect has_submitted(last.ann, id)
+  })
+}
+
+test "bets from another window aren't replaced without a warning" with scenarios, test_tabs {
+  play(() => {
+    last = last_round()
+    id = ask_again(last.fay, last.id)
+    tab = page(last.ann, id)
+    tab.click(keep_button)
+    bet_on(last.ann, id, [220])
+    wait(each(0s, 5s))
+    tab.click("Submit it")
+    expect tab.has_text(css(".form-error"), "changed") and not has_submitted(last.ann, id)
+
+    tab.click(keep_button)
+    expect tab.is_visible(bets_warning)
+    tab.click("Submit it")
+    expect range_labels(last.ann, id) == ["60–65%", "30–35%", "5–7%"]
+  })
+}
+
+test "a double click keeps it with no complaint, whatever the network does"
+    with scenarios, test_tabs {
+  set_time_limit(2m)  // The second click needs a layout, so this runs in Chromium.
+  play(() => {
+    last = last_round()
+    id = ask_again(last.fay, last.id)
+    tab = page(last.ann, id)
+    tab.click(keep_button)
+    tab.set_network(each(:ok, :lost_request(1), :lost_reply(1), :repeat(5s)))
+    tab.double_click("Submit it")
+    wait(45s)
+    expect tab.texts(css(".figure")) == ["60–65%", "30–35%", "5–7%"] and has_submitted(last.ann, id)
+    expect tab.count(css("dialog")) == 0 and not tab.screen().contains("can't change")
+  })
+}
+
+test "the confirmation goes if the question closes under it" with scenarios, test_tabs {
+  play(() => {
+    last = last_round()
+    id = ask_again(last.fay, last.id)
+    tab = page(last.ann, id)
+    tab.click(keep_button)
+    close_question(last.fay, id)
+    wait(5s)
+    expect tab.count(css("dialog")) == 0 and not tab.is_visible(keep_button)
+    expect tab.is_visible("This question was closed before anyone submitted, so it has no odds.")
   })
 }

@@ -99,7 +99,7 @@ test "wording that was saved or canceled isn't offered again" with scenarios, te
   })
 }
 
-fn is_on_device(tab: BrowserTab, text: Str) -> Bool {
+pub fn is_on_device(tab: BrowserTab, text: Str) -> Bool {
   test_tabs.TabStorageArea.all.any(area => {
     tab.stored_keys(area).any(key => tab.stored(area, key)?.contains(text) == true)
   })
