@@ -1,6 +1,7 @@
 // Keeping her last answer, through the page. The first seven are the ticket's cases.
 import test_tabs { BrowserTab, css, wait }
 import server/scenarios { TestClient, kill, start }
+import ./account { signed_in }
 import ./answers { range_labels }
 import ./betting { click_choices }
 import ./drafts
@@ -278,5 +279,12 @@ test "the confirmation goes if the question closes under it" with scenarios, tes
     wait(5s)
     expect tab.count(css("dialog")) == 0 and not tab.is_visible(keep_button)
     expect tab.is_visible("This question was closed before anyone submitted, so it has no odds.")
+  })
+}
+
+test "How it works explains keeping an answer" with scenarios, test_tabs {
+  play(() => {
+    tab = signed_in("admin").open_tab("/guide")
+    expect tab.is_visible("Keeping your last answer") and tab.screen().contains(keep_button)
   })
 }

@@ -35,6 +35,7 @@ view GuideScreen() at "/guide" in Shell {
       on.undo={@range = bets.undone(@range)}
       on.redo={@range = full_range}
     />
+    <Keeping/>
     <Trees/>
   </div>
 }
@@ -58,6 +59,15 @@ view Steps() {
       "Your best estimates lie the same fraction of the way along each of your ranges, where they total 100%. The pooled odds are everyone's average."
     </li>
   </ol>
+}
+
+view Keeping() {
+  <hgroup>
+    <h2>"Keeping your last answer"</h2>
+    <p>
+      "If you submitted in the last round, and the question and its outcomes are unchanged, “Keep my last answer” submits the same ranges with no bets. They replace any bets that you've made in the new round, and still have to be able to total 100%. Your old reasoning isn't copied, so type any new reasoning first. Everyone else just sees “Submitted”."
+    </p>
+  </hgroup>
 }
 
 view Trees() {
