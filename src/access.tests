@@ -29,7 +29,7 @@ test "each route keeps users apart" with scenarios {
   ])
 }
 
-// The test above lets a `:shared` route send anything. Each of the next four plays a scene twice,
+// The test above lets a `:shared` route send anything. Each of the next six plays a scene twice,
 // changing only a secret, and fails if any route then sends an outsider something different.
 test "only facilitators can tell what a scientist's email address is" with scenarios {
   set_time_limit(5m)
@@ -104,6 +104,30 @@ test "nobody can tell that a colleague made bets that she never submitted" with 
       () => lab.ann.post_call(Server.answers.choose(lab.id, 0, Seen.of(full_range), :outcome)),
     )
     lab.close()
+    reword_and_delete_a_draft(lab.fay)
+  })
+}
+
+test "nobody can tell a kept answer from the same one made by betting" with scenarios {
+  set_time_limit(5m)
+  is_closed = each(false, true)
+  two_worlds.run(play, worlds => {
+    lab = new_observatory()
+    answer(lab.ann, lab.id, [620, 320, 60])
+    lab.close()
+    id = ask_again(lab.fay, lab.id, drafts.unrest())
+    other_id = open_question(lab.fay, drafts.unrest(), [lab.ann_id])
+    _ = worlds.secretly_either(
+      owner: lab.ann,
+      outsiders: [lab.bo, lab.fay],
+      () => lab.ann.post_call(keeping(lab.ann, id, "No new data.")),
+      () => {
+        // The test needs her to tell the two worlds apart, which this answer alone wouldn't let her.
+        bet_on(lab.ann, other_id, [620])
+        post_answer(lab.ann, id, [620, 320, 60], "No new data.")
+      },
+    )
+    if is_closed { close_question(lab.fay, id) }
     reword_and_delete_a_draft(lab.fay)
   })
 }

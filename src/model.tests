@@ -23,6 +23,7 @@ table Mood | beliefs: List<Int> | erupts: Int? {
 type Action =
   | bet(Person, Mood)
   | submit(Person)
+  | keep(Person)
   | add(Person)
   | remove(Person)
   | open
@@ -37,6 +38,7 @@ data Model {
   panel: Set<Person>,
   moods: Map<Person, Mood> = Map(),
   submitted: Set<Person> = Set(),
+  last_submitted: Map<Person, Mood> = Map(),
 }
 
 fn Model.may_bet(self, who: Person) -> Bool {
@@ -47,6 +49,7 @@ fn Model.allows(self, action: Action) -> Bool {
   match action {
     :bet(who, _) => @may_bet(who)
     :submit(who) => @may_bet(who) and @moods.get(who) is some(:calm | :alarmed)
+    :keep(who) => @may_bet(who) and @last_submitted.has(who)
     :add(_) => @stage is not :closed
     :remove(who) => @stage is not :closed and not @submitted.has(who)
     :open => @stage is :draft and @panel.size > 0
@@ -60,11 +63,19 @@ fn Model.apply(edit self, action: Action) {
   match action {
     :bet(who, mood) => @moods[who] = mood
     :submit(who) => @submitted.add(who)
+    :keep(who) => {
+      @moods[who] = @last_submitted.get(who) else never
+      @submitted.add(who)
+    }
     :add(who) => @panel.add(who)
     :remove(who) => @panel.swap_remove(who)
     :open => @stage = :open
     :close => @stage = :closed
-    :ask_again => self = Model { stage: :draft, panel: @panel }
+    :ask_again => {
+      var last_submitted = copy @moods
+      last_submitted.retain((who, _) => @submitted.has(who))
+      self = Model { stage: :draft, panel: @panel, last_submitted }
+    }
     :crash => {}
   }
 }
@@ -101,6 +112,10 @@ fn attempt(edit lab: Observatory, action: Action) -> Bool {
       own = client(lab, who).send(Server.answers.mine(lab.id)) catch _ { return false }
       is_accepted(client(lab, who), Server.answers.submit(lab.id, Seen.of(own.ranges), who.name))
     }
+    :keep(who) => {
+      own = client(lab, who).send(Server.answers.mine(lab.id)) catch _ { return false }
+      is_accepted(client(lab, who), Server.answers.keep(lab.id, Seen.of(own.ranges), who.name))
+    }
     :add(who) => is_accepted(lab.fay, Server.panels.add(lab.id, [id_of(lab.fay, who.name)]))
     :remove(who) => is_accepted(lab.fay, Server.panels.remove(lab.id, id_of(lab.fay, who.name)))
     :open => is_accepted(lab.fay, Server.questions.open(lab.id, Seen.of(unrest())))
@@ -123,6 +138,8 @@ fn check_what_she_sees(lab: Observatory, model: Model, who: Person) {
   summary = listed.first() else return
   expect summary.stage == model.stage and summary.awaits_me == model.may_bet(who)
   expect summary.panel_size == model.panel.size and summary.submitted == model.submitted.size
+  keepable = client(lab, who).send(Server.answers.mine(lab.id)).keepable
+  expect (keepable is not none) == model.allows(:keep(who))
 
   counted = Person.all.filter(it => model.stage is :closed and model.submitted.has(it))
   pooled = client(lab, who).send(Server.results.pooled(lab.id))
@@ -135,17 +152,27 @@ fn check_what_she_sees(lab: Observatory, model: Model, who: Person) {
   expect sent.remarks.map(it => it.text).sorted() == counted.map(it => Text(it.name))
 }
 
+fn compare_with_model(actions: [Action]) {
+  var lab = new_observatory(), model = Model { stage: :open, panel: Set.of([Person.ann, :bo]) }
+
+  // So that even a short history has answers to submit, and results to compare.
+  opening_bets: List<Action> = [:bet(:ann, :calm), :bet(:bo, :alarmed)]
+  for action in opening_bets + actions + [:close] {
+    expect attempt(edit lab, action) == model.allows(action)
+    if model.allows(action) { model.apply(action) }
+    for who in Person.all { check_what_she_sees(lab, model, who) }
+  }
+}
+
 test "the server agrees with a plain model of a question's rounds" (actions: Actions)
     with scenarios {
-  play(() => {
-    var lab = new_observatory(), model = Model { stage: :open, panel: Set.of([Person.ann, :bo]) }
+  play(() => compare_with_model(actions))
+}
 
-    // So that even a short history has answers to submit, and results to compare.
-    opening_bets: List<Action> = [:bet(:ann, :calm), :bet(:bo, :alarmed)]
-    for action in opening_bets + actions + [:close] {
-      expect attempt(edit lab, action) == model.allows(action)
-      if model.allows(action) { model.apply(action) }
-      for who in Person.all { check_what_she_sees(lab, model, who) }
-    }
-  })
+// Few generated histories would get as far as an answer to keep.
+test "the server agrees with the model from a second round on" (actions: Actions) with scenarios {
+  set_time_limit(2m)
+  first_round: List<Action> = [:submit(:ann), :submit(:bo), :close, :ask_again, :open]
+  ending: List<Action> = [:keep(:ann), :close, :ask_again, :open, :keep(:ann), :keep(:bo)]
+  play(() => compare_with_model(first_round + actions + ending))
 }

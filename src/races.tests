@@ -8,8 +8,11 @@ import ./account { mail_count, signed_in }
 import ./answers { range_labels }
 import ./drafts
 import ./follow_ups { how_large }
+import ./kept_answers { ask_again, has_submitted, last_round }
 import ./main { play }
-import ./observatory { answer, bet_on, close_question, closing, new_observatory, submission }
+import ./observatory {
+  answer, bet_on, close_question, closing, keeping, new_observatory, submission,
+}
 import ./panels
 import ./people { invited, name_is_taken }
 import ./questions { Warning }
@@ -113,6 +116,30 @@ test "when a submission races a redo in her other window, exactly one of them ha
     } else {
       expect refusals == ["You've changed your bets in another window. Please look again.", none]
       expect range_labels(lab.ann, lab.id) == ["0–100%", "30–35%", "5–7%"]
+    }
+  })
+}
+
+test "when keeping races a bet in her other window and a close, at most one of hers is saved"
+    with scenarios {
+  set_time_limit(2m)
+  play(() => {
+    last = last_round()
+    id = ask_again(last.fay, last.id)
+    refusals = race([
+      (copy last.ann, keeping(last.ann, id)),
+      (copy last.ann, Server.answers.choose(id, 0, Seen.of(full_range), :outcome)),
+      (copy last.fay, closing(last.fay, id)),
+    ])
+
+    (accepted, ranges) = (refusals.map(it => it is none), range_labels(last.ann, id))
+    odds = last.fay.send(Server.results.pooled(id))?.outcomes.map(it => it.odds)
+    expect has_submitted(last.ann, id) == accepted[0] and accepted[2]
+    if accepted[0] {
+      expect not accepted[1] and ranges == ["60–65%", "30–35%", "5–7%"] and odds == [621, 321, 58]
+    } else {
+      expect odds is none
+      expect ranges == [if accepted[1] { "50–100%" } else { "0–100%" }, "0–100%", "0–100%"]
     }
   })
 }
