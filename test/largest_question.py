@@ -1,6 +1,6 @@
 #!/usr/bin/env python3
 """Puts the largest question to a panel that bets all at once, on the built server, and checks the
-pooled odds against exact fractions. Then grows the largest tree below it."""
+pooled odds against exact fractions. Then grows the largest tree below it, and asks it again."""
 import json, os, random, re, subprocess, time, urllib.request
 from concurrent.futures import ThreadPoolExecutor
 from fractions import Fraction
@@ -115,6 +115,23 @@ def check_largest_tree(admin, scientist, top):
     assert admin.call("trees/overall_odds", id=path[-1]) == tree[path[-1]]["overall"]
 
 
+def check_kept_round(admin, panel, last_round, last_odds):
+    """Asks it again, and has the whole panel keep their answers at once."""
+    question = admin.call("drafts/ask_again", id=last_round)
+    admin.call("questions/open", id=question, seen=largest_wording())
+
+    def keep(scientist):
+        submitted, own = scientist.call("answers/mine", id=last_round), scientist.call("answers/mine", id=question)
+        assert own["keepable"] == submitted["ranges"]
+        scientist.call("answers/keep", id=question, seen=own["ranges"], reasoning="🔥" * 2000)
+        assert scientist.call("answers/mine", id=question) == submitted | {"reasoning": "🔥" * 2000}
+
+    with ThreadPoolExecutor(PANEL_SIZE) as threads:
+        list(threads.map(keep, panel))
+    close(admin, question)
+    assert [row["odds"] for row in admin.call("results/pooled", id=question)["outcomes"]] == last_odds
+
+
 def run():
     wait_for(lambda: Client().opener.open(f"{os.environ['URL']}/healthz", timeout=5))
     admin = signed_in("admin@example.com")
@@ -133,6 +150,7 @@ def run():
         assert abs(pooled - sum(column) / PANEL_SIZE) < 2, (odds, estimates)
 
     check_largest_tree(admin, panel[0], question)
+    check_kept_round(admin, panel, question, odds)
 
 
 settings = {"ADMIN_EMAIL": "admin@example.com", "ADMIN_PASSWORD": PASSWORD, "SMTP": "log"}
