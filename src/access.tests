@@ -122,7 +122,8 @@ test "nobody can tell a kept answer from the same one made by betting" with scen
       outsiders: [lab.bo, lab.fay],
       () => lab.ann.post_call(keeping(lab.ann, id, "No new data.")),
       () => {
-        // The test needs her to tell the two worlds apart, which this answer alone wouldn't let her.
+        // The test needs her to tell the two worlds apart, which this answer alone wouldn't let
+        // her.
         bet_on(lab.ann, other_id, [620])
         post_answer(lab.ann, id, [620, 320, 60], "No new data.")
       },

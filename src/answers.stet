@@ -6,6 +6,7 @@ import server/private_rows { Private }
 import ../share/bets { Choice }
 import ../share/chances { Range, full_range }
 import ../share/coherence
+import ../share/wording { Outcome }
 import ./access
 import ./state { Answer, Seat, State }
 
@@ -17,6 +18,10 @@ pub data OwnAnswer { ranges: List<Range>, reasoning: Text, keepable: List<Range>
 export query mine(user: User, db: State, id: Text) -> OwnAnswer {
   claim succeeds == access.is_shown_to(db, user, id)
   claim if succeeds { result.ranges == ranges_of(db, user, id) }
+  claim if succeeds { (result.keepable is not none) == may_keep(db, user, id) }
+  claim if succeeds and result.keepable is some(ranges) {
+    access.last_ranges(db, user, id) == ranges
+  }
 
   answer = access.own_answer(db, user, id)
   OwnAnswer { ranges: answer.ranges, reasoning: answer.reasoning, keepable: keepable(db, user, id) }
@@ -86,10 +91,7 @@ export mutation submit(
       and ranges_of(old db, user, id) == seen.value
       and coherence.verdict(seen.value) is :ready)
   claim if succeeds {
-    db.answers.row((id, user.id)) == Private(user.id, Answer { ranges: seen.value, reasoning })
-      and db.seats.row((id, user.id)) == Seat { has_submitted: true }
-      and db.answers.differs_only_at(old db.answers, (id, user.id))
-      and db.seats.differs_only_at(old db.seats, (id, user.id))
+    submits(old db, db, user, id, Answer { ranges: seen.value, reasoning })
   }
 
   // secrecy.stet only covers the table of answers, so nothing that she says may go in another.
@@ -109,6 +111,23 @@ export mutation keep(
   seen: Seen<List<Range>>,
   reasoning: Reasoning,
 ) {
+  claim succeeds == (may_keep(old db, user, id) and ranges_of(old db, user, id) == seen.value)
+  claim if succeeds {
+    access.last_ranges(old db, user, id) is some(ranges)
+      and submits(old db, db, user, id, Answer { ranges, reasoning })
+  }
+
+  claim identical(db, State { ..old db, answers: db.answers, seats: db.seats })
+
+  // However outcomes are matched, no range is put in her mouth that she didn't submit for that one.
+  claim if succeeds {
+    db.questions.row(id) is some(asked) and every i, outcome in asked.wording.outcomes {
+      asked.earlier_id is some(round_id)
+        and ranges_of(db, user, id).get(i) is some(range)
+        and stood_behind(old db, user, round_id, outcome, range)
+    }
+  }
+
   seen.check_unchanged(access.answer_to_change(db, user, id).ranges, message: changed_elsewhere)
   ranges = access.last_ranges(db, user, id) else fail calls.forbidden(nothing_to_keep)
   save_submission(user, edit db, id, Answer { ranges, reasoning })
@@ -172,4 +191,36 @@ spec fn saves(
   ranges_of(after, user, id) == ranges_of(before, user, id).with_item_at(outcome, range)
     and after.answers.differs_only_at(before.answers, (id, user.id))
     and identical(after, State { ..before, answers: after.answers })
+}
+
+// Whether she has now submitted `answer`, with no other answer or seat changed. `submit` and `keep`
+// both claim this, so what's saved is the same whichever of them saved it.
+spec fn submits(before: State, after: State, user: User, id: Text, answer: Answer) -> Bool {
+  after.answers.row((id, user.id)) == Private(user.id, answer)
+    and after.seats.row((id, user.id)) == Seat { has_submitted: true }
+    and after.answers.differs_only_at(before.answers, (id, user.id))
+    and after.seats.differs_only_at(before.seats, (id, user.id))
+}
+
+spec fn may_keep(db: State, user: User, id: Text) -> Bool {
+  ranges = access.last_ranges(db, user, id) else return false
+  may_answer(db, user, id) and coherence.verdict(ranges) is :ready
+}
+
+// Whether she submitted `range` in that round, for an outcome with these words.
+spec fn stood_behind(
+  db: State,
+  user: User,
+  round_id: Text,
+  outcome: Outcome,
+  range: Range,
+) -> Bool {
+  round = db.questions.row(round_id) else return false
+  stored = db.answers.row((round_id, user.id)) else return false
+  answer = stored.read(private_rows.read_as(user.id)) else return false
+  db.seats.row((round_id, user.id))?.has_submitted == true and any i, it in round.wording.outcomes {
+    it.name == outcome.name
+      and it.definition == outcome.definition
+      and answer.ranges.get(i) == range
+  }
 }
