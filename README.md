@@ -2,7 +2,7 @@
 
 A web app that draws probabilities out of volcano scientists through simple bets, points out their contradictions and pools the results.
 
-A facilitator drafts a question, picks its panel and opens it. For each outcome, a scientist chooses five times between betting on it and betting on a lottery, which narrows her range to 5 points, or to as little as 0.1 for a rare outcome. She submits once her ranges can total 100%. Closing the question reveals the averaged odds, the widest disagreements and everyone's reasoning. It can then be downloaded, or asked again as the unrest goes on.
+A facilitator drafts a question, picks its panel and opens it. For each outcome, a scientist chooses five times between betting on it and betting on a lottery, which narrows her range to 5 points, or to as little as 0.1 for a rare outcome. She submits once her ranges can total 100%. Closing the question reveals the averaged odds, the widest disagreements and everyone's reasoning. It can then be downloaded, or asked again as the unrest goes on. In a new round, a scientist whose view hasn't moved can keep her last answer, with no bets.
 
 An outcome can be given a follow-up, which is answered supposing that it happens. Follow-ups make an event tree, up to five questions deep, whose pooled odds multiply into overall odds.
 
@@ -38,6 +38,11 @@ Of a scientist's bets (src/answers.stet):
 - Those save nothing outside her own answer, apart from the fact that she has submitted.
 - While she may answer, each of those is accepted if what she saw is up to date. A choice also needs a bet to be left, and a submission needs finished ranges that can total 100%.
 
+Of keeping her last answer (src/answers.stet and src/access.stet):
+- Each kept range is exactly the one that she herself submitted in the last round, for the outcome with that name and definition. Those are the ranges that her page is sent to confirm.
+- She's offered it exactly when she may answer, she submitted in the last round, the volcano, the title and each of the new round's outcomes are unchanged, and the ranges are finished and can total 100%. It's accepted exactly then, if the bets that it replaces are the ones that she saw.
+- It saves those ranges and the reasoning that she sent. The tables are left just as if she had submitted them after betting, so nothing in them marks it as kept. Whoever runs the server can still tell from its log, which names each call and its caller.
+
 Of the six queries about questions (src/secrecy.stet, and the claims on each):
 - A facilitator is shown every question. A scientist is shown just the open and closed ones whose panel she's on. Each is listed and shown with its own wording, and its screen is sent the names and definitions of what it supposes.
 - A tree has no question that its viewer may not see. Which of the rest it has, and their wording there, is only tested.
@@ -70,12 +75,13 @@ Of the functions that explain a contradiction (share/coherence.stet):
 - Which lotteries are offered, that each outcome takes five bets, and that Undo takes back the last.
 - The counts of who has submitted, that nobody's reasoning is left out, and where a tied tenth goes.
 - That the other routes leak no answer, and that only facilitators can tell someone's email address, or that she's disabled.
+- That no route sends a colleague or a facilitator anything different for a kept answer than for the same one made by betting. Once it has closed, they can of course see that her ranges haven't moved.
 - How overall odds are rounded, and that a follow-up's panel is sent no other words or names from the questions above it.
 - A follow-up's first panel, that only a top question is asked again, and which follow-up a new round repeats.
 - Accounts, races, stale screens, lost replies, crashes and restarts. A race is tried with its calls sent in every order and together, but in only a sample of the server's own orders.
 - That withdrawing an invitation takes that person off the panels, and frees her name.
 - That an invitation under a free name, or sent again under her own, is accepted, and that a refused one saves and mails nothing.
-- Everything on the page, including unsaved typing, the words of a contradiction, who shows as disabled, the charts, the drawing of a tree, the last round's odds, the order of the disagreements and the spreadsheet.
+- Everything on the page, including unsaved typing, the words of a contradiction, the confirmation of a kept answer, who shows as disabled, the charts, the drawing of a tree, the last round's odds, the order of the disagreements and the spreadsheet.
 
 ## Reading the code
 Start with src/state.stet, which has the data and its rules, and src/access.stet, which says who may see and do what. share/ has what both sides need, and the page starts in site/src/app.stet. NOTES.md has the rules in plain words, and the open questions.
