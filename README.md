@@ -24,7 +24,7 @@ Of every mutation (src/state.stet):
 - Only facilitators change a question or its panel. An open question's wording never changes, and nothing about a closed one does. Nobody who has submitted is taken off the panel.
 - A question's author is whoever posed it, and its last round, if it has one, is a closed question. Neither ever changes. Its opening and closing dates are when those happened.
 - A follow-up is only added to an outcome of an open or closed question that isn't called off. It supposes that outcome and all that its question does, which never changes. A path has at most five questions.
-- A follow-up is never added to an outcome that has one, called-off ones aside.
+- An outcome is never given a second follow-up, unless the first was deleted or called off.
 - Nobody's name is removed.
 - Nobody is given a name that another account has, unless she already had it, or arrives with it as an admin from the settings does. Which spellings count as the same name is only tested.
 
@@ -40,10 +40,11 @@ Of a scientist's bets (src/answers.stet):
 
 Of keeping her last answer (src/answers.stet and src/access.stet):
 - Each kept range is exactly the one that she herself submitted in the last round, for the outcome with that name and definition. Those are the ranges that her page is sent to confirm.
+- The last round is whichever closed question "Last round" links to. That it links to the right one is only tested. If a facilitator asks an older round again, it links to that one, and not to the newest.
 - She's offered it exactly when she may answer, she submitted in the last round, the volcano, the title and each of the new round's outcomes are unchanged, and the ranges are finished and can total 100%. It's accepted exactly then, if the bets that it replaces are the ones that she saw.
-- It saves those ranges and the reasoning that she sent. The tables are left just as if she had submitted them after betting, so nothing in them marks it as kept. Whoever runs the server can still tell from its log, which names each call and its caller.
+- It saves those ranges and the reasoning that she sent. The tables are left just as if she had submitted them after betting, so nothing in them marks it as kept. A colleague may still guess from how soon she submitted, and whoever runs the server can tell from its log, which names each call and its caller.
 
-Of the six queries about questions (src/secrecy.stet, and the claims on each):
+Of who is sent what, by the six queries about questions (src/secrecy.stet, and the claims on each):
 - A facilitator is shown every question. A scientist is shown just the open and closed ones whose panel she's on. Each is listed and shown with its own wording, and its screen is sent the names and definitions of what it supposes.
 - A tree has no question that its viewer may not see. Which of the rest it has, and their wording there, is only tested.
 - What a colleague's answer says makes no difference to what you're sent, or to a refusal, unless she submitted it, its question has closed, and you may see that question. That goes for facilitators and admins too. So no tree gives away the odds of an open or a hidden question. Whoever runs the server can still read its files.
@@ -55,11 +56,13 @@ Of closing and the results (src/questions.stet, src/results.stet and src/pooling
 - Each submitted answer is counted exactly once, under its author's name, and nothing else is. Any reasoning that's quoted is what that scientist submitted.
 - A scientist's best estimates lie within her ranges, and total exactly 100%. They're the same fraction of the way along each range, to within a tenth of a point.
 - The odds total exactly 100%, and each is within a tenth of a point of the best estimates' average. None is below everyone's range, or above everyone's.
+- So the odds are rounded twice, each time by up to a tenth of a point, which is a lot for a rare outcome. Which way a figure is rounded, and where a tied tenth goes, is only tested.
 - An outcome's gap is the widest between any two of its ranges.
 
 Of overall odds (src/trees.stet and share/overall.stet):
 - A chart or a tree only has them if every question on the path has closed, and the viewer may see them all.
-- Those sent for a follow-up's chart are the exact products of the pooled odds that were found along its path. With a pooled 0 as 0, they total exactly the product for the outcome that it follows. That the odds found are those on the other charts, and that the tree has the same figures, is only tested.
+- On a follow-up's chart, each is exactly the product of the pooled odds along its path, before it's rounded. Together they total the product for the outcome that it follows. That it multiplies the same odds as the other charts show, and that the tree has the same figures, is only tested.
+- That proof counts a pooled "<0.1%" as 0. The limit that's shown in its place, such as "<0.028%", is only tested.
 
 Of the functions that explain a contradiction (share/coherence.stet):
 - Ranges are called a contradiction exactly when they can't total 100%. The total that's given is the sum of their low ends if it's too high, and of their high ends if it's too low.
@@ -73,7 +76,7 @@ Of the functions that explain a contradiction (share/coherence.stet):
 ## What's only tested
 - That no call panics, and that the server accepts a facilitator's other changes and saves what was asked. src/model.tests and src/tree_model.tests compare it with plain models, on generated histories.
 - Which lotteries are offered, that each outcome takes five bets, and that Undo takes back the last.
-- The counts of who has submitted, that nobody's reasoning is left out, and where a tied tenth goes.
+- The counts of who has submitted, and that nobody's reasoning is left out.
 - That the other routes leak no answer, and that only facilitators can tell someone's email address, or that she's disabled.
 - That no route sends a colleague or a facilitator anything different for a kept answer than for the same one made by betting. Once it has closed, they can of course see that her ranges haven't moved.
 - How overall odds are rounded, and that a follow-up's panel is sent no other words or names from the questions above it.
