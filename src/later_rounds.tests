@@ -1,0 +1,73 @@
+// Asking an older round again, after it has had later ones.
+import test_tabs { css }
+import server/scenarios
+import ./answers { range_labels }
+import ./drafts { unrest }
+import ./follow_ups { open_draft }
+import ./kept_answers { ask_again, expect_refused }
+import ./main { play }
+import ./observatory { Observatory, answer, bet_on, close_question, new_observatory }
+import ./questions
+
+// Ann gave Erupts 5–7%, Bo gave it 50–55%, and the round has closed.
+fn first_round() -> Observatory {
+  lab = new_observatory()
+  answer(lab.ann, lab.id, [620, 320, 60])
+  answer(lab.bo, lab.id, [220, 320, 520])
+  lab.close()
+  lab
+}
+
+// Ann's 10–15%, 20–25% and 65–70%.
+const alarmed: List<Int> = [120, 220, 670]
+
+test "she can't keep an answer that she has replaced, but a colleague can keep his"
+    with scenarios, test_tabs {
+  play(() => {
+    lab = first_round()
+    second_id = ask_again(lab.fay, lab.id, unrest())
+    answer(lab.ann, second_id, alarmed)
+    close_question(lab.fay, second_id)
+
+    third_id = ask_again(lab.fay, lab.id, unrest())
+    tab = lab.ann.open_tab("/questions/{third_id}")
+    expect tab.is_visible("Start Fades") and not tab.is_visible("Keep my last answer")
+    expect_refused(lab.ann, third_id, already_replaced)
+    bet_on(lab.ann, third_id, alarmed)
+    expect range_labels(lab.ann, third_id) == ["10–15%", "20–25%", "65–70%"]
+
+    his = lab.bo.open_tab("/questions/{third_id}")
+    his.click("Keep my last answer")
+    his.click("Submit it")
+    close_question(lab.fay, third_id)
+    expect lab.fay.open_tab("/questions/{third_id}").texts(css(".pooled")) == ["20%", "30%", "50%"]
+  })
+}
+
+const already_replaced = "You've since submitted in a later round, so you can't keep that answer."
+
+test "asking an older round again first says so, and links to the later one"
+    with scenarios, test_tabs {
+  play(() => {
+    lab = first_round()
+    tab = lab.fay.open_tab("/questions/{lab.id}")
+    tab.click("Ask again")
+    second_id = tab.address().replace("/questions/", "")
+    open_draft(lab.fay, second_id)
+    answer(lab.ann, second_id, alarmed)
+    close_question(lab.fay, second_id)
+
+    tab.visit("/questions/{lab.id}")
+    tab.click("Ask again")
+    expect tab.is_visible("This question has already been asked again")
+    expect tab.attribute("Go to the newest round", "href") == "/questions/{second_id}"
+    if each(true, false) { tab.click("Cancel") } else { tab.press("escape") }
+    expect tab.count(css("dialog")) == 0 and lab.fay.send(Server.questions.list()).size == 2
+
+    tab.click("Ask again")
+    tab.click("Ask again anyway")
+    third = lab.fay.send(Server.questions.details(tab.address().replace("/questions/", "")))
+    expect third.stage is :draft and third.earlier_id == lab.id
+    expect lab.fay.send(Server.questions.list()).size == 3
+  })
+}
