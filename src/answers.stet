@@ -8,6 +8,7 @@ import ../share/chances { Range, full_range }
 import ../share/coherence
 import ../share/wording { Outcome }
 import ./access
+import ./rounds
 import ./state { Answer, Seat, State }
 
 pub type Reasoning = state.Reasoning
@@ -125,6 +126,15 @@ export mutation keep(
       asked.earlier_id is some(round_id)
         and ranges_of(db, user, id).get(i) is some(range)
         and stood_behind(old db, user, round_id, outcome, range)
+    }
+  }
+
+  // Nor is she counted for a view that she has moved on from, however many rounds ago that was.
+  claim if succeeds and db.questions.row(id)?.earlier_id is some(round_id) {
+    every later_id: Text {
+      if rounds.is_later_round(old db.questions, old db.seats, later_id, round_id) {
+        (old db.seats).row((later_id, user.id))?.has_submitted != true
+      }
     }
   }
 

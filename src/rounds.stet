@@ -1,0 +1,19 @@
+// A round's later rounds. Any closed round can be asked again, so they may branch.
+import ./state { Questions, Seats, is_called_off }
+
+// Whether it was asked again from that round, directly or through others, has its volcano and
+// title, and wasn't called off.
+pub spec fn is_later_round(saved: Questions, seats: Seats, id: Text, round_id: Text) -> Bool {
+  later = saved.row(id) else return false
+  round = saved.row(round_id) else return false
+  (any between: Size { is_asked_from(saved, id, round_id, between) })
+    and later.wording.volcano == round.wording.volcano
+    and later.wording.title == round.wording.title
+    and not is_called_off(saved, seats, id)
+}
+
+// Whether its "Last round" links lead to that round, with this many others between them.
+spec fn is_asked_from(saved: Questions, id: Text, round_id: Text, between: Size) -> Bool {
+  last_id = saved.row(id)?.earlier_id else return false
+  if between == 0 { last_id == round_id } else { is_asked_from(saved, last_id, round_id, between - 1) }
+}
