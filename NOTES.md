@@ -23,6 +23,7 @@
 17. What a follow-up supposes never changes, and no outcome has two follow-ups, called-off ones aside, even when they're added at the same moment.
 18. A kept range is always exactly the one that she herself submitted for that outcome in the last round.
 19. Nothing that anyone else is shown or sent marks an answer as kept.
+20. Nobody can keep an answer once she has submitted in a later round of it.
 
 ## Other rules
 - A **scientist** sees the open and closed questions whose panel she's on, who else is on it, and who has submitted. She sees nothing until she's put on a panel.
@@ -50,6 +51,7 @@
 ### Keeping an answer
 - **"Keep my last answer"** is offered on a new round, a follow-up's too, if she submitted in the last round and each of the new round's outcomes is unchanged, by the rule for "was" odds. Otherwise there's no button, and the request is refused.
 - The last round is the one that "Last round" links to, even if it was called off. Rounds before it don't count, but an answer that was kept can be kept again.
+- A round's **later rounds** are those asked again from it, directly or through others, that have its volcano and title and weren't called off. The rounds in between may be anything. If she has submitted in any later round of the last round, open or closed, there's no button, and the request is refused. That goes for follow-ups too, and for an answer that she kept there.
 - She's shown her last range beside each outcome, in the new order, with the usual warning. Confirming submits them in one step, and cancelling changes nothing.
 - The kept ranges replace her bets in the new round, and the confirmation says so if any range is no longer 0–100%. If she has since changed her bets in another window, she has to look again.
 - Her old reasoning isn't copied. Whatever she has typed for the new round is submitted, so she has the box for it even before her first bet.

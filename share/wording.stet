@@ -29,11 +29,15 @@ fn has_distinct_ids(outcomes: [Outcome]) -> Bool {
   outcomes.all(outcome => outcomes.count(other => other.id == outcome.id) == 1)
 }
 
+pub fn Wording.has_same_subject(self, other: Wording) -> Bool {
+  @volcano == other.volcano and @title == other.title
+}
+
 // Returns where a later round's outcome comes in this one, or none if it's a different bet, since
 // it or its question has been reworded. Only words count, since an outcome's id is a form's row,
 // and changes if it's typed in again somewhere else.
 pub fn Wording.position_of_same(self, later: Wording, outcome: Outcome) -> Size? {
-  if @volcano != later.volcano or @title != later.title { return none }
+  if not @has_same_subject(later) { return none }
   @outcomes.find_where(it => it.name == outcome.name and it.definition == outcome.definition)
 }
 

@@ -6,6 +6,7 @@ import server/private_rows
 import ../share/chances { Range, full_range }
 import ../share/wording { Outcome, Supposed }
 import ./roles { Role }
+import ./rounds
 import ./state {
   Answer, Branch, Question, Questions, Seats, Stage, State, is_called_off, longest_path,
 }
@@ -235,6 +236,19 @@ spec fn last_range(db: State, user: User, asked: Question, outcome: Outcome) -> 
   })
 
   (try saved_answer(db, user, round_id)).ranges.get(try position)
+}
+
+// Whether she has submitted in any later round of this question's last round.
+pub fn has_replaced_last_answer(saved: Questions, seats: Seats, user: User, id: Str) -> Bool {
+  claim result
+    == (saved.row(id)?.earlier_id is some(round_id) and any later_id: Text {
+      rounds.is_later_round(saved, seats, later_id, round_id)
+        and seats.row((later_id, user.id))?.has_submitted == true
+    })
+
+  round_id = saved.get(id)?.earlier_id else return false
+  rounds.later_ids(saved, seats, round_id)
+    .any(it => seats.get((it, user.id))?.has_submitted == true)
 }
 
 pub data Revealed { author_id: Text, answer: Answer }

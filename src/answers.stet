@@ -32,6 +32,7 @@ fn keepable(db: State, user: User, id: Str) -> List<Range>? {
   stage = try db.questions.get(id)?.stage
   if access.why_no_bets(db, user, id, stage) is not none { return none }
   ranges = try access.last_ranges(db, user, id)
+  if access.has_replaced_last_answer(db.questions, db.seats, user, id) { return none }
 
   // If this round has dropped an outcome, the rest may fall short of 100%.
   if coherence.verdict(ranges) is :ready { ranges } else { none }
@@ -140,6 +141,10 @@ export mutation keep(
 
   seen.check_unchanged(access.answer_to_change(db, user, id).ranges, message: changed_elsewhere)
   ranges = access.last_ranges(db, user, id) else fail calls.forbidden(nothing_to_keep)
+  if access.has_replaced_last_answer(db.questions, db.seats, user, id) {
+    fail calls.forbidden("You've since submitted in a later round, so you can't keep that answer.")
+  }
+
   save_submission(user, edit db, id, Answer { ranges, reasoning })
 }
 
@@ -214,7 +219,9 @@ spec fn submits(before: State, after: State, user: User, id: Text, answer: Answe
 
 spec fn may_keep(db: State, user: User, id: Text) -> Bool {
   ranges = access.last_ranges(db, user, id) else return false
-  may_answer(db, user, id) and coherence.verdict(ranges) is :ready
+  may_answer(db, user, id)
+    and not access.has_replaced_last_answer(db.questions, db.seats, user, id)
+    and coherence.verdict(ranges) is :ready
 }
 
 // Whether she submitted `range` in that round, for an outcome with these words.

@@ -54,7 +54,7 @@ pub fn with_outcomes(positions: [Int]) -> Wording {
 }
 
 // Checks that she's offered these ranges, and that keeping submits them.
-fn expect_keeps(scientist: TestClient, id: Str, labels: List<Text>) {
+pub fn expect_keeps(scientist: TestClient, id: Str, labels: List<Text>) {
   offered = scientist.send(Server.answers.mine(id)).keepable else panic("she was offered nothing")
   expect offered.map(it => it.label()) == labels
   scientist.send(keeping(scientist, id))

@@ -1,10 +1,11 @@
 // Asking an older round again, after it has had later ones.
-import test_tabs { css }
+import test_tabs { css, wait }
 import server/scenarios
+import ../share/wording { Wording }
 import ./answers { range_labels }
 import ./drafts { unrest }
-import ./follow_ups { open_draft }
-import ./kept_answers { ask_again, expect_refused }
+import ./follow_ups { how_large, open_draft, open_follow_up }
+import ./kept_answers { ask_again, expect_keeps, expect_refused, has_submitted }
 import ./main { play }
 import ./observatory { Observatory, answer, bet_on, close_question, new_observatory }
 import ./questions
@@ -44,7 +45,75 @@ test "she can't keep an answer that she has replaced, but a colleague can keep h
   })
 }
 
-const already_replaced = "You've since submitted in a later round, so you can't keep that answer."
+pub const already_replaced =
+  "You've since submitted in a later round, so you can't keep that answer."
+
+test "a round that was called off doesn't count, but one that's asked from it does" with scenarios {
+  is_asked_again = each(false, true)
+  play(() => {
+    lab = first_round()
+    second_id = ask_again(lab.fay, lab.id, unrest())
+    bet_on(lab.ann, second_id, alarmed)
+    close_question(lab.fay, second_id)
+    if is_asked_again {
+      answer(lab.ann, ask_again(lab.fay, second_id, unrest()), alarmed)
+      expect_refused(lab.ann, ask_again(lab.fay, lab.id, unrest()), already_replaced)
+    } else {
+      expect_keeps(lab.ann, ask_again(lab.fay, lab.id, unrest()), ["60–65%", "30–35%", "5–7%"])
+    }
+  })
+}
+
+test "her answer about another volcano replaces nothing" with scenarios {
+  play(() => {
+    lab = first_round()
+    second_id = ask_again(lab.fay, lab.id, Wording { ..unrest(), volcano: "Stromboli" })
+    answer(lab.ann, second_id, alarmed)
+    close_question(lab.fay, second_id)
+    expect_keeps(lab.ann, ask_again(lab.fay, lab.id, unrest()), ["60–65%", "30–35%", "5–7%"])
+  })
+}
+
+// Asks the top question again, and opens a new round of its follow-up to Erupts.
+fn repeat_follow_up(lab: Observatory) -> Text {
+  top_id = ask_again(lab.fay, lab.id, unrest())
+  id = lab.fay.send(Server.drafts.repeat_follow_up(top_id, 2)) else panic("it wasn't repeated")
+  open_draft(lab.fay, id)
+  id
+}
+
+test "she can't keep a follow-up's answer that she has replaced" with scenarios {
+  play(() => {
+    lab = first_round()
+    old_id = open_follow_up(lab.fay, lab.id, 2, how_large())
+    for scientist in [copy lab.ann, copy lab.bo] { answer(scientist, old_id, [820, 170, 15]) }
+    close_question(lab.fay, old_id)
+
+    answer(lab.ann, repeat_follow_up(lab), alarmed)
+    id = repeat_follow_up(lab)
+    expect_refused(lab.ann, id, already_replaced)
+    expect_keeps(lab.bo, id, ["80–85%", "15–20%", "1–2%"])
+  })
+}
+
+test "the confirmation goes if she replaces that answer meanwhile, and Submit sends her bets"
+    with scenarios, test_tabs {
+  play(() => {
+    lab = first_round()
+    (id, other_id) = (ask_again(lab.fay, lab.id, unrest()), ask_again(lab.fay, lab.id, unrest()))
+    bet_on(lab.ann, id, alarmed)
+    tab = lab.ann.open_tab("/questions/{id}")
+    tab.click("Keep my last answer")
+    answer(lab.ann, other_id, alarmed)
+    wait(5s)
+    expect tab.count(css("dialog")) == 0 and not tab.is_visible("Keep my last answer")
+
+    tab.click("Submit your answer")
+    tab.click("Submit it")
+    expect has_submitted(lab.ann, id)
+    expect range_labels(lab.ann, id) == ["10–15%", "20–25%", "65–70%"]
+  })
+}
 
 test "asking an older round again first says so, and links to the later one"
     with scenarios, test_tabs {

@@ -9,6 +9,7 @@ import ./answers { range_labels }
 import ./drafts
 import ./follow_ups { how_large }
 import ./kept_answers { ask_again, has_submitted, last_round }
+import ./later_rounds { already_replaced }
 import ./main { play }
 import ./observatory {
   answer, bet_on, close_question, closing, keeping, new_observatory, submission,
@@ -141,6 +142,16 @@ test "when keeping races a bet in her other window and a close, at most one of h
       expect odds is none
       expect ranges == [if accepted[1] { "50–100%" } else { "0–100%" }, "0–100%", "0–100%"]
     }
+  })
+}
+
+test "when she keeps one answer in two new rounds at once, only one is accepted" with scenarios {
+  play(() => {
+    last = last_round()
+    ids = [ask_again(last.fay, last.id), ask_again(last.fay, last.id)]
+    refusals = race(ids.map(id => (copy last.ann, keeping(last.ann, id))))
+    expect refusals.filter_map(it => it) == [already_replaced]
+    expect ids.map(id => has_submitted(last.ann, id)) == refusals.map(it => it is none)
   })
 }
 

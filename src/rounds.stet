@@ -1,6 +1,35 @@
 // A round's later rounds. Any closed round can be asked again, so they may branch.
 import ./state { Questions, Seats, is_called_off }
 
+// For secrecy.stet to be proved, these functions aren't given the answers.
+pub fn later_ids(saved: Questions, seats: Seats, round_id: Str) -> List<Text> {
+  claim every id: Text { result.has(id) == is_later_round(saved, seats, id, round_id) }
+
+  round = saved.get(round_id) else return []
+  asked_from(saved, round_id).filter(id => {
+    saved.get(id) is some(later)
+      and later.wording.has_same_subject(round.wording)
+      and not is_called_off(saved, seats, id)
+  })
+}
+
+// A round's last round had closed before it was drafted, so this never comes to one twice.
+fn asked_from(saved: Questions, round_id: Str) -> List<Text> {
+  var found = next_ids(saved, round_id), done = 0
+  while done < found.size {
+    found.append(next_ids(saved, found[done]))
+    done += 1
+  }
+
+  found
+}
+
+fn next_ids(saved: Questions, round_id: Str) -> List<Text> {
+  saved.all_with_key(it => it.earlier_id, round_id).keys()
+}
+
+// ## What the claims above mean
+
 // Whether it was asked again from that round, directly or through others, has its volcano and
 // title, and wasn't called off.
 pub spec fn is_later_round(saved: Questions, seats: Seats, id: Text, round_id: Text) -> Bool {
@@ -15,5 +44,9 @@ pub spec fn is_later_round(saved: Questions, seats: Seats, id: Text, round_id: T
 // Whether its "Last round" links lead to that round, with this many others between them.
 spec fn is_asked_from(saved: Questions, id: Text, round_id: Text, between: Size) -> Bool {
   last_id = saved.row(id)?.earlier_id else return false
-  if between == 0 { last_id == round_id } else { is_asked_from(saved, last_id, round_id, between - 1) }
+  if between == 0 {
+    last_id == round_id
+  } else {
+    is_asked_from(saved, last_id, round_id, between - 1)
+  }
 }

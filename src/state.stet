@@ -71,10 +71,15 @@ pub NameIndexes is store.Indexes<Text, UserName> {
 pub type Questions = store.Table<Text, Question, store.InMemory, QuestionIndexes>
 
 // `follows` isn't unique, since a follow-up that's called off keeps its row.
-pub data QuestionIndexes { follows: store.Index<(Text, Int)>, top_id: store.Index<Text> }
+pub data QuestionIndexes {
+  follows: store.Index<(Text, Int)>,
+  top_id: store.Index<Text>,
+  earlier_id: store.Index<Text>,
+}
 
 pub QuestionIndexes is store.Indexes<Text, Question> {
   fn add_keys(edit self, _id: Text, question: Question) {
+    if question.earlier_id is some(id) { @earlier_id.add(id) }
     branch = question.supposes.last() else return
     @follows.add((branch.question_id, branch.outcome))
     @top_id.add(question.supposes[0].question_id)

@@ -65,7 +65,7 @@ view Keeping() {
   <hgroup>
     <h2>"Keeping your last answer"</h2>
     <p>
-      "If you submitted in the last round, and the question and its outcomes are unchanged, “Keep my last answer” submits the same ranges with no bets. They replace any bets that you've made in the new round, and still have to be able to total 100%. Your old reasoning isn't copied, so type any new reasoning first. Everyone else just sees “Submitted”."
+      "If you submitted in the last round, and the question and its outcomes are unchanged, “Keep my last answer” submits the same ranges with no bets. They replace any bets that you've made in the new round, and still have to be able to total 100%. It isn't offered once you've submitted in a later round of that question. Your old reasoning isn't copied, so type any new reasoning first. Everyone else just sees “Submitted”."
     </p>
   </hgroup>
 }

@@ -110,7 +110,8 @@ view SubmitForm(question: Details, answer: OwnAnswer, edit is_keeping: Bool) {
     edits={edit @reasoning}
     key={question.id}
     on.submit={
-      if @is_keeping {
+      // The offer goes, and its dialog with it, if she submits in a later round meanwhile.
+      if @is_keeping and answer.keepable is not none {
         @is_keeping = false  // so that the dialog doesn't hide a refusal
         await Server.answers.keep(question.id, @decision.seen, form)
       } else if await dialog.confirm("Submit your answer?", submit_warning, accept: "Submit it") {
