@@ -45,13 +45,15 @@
 - A disagreement is the gap between the two ranges that are furthest apart, in points. Ranges that touch don't disagree.
 - Estimates and odds are rounded to tenths of a percent, and a tenth that's tied goes to the earlier outcome. The page shows 0 as "<0.1%", and 100 as ">99.9%". So does the spreadsheet's column "Pooled odds to quote". Its other figures are plain numbers, so that they can be summed.
 - "Ask again" drafts a new round of a closed question that isn't a follow-up, with the same wording and panel, less anyone who has been disabled. If its volcano and title are unchanged, its chart gives the last round's odds for each outcome whose name and definition are the same, wherever it now comes, to those who may see that round. With another title or volcano, it links to the last round, but doesn't show its odds.
+- A round's **later rounds** are those asked again from it, directly or through others, that have its volcano and title and weren't called off. The rounds in between may be anything.
+- "Ask again" on a question with a later round, even a draft, first says so, links to the one that was drafted last, and asks for confirmation. If that's no longer the newest, or one has appeared that she wasn't warned of, she has to look again. Only facilitators are sent that link.
 - A submitted answer still counts if its author is later disabled.
 - The app sends no mail about questions. They appear on each panelist's first screen.
 
 ### Keeping an answer
 - **"Keep my last answer"** is offered on a new round, a follow-up's too, if she submitted in the last round and each of the new round's outcomes is unchanged, by the rule for "was" odds. Otherwise there's no button, and the request is refused.
 - The last round is the one that "Last round" links to, even if it was called off. Rounds before it don't count, but an answer that was kept can be kept again.
-- A round's **later rounds** are those asked again from it, directly or through others, that have its volcano and title and weren't called off. The rounds in between may be anything. If she has submitted in any later round of the last round, open or closed, there's no button, and the request is refused. That goes for follow-ups too, and for an answer that she kept there.
+- If she has submitted in any later round of the last round, open or closed, there's no button, and the request is refused. That goes for follow-ups too, and for an answer that she kept there.
 - She's shown her last range beside each outcome, in the new order, with the usual warning. Confirming submits them in one step, and cancelling changes nothing.
 - The kept ranges replace her bets in the new round, and the confirmation says so if any range is no longer 0–100%. If she has since changed her bets in another window, she has to look again.
 - Her old reasoning isn't copied. Whatever she has typed for the new round is submitted, so she has the box for it even before her first bet.

@@ -51,6 +51,11 @@ pub fn earlier_round(db: State, user: User, later: Question) -> Text? {
   if may_see(db.seats, user, id, :closed) { id } else { none }
 }
 
+// This may be a draft, or have another panel, so only a facilitator is told of it.
+pub fn newest_round(saved: Questions, seats: Seats, user: User, id: Str) -> Text? {
+  if is_facilitator(user) { rounds.newest_id(saved, seats, id) } else { none }
+}
+
 // Whoever may see a follow-up is told this, even if she may not see the questions above it.
 pub fn supposed(saved: Questions, follow_up: Question) -> List<Supposed> {
   follow_up.supposes.map(branch => {

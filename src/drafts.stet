@@ -5,6 +5,7 @@ import server/backend { Staff, Tx }
 import ../share/wording { Wording }
 import ./access
 import ./panels
+import ./rounds
 import ./state { Branch, Question, Seat, SeatKey, State }
 
 // Returns the new draft's id.
@@ -16,8 +17,23 @@ export mutation add(staff: Staff, edit db: State, edit tx: Tx, asked: Wording) -
 }
 
 // Drafts a new round of a closed question, with its wording and its panel, and returns its id.
-export mutation ask_again(staff: Staff, edit db: State, edit tx: Tx, id: Text) -> Text {
+// `warned_of` is the newest of its later rounds, if she was told that it has any.
+export mutation ask_again(
+  staff: Staff,
+  edit db: State,
+  edit tx: Tx,
+  id: Text,
+  warned_of: Text? = none,
+) -> Text {
+  claim if succeeds and warned_of is none {
+    every later_id: Text { not rounds.is_later_round(old db.questions, old db.seats, later_id, id) }
+  }
+
   earlier = access.question_to_run(db, staff, id, :ask_again)
+  if rounds.newest_id(db.questions, db.seats, id) is some(newest_id) and warned_of != newest_id {
+    fail calls.invalid("This question's later rounds have just changed. Please look again.")
+  }
+
   draft = Question {
     wording: earlier.wording,
     author_id: tx.user_id,

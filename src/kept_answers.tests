@@ -37,7 +37,8 @@ pub fn last_round() -> LastRound {
 
 // Opens a new round of a closed question with this wording, and returns its id.
 pub fn ask_again(facilitator: TestClient, closed_id: Str, asked: Wording = what_next()) -> Text {
-  id = facilitator.send(Server.drafts.ask_again(closed_id))
+  newest_id = facilitator.send(Server.questions.details(closed_id)).newest_id
+  id = facilitator.send(Server.drafts.ask_again(closed_id, newest_id))
   drafted = facilitator.send(Server.questions.details(id)).wording
   _ = facilitator.send(Server.drafts.reword(id, Edit.of(drafted, asked)))
   open_draft(facilitator, id)

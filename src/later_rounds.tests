@@ -2,6 +2,7 @@
 import test_tabs { css, wait }
 import server/scenarios
 import ../share/wording { Wording }
+import ./account { signed_in }
 import ./answers { range_labels }
 import ./drafts { unrest }
 import ./follow_ups { how_large, open_draft, open_follow_up }
@@ -138,5 +139,53 @@ test "asking an older round again first says so, and links to the later one"
     third = lab.fay.send(Server.questions.details(tab.address().replace("/questions/", "")))
     expect third.stage is :draft and third.earlier_id == lab.id
     expect lab.fay.send(Server.questions.list()).size == 3
+  })
+}
+
+test "she's warned of a draft, but not of a round that's called off or about something else"
+    with scenarios, test_tabs {
+  fate = each("draft", "called off", "Stromboli", "asked from a called-off one")
+  play(() => {
+    lab = first_round()
+    var later_id = match fate {
+      "draft" => lab.fay.send(Server.drafts.ask_again(lab.id))
+      "Stromboli" => ask_again(lab.fay, lab.id, Wording { ..unrest(), volcano: "Stromboli" })
+      else => ask_again(lab.fay, lab.id, unrest())
+    }
+
+    if fate == "Stromboli" { answer(lab.ann, later_id, alarmed) }
+    if fate != "draft" { close_question(lab.fay, later_id) }
+    if fate == "asked from a called-off one" { later_id = ask_again(lab.fay, later_id, unrest()) }
+
+    tab = lab.fay.open_tab("/questions/{lab.id}")
+    tab.click("Ask again")
+    if fate is "called off" | "Stromboli" {
+      expect tab.is_visible("Open to the panel") and tab.address() != "/questions/{later_id}"
+    } else {
+      tab.click("Go to the newest round")
+      expect tab.address() == "/questions/{later_id}"
+    }
+
+    expect tab.count(css("dialog")) == 0
+  })
+}
+
+pub const rounds_changed = "This question's later rounds have just changed. Please look again."
+
+test "she has to look again if a colleague drafts a round while she decides"
+    with scenarios, test_tabs {
+  play(() => {
+    (lab, admin) = (first_round(), signed_in("admin"))
+    _ = ask_again(admin, lab.id, unrest())
+    tab = lab.fay.open_tab("/questions/{lab.id}")
+    tab.click("Ask again")
+    third_id = ask_again(admin, lab.id, unrest())
+    wait(each(0s, 5s))
+    tab.click("Ask again anyway")
+    expect tab.is_visible(rounds_changed) and lab.fay.send(Server.questions.list()).size == 3
+
+    wait(5s)
+    tab.click("Ask again")
+    expect tab.attribute("Go to the newest round", "href") == "/questions/{third_id}"
   })
 }

@@ -72,6 +72,7 @@ pub data Details {
   may_run: Bool,
   why_no_bets: Text?,
   earlier_id: Text?,             // the last round, if she may see it
+  newest_id: Text?,              // the newest of its later rounds, if she's a facilitator
   follow_ups: List<FollowUp?>?,  // by outcome, if she may add them
   has_tree: Bool,
 }
@@ -82,6 +83,7 @@ export query details(user: User, db: State, id: Text) -> Details {
   claim succeeds == access.is_shown_to(db, user, id)
   claim if succeeds { db.questions.row(id)?.wording == result.wording }
   claim if succeeds { is_supposed_by(db, id, result.supposing) }
+  claim if succeeds and result.newest_id is some(later_id) { access.is_shown_to(db, user, later_id) }
 
   question = access.question(db, user, id)
   Details {
@@ -96,6 +98,7 @@ export query details(user: User, db: State, id: Text) -> Details {
     may_run: access.is_facilitator(user),
     why_no_bets: access.why_no_bets(db, user, id, question.stage),
     earlier_id: access.earlier_round(db, user, question),
+    newest_id: access.newest_round(db.questions, db.seats, user, id),
     follow_ups: follow_ups_of(db, user, id, question),
     has_tree: access.has_tree(db.questions, db.seats, user, id, question),
   }

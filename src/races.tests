@@ -9,7 +9,7 @@ import ./answers { range_labels }
 import ./drafts
 import ./follow_ups { how_large }
 import ./kept_answers { ask_again, has_submitted, last_round }
-import ./later_rounds { already_replaced }
+import ./later_rounds { already_replaced, rounds_changed }
 import ./main { play }
 import ./observatory {
   answer, bet_on, close_question, closing, keeping, new_observatory, submission,
@@ -205,6 +205,17 @@ test "when two facilitators add a follow-up to one outcome, exactly one is accep
     ])
 
     expect refusals.filter_map(it => it) == ["“Persists” already has a follow-up."]
+    expect lab.fay.send(Server.questions.list()).count(it => it.stage is :draft) == 1
+  })
+}
+
+test "when two facilitators ask a question again, only one does so unwarned" with scenarios {
+  play(() => {
+    (lab, (gus, _)) = (new_observatory(), invited("gus", :facilitator))
+    lab.close()
+    asking = Server.drafts.ask_again(lab.id)
+    refusals = race([(copy lab.fay, copy asking), (gus, asking)])
+    expect refusals.filter_map(it => it) == [rounds_changed]
     expect lab.fay.send(Server.questions.list()).count(it => it.stage is :draft) == 1
   })
 }

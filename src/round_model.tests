@@ -48,7 +48,12 @@ fn may_keep(model: [Round], round: Round) -> Bool {
 fn take_step(lab: Observatory, edit model: List<Round>, step: Step) {
   closed = List.filled_by(model.size, i => i).filter(i => model[i].is_closed()).reversed()
   at = closed[step.back % closed.size]
-  id = lab.fay.send(Server.drafts.ask_again(model[at].id))
+  newest_id = later_rounds(model, at).last()?.id
+  if newest_id is not none {
+    expect lab.fay.post_call(Server.drafts.ask_again(model[at].id)).status() == 400
+  }
+
+  id = lab.fay.send(Server.drafts.ask_again(model[at].id, newest_id))
   drafted = lab.fay.send(Server.questions.details(id)).wording
   asked = Wording { ..unrest(), volcano: step.subject.volcano, title: step.subject.title }
   _ = lab.fay.send(Server.drafts.reword(id, calls.Edit.of(drafted, asked)))
@@ -68,9 +73,15 @@ fn keep_or_bet(scientist: TestClient, id: Str, is_keepable: Bool) {
 }
 
 fn check_rounds(lab: Observatory, model: [Round]) {
-  for round in model.filter(it => it.fate is :open) {
-    keepable = lab.ann.send(Server.answers.mine(round.id)).keepable
-    expect (keepable is not none) == may_keep(model, round)
+  for at, round in model {
+    if round.fate is :open {
+      keepable = lab.ann.send(Server.answers.mine(round.id)).keepable
+      expect (keepable is not none) == may_keep(model, round)
+    } else if round.is_closed() {
+      details = Server.questions.details(round.id)
+      expect lab.fay.send(details).newest_id == later_rounds(model, at).last()?.id
+      expect lab.ann.send(details).newest_id is none
+    }
   }
 }
 

@@ -13,6 +13,14 @@ pub fn later_ids(saved: Questions, seats: Seats, round_id: Str) -> List<Text> {
   })
 }
 
+// Returns the later round that was drafted last, since an id sorts after earlier ones.
+pub fn newest_id(saved: Questions, seats: Seats, round_id: Str) -> Text? {
+  claim (result is none) == every id: Text { not is_later_round(saved, seats, id, round_id) }
+  claim if result is some(id) { is_later_round(saved, seats, id, round_id) }
+
+  later_ids(saved, seats, round_id).max()
+}
+
 // A round's last round had closed before it was drafted, so this never comes to one twice.
 fn asked_from(saved: Questions, round_id: Str) -> List<Text> {
   var found = next_ids(saved, round_id), done = 0

@@ -10,7 +10,7 @@ pub view QuestionButtons(question: Details) {
   match question.stage {
     :draft => <DraftButtons question={question}/>
     :open => <CloseButton question={question}/>
-    :closed => if question.supposing.is_empty() { <AskAgainButton id={question.id}/> }
+    :closed => if question.supposing.is_empty() { <AskAgainButton question={question}/> }
   }
 }
 
@@ -75,15 +75,41 @@ fn left_out(panel: [Panelist]) -> Text {
   "The odds will leave out those who haven't submitted: {missing.join(", ")}."
 }
 
-view AskAgainButton(id: Text) {
+view AskAgainButton(question: Details) {
+  // The later round that she's being warned of. It doesn't follow the question, so that the server
+  // can tell if another is drafted while she decides.
+  var warned_of: Text? = none
+
+  action ask_again() {
+    skip if running
+
+    seen_id = @warned_of.take()  // This closes the dialog, so that it doesn't hide a refusal.
+    new_id = await Server.drafts.ask_again(question.id, seen_id)
+    router.push("/questions/{new_id}")
+  }
+
   <button
     class="primary"
     data-tip="Draft a new round, with the same wording and panel"
-    on.click={
-      new_id = await Server.drafts.ask_again(id)
-      router.push("/questions/{new_id}")
-    }
+    on.click={if question.newest_id is none { ask_again() } else { @warned_of = question.newest_id }}
   >
     "Ask again"
   </button>
+  if @warned_of is some(newest_id) {
+    <AlreadyAsked newest_id={newest_id} on.confirm={ask_again()} on.cancel={@warned_of = none}/>
+  }
+}
+
+view AlreadyAsked(newest_id: Str, on.confirm, on.cancel) {
+  <dialog.AlertDialog aria-label="Ask this round again?" on.close={on.cancel()}>
+    <h2>"This question has already been asked again"</h2>
+    <p>
+      "A new round from here would have this round's wording and panel, and be compared with its odds. Anyone who has submitted in a later round would have to bet again."
+    </p>
+    <p><a href="/questions/{newest_id}">"Go to the newest round"</a></p>
+    <footer>
+      <button type="button" on.click={on.cancel()}>"Cancel"</button>
+      <button type="button" class="primary" on.click={on.confirm()}>"Ask again anyway"</button>
+    </footer>
+  </dialog.AlertDialog>
 }
