@@ -26,7 +26,9 @@ export mutation ask_again(
   warned_of: Text? = none,
 ) -> Text {
   claim if succeeds and warned_of is none {
-    every later_id: Text { not rounds.is_later_round(old db.questions, old db.seats, later_id, id) }
+    every later_id: Text {
+      not rounds.is_later_round(old db.questions, old db.seats, later_id, id)
+    }
   }
 
   earlier = access.question_to_run(db, staff, id, :ask_again)

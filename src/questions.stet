@@ -83,7 +83,9 @@ export query details(user: User, db: State, id: Text) -> Details {
   claim succeeds == access.is_shown_to(db, user, id)
   claim if succeeds { db.questions.row(id)?.wording == result.wording }
   claim if succeeds { is_supposed_by(db, id, result.supposing) }
-  claim if succeeds and result.newest_id is some(later_id) { access.is_shown_to(db, user, later_id) }
+  claim if succeeds and result.newest_id is some(later_id) {
+    access.is_shown_to(db, user, later_id)
+  }
 
   question = access.question(db, user, id)
   Details {

@@ -23,16 +23,73 @@ pub fn newest_id(saved: Questions, seats: Seats, round_id: Str) -> Text? {
 
 // A round's last round had closed before it was drafted, so this never comes to one twice.
 fn asked_from(saved: Questions, round_id: Str) -> List<Text> {
+  claim every id: Text { result.has(id) == descends(saved, id, round_id) }
+
   var found = next_ids(saved, round_id), done = 0
+  prove every id in found { descends(saved, id, round_id) } by {
+    is_witness(saved, id, round_id, Rounds { count: 0 })
+  }
+
   while done < found.size {
-    found.append(next_ids(saved, found[done]))
+    invariant 0 <= done <= found.size and every id in found { descends(saved, id, round_id) }
+    invariant every id: Text {
+      if saved.row(id)?.earlier_id is some(last_id) {
+        if last_id == round_id or found[..done].has(last_id) { found.has(id) }
+      }
+    }
+
+    next = next_ids(saved, found[done])
+    prove every id in next { descends(saved, id, round_id) } by {
+      one_more(saved, id, found[done], round_id)
+    }
+
+    found.append(next)
     done += 1
+  }
+
+  prove every id: Text, between: Rounds {
+    if is_asked_from(saved, id, round_id, between.count) { found.has(id) }
+  } by {
+    misses_none(saved, round_id, found, id, between.count)
   }
 
   found
 }
 
+proof fn is_witness(saved: Questions, id: Text, round_id: Text, between: Rounds) {
+  claim if is_asked_from(saved, id, round_id, between.count) { descends(saved, id, round_id) }
+}
+
+proof fn one_more(saved: Questions, id: Text, last_id: Text, round_id: Text) {
+  require saved.row(id)?.earlier_id == last_id and descends(saved, last_id, round_id)
+  claim descends(saved, id, round_id)
+
+  prove every between: Rounds {
+    if is_asked_from(saved, last_id, round_id, between.count) { descends(saved, id, round_id) }
+  } by {
+    is_witness(saved, id, round_id, Rounds { count: max(between.count, 0) + 1 })
+  }
+}
+
+proof fn misses_none(saved: Questions, round_id: Text, found: [Text], id: Text, between: Int) {
+  require every next_id: Text {
+    if saved.row(next_id)?.earlier_id is some(last_id) {
+      if last_id == round_id or found.has(last_id) { found.has(next_id) }
+    }
+  }
+
+  claim if is_asked_from(saved, id, round_id, between) { found.has(id) }
+  decreases between
+
+  if between > 0 and saved.row(id)?.earlier_id is some(last_id) {
+    misses_none(saved, round_id, found, last_id, between - 1)
+  }
+}
+
 fn next_ids(saved: Questions, round_id: Str) -> List<Text> {
+  // This is about the rows themselves, so that a slip in the index is noticed.
+  claim every id: Text { result.has(id) == (saved.row(id)?.earlier_id == round_id) }
+
   saved.all_with_key(it => it.earlier_id, round_id).keys()
 }
 
@@ -43,16 +100,23 @@ fn next_ids(saved: Questions, round_id: Str) -> List<Text> {
 pub spec fn is_later_round(saved: Questions, seats: Seats, id: Text, round_id: Text) -> Bool {
   later = saved.row(id) else return false
   round = saved.row(round_id) else return false
-  (any between: Size { is_asked_from(saved, id, round_id, between) })
+  descends(saved, id, round_id)
     and later.wording.volcano == round.wording.volcano
     and later.wording.title == round.wording.title
     and not is_called_off(saved, seats, id)
 }
 
+// A proof's own record, so that its count has no limit.
+spec data Rounds { count: Int }
+
+spec fn descends(saved: Questions, id: Text, round_id: Text) -> Bool {
+  any between: Rounds { is_asked_from(saved, id, round_id, between.count) }
+}
+
 // Whether its "Last round" links lead to that round, with this many others between them.
-spec fn is_asked_from(saved: Questions, id: Text, round_id: Text, between: Size) -> Bool {
+spec fn is_asked_from(saved: Questions, id: Text, round_id: Text, between: Int) -> Bool {
   last_id = saved.row(id)?.earlier_id else return false
-  if between == 0 {
+  if between <= 0 {
     last_id == round_id
   } else {
     is_asked_from(saved, last_id, round_id, between - 1)

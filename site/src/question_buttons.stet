@@ -91,7 +91,9 @@ view AskAgainButton(question: Details) {
   <button
     class="primary"
     data-tip="Draft a new round, with the same wording and panel"
-    on.click={if question.newest_id is none { ask_again() } else { @warned_of = question.newest_id }}
+    on.click={
+      if question.newest_id is none { ask_again() } else { @warned_of = question.newest_id }
+    }
   >
     "Ask again"
   </button>
