@@ -29,7 +29,7 @@ test "ranges that touch, or that have no other, leave no gap" {
 
 // Returns the ranges of someone who bets honestly, and whose beliefs total 100%. They're the pieces
 // that `cuts` make of the whole scale.
-fn honest_ranges(cuts: List<chances.Chance>) -> List<Range> {
+pub fn honest_ranges(cuts: List<chances.Chance>) -> List<Range> {
   var ranges = List<Range>(), start = 0
   for end in cuts.sorted() + [certain] {
     var range = chances.full_range

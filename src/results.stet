@@ -7,6 +7,7 @@ import ../share/wording { Outcome }
 import ./access { Revealed }
 import ./pooling
 import ./state { Answer, Names, State, UserName }
+import ./unrounded
 
 // What one scientist said of one outcome.
 pub data Opinion { key id: Text, name: Text, is_me: Bool, range: Range, estimate: Chance }
@@ -61,6 +62,12 @@ export query pooled(user: User, db: State, id: Text) -> Results? {
       (any it in row.opinions { it.range.low <= row.odds })
         and (any it in row.opinions { row.odds <= it.range.high })
     }
+  }
+
+  // People quote "<0.1%" and ">99.9%" as limits, so no rounding may make either false.
+  spec counted = access.revealed_answers(db, user, id).map(it => it.answer.ranges)
+  claim if succeeds and result is some(sent) {
+    unrounded.are_limits_true(sent.outcomes.map(row => Int(row.odds)), counted)
   }
 
   outcomes = access.question(db, user, id).wording.outcomes

@@ -29,6 +29,18 @@ pub fn with_answers() -> Observatory {
   lab
 }
 
+// Pools these scientists' ranges, with no server.
+pub fn odds_of(panel: [List<Range>]) -> List<Int> {
+  var names = Names()
+  revealed = List.filled_by(panel.size, i => {
+    names.put("{i}", "Scientist {i}")
+    Revealed { author_id: "{i}", answer: Answer { ranges: panel[i] } }
+  })
+
+  outcomes = List.filled_by(panel[0].size, i => Outcome { id: i, name: "Outcome {i}" })
+  pool(outcomes, submissions(revealed, names), "").outcomes.map(it => Int(it.odds))
+}
+
 // Returns where each element that matches is drawn, in each of the three outcomes' rows.
 fn drawn(tab: BrowserTab, selector: Str) -> List<Text?> {
   [1, 2, 3].map(row => tab.attribute(css(".odds li:nth-child({row}) {selector}"), "style"))
