@@ -24,6 +24,7 @@
 18. A kept range is always exactly the one that she herself submitted for that outcome in the last round.
 19. Nothing that anyone else is shown or sent marks an answer as kept.
 20. Nobody can keep an answer once she has submitted in a later round of it.
+21. A pooled "<0.1%" or ">99.9%" is always true of the unrounded average.
 
 ## Other rules
 - A **scientist** sees the open and closed questions whose panel she's on, who else is on it, and who has submitted. She sees nothing until she's put on a panel.
@@ -44,6 +45,7 @@
 - Answers are named once the question closes, and a scientist is told so before she submits.
 - A disagreement is the gap between the two ranges that are furthest apart, in points. Ranges that touch don't disagree.
 - Estimates and odds are rounded to tenths of a percent, and a tenth that's tied goes to the earlier outcome. The page shows 0 as "<0.1%", and 100 as ">99.9%". So does the spreadsheet's column "Pooled odds to quote". Its other figures are plain numbers, so that they can be summed.
+- The pooled odds are the average of the rounded best estimates, rounded again. If that would show a "<0.1%" or a ">99.9%" that's untrue of the unrounded average, even one of exactly 0.1% or 99.9%, all of that question's odds are instead the unrounded averages, rounded once. Each is rounded down, and the spare tenths go to the largest remainders. That holds wherever they're shown or multiplied, however long ago it closed. A scientist's own best estimate is the same either way.
 - "Ask again" drafts a new round of a closed question that isn't a follow-up, with the same wording and panel, less anyone who has been disabled. If its volcano and title are unchanged, its chart gives the last round's odds for each outcome whose name and definition are the same, wherever it now comes, to those who may see that round. With another title or volcano, it links to the last round, but doesn't show its odds.
 - A round's **later rounds** are those asked again from it, directly or through others, that have its volcano and title and weren't called off. The rounds in between may be anything.
 - "Ask again" on a question with a later round, even a draft, first says so, links to the one that was drafted last, and asks for confirmation. If that's no longer the newest, or one has appeared that she wasn't warned of, she has to look again. Only facilitators are sent that link.

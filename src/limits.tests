@@ -43,7 +43,6 @@ test "an outcome that averages over 0.1% isn't called “<0.1%” anywhere" with
     Closed { fay, first, id } = closed(with_collapse(), [ann, bo, cy])
     odds: List<Text> = ["64.4%", "31%", "4.5%", "0.1%"]
     expect charted(fay, id) == odds
-    expect open_tree(fay, id).texts(css(".pooled strong")) == odds
 
     tab = fay.open_tab("/questions/{id}")
     tab.click("Download CSV")
@@ -56,6 +55,9 @@ test "an outcome that averages over 0.1% isn't called “<0.1%” anywhere" with
     answer(first, follow_up_id, [520, 470])
     close_question(fay, follow_up_id)
     expect charted(fay, follow_up_id, ".pooled, .overall") == ["52.5%", "0.053%", "47.5%", "0.048%"]
+    tree = open_tree(fay, id)
+    expect tree.texts(css(".pooled strong")) == odds + ["52.5%", "47.5%"]
+    expect tree.texts(css(".overall strong")) == odds + ["0.053%", "0.048%"]
 
     next_id = ask_again(fay, id, with_collapse())
     answer(first, next_id, ann)

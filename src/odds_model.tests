@@ -51,6 +51,29 @@ fn has_false_limit(odds: [Int], parts: [i128], whole: i128) -> Bool {
   false
 }
 
+// Each scientist's beliefs are given by where they cut the scale.
+fn pooled(panel: [List<Chance>]) -> List<Int> { odds_of(panel.map(cuts => honest_ranges(cuts))) }
+
+test "an average of exactly 0.1% isn't under it" {
+  // Rounded twice, these are 99.9%, 0.1% and 0.
+  expect pooled([[998, 999], [998, 999], [1_000, 1_000]]) == [998, 1, 1]
+}
+
+test "a false “>99.9%” is mended though each “<0.1%” is true, and the earlier outcome wins a tie" {
+  // The rare ones both average two thirds of a tenth.
+  expect pooled([[1_000, 1_000], [998, 999], [1_000, 1_000]]) == [999, 1, 0]
+}
+
+test "true limits stay, even where rounding once would give others" {
+  // These average 99.925% and 0.075%.
+  expect pooled([[1_000], [999]]) == [1_000, 0]
+}
+
+test "a panel of hundreds is averaged exactly" {
+  three: List<List<Chance>> = [[670, 940, 1_000], [640, 983, 998], [620, 940, 1_000]]
+  expect pooled(List.filled_by(each(3, 300), i => three[i % 3])) == [644, 310, 45, 1]
+}
+
 // The first `common` outcomes may be quite likely. She gives each other one 0.1–0.3% with a chance
 // of one in `rarity`, or else 0–0.1%, and the last has what's left.
 fn random_ranges(

@@ -46,7 +46,11 @@ export query pooled(user: User, db: State, id: Text) -> Results? {
   }
 
   claim if succeeds and result is some(sent) {
-    every row in sent.outcomes { is_average(row) and has_widest_gap(row) }
+    every row in sent.outcomes { has_widest_gap(row) }
+  }
+
+  claim if succeeds and result is some(sent) {
+    are_averages(sent.outcomes, submissions(access.revealed_answers(db, user, id), db.names))
   }
 
   // Nobody is quoted under another's name, or from an answer that she didn't submit.
@@ -58,16 +62,13 @@ export query pooled(user: User, db: State, id: Text) -> Results? {
 
   // Whatever the method, the odds are never below everyone's range, or above everyone's.
   claim if succeeds and result is some(sent) {
-    every row in sent.outcomes {
-      (any it in row.opinions { it.range.low <= row.odds })
-        and (any it in row.opinions { row.odds <= it.range.high })
-    }
+    every row in sent.outcomes { is_within_ranges(row) }
   }
 
   // People quote "<0.1%" and ">99.9%" as limits, so no rounding may make either false.
-  spec counted = access.revealed_answers(db, user, id).map(it => it.answer.ranges)
   claim if succeeds and result is some(sent) {
-    unrounded.are_limits_true(sent.outcomes.map(row => Int(row.odds)), counted)
+    counted = submissions(access.revealed_answers(db, user, id), db.names)
+    unrounded.are_limits_true(sent.outcomes.map(row => Int(row.odds)), counted.map(it => it.ranges))
   }
 
   outcomes = access.question(db, user, id).wording.outcomes
@@ -106,18 +107,35 @@ fn submissions(revealed: [Revealed], names: Names) -> List<Submission> {
 }
 
 fn pool(outcomes: [Outcome], panel: [Submission], viewer_id: Str) -> Results {
+  proved require every it in panel { coherence.lie_within(it.estimates, it.ranges) }
+  require every it in panel { it.ranges.size == outcomes.size }
   claim result.answer_count == panel.size and result.outcomes.size == outcomes.size
   claim result.outcomes.sum(row => row.odds) == 1_000
   claim every i, row in result.outcomes {
-    row.outcome == outcomes[i]
-      and row.opinions.size == panel.size
-      and is_average(row)
-      and has_widest_gap(row)
+    row.outcome == outcomes[i] and row.opinions.size == panel.size and has_widest_gap(row)
   }
 
   claim every i, row in result.outcomes { are_opinions_of(row.opinions, panel, i) }
 
-  odds = pooling.average(panel.map(it => it.estimates), outcomes.size)
+  claim unrounded.are_limits_true(
+    result.outcomes.map(row => Int(row.odds)),
+    panel.map(it => it.ranges),
+  )
+  claim are_averages(result.outcomes, panel)
+  claim every row in result.outcomes { is_within_ranges(row) }
+
+  rounded_twice = pooling.average(panel.map(it => it.estimates), outcomes.size)
+  odds = unrounded.with_true_limits(rounded_twice, panel.map(it => it.ranges))
+  prove every i, chance in rounded_twice {
+    (any it in panel { it.ranges[i].low <= chance })
+      and (any it in panel { chance <= it.ranges[i].high })
+  }
+
+  prove every i, chance in odds {
+    (any it in panel { it.ranges[i].low <= chance })
+      and (any it in panel { chance <= it.ranges[i].high })
+  }
+
   Results {
     answer_count: panel.size,
     outcomes: List.filled_by(outcomes.size, i => {
@@ -149,10 +167,25 @@ fn opinions_of(panel: [Submission], outcome: Size, viewer_id: Str) -> List<Opini
 
 // ## What the claims above mean
 
+// The odds are the rounded estimates' average, unless that would show a limit that's untrue.
+spec fn are_averages(rows: [PooledOutcome], panel: [Submission]) -> Bool {
+  rounded_twice = pooling.average(panel.map(it => it.estimates), rows.size)
+  if unrounded.are_limits_true(rounded_twice, panel.map(it => it.ranges)) {
+    every i, row in rows { row.odds == rounded_twice[i] and is_average(row) }
+  } else {
+    unrounded.are_rounded_once(rows.map(row => Int(row.odds)), panel.map(it => it.ranges))
+  }
+}
+
 // Whether the odds are less than a tenth of a point from the average of the best estimates.
 spec fn is_average(row: PooledOutcome) -> Bool {
   count = row.opinions.size
   -count < row.odds * count - row.opinions.sum(it => it.estimate) < count
+}
+
+spec fn is_within_ranges(row: PooledOutcome) -> Bool {
+  (any it in row.opinions { it.range.low <= row.odds })
+    and (any it in row.opinions { row.odds <= it.range.high })
 }
 
 spec fn has_widest_gap(row: PooledOutcome) -> Bool {

@@ -1,4 +1,5 @@
 // Rounding that keeps a total.
+import big { Integer }
 
 // Shares out `total` in proportion to `weights`. Each share is rounded down, and what's left over
 // goes to those that lost the most by that, or to the earliest of them if they tie.
@@ -53,6 +54,68 @@ fn most_owed(owed: [Int]) -> Size {
   most
 }
 
+// Rounds each of the fractions `parts[i] / whole`, which add up to `total`, by `apportion`'s rule.
+// It's for numbers that are too large for that, and is much slower.
+pub fn round_fractions(total: Size, parts: [Integer], whole: Integer) -> List<Int> {
+  proved require whole.value() > 0 and parts.sum(it => it.value()) == total * whole.value()
+  claim result.size == parts.size and result.sum() == total
+
+  // Each share is less than 1 away from its exact value.
+  claim every i in 0..parts.size {
+    -whole.value() < result[i] * whole.value() - parts[i].value() < whole.value()
+  }
+
+  var shares = List<Int>(), owed = List<Integer>()
+  for at, part in parts {
+    invariant shares.size == at and owed.size == at and owed.sum(it => it.value()) >= 0
+    invariant shares.sum() * whole.value() + owed.sum(it => it.value())
+      == parts[..at].sum(it => it.value())
+    invariant every i in 0..at {
+      owed[i].value() == parts[i].value() - shares[i] * whole.value()
+        and 0 <= owed[i].value() < whole.value()
+    }
+
+    division = part.div_rem_floor(whole) else panic("a fraction's whole isn't 0")
+    shares.push(division.quotient.to_int() else panic("no share is over the total"))
+    owed.push(division.remainder)
+  }
+
+  while shares.sum() < total {
+    invariant shares.size == parts.size and owed.size == parts.size and shares.sum() <= total
+    invariant owed.sum(it => it.value()) == (total - shares.sum()) * whole.value()
+    invariant every i in 0..parts.size {
+      owed[i].value() == parts[i].value() - shares[i] * whole.value()
+        and -whole.value() < owed[i].value() < whole.value()
+    }
+
+    next = largest(owed)
+    shares[next] += 1
+    owed[next] = owed[next].sub(whole)
+  }
+
+  shares
+}
+
+fn largest(owed: [Integer]) -> Size {
+  proved require owed.sum(it => it.value()) > 0
+  claim result < owed.size and owed[result].value() > 0
+
+  var most: Size = 0
+  for at, amount in owed {
+    invariant most < owed.size and (owed[most].value() > 0 or owed[..at].sum(it => it.value()) <= 0)
+
+    if amount.compare(owed[most]) > 0 { most = at }
+  }
+
+  most
+}
+
 expect apportion(1_000, [1, 1, 1]) == [334, 333, 333]
 expect apportion(10, [14, 0, 29, 57]) == [1, 0, 3, 6]
 expect apportion(0, [5, 5]) == [0, 0]
+
+test "fractions are rounded as shares are" (total: u16, first: u8, others: List<u8>) {
+  weights = [Int(first) + 1] + others.map(it => Int(it))
+  parts = weights.map(it => Integer.from_int(it * total))
+  expect round_fractions(total, parts, Integer.from_int(weights.sum())) == apportion(total, weights)
+}
