@@ -81,7 +81,6 @@ pub fn round_fractions(total: Size, parts: [Integer], whole: Integer) -> List<In
   }
 
   while shares.sum() < total {
-    invariant shares.size == parts.size and owed.size == parts.size and shares.sum() <= total
     invariant owed.sum(it => it.value()) == (total - shares.sum()) * whole.value()
     invariant every i in 0..parts.size {
       owed[i].value() == parts[i].value() - shares[i] * whole.value()

@@ -26,10 +26,6 @@ fn asked_from(saved: Questions, round_id: Str) -> List<Text> {
   claim every id: Text { result.has(id) == descends(saved, id, round_id) }
 
   var found = next_ids(saved, round_id), done = 0
-  prove every id in found { descends(saved, id, round_id) } by {
-    is_witness(saved, id, round_id, Rounds { count: 0 })
-  }
-
   while done < found.size {
     invariant 0 <= done <= found.size and every id in found { descends(saved, id, round_id) }
     invariant every id: Text {
@@ -56,10 +52,12 @@ fn asked_from(saved: Questions, round_id: Str) -> List<Text> {
   found
 }
 
+// This only shows the prover which count to try.
 proof fn is_witness(saved: Questions, id: Text, round_id: Text, between: Rounds) {
   claim if is_asked_from(saved, id, round_id, between.count) { descends(saved, id, round_id) }
 }
 
+// A round descends from all that its last round does.
 proof fn one_more(saved: Questions, id: Text, last_id: Text, round_id: Text) {
   require saved.row(id)?.earlier_id == last_id and descends(saved, last_id, round_id)
   claim descends(saved, id, round_id)
@@ -71,6 +69,7 @@ proof fn one_more(saved: Questions, id: Text, last_id: Text, round_id: Text) {
   }
 }
 
+// A list that has the next rounds of that round, and of each of its own, has them at every depth.
 proof fn misses_none(saved: Questions, round_id: Text, found: [Text], id: Text, between: Int) {
   require every next_id: Text {
     if saved.row(next_id)?.earlier_id is some(last_id) {

@@ -22,8 +22,6 @@ pub fn with_true_limits(odds: [Int], panel: [List<Range>]) -> List<Int> {
   if not odds.any(it => it == 0 or it == certain) { return odds }
   (parts, whole) = averages(panel, odds.size)
   for i, chance in odds {
-    invariant are_limits_true(odds[..i], panel)
-
     if (chance == 0 and parts[i].compare(whole) >= 0)
         or (chance == certain and parts[i].compare(whole.mul_int(certain - 1)) <= 0) {
       rounded = rounding.round_fractions(certain, parts, whole)
@@ -54,7 +52,6 @@ fn averages(panel: [List<Range>], outcome_count: Size) -> (List<Integer>, Intege
     invariant parts.size == outcome_count
       and whole.value() == total_whole(panel[..at])
       and whole.value() > 0
-    invariant parts.sum(it => it.value()) == 1_000 * at * whole.value()
     invariant every i in 0..outcome_count { parts[i].value() == total_parts(panel[..at], i) }
 
     (estimates, width) = exact_estimates(ranges)
