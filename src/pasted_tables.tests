@@ -62,3 +62,44 @@ test "a wide table scrolls by itself, without widening the page" with scenarios,
     }
   })
 }
+
+table Cell | typed: Str {
+  empty    | ""
+  number   | "3400"
+  words    | "Pizzi Deneri"
+  markup   | "<b>SO2</b>"
+}
+
+// A row has at least one tab. `spaced` only looks like a row.
+type Line = row(Cell, Cell, List<Cell>) | spaced | blank
+type Lines = List<Line> where it.size <= 8
+
+fn Line.cells(self) -> List<Text>? {
+  :row(first, second, rest) = self else return none
+  ([first, second] + rest[..min(rest.size, 6)]).map(it => Text(it.typed))
+}
+
+test "each cell keeps its row and its column, and each other line its place" (lines: Lines)
+    with scenarios, test_tabs {
+  set_time_limit(5m)
+  (place, ending) = (each(Place.briefing, Place.own, Place.remark), each("\n", "\r\n"))
+
+  // So that even a short text has a table, which starts with an empty cell.
+  all: List<Line> = [Line.row(:empty, :words, [])] + lines
+  typed = all.map(it => it.cells()?.join("\t") else if it is :spaced { "EMFO   12" } else { "" })
+  play(() => {
+    tab = showing(typed.join(ending), place)
+    var tables = 0, rows = 0
+    for i, line in all {
+      cells = line.cells() else continue
+      if i == 0 or all[i - 1] is not :row(_, _, _) { (tables, rows) = (tables + 1, 0) }
+      rows += 1
+      row = ".pasted-table:nth-of-type({tables}) tr:nth-child({rows})"
+      expect tab.texts(css("{row} td")) == cells
+    }
+
+    expect tab.count(css("tr")) == all.count(it => it is :row(_, _, _))
+    shown = tab.texts(css("{place.selector} :is(p, tr)"))
+    expect shown.join(" ").words().list() == typed.join(" ").words().list()
+  })
+}
