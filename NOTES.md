@@ -42,6 +42,7 @@
 - Closing is refused, and the facilitator has to look again, if it would leave out someone whom she wasn't warned of, or if she's calling the question off and someone has just submitted.
 - A scientist can undo her last choices as well as redo a whole outcome. She's told of a contradiction as soon as her ranges can't total 100%, even with bets left.
 - Reasoning or wording that hasn't been saved is kept on the device, and comes back with its form. Signing out erases it, since a computer may be shared.
+- In a briefing or in submitted reasoning, consecutive lines that have tabs are a table, split at each tab. An empty cell stays empty, and no row is taken for a heading. A wide table scrolls by itself, and on paper its cells wrap instead.
 - Answers are named once the question closes, and a scientist is told so before she submits.
 - A disagreement is the gap between the two ranges that are furthest apart, in points. Ranges that touch don't disagree.
 - Estimates and odds are rounded to tenths of a percent, and a tenth that's tied goes to the earlier outcome. The page shows 0 as "<0.1%", and 100 as ">99.9%". So does the spreadsheet's column "Pooled odds to quote". Its other figures are plain numbers, so that they can be summed.

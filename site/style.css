@@ -11,7 +11,6 @@
 main { overflow-wrap: anywhere }
 hgroup > p, p.alert { max-width: none }
 .eyebrow { color: var(--primary-text); font-size: .8rem; font-weight: 650; letter-spacing: .06em; text-transform: uppercase }
-.prose { max-width: 46rem; white-space: pre-line }
 .briefing { display: grid; gap: .5rem }
 .betting { --gap: 1.25rem; width: 100%; max-width: 50rem; margin-inline: auto; outline: none }
 .form-error { scroll-margin-bottom: 6rem }  /* so that it's scrolled clear of a phone's nav */

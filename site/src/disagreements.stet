@@ -2,6 +2,7 @@
 import avatar { Avatar }
 import ../../share/chances { Range, percent, points }
 import ../../src/results { Opinion, PooledOutcome, Remark }
+import ./prose { Prose }
 import ./scale { Axis, Marker, Span, Track }
 
 pub view Disagreements(outcomes: [PooledOutcome]) {
@@ -66,7 +67,7 @@ pub view Remarks(remarks: [Remark]) {
     for remark in remarks {
       <div class="remark">
         <div class="row"><Avatar name={remark.name}/><strong>{remark.name}</strong></div>
-        <p class="prose">{remark.text}</p>
+        <Prose text={remark.text}/>
       </div>
     }
   </section>

@@ -12,6 +12,7 @@ import ./follow_up_list { FollowUpList }
 import ./layout { Shell }
 import ./odds_chart { OddsChart }
 import ./panel { Panel }
+import ./prose { Prose }
 import ./question_buttons { QuestionButtons }
 import ./supposing { Supposing }
 import ./worksheet { SubmittedAnswer, Worksheet }
@@ -90,7 +91,7 @@ view Heading(question: Details) {
 
 view Briefing(text: Str) {
   if text.is_blank() { return }
-  <section class="briefing"><h2>"Briefing"</h2><p class="prose">{text}</p></section>
+  <section class="briefing"><h2>"Briefing"</h2><Prose text={text}/></section>
 }
 
 view OutcomeList(outcomes: [Outcome]) {

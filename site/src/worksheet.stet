@@ -13,6 +13,7 @@ import ../../src/questions { Details }
 import ./bet_screen
 import ./contradiction { Contradiction, RoomHint, TotalGauge }
 import ./keep_answer { KeepDialog, KeepOffer, submit_warning }
+import ./prose { Prose }
 import ./scale { Span, Track }
 
 pub view Worksheet(question: Details, answer: OwnAnswer) {
@@ -48,7 +49,7 @@ pub view SubmittedAnswer(question: Details, answer: OwnAnswer) {
     </p>
     <OwnRanges question={question} ranges={answer.ranges}/>
     if not answer.reasoning.is_blank() {
-      <div><h3>"Your reasoning"</h3><p class="prose">{answer.reasoning}</p></div>
+      <div><h3>"Your reasoning"</h3><Prose text={answer.reasoning}/></div>
     }
   </section>
 }
