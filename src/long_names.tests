@@ -1,0 +1,41 @@
+// The disagreements have to show whose range is whose, however long the names are.
+import test_tabs { BrowserTab, css }
+import server/scenarios
+import ./drafts { unrest }
+import ./main { play }
+import ./observatory { answer, close_question, open_question }
+import ./people { invited }
+
+// Returns a closed question as the last of these scientists sees it.
+fn results_of(names: [Text]) -> BrowserTab {
+  (fay, _) = invited("fay", :facilitator)
+  panel = List.filled_by(names.size, i => invited("scientist{i}", shown_as: names[i]))
+  id = open_question(fay, unrest(), panel.map(it => it.1))
+  for i, (scientist, _) in panel {
+    answer(scientist, id, [620 - 100 * i, 320, 60 + 100 * i], reasoning: "Gas is falling.")
+  }
+
+  close_question(fay, id)
+  panel[panel.size - 1].0.open_tab("/questions/{id}")
+}
+
+test "names that start alike are shown in full, on a desktop and on a phone"
+    with scenarios, test_tabs {
+  set_time_limit(2m)  // This needs a layout, so it runs in Chromium.
+  names: List<Text> = [
+    "Ana Ruiz (IGN)",
+    "Ana Ruiz (INGV)",
+    "María Fernanda González (IGN)",
+    "María Fernanda González (UNAM)",
+    "Wolfeschlegelsteinhausenbergerdorff ".repeat(3).first_bytes(100),
+  ]
+  play(() => {
+    tab = results_of(names)
+    for width in [1_280, 390] {
+      tab.resize(width, 800)
+      expect tab.texts(css(".disagreement:first-of-type .name")).sorted() == names.sorted()
+      expect not tab.overflows_horizontally(css(".disagreement .name"))
+      expect not tab.overflows_horizontally(css("html"))
+    }
+  })
+}
