@@ -1,5 +1,6 @@
 // The disagreements have to show whose range is whose, however long the names are.
 import test_tabs { BrowserTab, css }
+import unicode
 import server/scenarios
 import ./drafts { unrest }
 import ./main { play }
@@ -36,6 +37,30 @@ test "names that start alike are shown in full, on a desktop and on a phone"
       expect tab.texts(css(".disagreement:first-of-type .name")).sorted() == names.sorted()
       expect not tab.overflows_horizontally(css(".disagreement .name"))
       expect not tab.overflows_horizontally(css("html"))
+    }
+  })
+}
+
+test "no name is cut off at any width, and an outcome's bars share one scale"
+    with scenarios, test_tabs {
+  set_time_limit(5m)  // This needs a layout, so it runs in Chromium.
+  piece = each("W", "Wu Li ", "火", "🌋", "عبد الله ")
+  names = [1, 12, 30, 60, 100].map(size => Text(unicode.first_graphemes(piece.repeat(100), size)))
+  play(() => {
+    tab = results_of(names)
+    for width in [320, 390, 639, 640, 959, 960, 1_280, 1_920] {
+      tab.resize(width, 800)
+      expect not tab.overflows_horizontally(css("html, main, .name, .remark, .disagreement"))
+
+      rows = tab.bounding_boxes(css(".disagreement li:has(.name)"))
+      tracks = tab.bounding_boxes(css(".disagreement .track"))
+      axis = tab.bounding_box(css(".disagreement:first-of-type .axis"))
+      expect tracks.size == 15 and axis.width >= 100.0
+      for i, name in tab.bounding_boxes(css(".disagreement .name")) {
+        expect rows[i].y <= name.y and name.y + name.height <= rows[i].y + rows[i].height
+        expect not name.overlaps(tracks[i])
+        expect tracks[i].x == axis.x and tracks[i].width == axis.width
+      }
     }
   })
 }
