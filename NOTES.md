@@ -44,7 +44,7 @@
 - Reasoning or wording that hasn't been saved is kept on the device, and comes back with its form. Signing out erases it, since a computer may be shared.
 - In a briefing or in submitted reasoning, consecutive lines that have tabs are a table, split at each tab. An empty cell stays empty, and no row is taken for a heading. A wide table scrolls by itself, and on paper its cells wrap instead.
 - Answers are named once the question closes, and a scientist is told so before she submits.
-- A disagreement is the gap between the two ranges that are furthest apart, in points. Ranges that touch don't disagree.
+- A disagreement is the gap between the two ranges that are furthest apart, in points. Ranges that touch don't disagree. Each range has its scientist's whole name at every width, which on a phone is above its bar. Only the viewer's own name in the top bar is ever cut short.
 - Estimates and odds are rounded to tenths of a percent, and a tenth that's tied goes to the earlier outcome. The page shows 0 as "<0.1%", and 100 as ">99.9%". So does the spreadsheet's column "Pooled odds to quote". Its other figures are plain numbers, so that they can be summed.
 - The pooled odds are the average of the rounded best estimates, rounded again. If that would show a "<0.1%" or a ">99.9%" that's untrue of the unrounded average, even one of exactly 0.1% or 99.9%, all of that question's odds are instead the unrounded averages, rounded once. Each is rounded down, and the spare tenths go to the largest remainders. That holds wherever they're shown or multiplied, however long ago it closed. A scientist's own best estimate is the same either way.
 - "Ask again" drafts a new round of a closed question that isn't a follow-up, with the same wording and panel, less anyone who has been disabled. If its volcano and title are unchanged, its chart gives the last round's odds for each outcome whose name and definition are the same, wherever it now comes, to those who may see that round. With another title or volcano, it links to the last round, but doesn't show its odds.

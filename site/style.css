@@ -14,6 +14,8 @@ hgroup > p, p.alert { max-width: none }
 .briefing { display: grid; gap: .5rem }
 .betting { --gap: 1.25rem; width: 100%; max-width: 50rem; margin-inline: auto; outline: none }
 .form-error { scroll-margin-bottom: 6rem }  /* so that it's scrolled clear of a phone's nav */
+/* Her own name in the top bar is cut short, if it would push the nav aside or widen the page. */
+.own-name { max-width: clamp(4rem, 100vw - 42rem, 28rem); overflow: hidden; text-overflow: ellipsis }
 .back { display: flex; gap: .4rem; align-items: center }
 
 .with-aside { display: grid; grid-template-columns: minmax(0, 1fr) 22rem; gap: 2.5rem; align-items: start }
