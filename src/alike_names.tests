@@ -1,0 +1,56 @@
+// Outcomes and people whose names read alike.
+import calls { Edit }
+import server/scenarios { checkpoint }
+import ./account { mail_count, signed_in }
+import ./drafts { unrest }
+import ./follow_ups { worded }
+import ./main { play }
+import ./observatory { Observatory, new_observatory }
+import ./people { invited, name_is_taken }
+import ./questions
+import ../share/wording { OutcomeName }
+
+// Tries these outcomes in a new question, in an edit and in a follow-up.
+fn expect_outcomes(lab: Observatory, first: OutcomeName, second: OutcomeName, are_alike: Bool) {
+  asked = worded("What next?", [first, "Fades", second])
+  draft_id = lab.fay.send(Server.drafts.add(unrest()))
+  adding = Server.drafts.add(asked)
+  rewording = Server.drafts.reword(draft_id, Edit.of(unrest(), asked))
+  following = Server.drafts.add_follow_up(lab.id, 0, asked)
+  if are_alike {
+    (before, clash) =
+      (lab.fay.send(Server.questions.list()), "Two outcomes are called “{second.trim()}”.")
+    expect lab.fay.send(adding) fails e and e.message == clash
+    expect lab.fay.send(rewording) fails e and e.message == clash
+    expect lab.fay.send(following) fails e and e.message == clash
+    expect lab.fay.send(Server.questions.list()) == before
+    expect lab.fay.send(Server.questions.details(draft_id)).wording == unrest()
+  } else {
+    _ = lab.fay.send(rewording)
+    for id in [lab.fay.send(adding), draft_id, lab.fay.send(following)] {
+      expect lab.fay.send(Server.questions.details(id)).wording == asked
+    }
+  }
+}
+
+test "outcomes that read alike are refused, wherever they're worded" with scenarios {
+  pair: (OutcomeName, OutcomeName) =
+    each(("Lava dome", "Lava  dome"), ("Büyük ışık", "BÜYÜK IŞIK"), ("Erupts", "Erupts\u{200b}"))
+  play(() => expect_outcomes(new_observatory(), pair.0, pair.1, are_alike: true))
+}
+
+test "a space between words still tells outcomes apart" with scenarios {
+  play(() => expect_outcomes(new_observatory(), "Lava dome", "Lavadome", are_alike: false))
+}
+
+test "a character that shows as nothing doesn't free a name" with scenarios {
+  name = each("Cy\u{200b} Tan", "Cy Tan\u{2060}")
+  play(() => {
+    _ = invited("cy", shown_as: "Cy Tan")
+    (admin, since) = (signed_in("admin"), checkpoint())
+    expect admin.send(Server.people.invite(name, "tan@example.com", :scientist)) fails e
+      and e.message == name_is_taken
+    expect mail_count(since) == 0
+    expect admin.send(Server.people.list()).map(it => it.name) == ["Ada", "Cy Tan"]
+  })
+}
