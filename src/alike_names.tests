@@ -1,5 +1,6 @@
 // Outcomes and people whose names read alike.
 import calls { Edit }
+import unicode
 import server/scenarios { checkpoint }
 import ./account { mail_count, signed_in }
 import ./drafts { unrest }
@@ -52,5 +53,67 @@ test "a character that shows as nothing doesn't free a name" with scenarios {
       and e.message == name_is_taken
     expect mail_count(since) == 0
     expect admin.send(Server.people.list()).map(it => it.name) == ["Ada", "Cy Tan"]
+  })
+}
+
+// No two of these read alike.
+table Meant | plain: Str {
+  dome      | "Lava dome"
+  joined    | "Lavadome"
+  accented  | "Lavá dome"
+  cyrillic  | "L\u{430}va dome"
+  turkish   | "Büyük ışık"
+}
+
+const unseen: List<Text> = [
+  "\u{200b}", "\u{2060}", "\u{ad}", "\u{200d}", "\u{200e}", "\u{feff}", "\u{34f}", "\u{fe0f}",
+  "\u{e0041}", "\u{fffc}", "\u{7f}",
+]
+
+const spaces: List<Text> = ["  ", "\u{a0}", " \t", "\u{3000}", "\u{2800}"]
+
+// None of these changes how a name reads.
+type Disguise = shout | split_accents | respace(which: u8) | pad | hide(which: u8, at: u8)
+type Disguises = List<Disguise> where it.size <= 4
+
+fn disguised(meant: Meant, disguises: [Disguise]) -> Text {
+  var name = Text(meant.plain)
+  for disguise in disguises {
+    name = match disguise {
+      :shout => unicode.upper(name)
+      :split_accents => unicode.nfd(name)
+      :respace(which) => name.replace(" ", spaces[which % spaces.size])
+      :pad => " {name} "
+      :hide(which, at) => {
+        start = name.first_bytes(at % (name.size + 1))
+        "{start}{unseen[which % unseen.size]}{name[start.size..]}"
+      }
+    }
+  }
+
+  name
+}
+
+test "outcomes and people clash exactly when their names read alike" (
+  meant: Meant,
+  other: Meant,
+  first_disguises: Disguises,
+  second_disguises: Disguises,
+) with scenarios {
+  set_time_limit(5m)
+  second_meant = each(meant, other)
+  (first, second) = (disguised(meant, first_disguises), disguised(second_meant, second_disguises))
+  are_alike = meant == second_meant
+  play(() => {
+    lab = new_observatory()
+    expect_outcomes(lab, first, second, are_alike)
+
+    lab.fay.send(Server.people.invite(first, "first@example.com", :scientist))
+    inviting = Server.people.invite(second, "second@example.com", :scientist)
+    if are_alike {
+      expect lab.fay.send(inviting) fails e and e.message == name_is_taken
+    } else {
+      lab.fay.send(inviting)
+    }
   })
 }
