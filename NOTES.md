@@ -32,9 +32,10 @@
 - An **admin** is a facilitator who also gives out roles.
 - The sign-in screen tells a visitor to ask a facilitator for an invitation. A request to join is refused, and mails nothing.
 - A name is held by an account that has joined, is still invited or is disabled, and withdrawing an invitation frees it. An invitation under a name that's held is refused on its form, which keeps what was typed and suggests an initial or an institute. Nothing is saved or mailed.
-- Names are the same if they differ only in capitals, in spaces at the ends, or in how many spaces come between words. Accents count, but not how they were typed. The Turkish ı counts as i, since both have the capital I.
+- Two people's names, or two outcomes', are the same if they differ only in capitals, in spaces at the ends, in how many spaces come between words, or in characters that show as nothing, such as a zero-width space, a soft hyphen or a control character. Accents count, but not how they were typed. The Turkish ı counts as i, since both have the capital I.
 - An invitation that's sent again under the name that she has is never refused for that name, even if she shares it. A disabled invitee has to be enabled first, and only an admin invites a facilitator again.
 - A question has 2 to 8 outcomes, with different names. It starts as a draft, which can be reworded or deleted, and can't be opened with an empty panel.
+- A question that's already saved with two outcomes of the same name can still be opened, answered, closed and asked again. An edit to it is only saved once they differ. The rule for "was" odds compares names exactly as they were typed.
 - A panel can change while its question is open. Someone who is taken off and put back still has her bets.
 - On a draft or an open question, facilitators see "Disabled" beside a disabled panelist who hasn't submitted. She keeps her seat and her bets, and the warning on closing names her. Scientists aren't told who is disabled, and a closed question's panel doesn't show it.
 - Withdrawing an invitation takes that person off every panel but a closed question's. If she's invited afresh, she has to be added again.

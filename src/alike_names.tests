@@ -1,15 +1,24 @@
 // Outcomes and people whose names read alike.
 import calls { Edit }
 import unicode
+import server/backend
+import server/http
+import server/saved_state
 import server/scenarios { checkpoint }
+import server/verbs { Verbs }
+import ../share/wording { OutcomeName, Wording }
 import ./account { mail_count, signed_in }
 import ./drafts { unrest }
-import ./follow_ups { worded }
+import ./follow_ups { open_draft, worded }
+import ./kept_answers { expect_keeps }
 import ./main { play }
-import ./observatory { Observatory, new_observatory }
+import ./observatory { Observatory, answer, close_question, new_observatory }
+import ./panels
 import ./people { invited, name_is_taken }
 import ./questions
-import ../share/wording { OutcomeName }
+import ./results
+import ./routes
+import ./state { Question, database }
 
 // Tries these outcomes in a new question, in an edit and in a follow-up.
 fn expect_outcomes(lab: Observatory, first: OutcomeName, second: OutcomeName, are_alike: Bool) {
@@ -115,5 +124,63 @@ test "outcomes and people clash exactly when their names read alike" (
     } else {
       lab.fay.send(inviting)
     }
+  })
+}
+
+fn two_domes() -> Wording { worded("What next?", ["Lava dome", "Lava  dome"]) }
+
+// Stands in for the release that saved such a draft, since no route will now.
+fn save_two_domes(staff: backend.Staff, request: http.Request) -> http.Response {
+  database.write(request, staff, (db, tx) => {
+    db.questions.insert("old", Question {
+      wording: two_domes(),
+      author_id: tx.user_id,
+      since: tx.now,
+    })
+
+    http.empty(204)
+  })
+}
+
+fn either_release() -> u8 {
+  if Env.get("RELEASE") != "earlier" { return main.main() }
+  serve_as_earlier() catch _ { return 1 }
+  0
+}
+
+fn serve_as_earlier() {
+  with saved_state.Store = database.open(state.store_options) {
+    http.serve(
+      "127.0.0.1",
+      scenarios.port,
+      routes.config(),
+      routes.identify,
+      backend.error_response,
+      store: database.upkeep(),
+      router => {
+        routes.add(edit router)
+        router.write("POST /two_domes", save_two_domes)
+      },
+    )
+  }
+}
+
+test "a question that was opened with outcomes that read alike still runs" with scenarios {
+  scenarios.run(either_release, settings: main.test_settings(), () => {
+    lab = new_observatory()
+    scenarios.start(["RELEASE=earlier"])
+    expect lab.fay.post("/two_domes", "").status() == 204
+    lab.fay.send(Server.panels.add("old", [lab.ann_id]))
+    open_draft(lab.fay, "old")
+
+    scenarios.start(["RELEASE=this"])
+    answer(lab.ann, "old", [620, 370])
+    close_question(lab.fay, "old")
+    expect lab.ann.send(Server.results.pooled("old"))?.outcomes.map(it => it.odds) == [625, 375]
+
+    // In a new round they're still two bets, each with its own last range.
+    id = lab.fay.send(Server.drafts.ask_again("old"))
+    open_draft(lab.fay, id)
+    expect_keeps(lab.ann, id, ["60–65%", "35–40%"])
   })
 }

@@ -1,9 +1,9 @@
 // Wording a question, before its panel can see it.
 import calls { Edit, Seen }
-import unicode
 import server/backend { Staff, Tx }
 import ../share/wording { Wording }
 import ./access
+import ./name_keys
 import ./panels
 import ./rounds
 import ./state { Branch, Question, Seat, SeatKey, State }
@@ -144,7 +144,7 @@ export mutation delete(staff: Staff, edit db: State, id: Text, seen: Seen<Wordin
 fn check_outcomes_differ(asked: Wording) {
   var names = Set<Text>()
   for outcome in asked.outcomes {
-    name = unicode.name_key(outcome.name)
+    name = name_keys.of(outcome.name)
     if names.has(name) {
       fail calls.invalid("Two outcomes are called “{outcome.name.trim()}”.")
     }
