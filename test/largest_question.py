@@ -1,6 +1,7 @@
 #!/usr/bin/env python3
 """Puts the largest question to a panel that bets all at once, on the built server, and checks the
-pooled odds against exact fractions. Then grows the largest tree below it, and asks it again."""
+pooled odds against exact fractions. Then grows the largest tree below it, asks it again, and checks
+the odds of a rare outcome."""
 import json, os, random, re, subprocess, time, urllib.request
 from concurrent.futures import ThreadPoolExecutor
 from fractions import Fraction
@@ -62,12 +63,16 @@ def open_largest_question(admin):
     return question
 
 
-def answer(scientist, question, seed):
-    """Bets honestly on random beliefs, submits, and returns her exact best estimates."""
+def random_beliefs(seed):
     cuts = [0, *sorted(random.Random(seed).sample(range(1000), OUTCOMES - 1)), 1000]
+    return [end - start for start, end in zip(cuts, cuts[1:])]
+
+
+def answer(scientist, question, beliefs):
+    """Bets honestly on these beliefs, submits, and returns her exact best estimates."""
     ranges = []
-    for outcome in range(OUTCOMES):
-        belief, low, high = cuts[outcome + 1] - cuts[outcome], 0, 1000
+    for outcome, belief in enumerate(beliefs):
+        low, high = 0, 1000
         while inside := [odds for odds in LOTTERIES if low < odds < high]:
             odds = inside[len(inside) // 2]
             scientist.call("answers/choose", id=question, outcome=outcome, seen={"low": low, "high": high},
@@ -78,6 +83,17 @@ def answer(scientist, question, seed):
     scientist.call("answers/submit", id=question, seen=ranges, reasoning="🌋" * 2000)
     lows, highs = sum(it["low"] for it in ranges), sum(it["high"] for it in ranges)
     return [it["low"] + Fraction(1000 - lows, highs - lows) * (it["high"] - it["low"]) for it in ranges]
+
+
+def rounded(exact):
+    odds = [int(it) for it in exact]
+    for i in sorted(range(OUTCOMES), key=lambda i: odds[i] - exact[i])[:1000 - sum(odds)]:
+        odds[i] += 1
+    return odds
+
+
+def average(estimates):
+    return [Fraction(sum(column), len(estimates)) for column in zip(*estimates)]
 
 
 def close(admin, question):
@@ -98,7 +114,7 @@ def check_largest_tree(admin, scientist, top):
 
         with ThreadPoolExecutor(PANEL_SIZE) as threads:
             level = list(threads.map(follow_up, range(len(level) * OUTCOMES)))
-        answer(scientist, level[0], depth)
+        answer(scientist, level[0], random_beliefs(depth))
         close(admin, level[0])
         path.append(level[0])
 
@@ -132,13 +148,24 @@ def check_kept_round(admin, panel, last_round, last_odds):
     assert [row["odds"] for row in admin.call("results/pooled", id=question)["outcomes"]] == last_odds
 
 
+def check_false_limit(admin, panel):
+    """Has the panel find an outcome so rare that rounding twice would wrongly call it "<0.1%"."""
+    kinds = [[440, 20, 170, 20, 120, 60, 170, 0], [249, 170, 60, 60, 170, 170, 120, 1], [640, *[60] * 6, 0]]
+    question = open_largest_question(admin)
+    estimates = [answer(scientist, question, kinds[i % 3]) for i, scientist in enumerate(panel)]
+    close(admin, question)
+    exact, twice = average(estimates), rounded(average([rounded(it) for it in estimates]))
+    assert twice[-1] == 0 and exact[-1] >= 1, (twice, exact)
+    assert [row["odds"] for row in admin.call("results/pooled", id=question)["outcomes"]] == rounded(exact)
+
+
 def run():
     wait_for(lambda: Client().opener.open(f"{os.environ['URL']}/healthz", timeout=5))
     admin = signed_in("admin@example.com")
     panel = [invited(admin, number) for number in range(PANEL_SIZE)]
     question = open_largest_question(admin)
     with ThreadPoolExecutor(PANEL_SIZE) as threads:
-        estimates = list(threads.map(lambda i: answer(panel[i], question, i), range(PANEL_SIZE)))
+        estimates = list(threads.map(lambda i: answer(panel[i], question, random_beliefs(i)), range(PANEL_SIZE)))
 
     assert admin.call("results/pooled", id=question) is None
     close(admin, question)
@@ -146,11 +173,11 @@ def run():
     assert len(odds) == OUTCOMES and sum(odds) == 1000, odds
 
     # Each estimate is rounded to a tenth of a point, and then so is their average.
-    for pooled, column in zip(odds, zip(*estimates)):
-        assert abs(pooled - sum(column) / PANEL_SIZE) < 2, (odds, estimates)
+    assert odds == rounded(average([rounded(it) for it in estimates])), (odds, estimates)
 
     check_largest_tree(admin, panel[0], question)
     check_kept_round(admin, panel, question, odds)
+    check_false_limit(admin, panel)
 
 
 settings = {"ADMIN_EMAIL": "admin@example.com", "ADMIN_PASSWORD": PASSWORD, "SMTP": "log"}
