@@ -103,3 +103,19 @@ test "each cell keeps its row and its column, and each other line its place" (li
     expect shown.join(" ").words().list() == typed.join(" ").words().list()
   })
 }
+
+test "the longest briefing fits a phone, as one row, one cell or many rows"
+    with scenarios, test_tabs {
+  set_time_limit(2m)  // This needs a layout, so it runs in Chromium.
+  (text, cells) = each(
+    ("\t".repeat(4_000), 0),
+    ("1\t".repeat(2_000), 2_001),
+    ("\t{"W".repeat(3_999)}", 2),
+    ("1\t2\n".repeat(1_000), 2_000),
+  )
+  play(() => {
+    tab = showing(text, :briefing)
+    tab.resize(390, 800)
+    expect tab.count(css("td")) == cells and not tab.overflows_horizontally(css("html, td"))
+  })
+}
