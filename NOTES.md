@@ -1,7 +1,8 @@
 # Notes
 
 ## Open questions
-- **May she keep her last answer if the new round has dropped an outcome?** The ticket only asks that each of the new round's outcomes is unchanged, but the ranges that are left may fall short of 100%, which rule 2 forbids. For now she may if they can still total 100%. Otherwise there's no button, and the request is refused.
+- **Should an overall ">99.9%" also have to be true?** Only a pooled one is. Two pooled odds of 99.925% each show as ">99.9%", and so does their product, which unrounded is 99.85%. For now it stays, since other figures may have been quoted.
+- **Should a follow-up that was worded afresh count as a later round?** If one round leaves a follow-up out, the next has none to repeat, and the one that's worded there has no last round. So her answer to it doesn't stop her keeping an older one, if an older top question is asked again. For now only "Last round" links count.
 
 ## Rules that must always hold
 1. Every choice narrows the scientist's range for that outcome, and leaves her other ranges alone.
@@ -42,7 +43,7 @@
 - A question has no deadline, and stays open until a facilitator closes it. That can happen before everyone has submitted, and closing it before anyone has is how to call it off.
 - Closing is refused, and the facilitator has to look again, if it would leave out someone whom she wasn't warned of, or if she's calling the question off and someone has just submitted.
 - A scientist can undo her last choices as well as redo a whole outcome. She's told of a contradiction as soon as her ranges can't total 100%, even with bets left.
-- Reasoning or wording that hasn't been saved is kept on the device, and comes back with its form. Signing out erases it, since a computer may be shared.
+- Reasoning or wording that hasn't been saved is kept on the device, and comes back with its form. Signing out erases it, and so may a session that ends in any other way, since a computer may be shared. The owner has settled that.
 - In a briefing or in submitted reasoning, consecutive lines that have tabs are a table, split at each tab. An empty cell stays empty, and no row is taken for a heading. A wide table scrolls by itself, and on paper its cells wrap instead.
 - Answers are named once the question closes, and a scientist is told so before she submits.
 - A disagreement is the gap between the two ranges that are furthest apart, in points. Ranges that touch don't disagree. Each range has its scientist's whole name at every width, which on a phone is above its bar. Only the viewer's own name in the top bar is ever cut short.
@@ -56,6 +57,7 @@
 
 ### Keeping an answer
 - **"Keep my last answer"** is offered on a new round, a follow-up's too, if she submitted in the last round and each of the new round's outcomes is unchanged, by the rule for "was" odds. Otherwise there's no button, and the request is refused.
+- If the new round has dropped an outcome, she may keep her other ranges only if they can still total 100%. The owner has settled that.
 - The last round is the one that "Last round" links to, even if it was called off. Rounds before it don't count, but an answer that was kept can be kept again.
 - If she has submitted in any later round of the last round, open or closed, there's no button, and the request is refused. That goes for follow-ups too, and for an answer that she kept there.
 - She's shown her last range beside each outcome, in the new order, with the usual warning. Confirming submits them in one step, and cancelling changes nothing.

@@ -2,7 +2,9 @@
 
 A web app that draws probabilities out of volcano scientists through simple bets, points out their contradictions and pools the results.
 
-A facilitator drafts a question, picks its panel and opens it. For each outcome, a scientist chooses five times between betting on it and betting on a lottery, which narrows her range to 5 points, or to as little as 0.1 for a rare outcome. She submits once her ranges can total 100%. Closing the question reveals the averaged odds, the widest disagreements and everyone's reasoning. It can then be downloaded, or asked again as the unrest goes on. In a new round, a scientist whose view hasn't moved can keep her last answer, with no bets.
+A facilitator drafts a question, picks its panel and opens it. For each outcome, a scientist chooses five times between betting on it and betting on a lottery, which narrows her range to 5 points, or to as little as 0.1 for a rare outcome. She submits once her ranges can total 100%. Closing the question reveals the averaged odds, the widest disagreements and everyone's reasoning. It can then be downloaded, or asked again as the unrest goes on. In a new round, a scientist whose view hasn't moved can keep her last answer, with no bets, unless she has since submitted in a later round.
+
+A table that's pasted into a briefing or into reasoning keeps its columns, if tabs separate them, as they do when it's copied from a spreadsheet. Spaces don't make columns.
 
 An outcome can be given a follow-up, which is answered supposing that it happens. Follow-ups make an event tree, up to five questions deep, whose pooled odds multiply into overall odds.
 
@@ -10,7 +12,8 @@ An outcome can be given a follow-up, which is answered supposing that it happens
 
 Open http://127.0.0.1:8081, sign in, and invite some scientists under People. With no mail settings, their links are printed in the terminal. An admin can do all that a facilitator can, and can demote or disable any other admin. `stet prove` checks the proofs, and `stet test --scripts` runs the tests, which need Node 22.15 or later, Chromium and Python 3.
 
-Nobody joins without an invitation, and an invitation is refused if another account has its name. There are three limits to know of:
+Nobody joins without an invitation, and an invitation is refused if another account has its name. There are four limits to know of:
+- **Lookalike letters from different alphabets still count as different,** in people's names and in outcomes'. So "Ann" can be invited again with a Cyrillic А. Capitals, extra spaces and characters that show as nothing are ignored.
 - **A signed-in person's calls aren't limited.** Each change that's tried is logged, so one account could fill the disk. That includes anyone who joined before invitations were needed, so look through People and disable any stranger.
 - **People who already share a name keep it.** A panel, its results and the spreadsheet can't tell them apart.
 - **An admin who's added through the server's settings is never refused for her name,** so choose an ADMIN_NAME that nobody has.
@@ -41,8 +44,12 @@ Of a scientist's bets (src/answers.stet):
 Of keeping her last answer (src/answers.stet and src/access.stet):
 - Each kept range is exactly the one that she herself submitted in the last round, for the outcome with that name and definition. Those are the ranges that her page is sent to confirm.
 - The last round is whichever closed question "Last round" links to. That it links to the right one is only tested. If a facilitator asks an older round again, it links to that one, and not to the newest.
-- She's offered it exactly when she may answer, she submitted in the last round, the volcano, the title and each of the new round's outcomes are unchanged, and the ranges are finished and can total 100%. It's accepted exactly then, if the bets that it replaces are the ones that she saw.
+- Nobody keeps an answer once she has submitted in a later round of it, however many rounds lie between. A later round is one whose "Last round" links lead back to it, that has its volcano and title, and that wasn't called off.
+- She's offered it exactly when she may answer, she submitted in the last round and in no later round of it, the volcano, the title and each of the new round's outcomes are unchanged, and the ranges are finished and can total 100%. It's accepted exactly then, if the bets that it replaces are the ones that she saw.
 - It saves those ranges and the reasoning that she sent. The tables are left just as if she had submitted them after betting, so nothing in them marks it as kept. A colleague may still guess from how soon she submitted, and whoever runs the server can tell from its log, which names each call and its caller.
+
+Of asking again (src/drafts.stet and src/rounds.stet):
+- A question that has a later round is never asked again by a request that doesn't say that she was warned. That the page warns her, that the round it links to is the newest, and that she can then go ahead, is only tested.
 
 Of who is sent what, by the six queries about questions (src/secrecy.stet, and the claims on each):
 - A facilitator is shown every question. A scientist is shown just the open and closed ones whose panel she's on. Each is listed and shown with its own wording, and its screen is sent the names and definitions of what it supposes.
@@ -55,8 +62,10 @@ Of closing and the results (src/questions.stet, src/results.stet and src/pooling
 - A question has results once it has closed, if anyone submitted, and never before.
 - Each submitted answer is counted exactly once, under its author's name, and nothing else is. Any reasoning that's quoted is what that scientist submitted.
 - A scientist's best estimates lie within her ranges, and total exactly 100%. They're the same fraction of the way along each range, to within a tenth of a point.
-- The odds total exactly 100%, and each is within a tenth of a point of the best estimates' average. None is below everyone's range, or above everyone's.
-- So the odds are rounded twice, each time by up to a tenth of a point, which is a lot for a rare outcome. Which way a figure is rounded, and where a tied tenth goes, is only tested.
+- The odds total exactly 100%. None is below everyone's range, or above everyone's.
+- Pooled odds of 0 are only sent if the unrounded average is under 0.1%, and of 100% if it's over 99.9%. That just those show as "<0.1%" and ">99.9%" is only tested.
+- Each of the odds is within a tenth of a point of the rounded best estimates' average, unless those odds would make such a limit untrue. Then each is within a tenth of the unrounded average.
+- So most odds are rounded twice, each time by up to a tenth of a point, which is a lot for a rare outcome. Which way a figure is rounded, and where a tied tenth goes, is only tested.
 - An outcome's gap is the widest between any two of its ranges.
 
 Of overall odds (src/trees.stet and share/overall.stet):
@@ -84,12 +93,13 @@ Of the functions that explain a contradiction (share/coherence.stet):
 - Accounts, races, stale screens, lost replies, crashes and restarts. A race is tried with its calls sent in every order and together, but in only a sample of the server's own orders.
 - That withdrawing an invitation takes that person off the panels, and frees her name.
 - That an invitation under a free name, or sent again under her own, is accepted, and that a refused one saves and mails nothing.
-- Everything on the page, including unsaved typing, the words of a contradiction, the confirmation of a kept answer, who shows as disabled, the charts, the drawing of a tree, the last round's odds, the order of the disagreements and the spreadsheet.
+- That outcomes whose names read alike are refused, and that a question which already has them still runs.
+- Everything on the page, including unsaved typing, pasted tables, long names, the words of a contradiction, the confirmation of a kept answer, who shows as disabled, the charts, the drawing of a tree, the last round's odds, the order of the disagreements and the spreadsheet.
 
 ## Reading the code
 Start with src/state.stet, which has the data and its rules, and src/access.stet, which says who may see and do what. share/ has what both sides need, and the page starts in site/src/app.stet. NOTES.md has the rules in plain words, and the open questions.
 
-The page uses Stet's look, data_table, sortable, combobox, dialog, drafts, menus, shortcuts, toasts, tooltips and icons. Stet has no part for charts, so those are drawn by hand. Tabs were left out, so that the odds and the disagreements can be read and printed together. An event tree doesn't use tree_view, which is for folding and selecting rows, and only draws those near the screen, where a briefing needs every branch shown and printed. Nor does it use zoomable, since it wraps to fit a phone.
+The page uses Stet's look, data_table, sortable, combobox, dialog, drafts, menus, shortcuts, toasts, tooltips and icons. Stet has no part for charts, so those are drawn by hand. Tabs were left out, so that the odds and the disagreements can be read and printed together. An event tree doesn't use tree_view, which is for folding and selecting rows, and only draws those near the screen, where a briefing needs every branch shown and printed. Nor does it use zoomable, since it wraps to fit a phone. A pasted table doesn't use data_table, which needs named columns and a heading for each, where a paste may have no headings and rows of any length.
 
 ## Putting it online
 Stet's pages are experimental, and `stet doc KNOWN.pages` lists their known bugs. Cap or rotate the server's log, since even a stranger's refused request to join adds about 50 bytes to it.
