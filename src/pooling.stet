@@ -50,6 +50,12 @@ pub fn average(panel: [List<Int>], outcome_count: Size) -> List<Int> {
     -panel.size < result[i] * panel.size - panel.sum(estimates => estimates[i]) < panel.size
   }
 
+  // It's never below everyone's estimate, or above everyone's.
+  claim every i in 0..outcome_count {
+    (any estimates in panel { estimates[i] <= result[i] })
+      and (any estimates in panel { result[i] <= estimates[i] })
+  }
+
   var totals = List.filled(outcome_count, 0)
   for at, estimates in panel {
     invariant totals.size == outcome_count and totals.sum() == at * certain

@@ -116,7 +116,6 @@ fn pool(outcomes: [Outcome], panel: [Submission], viewer_id: Str) -> Results {
   }
 
   claim every i, row in result.outcomes { are_opinions_of(row.opinions, panel, i) }
-
   claim unrounded.are_limits_true(
     result.outcomes.map(row => Int(row.odds)),
     panel.map(it => it.ranges),
@@ -126,11 +125,6 @@ fn pool(outcomes: [Outcome], panel: [Submission], viewer_id: Str) -> Results {
 
   rounded_twice = pooling.average(panel.map(it => it.estimates), outcomes.size)
   odds = unrounded.with_true_limits(rounded_twice, panel.map(it => it.ranges))
-  prove every i, chance in rounded_twice {
-    (any it in panel { it.ranges[i].low <= chance })
-      and (any it in panel { chance <= it.ranges[i].high })
-  }
-
   prove every i, chance in odds {
     (any it in panel { it.ranges[i].low <= chance })
       and (any it in panel { chance <= it.ranges[i].high })
