@@ -79,10 +79,13 @@ fn Line.cells(self) -> List<Text>? {
   ([first, second] + rest[..min(rest.size, 6)]).map(it => Text(it.typed))
 }
 
-test "each cell keeps its row and its column, and each other line its place" (lines: Lines)
-    with scenarios, test_tabs {
+test "each cell keeps its row and its column, and each other line its place" (
+  lines: Lines,
+  place: Place,
+  is_from_windows: Bool,
+) with scenarios, test_tabs {
   set_time_limit(5m)
-  (place, ending) = (each(Place.briefing, Place.own, Place.remark), each("\n", "\r\n"))
+  ending = if is_from_windows { "\r\n" } else { "\n" }
 
   // So that even a short text has a table, which starts with an empty cell.
   all: List<Line> = [Line.row(:empty, :words, [])] + lines
