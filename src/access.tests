@@ -259,6 +259,7 @@ fn take_part(name: Str, scientist: TestClient, admin: TestClient, colleague_id: 
 
   expect scientist.send(Server.trees.overall_odds(follow_up_id)) is not none
 
+  expect admin.send(Server.drafts.repeat_follow_up(round_id, 0)) is none
   scientist.send(keeping(scientist, round_id, "Still, thinks {name}"))
 
   upper_half = Range { low: 500, high: 1_000 }
