@@ -10,6 +10,8 @@ An outcome can be given a follow-up, which is answered supposing that it happens
 
     ADMIN_NAME=Ada ADMIN_EMAIL=ada@example.com ADMIN_PASSWORD=a-long-password stet run --watch
 
+A question has 2 to 8 outcomes, and closing it before anyone has submitted calls it off. The app sends no mail about questions, which appear on each panelist's first screen. Facilitators can invite scientists, and an admin also gives out roles.
+
 Open http://127.0.0.1:8081, sign in, and invite some scientists under People. With no mail settings, their links are printed in the terminal. An admin can do all that a facilitator can, and can demote or disable any other admin. `stet prove` checks the proofs, and `stet test --scripts` runs the tests, which need Node 22.15 or later, Chromium and Python 3.
 
 Nobody joins without an invitation, and an invitation is refused if another account has its name. There are four limits to know of:
@@ -97,7 +99,7 @@ Of the functions that explain a contradiction (share/coherence.stet):
 - Everything on the page, including unsaved typing, pasted tables, long names, the words of a contradiction, the confirmation of a kept answer, who shows as disabled, the charts, the drawing of a tree, the last round's odds, the order of the disagreements and the spreadsheet.
 
 ## Reading the code
-Start with src/state.stet, which has the data and its rules, and src/access.stet, which says who may see and do what. share/ has what both sides need, and the page starts in site/src/app.stet. NOTES.md has the rules in plain words, and the open questions.
+Start with src/state.stet, which has the data and its rules, and src/access.stet, which says who may see and do what. share/ has what both sides need, and the page starts in site/src/app.stet. NOTES.md has the rules in plain words.
 
 The page uses Stet's look, data_table, sortable, combobox, dialog, drafts, menus, shortcuts, toasts, tooltips and icons. Stet has no part for charts, so those are drawn by hand. Tabs were left out, so that the odds and the disagreements can be read and printed together. An event tree doesn't use tree_view, which is for folding and selecting rows, and only draws those near the screen, where a briefing needs every branch shown and printed. Nor does it use zoomable, since it wraps to fit a phone. A pasted table doesn't use data_table, which needs named columns and a heading for each, where a paste may have no headings and rows of any length.
 
