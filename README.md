@@ -34,7 +34,7 @@ Of every mutation (src/state.stet):
 - Nobody is given a name that another account has, unless she already had it, or arrives with it as an admin from the settings does. Which spellings count as the same name is only tested.
 
 Of new accounts (src/account.stet and src/main.stet):
-- Every request to join is refused, before it can add an account or mail a code.
+- Every request to join is refused.
 - Of Stet's ways to add an account, which src/main.stet lists by hand, the server only uses an invitation and its admin settings.
 
 Of a scientist's bets (src/answers.stet):

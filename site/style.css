@@ -31,7 +31,6 @@ hgroup > p, p.alert { max-width: none }
 .sign-in-again[open] { display: grid; gap: 1rem }
 .sign-in-again > .row { order: -1 }
 .sign-in-again::backdrop { background: var(--background) }
-fieldset[name=code] { display: contents }
 
 @media (width < 60rem) { .with-aside { grid-template-columns: minmax(0, 1fr) } }
 @media print { .unprinted { display: none } }

@@ -1,4 +1,5 @@
-// Scenes get their users from `joined`, `signed_in` and `join_by_form`, and from people.tests.
+// Scenes get their users from `joined` and `signed_in`, and from `invited` in people.tests.
+import json
 import test_tabs { BrowserTab, css, open_tab }
 import server/scenarios {
   Checkpoint, Reply, TestClient, anonymous, as_user, becomes_true, checkpoint, last_as_reply,
@@ -7,26 +8,15 @@ import ./main { play }
 import ./people { invited }
 import ./reset
 
-// `Server.FILE.NAME(…)` makes the call that the page would. A client's `send` sends it and returns
-// the result, or fails as it would on the page. `post_call` returns the whole reply.
-pub fn joined(name: Str) -> TestClient {
-  if not anyone_may_join { return invited(name).0 }
-  since = checkpoint()
-  _ = post_join(name, none)
-  as_user(name).with_login(post_join(name, mailed_code(name, since)))
-}
+// Returns a scientist who has accepted an invitation.
+pub fn joined(name: Str) -> TestClient { invited(name).0 }
 
-fn post_join(name: Str, code: Text?) -> Reply {
-  anonymous().post_call(Server.account.join(name, "{name}@example.com", "a-password", code))
-}
-
-// Returns the code in the newest mail to them, which starts with that or with a link that ends in
-// it.
+// Returns the code from the link that starts the newest mail to them.
 pub fn mailed_code(name: Str, since: Checkpoint) -> Text {
   to_them: Text = "MAIL {name.lower_ascii()}@example.com"
   expect becomes_true(20s, () => not since.outgoing_calls(to_them).is_empty())
   line = copy last_as_reply(since.outgoing_calls(to_them)).body.lines()[0]
-  Text(line.cut('#').1 else line)
+  Text(line.cut('#').1 else panic("the mail has no link"))
 }
 
 // Mail is sent in the background, so this gives it time.
@@ -39,22 +29,6 @@ pub fn mail_count(since: Checkpoint) -> Int {
 pub fn signed_in(name: Str) -> TestClient {
   signing_in = Server.account.sign_in("{name}@example.com", "a-password")
   as_user(name).with_login(anonymous().post_call(signing_in))
-}
-
-pub fn join_by_form(tab: BrowserTab, name: Str) {
-  if not anyone_may_join {
-    _ = invited(name)
-    return sign_in_by_form(tab, name, "a-password")
-  }
-
-  tab.click("Create an account")
-  tab.type("Email", "{name}@example.com")
-  tab.type("Name", name)
-  tab.type("Password", "a-password")
-  since = checkpoint()
-  tab.click("Join")
-  tab.type("Code", mailed_code(name, since))
-  tab.click("Join")
 }
 
 pub fn sign_in_by_form(tab: BrowserTab, name: Str, password: Str) {
@@ -84,6 +58,14 @@ test "a visitor isn't offered an account, and is told to ask for an invitation"
     expect tab.texts(css("button, a")) == ["Sign in", "Forgot your password?"]
     expect tab.is_visible("No account yet? Ask a facilitator for an invitation.")
   })
+}
+
+// The request is written out, so that this would notice if a parameter were renamed.
+fn post_join(name: Str, code: Text?) -> Reply {
+  email = "{name}@example.com"
+  body =
+    json.fill(`{"name": ?, "email": ?, "password": "a-password", "code": ?}`, name, email, code)
+  anonymous().post("/_calls/account/join", body)
 }
 
 test "a request to join is refused, with or without a code, and mails nothing" with scenarios {

@@ -15,7 +15,6 @@ import server/password_reset
 import server/private_rows
 import server/saved_state
 import ./access
-import ./account
 import ./people
 import ./routes
 import ./secrecy  // so that a release proves it
@@ -29,11 +28,11 @@ claim never uses private_rows.read_as except [
 ]
 
 // A new account only comes from an invitation, or from the admin settings. These are Stet's ways to
-// add one, and `account.join` claims that it never gets as far as its own.
+// add one.
 claim never uses password_reset.invite except [people.Invitation.save]
 claim never uses members.add_admin_from_env_with except [people.add_first_admin]
-claim never uses backend.sign_up_with_code except [account.join]
 claim never uses backend.sign_up
+claim never uses backend.sign_up_with_code
 claim never uses members.add_account
 claim never uses members.add_admin_from_env
 claim never uses members.sign_up

@@ -1,15 +1,15 @@
 import calls { Edit }
 import test_tabs { css, open_tab, wait }
 import server/scenarios { anonymous }
-import ./account { join_by_form }
+import ./account { joined, sign_in_by_form }
 import ./drafts { unrest }
 import ./main { play }
 import ./observatory { answer, close_question, closing, new_observatory, open_question }
 
 test "a newcomer has no questions, and a sign-out clears every tab" with scenarios, test_tabs {
   play(() => {
-    tab = open_tab("/")
-    join_by_form(tab, "ann")
+    (_, tab) = (joined("ann"), open_tab("/"))
+    sign_in_by_form(tab, "ann", "a-password")
     expect tab.is_visible("No questions yet")
     open_tab("/").click("Sign out")
     expect tab.is_visible("Sign in") and not tab.is_visible("No questions yet")

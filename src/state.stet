@@ -104,8 +104,8 @@ pub State is saved_state.Stored {
   keeps_jobs = true
   staff_role = Role.facilitator.rank()  // The lowest rank for an export that takes `Staff`.
 
-  // This runs after every change, whichever mutation, job or sign-up made it. If a rule is broken,
-  // nothing is saved. Each `proved require` has `stet prove` show that no mutation breaks its rule.
+  // This runs after every change, whichever mutation or job made it. If a rule is broken, nothing
+  // is saved. Each `proved require` has `stet prove` show that no mutation breaks its rule.
   fn rules(before: State, after: State, edit tx: saved_state.Tx) {
     State { names, questions, seats, answers } = after
     is_facilitator = tx.role >= Role.facilitator.rank()
