@@ -184,7 +184,7 @@ const only_for_facilitators = """
   except /_calls/questions/list /_calls/questions/details
   """
 
-// List what a lower role may use after `except`, so that a route that's added later is refused too.
+// This lists what facilitators may use, so that a route that's added later is refused too.
 const only_for_admins = """
   /_calls/people/* except /_calls/people/list /_calls/people/invite /_calls/people/withdraw
   /_calls/people/set_disabled
@@ -210,8 +210,8 @@ fn play_with_questions(scene: fn()) {
   })
 }
 
-// This is called for each of two users, on one server. If the test can't make an export work, it
-// prints a line to add here, and a release waits for that.
+// This is called for each of two users, on one server. It makes each export work at least once, so
+// that the test has a real call to try as someone else.
 fn set_up_users(name: Str) -> Customer {
   (user, signed_out, admin) = (signed_in(name), joined("old-{name}"), signed_in("admin"))
   expect signed_out.post("/_calls/sign_out", "").status() == 204

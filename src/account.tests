@@ -25,7 +25,7 @@ pub fn mail_count(since: Checkpoint) -> Int {
   since.outgoing_calls("MAIL").size
 }
 
-// The settings in `play` add an admin, who is `signed_in("admin")`.
+// Ada, the admin from the settings in `play`, is `signed_in("admin")`.
 pub fn signed_in(name: Str) -> TestClient {
   signing_in = Server.account.sign_in("{name}@example.com", "a-password")
   as_user(name).with_login(anonymous().post_call(signing_in))

@@ -9,7 +9,7 @@ import ./account { joined }  // so that stet eval has it
 // Starts the server and runs a scene.
 pub fn play(scene: fn()) { scenarios.run(main, settings: test_settings(), scene) }
 
-// Put any settings that the server needs here, as in "LIMIT=5".
+// These add the admin, Ada, and send mail to a simulated relay.
 pub fn test_settings() -> List<Text> {
   [
     "ADMIN_NAME=Ada",

@@ -13,7 +13,7 @@ import ./results
 import ./state { database }
 import ./trees
 
-// To keep one user from filling the server, add `calls_per_tenant` (`stet doc OVERLOAD`).
+// This puts no limit on a signed-in person's calls, as README.md warns.
 pub fn config() -> http.Config {
   http.Config {
     logged_params: ["id"],  // The log shows each mutation's id, so it mustn't be a secret.

@@ -48,7 +48,7 @@ pub data Answer { ranges: List<Range>, reasoning: Reasoning = "" }
 pub type SeatKey = (Text, Text)
 
 pub type State {
-  // By user id. Show these to others, and not email addresses.
+  // By user id. Colleagues are shown these, and not email addresses.
   pub names: Names = store.Table(),
   pub questions: Questions = store.Table(),  // by id
   pub seats: Seats = store.Table(),
@@ -93,8 +93,7 @@ pub const store_options: saved_state.Options = saved_state.Options {
   members: members.Options {
     token_transport: :cookie,
     names: :confirmed_emails,
-    // So that an admin who leaves can be removed by another. Any admin can then demote or disable
-    // the rest, so say that in your README.
+    // Any admin can demote or disable the rest, so that one who leaves can be removed.
     top_role: Role.admin.rank(),
   },
 }
