@@ -6,17 +6,18 @@ import ../share/chances { Range, full_range }
 import ../share/wording { Outcome, Wording }
 import ./account { joined, signed_in }
 import ./answers { Reasoning }
-import ./follow_ups { how_large, open_follow_up }
+import ./drafts
+import ./follow_ups { open_follow_up }
 import ./kept_answers { ask_again }
 import ./main { play }
 import ./observatory {
   answer, bet_on, close_question, keeping, new_observatory, open_question, submission,
 }
+import ./panels
 import ./people { id_of, invited }
 import ./questions { Warning }
 import ./results
-import ./drafts
-import ./panels
+import ./samples { how_large, what_next }
 import ./trees
 
 // This fails if a user can see or change what's another's, or use what's only for staff. It finds
@@ -45,8 +46,8 @@ test "only facilitators can tell what a scientist's email address is" with scena
     // Bo shares a panel with her, and they're both on a draft's.
     ann = admin.send(Server.people.list()).first_where(it => it.name == "Ann") else never
     panel: List<Text> = [copy ann.id, bo_id]
-    answer(bo, open_question(admin, drafts.unrest(), panel), [320, 370, 220])
-    draft_id = admin.send(Server.drafts.add(drafts.unrest()))
+    answer(bo, open_question(admin, what_next(), panel), [320, 370, 220])
+    draft_id = admin.send(Server.drafts.add(what_next()))
     admin.send(Server.panels.add(draft_id, panel))
     try_to_run_draft(bo, draft_id, refusal: :forbidden)
     try_to_run_draft(anonymous(), draft_id, refusal: :signed_out)
@@ -54,7 +55,7 @@ test "only facilitators can tell what a scientist's email address is" with scena
 }
 
 fn try_to_run_draft(outsider: TestClient, id: Str, refusal: calls.CallErrorKind) {
-  asked = drafts.unrest()
+  asked = what_next()
   change = calls.Edit.of(asked, Wording { ..asked, title: "By May?" })
   expect outsider.send(Server.questions.open(id, Seen.of(asked))) fails e and e.kind == refusal
   expect outsider.send(Server.drafts.reword(id, change)) fails e and e.kind == refusal
@@ -82,7 +83,7 @@ test "nobody can tell what a colleague has submitted while the question is open"
 
 // `two_worlds` can't make up these calls, since they have to match the saved wording.
 fn reword_and_delete_a_draft(facilitator: TestClient) {
-  asked = drafts.unrest()
+  asked = what_next()
   id = facilitator.send(Server.drafts.add(asked))
   _ = facilitator.send(Server.drafts.reword(id, calls.Edit.of(asked, asked)))
   facilitator.send(Server.drafts.delete(id, Seen.of(asked)))
@@ -115,8 +116,8 @@ test "nobody can tell a kept answer from the same one made by betting" with scen
     lab = new_observatory()
     answer(lab.ann, lab.id, [620, 320, 60])
     lab.close()
-    id = ask_again(lab.fay, lab.id, drafts.unrest())
-    other_id = open_question(lab.fay, drafts.unrest(), [lab.ann_id])
+    id = ask_again(lab.fay, lab.id)
+    other_id = open_question(lab.fay, what_next(), [lab.ann_id])
     _ = worlds.secretly_either(
       owner: lab.ann,
       outsiders: [lab.bo, lab.fay],
@@ -151,7 +152,7 @@ test "a follow-up's panelist can't tell the odds above it, if they're open or no
       () => post_answer(lab.ann, lab.id, [220, 320, 520], ""),
     )
     if is_closed { lab.close() }
-    draft_id = lab.fay.send(Server.drafts.add_follow_up(lab.id, 0, drafts.unrest()))
+    draft_id = lab.fay.send(Server.drafts.add_follow_up(lab.id, 0, what_next()))
     try_to_run_draft(outsider, draft_id, refusal: :forbidden)
   })
 }
@@ -169,11 +170,7 @@ test "a scientist can't tell who on her panel is disabled" with scenarios {
         () => lab.fay.post_call(Server.people.set_disabled(lab.ann_id, true)),
       )
       answer(lab.bo, lab.id, [320, 370, 220])
-      try_to_run_draft(
-        lab.bo,
-        lab.fay.send(Server.drafts.add(drafts.unrest())),
-        refusal: :forbidden,
-      )
+      try_to_run_draft(lab.bo, lab.fay.send(Server.drafts.add(what_next())), refusal: :forbidden)
     },
     except: ["POST /_calls/account/sign_in"],
   )

@@ -8,8 +8,8 @@ import server/scenarios { checkpoint }
 import server/verbs { Verbs }
 import ../share/wording { OutcomeName, Wording }
 import ./account { mail_count, signed_in }
-import ./drafts { unrest }
-import ./follow_ups { open_draft, worded }
+import ./drafts
+import ./follow_ups { open_draft }
 import ./kept_answers { expect_keeps }
 import ./main { play }
 import ./observatory { Observatory, answer, close_question, new_observatory }
@@ -18,14 +18,15 @@ import ./people { invited, name_is_taken }
 import ./questions
 import ./results
 import ./routes
+import ./samples { what_next, worded }
 import ./state { Question, database }
 
 // Tries these outcomes in a new question, in an edit and in a follow-up.
 fn expect_outcomes(lab: Observatory, first: OutcomeName, second: OutcomeName, are_alike: Bool) {
   asked = worded("What next?", [first, "Fades", second])
-  draft_id = lab.fay.send(Server.drafts.add(unrest()))
+  draft_id = lab.fay.send(Server.drafts.add(what_next()))
   adding = Server.drafts.add(asked)
-  rewording = Server.drafts.reword(draft_id, Edit.of(unrest(), asked))
+  rewording = Server.drafts.reword(draft_id, Edit.of(what_next(), asked))
   following = Server.drafts.add_follow_up(lab.id, 0, asked)
   if are_alike {
     (before, clash) =
@@ -34,7 +35,7 @@ fn expect_outcomes(lab: Observatory, first: OutcomeName, second: OutcomeName, ar
     expect lab.fay.send(rewording) fails e and e.message == clash
     expect lab.fay.send(following) fails e and e.message == clash
     expect lab.fay.send(Server.questions.list()) == before
-    expect lab.fay.send(Server.questions.details(draft_id)).wording == unrest()
+    expect lab.fay.send(Server.questions.details(draft_id)).wording == what_next()
   } else {
     _ = lab.fay.send(rewording)
     for id in [lab.fay.send(adding), draft_id, lab.fay.send(following)] {

@@ -1,21 +1,9 @@
 import test_tabs { css }
 import server/scenarios
-import ../share/wording { Outcome }
 import ./account { joined, signed_in }
 import ./main { play }
 import ./questions
-
-pub fn unrest() -> Wording {
-  Wording {
-    volcano: "Etna",
-    title: "What next?",
-    outcomes: [
-      Outcome { id: 1, name: "Fades" },
-      Outcome { id: 2, name: "Persists" },
-      Outcome { id: 3, name: "Erupts" },
-    ],
-  }
-}
+import ./samples { what_next }
 
 test "a facilitator drafts a question, rewords it and deletes it" with scenarios, test_tabs {
   play(() => {
@@ -42,7 +30,7 @@ test "a facilitator drafts a question, rewords it and deletes it" with scenarios
 test "a question needs two outcomes with different names" with scenarios, test_tabs {
   play(() => {
     admin = signed_in("admin")
-    tab = admin.open_tab("/questions/{admin.send(Server.drafts.add(unrest()))}/edit")
+    tab = admin.open_tab("/questions/{admin.send(Server.drafts.add(what_next()))}/edit")
     tab.click("Remove outcome 3")
     expect tab.is_disabled("Remove outcome 2")
     tab.type("Outcome 2", " FADES")
@@ -54,13 +42,13 @@ test "a question needs two outcomes with different names" with scenarios, test_t
 test "a draft that was reworded isn't overwritten or deleted unread" with scenarios {
   play(() => {
     admin = signed_in("admin")
-    id = admin.send(Server.drafts.add(unrest()))
+    id = admin.send(Server.drafts.add(what_next()))
     (first, second) =
-      (Wording { ..unrest(), title: "By May?" }, Wording { ..unrest(), title: "By June?" })
-    _ = admin.send(Server.drafts.reword(id, Edit.of(unrest(), first)))
-    expect admin.send(Server.drafts.reword(id, Edit.of(unrest(), second))) fails e
+      (Wording { ..what_next(), title: "By May?" }, Wording { ..what_next(), title: "By June?" })
+    _ = admin.send(Server.drafts.reword(id, Edit.of(what_next(), first)))
+    expect admin.send(Server.drafts.reword(id, Edit.of(what_next(), second))) fails e
       and e.code == "changed_elsewhere"
-    expect admin.send(Server.drafts.delete(id, Seen.of(unrest()))) fails e
+    expect admin.send(Server.drafts.delete(id, Seen.of(what_next()))) fails e
       and e.code == "changed_elsewhere"
     expect admin.send(Server.questions.details(id)).wording == first
   })
@@ -68,10 +56,10 @@ test "a draft that was reworded isn't overwritten or deleted unread" with scenar
 
 test "a scientist can't pose a question, or see a draft" with scenarios, test_tabs {
   play(() => {
-    (ann, id) = (joined("ann"), signed_in("admin").send(Server.drafts.add(unrest())))
+    (ann, id) = (joined("ann"), signed_in("admin").send(Server.drafts.add(what_next())))
     expect not ann.open_tab("/").is_visible("New question")
     expect ann.open_tab("/questions/new").is_visible("Only a facilitator can pose a question.")
-    expect ann.send(Server.drafts.add(unrest())) fails e and e.kind is :forbidden
+    expect ann.send(Server.drafts.add(what_next())) fails e and e.kind is :forbidden
     expect ann.send(Server.questions.details(id)) fails e and e.kind is :not_found
   })
 }
@@ -80,7 +68,7 @@ test "outcomes can be put in another order" with scenarios, test_tabs {
   set_time_limit(2m)  // Moving a row needs a layout, so this runs in Chromium.
   play(() => {
     admin = signed_in("admin")
-    tab = admin.open_tab("/questions/{admin.send(Server.drafts.add(unrest()))}/edit")
+    tab = admin.open_tab("/questions/{admin.send(Server.drafts.add(what_next()))}/edit")
     tab.press_in("Move Erupts", "space")
     for key in ["up", "up", "space"] { tab.press(key) }
     tab.type("Outcome 2", "Dies away")

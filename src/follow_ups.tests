@@ -2,7 +2,7 @@
 import calls { ExportCall, Seen }
 import test_tabs { BrowserTab, css }
 import server/scenarios { TestClient }
-import ../share/wording { Outcome, OutcomeName, Title, Wording }
+import ../share/wording { Wording }
 import ./account { signed_in }
 import ./betting { click_choices }
 import ./drafts
@@ -11,22 +11,7 @@ import ./observatory { answer, close_question, new_observatory, open_question }
 import ./panels
 import ./people { id_of, invited }
 import ./questions
-
-pub fn worded(title: Title, names: [OutcomeName]) -> Wording {
-  outcomes = List.filled_by(names.size, i => Outcome {
-    id: i + 1,
-    name: names[i],
-    definition: "{names[i]}, as defined",
-  })
-
-  Wording { volcano: "Etna", title, outcomes }
-}
-
-pub fn what_next() -> Wording { worded("What next?", ["Fades", "Persists", "Erupts"]) }
-
-pub fn how_large() -> Wording { worded("How large?", ["Small", "Moderate", "Large"]) }
-
-pub fn flows() -> Wording { worded("Do flows reach the town?", ["No", "Yes"]) }
+import ./samples { flows, how_large, what_next, worded }
 
 pub fn open_draft(facilitator: TestClient, id: Str) {
   asked = facilitator.send(Server.questions.details(id)).wording

@@ -5,13 +5,14 @@ import ./account { signed_in }
 import ./answers { range_labels }
 import ./betting { click_choices }
 import ./drafts
-import ./follow_ups { how_large, open_draft, open_follow_up, what_next }
-import ./kept_answers { ask_again, expect_refused, has_submitted, last_round, with_outcomes }
+import ./follow_ups { open_draft, open_follow_up }
+import ./kept_answers { ask_again, expect_refused, has_submitted, last_round }
 import ./main { play }
 import ./observatory { answer, bet_on, close_question }
 import ./panels
 import ./people { invited }
 import ./results
+import ./samples { how_large, what_next, with_outcomes }
 import ./submitting { reasoning_box }
 import ./typing { is_on_device }
 

@@ -4,13 +4,14 @@ import server/scenarios { TestClient }
 import ../share/wording { Outcome, Wording }
 import ./answers { range_labels }
 import ./drafts
-import ./follow_ups { open_draft, what_next }
+import ./follow_ups { open_draft }
 import ./main { play }
 import ./observatory { answer, bet_on, close_question, keeping, open_question }
 import ./panels
 import ./people { id_of, invited }
 import ./questions
 import ./results
+import ./samples { what_next, with_outcomes }
 
 // Fay is a facilitator. Ann, Bo and Cy have answered "What next?", but Di hasn't, and it has
 // closed.
@@ -43,15 +44,6 @@ pub fn ask_again(facilitator: TestClient, closed_id: Str, asked: Wording = what_
   _ = facilitator.send(Server.drafts.reword(id, Edit.of(drafted, asked)))
   open_draft(facilitator, id)
   id
-}
-
-// "What next?" with just these of its outcomes. Their rows' ids are as if they'd been typed over.
-pub fn with_outcomes(positions: [Int]) -> Wording {
-  outcomes = List.filled_by(positions.size, i => {
-    Outcome { ..what_next().outcomes[positions[i]], id: i + 1 }
-  })
-
-  Wording { ..what_next(), outcomes }
 }
 
 // Checks that she's offered these ranges, and that keeping submits them.

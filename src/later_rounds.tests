@@ -4,12 +4,13 @@ import server/scenarios
 import ../share/wording { Wording }
 import ./account { signed_in }
 import ./answers { range_labels }
-import ./drafts { unrest }
-import ./follow_ups { how_large, open_draft, open_follow_up }
+import ./drafts
+import ./follow_ups { open_draft, open_follow_up }
 import ./kept_answers { ask_again, expect_keeps, expect_refused, has_submitted }
 import ./main { play }
 import ./observatory { Observatory, answer, bet_on, close_question, new_observatory }
 import ./questions
+import ./samples { how_large, what_next }
 
 // Ann gave Erupts 5–7%, Bo gave it 50–55%, and the round has closed.
 fn first_round() -> Observatory {
@@ -27,11 +28,11 @@ test "she can't keep an answer that she has replaced, but a colleague can keep h
     with scenarios, test_tabs {
   play(() => {
     lab = first_round()
-    second_id = ask_again(lab.fay, lab.id, unrest())
+    second_id = ask_again(lab.fay, lab.id)
     answer(lab.ann, second_id, alarmed)
     close_question(lab.fay, second_id)
 
-    third_id = ask_again(lab.fay, lab.id, unrest())
+    third_id = ask_again(lab.fay, lab.id)
     tab = lab.ann.open_tab("/questions/{third_id}")
     expect tab.is_visible("Start Fades") and not tab.is_visible("Keep my last answer")
     expect_refused(lab.ann, third_id, already_replaced)
@@ -53,14 +54,14 @@ test "a round that was called off doesn't count, but one that's asked from it do
   is_asked_again = each(false, true)
   play(() => {
     lab = first_round()
-    second_id = ask_again(lab.fay, lab.id, unrest())
+    second_id = ask_again(lab.fay, lab.id)
     bet_on(lab.ann, second_id, alarmed)
     close_question(lab.fay, second_id)
     if is_asked_again {
-      answer(lab.ann, ask_again(lab.fay, second_id, unrest()), alarmed)
-      expect_refused(lab.ann, ask_again(lab.fay, lab.id, unrest()), already_replaced)
+      answer(lab.ann, ask_again(lab.fay, second_id), alarmed)
+      expect_refused(lab.ann, ask_again(lab.fay, lab.id), already_replaced)
     } else {
-      expect_keeps(lab.ann, ask_again(lab.fay, lab.id, unrest()), ["60–65%", "30–35%", "5–7%"])
+      expect_keeps(lab.ann, ask_again(lab.fay, lab.id), ["60–65%", "30–35%", "5–7%"])
     }
   })
 }
@@ -68,16 +69,16 @@ test "a round that was called off doesn't count, but one that's asked from it do
 test "her answer about another volcano replaces nothing" with scenarios {
   play(() => {
     lab = first_round()
-    second_id = ask_again(lab.fay, lab.id, Wording { ..unrest(), volcano: "Stromboli" })
+    second_id = ask_again(lab.fay, lab.id, Wording { ..what_next(), volcano: "Stromboli" })
     answer(lab.ann, second_id, alarmed)
     close_question(lab.fay, second_id)
-    expect_keeps(lab.ann, ask_again(lab.fay, lab.id, unrest()), ["60–65%", "30–35%", "5–7%"])
+    expect_keeps(lab.ann, ask_again(lab.fay, lab.id), ["60–65%", "30–35%", "5–7%"])
   })
 }
 
 // Asks the top question again, and opens a new round of its follow-up to Erupts.
 fn repeat_follow_up(lab: Observatory) -> Text {
-  top_id = ask_again(lab.fay, lab.id, unrest())
+  top_id = ask_again(lab.fay, lab.id)
   id = lab.fay.send(Server.drafts.repeat_follow_up(top_id, 2)) else panic("it wasn't repeated")
   open_draft(lab.fay, id)
   id
@@ -101,7 +102,7 @@ test "the confirmation goes if she replaces that answer meanwhile, and Submit se
     with scenarios, test_tabs {
   play(() => {
     lab = first_round()
-    (id, other_id) = (ask_again(lab.fay, lab.id, unrest()), ask_again(lab.fay, lab.id, unrest()))
+    (id, other_id) = (ask_again(lab.fay, lab.id), ask_again(lab.fay, lab.id))
     bet_on(lab.ann, id, alarmed)
     tab = lab.ann.open_tab("/questions/{id}")
     tab.click("Keep my last answer")
@@ -149,13 +150,13 @@ test "she's warned of a draft, but not of a round that's called off or about som
     lab = first_round()
     var later_id = match fate {
       "draft" => lab.fay.send(Server.drafts.ask_again(lab.id))
-      "Stromboli" => ask_again(lab.fay, lab.id, Wording { ..unrest(), volcano: "Stromboli" })
-      else => ask_again(lab.fay, lab.id, unrest())
+      "Stromboli" => ask_again(lab.fay, lab.id, Wording { ..what_next(), volcano: "Stromboli" })
+      else => ask_again(lab.fay, lab.id)
     }
 
     if fate == "Stromboli" { answer(lab.ann, later_id, alarmed) }
     if fate != "draft" { close_question(lab.fay, later_id) }
-    if fate == "asked from a called-off one" { later_id = ask_again(lab.fay, later_id, unrest()) }
+    if fate == "asked from a called-off one" { later_id = ask_again(lab.fay, later_id) }
 
     tab = lab.fay.open_tab("/questions/{lab.id}")
     tab.click("Ask again")
@@ -176,10 +177,10 @@ test "she has to look again if a colleague drafts a round while she decides"
     with scenarios, test_tabs {
   play(() => {
     (lab, admin) = (first_round(), signed_in("admin"))
-    _ = ask_again(admin, lab.id, unrest())
+    _ = ask_again(admin, lab.id)
     tab = lab.fay.open_tab("/questions/{lab.id}")
     tab.click("Ask again")
-    third_id = ask_again(admin, lab.id, unrest())
+    third_id = ask_again(admin, lab.id)
     wait(each(0s, 5s))
     tab.click("Ask again anyway")
     expect tab.is_visible(rounds_changed) and lab.fay.send(Server.questions.list()).size == 3

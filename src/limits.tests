@@ -3,12 +3,13 @@
 import test_tabs { css }
 import server/scenarios { TestClient }
 import ../share/wording { Wording }
-import ./follow_ups { flows, open_follow_up, what_next, worded }
+import ./follow_ups { open_follow_up }
 import ./kept_answers { ask_again }
 import ./main { play }
 import ./observatory { answer, close_question, open_question }
 import ./people { invited }
 import ./results { cells }
+import ./samples { flows, what_next, worded }
 import ./trees { open_tree }
 
 // `first` is one of the scientists.

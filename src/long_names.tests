@@ -2,16 +2,16 @@
 import test_tabs { BrowserTab, css }
 import unicode
 import server/scenarios
-import ./drafts { unrest }
 import ./main { play }
 import ./observatory { answer, close_question, open_question }
 import ./people { invited }
+import ./samples { what_next }
 
 // Returns a closed question as the last of these scientists sees it.
 fn results_of(names: [Text]) -> BrowserTab {
   (fay, _) = invited("fay", :facilitator)
   panel = List.filled_by(names.size, i => invited("scientist{i}", shown_as: names[i]))
-  id = open_question(fay, unrest(), panel.map(it => it.1))
+  id = open_question(fay, what_next(), panel.map(it => it.1))
   for i, (scientist, _) in panel {
     answer(scientist, id, [620 - 100 * i, 320, 60 + 100 * i], reasoning: "Gas is falling.")
   }

@@ -3,13 +3,14 @@
 import calls { ExportCall, Seen }
 import server/scenarios { TestClient, kill, start }
 import ./answers
-import ./drafts { unrest }
+import ./drafts
 import ./main { play }
 import ./observatory { Observatory, bet_on, closing, new_observatory }
 import ./panels
 import ./people { id_of }
 import ./questions { Stage }
 import ./results
+import ./samples { what_next }
 
 type Person = ann | bo | fay
 
@@ -118,7 +119,7 @@ fn attempt(edit lab: Observatory, action: Action) -> Bool {
     }
     :add(who) => is_accepted(lab.fay, Server.panels.add(lab.id, [id_of(lab.fay, who.name)]))
     :remove(who) => is_accepted(lab.fay, Server.panels.remove(lab.id, id_of(lab.fay, who.name)))
-    :open => is_accepted(lab.fay, Server.questions.open(lab.id, Seen.of(unrest())))
+    :open => is_accepted(lab.fay, Server.questions.open(lab.id, Seen.of(what_next())))
     :close => is_accepted(lab.fay, closing(lab.fay, lab.id))
     :ask_again => {
       lab.id = lab.fay.send(Server.drafts.ask_again(lab.id)) catch _ { return false }

@@ -4,10 +4,11 @@ import server/scenarios { TestClient }
 import ../share/bets { honest_choice, next_lottery }
 import ../share/wording { Wording }
 import ./answers { Reasoning }
-import ./drafts { unrest }
+import ./drafts
 import ./panels
 import ./people { invited }
 import ./questions { Warning }
+import ./samples { what_next }
 
 // Fay is a facilitator. Ann and Bo are the panel of an open question, whose id is `id`.
 pub data Observatory {
@@ -22,7 +23,7 @@ pub data Observatory {
 pub fn new_observatory() -> Observatory {
   (fay, _) = invited("fay", :facilitator)
   ((ann, ann_id), (bo, bo_id)) = (invited("ann"), invited("bo"))
-  id = open_question(fay, unrest(), [copy ann_id, copy bo_id])
+  id = open_question(fay, what_next(), [copy ann_id, copy bo_id])
   Observatory { fay, ann, bo, ann_id, bo_id, id }
 }
 

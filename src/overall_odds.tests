@@ -2,12 +2,13 @@
 import test_tabs { css, wait }
 import server/scenarios { TestClient }
 import ./account { signed_in }
-import ./follow_ups { Etna, flows, how_large, new_etna, open_follow_up, worded }
+import ./follow_ups { Etna, new_etna, open_follow_up }
 import ./main { play }
 import ./observatory { answer, close_question, open_question }
 import ./panels
 import ./people { id_of, invited }
 import ./results { cells }
+import ./samples { flows, how_large, worded }
 import ./trees
 
 pub fn overall_shown(viewer: TestClient, id: Str) -> List<Text> {

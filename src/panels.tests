@@ -2,16 +2,17 @@ import test_tabs { BrowserTab, css, wait }
 import server/scenarios
 import ./account { joined, signed_in }
 import ./answers { range_labels }
-import ./drafts { unrest }
+import ./drafts
 import ./main { play }
 import ./observatory { answer, bet_on, close_question, new_observatory }
 import ./people { id_of, invited }
 import ./questions
+import ./samples { what_next }
 
 test "a question reaches its panel once it's opened, and nobody else" with scenarios, test_tabs {
   play(() => {
     (admin, ann, bo) = (signed_in("admin"), joined("ann"), joined("bo"))
-    id = admin.send(Server.drafts.add(unrest()))
+    id = admin.send(Server.drafts.add(what_next()))
     tab = admin.open_tab("/questions/{id}")
     expect tab.is_disabled("Open to the panel")
     tab.type("People to add", "ann")
@@ -65,9 +66,9 @@ test "a closed question keeps its panel" with scenarios {
 test "a draft is deleted along with its panel" with scenarios {
   play(() => {
     lab = new_observatory()
-    id = lab.fay.send(Server.drafts.add(unrest()))
+    id = lab.fay.send(Server.drafts.add(what_next()))
     lab.fay.send(Server.panels.add(id, [lab.ann_id, lab.bo_id]))
-    lab.fay.send(Server.drafts.delete(id, calls.Seen.of(unrest())))
+    lab.fay.send(Server.drafts.delete(id, calls.Seen.of(what_next())))
     expect lab.fay.send(Server.questions.list()).map(it => it.panel_size) == [2]
   })
 }
@@ -133,7 +134,7 @@ test "a draft's panel shows who is disabled, and a closed question's doesn't"
     with scenarios, test_tabs {
   play(() => {
     lab = new_observatory()
-    draft_id = lab.fay.send(Server.drafts.add(unrest()))
+    draft_id = lab.fay.send(Server.drafts.add(what_next()))
     lab.fay.send(Server.panels.add(draft_id, [lab.ann_id, lab.bo_id]))
     tab = lab.fay.open_tab("/questions/{draft_id}")
     lab.fay.send(Server.people.set_disabled(lab.bo_id, true))
@@ -179,12 +180,12 @@ test "a withdrawal takes just that person off just the panels that can change" (
 fn take_step(admin: scenarios.TestClient, edit asked: List<Expected>, step: Step) {
   match step {
     :new_draft => {
-      asked.insert(0, Expected { id: admin.send(Server.drafts.add(unrest())) })
+      asked.insert(0, Expected { id: admin.send(Server.drafts.add(what_next())) })
       admin.send(Server.panels.add(asked[0].id, [id_of(admin, "admin")]))
     }
     :move_on | :seat(_) if asked[0].stage is :closed => {}
     :move_on if asked[0].stage is :draft => {
-      admin.send(Server.questions.open(asked[0].id, calls.Seen.of(unrest())))
+      admin.send(Server.questions.open(asked[0].id, calls.Seen.of(what_next())))
       asked[0].stage = :open
     }
     :move_on => {

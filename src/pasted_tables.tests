@@ -3,10 +3,10 @@ import test_tabs { BoundingBox, BrowserTab, css }
 import server/scenarios
 import ../share/wording { Briefing, Wording }
 import ./answers { Reasoning }
-import ./drafts { unrest }
 import ./main { play }
 import ./observatory { answer, close_question, open_question }
 import ./people { invited }
+import ./samples { what_next }
 
 // Where a text is shown: as the briefing, as her own submitted reasoning, or with the results.
 table Place | selector: Str {
@@ -19,7 +19,7 @@ fn showing(text: Str, place: Place) -> BrowserTab {
   ((fay, _), (ann, ann_id)) = (invited("fay", :facilitator), invited("ann"))
   briefing = Briefing.of(if place is :briefing { text } else { "" }) else never
   reasoning = Reasoning.of(if place is :briefing { "" } else { text }) else never
-  id = open_question(fay, Wording { ..unrest(), briefing }, [ann_id])
+  id = open_question(fay, Wording { ..what_next(), briefing }, [ann_id])
   answer(ann, id, [620, 320, 60], reasoning)
   if place is :remark { close_question(fay, id) }
   ann.open_tab("/questions/{id}")

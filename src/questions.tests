@@ -2,9 +2,10 @@ import calls { Edit }
 import test_tabs { css, open_tab, wait }
 import server/scenarios { anonymous }
 import ./account { joined, sign_in_by_form }
-import ./drafts { unrest }
+import ./drafts
 import ./main { play }
 import ./observatory { answer, close_question, closing, new_observatory, open_question }
+import ./samples { what_next }
 
 test "a newcomer has no questions, and a sign-out clears every tab" with scenarios, test_tabs {
   play(() => {
@@ -20,12 +21,12 @@ test "a newcomer has no questions, and a sign-out clears every tab" with scenari
 test "a draft isn't opened without a panel, or with wording that wasn't seen" with scenarios {
   play(() => {
     lab = new_observatory()
-    id = lab.fay.send(Server.drafts.add(unrest()))
-    opening = Server.questions.open(id, Seen.of(unrest()))
+    id = lab.fay.send(Server.drafts.add(what_next()))
+    opening = Server.questions.open(id, Seen.of(what_next()))
     expect lab.fay.send(opening) fails e and e.message == "Put someone on the panel first."
     lab.fay.send(Server.panels.add(id, [lab.ann_id]))
-    reworded = Wording { ..unrest(), title: "By May?" }
-    _ = lab.fay.send(Server.drafts.reword(id, Edit.of(unrest(), reworded)))
+    reworded = Wording { ..what_next(), title: "By May?" }
+    _ = lab.fay.send(Server.drafts.reword(id, Edit.of(what_next(), reworded)))
     expect lab.fay.send(opening) fails e and e.code == "changed_elsewhere"
     expect close_question(lab.fay, id) fails e
       and e.message == "This question hasn't been opened yet."
@@ -36,12 +37,12 @@ test "a question that has been opened isn't reworded, deleted or opened again" w
   play(() => {
     lab = new_observatory()
     if each(false, true) { lab.close() }
-    change = Edit.of(unrest(), Wording { ..unrest(), title: "By May?" })
+    change = Edit.of(what_next(), Wording { ..what_next(), title: "By May?" })
     expect lab.fay.send(Server.drafts.reword(lab.id, change)) fails e
       and e.message.contains("its wording can't change")
-    expect lab.fay.send(Server.drafts.delete(lab.id, Seen.of(unrest()))) fails e
+    expect lab.fay.send(Server.drafts.delete(lab.id, Seen.of(what_next()))) fails e
       and e.message.contains("can't be deleted")
-    expect lab.fay.send(Server.questions.open(lab.id, Seen.of(unrest()))) fails e
+    expect lab.fay.send(Server.questions.open(lab.id, Seen.of(what_next()))) fails e
       and e.message.contains("already been opened")
   })
 }
@@ -64,12 +65,12 @@ test "the first screen groups each person's questions by what's needed of them"
     lab = new_observatory()
     both: List<Text> = [copy lab.ann_id, copy lab.bo_id]
     for title in ["Older?", "Newer?", "Answered?"] {
-      id = open_question(lab.fay, Wording { ..unrest(), title }, both)
+      id = open_question(lab.fay, Wording { ..what_next(), title }, both)
       if title != "Older?" { answer(lab.ann, id, [620, 320, 60]) }
       if title != "Answered?" { close_question(lab.fay, id) }
     }
 
-    _ = lab.fay.send(Server.drafts.add(Wording { ..unrest(), title: "Drafted?" }))
+    _ = lab.fay.send(Server.drafts.add(Wording { ..what_next(), title: "Drafted?" }))
 
     tab = lab.ann.open_tab("/")
     expect tab.texts(css("h2, h3"))

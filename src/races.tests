@@ -7,7 +7,6 @@ import ../share/chances { Range, full_range }
 import ./account { mail_count, signed_in }
 import ./answers { range_labels }
 import ./drafts
-import ./follow_ups { how_large }
 import ./kept_answers { ask_again, has_submitted, last_round }
 import ./later_rounds { already_replaced, rounds_changed }
 import ./main { play }
@@ -18,6 +17,7 @@ import ./panels
 import ./people { invited, name_is_taken }
 import ./questions { Warning }
 import ./results
+import ./samples { how_large }
 
 // Sends the calls side by side, and returns why each was refused, or none if it was accepted. A
 // simulation only tries a few orders of a whole scene. So this runs one for each way of staggering

@@ -3,12 +3,12 @@ import test_tabs { BrowserTab, css, wait }
 import server/scenarios
 import ../share/wording { Wording }
 import ./account { joined, sign_in_by_form, signed_in }
-import ./drafts { unrest }
+import ./answers
 import ./main { play }
 import ./observatory { Observatory, answer, bet_on, close_question, new_observatory, open_question }
 import ./panels
 import ./people { invited }
-import ./answers
+import ./samples { what_next }
 
 // Three submit, and Di's ready answer isn't submitted. Worked out by hand:
 //
@@ -202,7 +202,7 @@ test "the spreadsheet doesn't pass a likely outcome off as certain" with scenari
 fn sheet_of_one_answer(names: [wording.OutcomeName], beliefs: [Int]) -> List<List<Text>> {
   (admin, (ann, ann_id)) = (signed_in("admin"), invited("ann"))
   outcomes = List.filled_by(names.size, i => Outcome { id: i, name: names[i] })
-  id = open_question(admin, Wording { ..unrest(), outcomes }, [ann_id])
+  id = open_question(admin, Wording { ..what_next(), outcomes }, [ann_id])
   answer(ann, id, beliefs)
   close_question(admin, id)
 
@@ -243,7 +243,7 @@ test "in the spreadsheet, an awkward name stays in its cell, and isn't run or co
     admin = signed_in("admin")
     (ann, ann_id) = invited("ann", shown_as: name)
     outcomes: List<Outcome> = [Outcome { id: 1, name }, Outcome { id: 2, name: "Erupts" }]
-    id = open_question(admin, Wording { ..unrest(), outcomes }, [ann_id])
+    id = open_question(admin, Wording { ..what_next(), outcomes }, [ann_id])
     answer(ann, id, [620, 370])
     close_question(admin, id)
 

@@ -4,11 +4,12 @@ import calls { Seen }
 import server/scenarios { TestClient }
 import ../share/wording { Title, Volcano, Wording }
 import ./answers
-import ./drafts { unrest }
+import ./drafts
 import ./follow_ups { open_draft }
 import ./main { play }
 import ./observatory { Observatory, answer, close_question, keeping, new_observatory }
 import ./questions
+import ./samples { what_next }
 
 table Subject   | volcano: Volcano | title: Title {
   same          | "Etna"           | "What next?"
@@ -55,7 +56,7 @@ fn take_step(lab: Observatory, edit model: List<Round>, step: Step) {
 
   id = lab.fay.send(Server.drafts.ask_again(model[at].id, newest_id))
   drafted = lab.fay.send(Server.questions.details(id)).wording
-  asked = Wording { ..unrest(), volcano: step.subject.volcano, title: step.subject.title }
+  asked = Wording { ..what_next(), volcano: step.subject.volcano, title: step.subject.title }
   _ = lab.fay.send(Server.drafts.reword(id, calls.Edit.of(drafted, asked)))
 
   round = Round { id, last: at, subject: step.subject, fate: step.fate }

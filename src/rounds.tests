@@ -4,15 +4,14 @@ import test_tabs { css }
 import server/scenarios
 import ../share/wording { Outcome, Wording }
 import ./answers { range_labels }
-import ./drafts { unrest }
-import ./follow_ups {
-  Etna, flows, how_large, new_etna, open_draft, open_follow_up, type_how_large, what_next,
-}
+import ./drafts
+import ./follow_ups { Etna, new_etna, open_draft, open_follow_up, type_how_large }
 import ./main { play }
 import ./observatory { answer, close_question, new_observatory }
 import ./panels
 import ./people { id_of, invited }
 import ./questions
+import ./samples { flows, how_large, what_next }
 import ./trees { open_tree }
 
 test "a new round keeps the panel, but for those who left, and starts afresh"
@@ -43,9 +42,9 @@ test "unchanged outcomes show their last odds, to those who may see them"
     lab.close()
 
     id = lab.fay.send(Server.drafts.ask_again(lab.id))
-    var asked = unrest()
+    var asked = what_next()
     asked.outcomes[1].definition = "For a month or more"
-    _ = lab.fay.send(Server.drafts.reword(id, Edit.of(unrest(), asked)))
+    _ = lab.fay.send(Server.drafts.reword(id, Edit.of(what_next(), asked)))
     lab.fay.send(Server.panels.add(id, [cy_id]))
     lab.fay.send(Server.questions.open(id, Seen.of(asked)))
     answer(lab.ann, id, [220, 320, 520])
@@ -70,15 +69,15 @@ test "the last odds follow their outcomes when a new round reorders them"
 
     id = lab.fay.send(Server.drafts.ask_again(lab.id))
     asked = Wording {
-      ..unrest(),
+      ..what_next(),
       outcomes: [
-        Outcome { id: ids[0], name: "Erupts" },
-        Outcome { id: ids[1], name: "Fades" },
-        Outcome { id: ids[2], name: "Persists" },
+        Outcome { ..what_next().outcomes[2], id: ids[0] },
+        Outcome { ..what_next().outcomes[0], id: ids[1] },
+        Outcome { ..what_next().outcomes[1], id: ids[2] },
       ],
     }
 
-    _ = lab.fay.send(Server.drafts.reword(id, Edit.of(unrest(), asked)))
+    _ = lab.fay.send(Server.drafts.reword(id, Edit.of(what_next(), asked)))
     lab.fay.send(Server.questions.open(id, Seen.of(asked)))
     answer(lab.ann, id, [520, 220, 320])
     close_question(lab.fay, id)
@@ -95,7 +94,7 @@ fn last_odds_shown(asked: Wording) -> List<Text> {
   lab.close()
 
   id = lab.fay.send(Server.drafts.ask_again(lab.id))
-  _ = lab.fay.send(Server.drafts.reword(id, Edit.of(unrest(), asked)))
+  _ = lab.fay.send(Server.drafts.reword(id, Edit.of(what_next(), asked)))
   lab.fay.send(Server.questions.open(id, Seen.of(asked)))
   answer(lab.ann, id, [220, 320, 520])
   close_question(lab.fay, id)
@@ -104,22 +103,27 @@ fn last_odds_shown(asked: Wording) -> List<Text> {
 
 test "one volcano's odds aren't given as another's last" with scenarios, test_tabs {
   play(() => {
-    expect last_odds_shown(Wording { ..unrest(), volcano: "Hekla" }) == []
+    expect last_odds_shown(Wording { ..what_next(), volcano: "Hekla" }) == []
   })
 }
 
 test "an outcome shows its last odds exactly if it's the same bet" with scenarios, test_tabs {
   // Every field is given, in every combination of kept and changed.
+  third = Outcome {
+    id: 3,
+    name: each("Erupts", "Explodes"),
+    definition: each("Erupts, as defined", "Any ash"),
+  }
+
   asked = Wording {
     volcano: each("Etna", "Hekla"),
     title: each("What next?", "What next year?"),
     briefing: each("", "Gas is falling."),
-    outcomes: unrest().outcomes[..2]
-      + [Outcome { id: 3, name: each("Erupts", "Explodes"), definition: each("", "Any ash") }],
+    outcomes: what_next().outcomes[..2] + [third],
   }
 
   is_same_question = asked.volcano == "Etna" and asked.title == "What next?"
-  same_bets = if is_same_question { 2 + Int(asked.outcomes == unrest().outcomes) } else { 0 }
+  same_bets = if is_same_question { 2 + Int(asked.outcomes == what_next().outcomes) } else { 0 }
   last_odds: List<Text> = ["was 62.1%", "was 32.1%", "was 5.8%"]
   play(() => { expect last_odds_shown(asked) == last_odds[..same_bets] })
 }

@@ -4,11 +4,12 @@ import calls { ExportCall, Seen }
 import server/scenarios { TestClient }
 import ../share/chances { Chance }
 import ../share/overall { Overall, shown_by_hand }
-import ./drafts { unrest }
+import ./drafts
 import ./main { play }
 import ./observatory { Observatory, answer, close_question, new_observatory }
 import ./panels
 import ./questions
+import ./samples { what_next }
 import ./trees
 
 table Mood | beliefs: List<Int> | odds: List<Chance> {
@@ -48,7 +49,7 @@ fn take_step(lab: Observatory, edit model: List<Asked>, step: Step) {
   Asked { id, fate, has_bo, .. } = copy model[at]
   match step.action {
     :add(position) | :add_and_open(position) => {
-      adding = Server.drafts.add_follow_up(id, position, unrest())
+      adding = Server.drafts.add_follow_up(id, position, what_next())
       if not may_add(model, at, position) {
         expect lab.fay.post_call(adding).status() is 400 | 403 | 404
         return
@@ -56,14 +57,14 @@ fn take_step(lab: Observatory, edit model: List<Asked>, step: Step) {
 
       var added = Asked { id: lab.fay.send(adding), parent: (at, position), fate: :draft, has_bo }
       if step.action is :add_and_open(_) {
-        lab.fay.send(Server.questions.open(added.id, Seen.of(unrest())))
+        lab.fay.send(Server.questions.open(added.id, Seen.of(what_next())))
         added.fate = :open
       }
 
       model.push(added)
     }
     :delete if fate is :draft => {
-      lab.fay.send(Server.drafts.delete(id, Seen.of(unrest())))
+      lab.fay.send(Server.drafts.delete(id, Seen.of(what_next())))
       model[at].fate = :deleted
     }
     :settle(mood) if fate is :open => {
@@ -126,7 +127,7 @@ fn check_what_she_sees(viewer: TestClient, model: [Asked], at: Int, is_bo: Bool)
   node = drawn.first() else return
   nearest = above.last_where(it => may_see(model[it.0], is_bo))
   expect node.branches_from == nearest.map(it => (model[it.0].id, Int(it.1)))
-  expect node.supposing == above.map(it => unrest().outcomes[it.1].name).join(" → ")
+  expect node.supposing == above.map(it => what_next().outcomes[it.1].name).join(" → ")
   expect labels(node.overall) == expected
   expect node.pooled == if asked.fate is :pooled(mood) { some(mood.odds) } else { none }
 }

@@ -3,11 +3,12 @@ import test_tabs { BrowserTab, css }
 import server/scenarios { TestClient, kill, start }
 import ./account { signed_in }
 import ./drafts
-import ./follow_ups { flows, how_large, new_etna, open_draft, open_follow_up, worded }
+import ./follow_ups { new_etna, open_draft, open_follow_up }
 import ./main { play }
 import ./observatory { answer, close_question, open_question }
 import ./panels
 import ./people { id_of, invited }
+import ./samples { flows, how_large, what_next, worded }
 
 pub fn open_tree(viewer: TestClient, id: Str) -> BrowserTab {
   tab = viewer.open_tab("/questions/{id}")
@@ -76,7 +77,7 @@ test "a called-off follow-up is left out with all below it, but a called-off top
     with scenarios, test_tabs {
   play(() => {
     etna = new_etna()
-    top_id = open_question(etna.fay, drafts.unrest(), [id_of(etna.fay, "ann")])
+    top_id = open_question(etna.fay, what_next(), [id_of(etna.fay, "ann")])
     size_id = open_follow_up(etna.fay, top_id, 2, how_large())
     flows_id = etna.settle(size_id, 2, flows(), [870, 120])
     close_question(etna.fay, size_id)

@@ -4,10 +4,11 @@ import server/scenarios
 import ./account { sign_in_by_form, signed_in }
 import ./answers
 import ./betting { click_choices }
-import ./drafts { unrest }
+import ./drafts
 import ./main { play }
 import ./observatory { Observatory, bet_on, new_observatory }
 import ./panels
+import ./samples { what_next }
 import ./submitting { reasoning_box }
 
 type Detour = redo | reload | read_the_guide | think_again | lose_her_seat
@@ -78,7 +79,7 @@ test "a question's unsaved wording keeps its added outcomes" with scenarios, tes
 
 fn with_unsaved_wording(is_new: Bool) -> BrowserTab {
   admin = signed_in("admin")
-  id = admin.send(Server.drafts.add(unrest()))
+  id = admin.send(Server.drafts.add(what_next()))
   tab = admin.open_tab(if is_new { "/questions/new" } else { "/questions/{id}/edit" })
   tab.type("Volcano", "Hekla")
   tab.type("Question", "By May?")
