@@ -17,7 +17,7 @@ import ./panels
 import ./people { id_of, invited }
 import ./questions { Warning }
 import ./results
-import ./samples { how_large, what_next }
+import ./samples { alarmed, calm, how_large, leaning_first, likely_small, unsure, what_next }
 import ./trees
 
 // This fails if a user can see or change what's another's, or use what's only for staff. It finds
@@ -46,7 +46,7 @@ test "only facilitators can tell what a scientist's email address is" with scena
     // Bo shares a panel with her, and they're both on a draft's.
     ann = admin.send(Server.people.list()).first_where(it => it.name == "Ann") else never
     panel: List<Text> = [copy ann.id, bo_id]
-    answer(bo, open_question(admin, what_next(), panel), [320, 370, 220])
+    answer(bo, open_question(admin, what_next(), panel), unsure)
     draft_id = admin.send(Server.drafts.add(what_next()))
     admin.send(Server.panels.add(draft_id, panel))
     try_to_run_draft(bo, draft_id, refusal: :forbidden)
@@ -68,12 +68,12 @@ test "nobody can tell what a colleague has submitted while the question is open"
     play,
     worlds => {
       (lab, admin) = (new_observatory(), signed_in("admin"))
-      answer(lab.bo, lab.id, [320, 370, 220])
+      answer(lab.bo, lab.id, unsure)
       _ = worlds.secretly_either(
         owner: lab.ann,
         outsiders: [lab.bo, lab.fay, admin],
-        () => post_answer(lab.ann, lab.id, [620, 320, 60], "Gas is falling."),
-        () => post_answer(lab.ann, lab.id, [220, 320, 520], "Magma is rising."),
+        () => post_answer(lab.ann, lab.id, calm, "Gas is falling."),
+        () => post_answer(lab.ann, lab.id, alarmed, "Magma is rising."),
       )
       for facilitator in [copy lab.fay, admin] { reword_and_delete_a_draft(facilitator) }
     },
@@ -98,7 +98,7 @@ test "nobody can tell that a colleague made bets that she never submitted" with 
   set_time_limit(5m)
   two_worlds.run(play, worlds => {
     lab = new_observatory()
-    answer(lab.bo, lab.id, [320, 370, 220])
+    answer(lab.bo, lab.id, unsure)
     _ = worlds.secretly(
       owner: lab.ann,
       outsiders: [lab.bo, lab.fay],
@@ -114,7 +114,7 @@ test "nobody can tell a kept answer from the same one made by betting" with scen
   is_closed = each(false, true)
   two_worlds.run(play, worlds => {
     lab = new_observatory()
-    answer(lab.ann, lab.id, [620, 320, 60])
+    answer(lab.ann, lab.id, calm)
     lab.close()
     id = ask_again(lab.fay, lab.id)
     other_id = open_question(lab.fay, what_next(), [lab.ann_id])
@@ -126,7 +126,7 @@ test "nobody can tell a kept answer from the same one made by betting" with scen
         // The test needs her to tell the two worlds apart, which this answer alone wouldn't let
         // her.
         bet_on(lab.ann, other_id, [620])
-        post_answer(lab.ann, id, [620, 320, 60], "No new data.")
+        post_answer(lab.ann, id, calm, "No new data.")
       },
     )
     if is_closed { close_question(lab.fay, id) }
@@ -142,14 +142,14 @@ test "a follow-up's panelist can't tell the odds above it, if they're open or no
     (lab, (di, di_id)) = (new_observatory(), invited("di"))
     id = open_follow_up(lab.fay, lab.id, 2, how_large())
     lab.fay.send(Server.panels.add(id, [di_id]))
-    answer(di, id, [820, 170, 15])
+    answer(di, id, likely_small)
     close_question(lab.fay, id)
     outsider = if is_closed { di } else { lab.bo }
     _ = worlds.secretly_either(
       owner: lab.ann,
       outsiders: [outsider],
-      () => post_answer(lab.ann, lab.id, [620, 320, 60], ""),
-      () => post_answer(lab.ann, lab.id, [220, 320, 520], ""),
+      () => post_answer(lab.ann, lab.id, calm, ""),
+      () => post_answer(lab.ann, lab.id, alarmed, ""),
     )
     if is_closed { lab.close() }
     draft_id = lab.fay.send(Server.drafts.add_follow_up(lab.id, 0, what_next()))
@@ -169,7 +169,7 @@ test "a scientist can't tell who on her panel is disabled" with scenarios {
         outsiders: [lab.bo],
         () => lab.fay.post_call(Server.people.set_disabled(lab.ann_id, true)),
       )
-      answer(lab.bo, lab.id, [320, 370, 220])
+      answer(lab.bo, lab.id, unsure)
       try_to_run_draft(lab.bo, lab.fay.send(Server.drafts.add(what_next())), refusal: :forbidden)
     },
     except: ["POST /_calls/account/sign_in"],
@@ -195,7 +195,7 @@ fn play_with_questions(scene: fn()) {
     for name in access_test.names {
       scientist = joined(name)
       last_id = open_question(admin, asked_of(name), [id_of(admin, name)])
-      answer(scientist, last_id, [620, 370])
+      answer(scientist, last_id, leaning_first)
       close_question(admin, last_id)
       _ = ask_again(admin, last_id, asked_of(name))
       top_id = open_question(admin, asked_of(name), [id_of(admin, name)])
@@ -249,7 +249,7 @@ fn take_part(name: Str, scientist: TestClient, admin: TestClient, colleague_id: 
   // This names the whole panel, so that the test can close her other question with the same call.
   warning = Warning { has_odds: true, left_out: [id_of(admin, name), colleague_id] }
   for closed_id in [top_id, follow_up_id] {
-    answer(scientist, closed_id, [620, 370], reasoning: "So thinks {name}")
+    answer(scientist, closed_id, leaning_first, reasoning: "So thinks {name}")
     admin.send(Server.questions.close(closed_id, warning))
     expect scientist.send(Server.results.pooled(closed_id)) is not none
   }

@@ -18,7 +18,7 @@ import ./people { invited, name_is_taken }
 import ./questions
 import ./results
 import ./routes
-import ./samples { what_next, worded }
+import ./samples { leaning_first, what_next, worded }
 import ./state { Question, database }
 
 // Tries these outcomes in a new question, in an edit and in a follow-up.
@@ -175,7 +175,7 @@ test "a question that was opened with outcomes that read alike still runs" with 
     open_draft(lab.fay, "old")
 
     scenarios.start(["RELEASE=this"])
-    answer(lab.ann, "old", [620, 370])
+    answer(lab.ann, "old", leaning_first)
     close_question(lab.fay, "old")
     expect lab.ann.send(Server.results.pooled("old"))?.outcomes.map(it => it.odds) == [625, 375]
 

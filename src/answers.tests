@@ -5,6 +5,7 @@ import ./account { joined }
 import ./main { play }
 import ./observatory { answer, bet_on, new_observatory, submission }
 import ./panels
+import ./samples { calm }
 
 pub fn range_labels(scientist: TestClient, id: Str) -> List<Text> {
   scientist.send(Server.answers.mine(id)).ranges.map(range => range.label())
@@ -65,7 +66,7 @@ test "she can't submit until her bets are finished and can total 100%" with scen
 test "a submitted answer can't be changed, or dropped from the panel" with scenarios {
   play(() => {
     lab = new_observatory()
-    answer(lab.ann, lab.id, [620, 320, 60])
+    answer(lab.ann, lab.id, calm)
     lab.fay.send(Server.panels.add(lab.id, [lab.ann_id]))
     for call in every_change(lab.id, lab.ann.send(Server.answers.mine(lab.id)).ranges) {
       expect lab.ann.send(call) fails e and e.message.starts_with("You've submitted your answer")
@@ -79,7 +80,7 @@ test "a submitted answer can't be changed, or dropped from the panel" with scena
 test "no answer changes after the question closes, even one that was ready" with scenarios {
   play(() => {
     lab = new_observatory()
-    bet_on(lab.ann, lab.id, [620, 320, 60])
+    bet_on(lab.ann, lab.id, calm)
     lab.close()
     for call in every_change(lab.id, lab.ann.send(Server.answers.mine(lab.id)).ranges) {
       expect lab.ann.send(call) fails e and e.message.starts_with("This question has closed")

@@ -7,12 +7,13 @@ import ./observatory { Observatory, answer, new_observatory }
 import ./panels
 import ./people { id_of, invited }
 import ./questions
+import ./samples { calm }
 
 test "“Everyone has submitted” doesn't shut out someone who has just been added"
     with scenarios, test_tabs {
   play(() => {
     (lab, (cy, cy_id)) = (new_observatory(), invited("cy"))
-    for scientist in [copy lab.ann, copy lab.bo] { answer(scientist, lab.id, [620, 320, 60]) }
+    for scientist in [copy lab.ann, copy lab.bo] { answer(scientist, lab.id, calm) }
     tab = lab.fay.open_tab("/questions/{lab.id}")
     tab.click("Close and pool")
     signed_in("admin").send(Server.panels.add(lab.id, [cy_id]))
@@ -49,7 +50,7 @@ fn make_changes(lab: Observatory, changes: [Change]) {
       admin.send(Server.panels.add(lab.id, [id_of(admin, name)]))
     }
 
-    if change is :submit(_) { answer(signed_in(name), lab.id, [620, 320, 60]) }
+    if change is :submit(_) { answer(signed_in(name), lab.id, calm) }
   }
 }
 

@@ -11,7 +11,9 @@ import ./observatory { answer, close_question, new_observatory, open_question }
 import ./panels
 import ./people { id_of, invited }
 import ./questions
-import ./samples { flows, how_large, what_next, worded }
+import ./samples {
+  alarmed, calm, flows, how_large, likely_first, likely_small, unsure, what_next, worded,
+}
 
 pub fn open_draft(facilitator: TestClient, id: Str) {
   asked = facilitator.send(Server.questions.details(id)).wording
@@ -36,9 +38,9 @@ pub fn new_etna() -> Etna {
   (fay, _) = invited("fay", :facilitator)
   ((ann, ann_id), (bo, bo_id), (cy, cy_id)) = (invited("ann"), invited("bo"), invited("cy"))
   top_id = open_question(fay, what_next(), [ann_id, bo_id, cy_id])
-  answer(ann, top_id, [620, 320, 60])
-  answer(bo, top_id, [220, 320, 520])
-  answer(cy, top_id, [320, 370, 220])
+  answer(ann, top_id, calm)
+  answer(bo, top_id, alarmed)
+  answer(cy, top_id, unsure)
   Etna { fay, ann, bo, top_id }
 }
 
@@ -61,7 +63,7 @@ test "a follow-up starts with its parent's panel, less anyone disabled or withdr
     lab.fay.send(Server.people.invite("cy", "cy@example.com", :scientist))
     cy_id = id_of(lab.fay, "cy")
     lab.fay.send(Server.panels.add(lab.id, [cy_id]))
-    answer(lab.ann, lab.id, [620, 320, 60])
+    answer(lab.ann, lab.id, calm)
     lab.close()
     lab.fay.send(Server.people.withdraw(cy_id))
     lab.fay.send(Server.people.set_disabled(lab.bo_id, true))
@@ -84,7 +86,7 @@ test "only deleting a follow-up or calling it off frees its outcome" with scenar
     close_question(lab.fay, second)
 
     third = open_follow_up(lab.fay, lab.id, 1, how_large())
-    answer(lab.ann, third, [820, 170, 15])
+    answer(lab.ann, third, likely_small)
     close_question(lab.fay, third)
     expect lab.fay.send(adding(lab.id, 1)) fails e and e.message == taken
   })
@@ -98,7 +100,7 @@ test "a follow-up that breaks a rule is refused, and saves nothing" with scenari
     close_question(lab.fay, called_off_id)
     var fifth_id = copy lab.id
     for _ in 2..=5 { fifth_id = open_follow_up(lab.fay, fifth_id, 2, how_large()) }
-    answer(lab.ann, fifth_id, [820, 170, 15])
+    answer(lab.ann, fifth_id, likely_small)
     close_question(lab.fay, fifth_id)
 
     listed = lab.fay.send(Server.questions.list())
@@ -145,13 +147,13 @@ test "a follow-up's panelist is told what it supposes, and nothing else of the q
     with scenarios, test_tabs {
   play(() => {
     (etna, (di, di_id)) = (new_etna(), invited("di"))
-    size_id = etna.settle(etna.top_id, 2, how_large(), [820, 170, 15])
+    size_id = etna.settle(etna.top_id, 2, how_large(), likely_small)
     close_question(etna.fay, etna.top_id)
     id = open_follow_up(etna.fay, size_id, 2, flows())
     etna.fay.send(Server.panels.add(id, [di_id]))
     cy_id = id_of(etna.fay, "cy")
     etna.fay.send(Server.panels.remove(id, cy_id))
-    answer(di, id, [870, 120])
+    answer(di, id, likely_first)
     close_question(etna.fay, id)
     expect not etna.fay.open_tab("/questions/{id}").is_visible("Ask again")
 

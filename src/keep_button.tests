@@ -12,7 +12,7 @@ import ./observatory { answer, bet_on, close_question }
 import ./panels
 import ./people { invited }
 import ./results
-import ./samples { how_large, what_next, with_outcomes }
+import ./samples { alarmed, convinced, how_large, likely_small, what_next, with_outcomes }
 import ./submitting { reasoning_box }
 import ./typing { is_on_device }
 
@@ -31,7 +31,7 @@ test "kept answers count like any other, without their old reasoning" with scena
     last = last_round()
     id = ask_again(last.fay, last.id)
     for scientist in [last.ann, last.bo] { keep(page(scientist, id)) }
-    answer(last.cy, id, [120, 220, 670])
+    answer(last.cy, id, convinced)
     expect range_labels(last.cy, id) == ["10–15%", "20–25%", "65–70%"]
     for viewer in [last.fay, last.di] {
       expect page(viewer, id).texts(css(".panel .status"))
@@ -97,7 +97,7 @@ test "his kept ranges replace finished bets, and go with what he typed" with sce
   play(() => {
     last = last_round()
     id = ask_again(last.fay, last.id)
-    bet_on(last.cy, id, [120, 220, 670])
+    bet_on(last.cy, id, convinced)
     tab = page(last.cy, id)
     tab.type(reasoning_box, "No new data.")
     tab.click(keep_button)
@@ -121,7 +121,7 @@ test "after a rewording she has no button, and bets as usual" with scenarios, te
     tab = page(last.ann, id)
     expect tab.is_visible("Start Fades") and not tab.is_visible(keep_button)
     expect_refused(last.ann, id)
-    answer(last.ann, id, [220, 320, 520])
+    answer(last.ann, id, alarmed)
     expect has_submitted(last.ann, id)
   })
 }
@@ -151,7 +151,7 @@ test "she can keep her answer in a follow-up's new round" with scenarios, test_t
   play(() => {
     last = last_round()
     old_id = open_follow_up(last.fay, last.id, 2, how_large())
-    answer(last.ann, old_id, [820, 170, 15])
+    answer(last.ann, old_id, likely_small)
     close_question(last.fay, old_id)
 
     top_id = ask_again(last.fay, last.id)
@@ -225,7 +225,7 @@ test "after cancelling, Submit sends her new bets and not her last ones" with sc
   play(() => {
     last = last_round()
     id = ask_again(last.fay, last.id)
-    bet_on(last.ann, id, [220, 320, 520])
+    bet_on(last.ann, id, alarmed)
     tab = page(last.ann, id)
     tab.click(keep_button)
     tab.click("Cancel")

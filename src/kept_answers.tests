@@ -11,7 +11,7 @@ import ./panels
 import ./people { id_of, invited }
 import ./questions
 import ./results
-import ./samples { what_next, with_outcomes }
+import ./samples { alarmed, calm, unsure, what_next, with_outcomes }
 
 // Fay is a facilitator. Ann, Bo and Cy have answered "What next?", but Di hasn't, and it has
 // closed.
@@ -29,9 +29,9 @@ pub fn last_round() -> LastRound {
     (invited("fay", :facilitator), invited("ann"), invited("bo"))
   ((cy, cy_id), (di, di_id)) = (invited("cy"), invited("di"))
   id = open_question(fay, what_next(), [ann_id, bo_id, cy_id, di_id])
-  answer(ann, id, [620, 320, 60], "Tremor is falling.")
-  answer(bo, id, [220, 320, 520])
-  answer(cy, id, [320, 370, 220])
+  answer(ann, id, calm, "Tremor is falling.")
+  answer(bo, id, alarmed)
+  answer(cy, id, unsure)
   close_question(fay, id)
   LastRound { fay, ann, bo, cy, di, id }
 }
@@ -118,8 +118,8 @@ test "bets that she finished but never submitted can't be kept" with scenarios {
   play(() => {
     last = last_round()
     second_id = ask_again(last.fay, last.id)
-    bet_on(last.ann, second_id, [220, 320, 520])
-    if not is_called_off { answer(last.bo, second_id, [620, 320, 60]) }
+    bet_on(last.ann, second_id, alarmed)
+    if not is_called_off { answer(last.bo, second_id, calm) }
     close_question(last.fay, second_id)
     expect_refused(last.ann, ask_again(last.fay, second_id))
   })
@@ -137,7 +137,7 @@ test "she can only keep her answer while she may answer the new round" with scen
   play(() => {
     last = last_round()
     id = ask_again(last.fay, last.id)
-    answer(last.ann, id, [220, 320, 520])
+    answer(last.ann, id, alarmed)
     expect last.ann.send(Server.answers.mine(id)).keepable is none
     expect last.ann.send(keeping(last.ann, id)) fails e
       and e.message == "You've submitted your answer, so it can't change."

@@ -10,33 +10,30 @@ import ./kept_answers { ask_again, expect_keeps, expect_refused, has_submitted }
 import ./main { play }
 import ./observatory { Observatory, answer, bet_on, close_question, new_observatory }
 import ./questions
-import ./samples { how_large, what_next }
+import ./samples { alarmed, calm, convinced, how_large, likely_small, what_next }
 
 // Ann gave Erupts 5–7%, Bo gave it 50–55%, and the round has closed.
 fn first_round() -> Observatory {
   lab = new_observatory()
-  answer(lab.ann, lab.id, [620, 320, 60])
-  answer(lab.bo, lab.id, [220, 320, 520])
+  answer(lab.ann, lab.id, calm)
+  answer(lab.bo, lab.id, alarmed)
   lab.close()
   lab
 }
-
-// Ann's 10–15%, 20–25% and 65–70%.
-const alarmed: List<Int> = [120, 220, 670]
 
 test "she can't keep an answer that she has replaced, but a colleague can keep his"
     with scenarios, test_tabs {
   play(() => {
     lab = first_round()
     second_id = ask_again(lab.fay, lab.id)
-    answer(lab.ann, second_id, alarmed)
+    answer(lab.ann, second_id, convinced)
     close_question(lab.fay, second_id)
 
     third_id = ask_again(lab.fay, lab.id)
     tab = lab.ann.open_tab("/questions/{third_id}")
     expect tab.is_visible("Start Fades") and not tab.is_visible("Keep my last answer")
     expect_refused(lab.ann, third_id, already_replaced)
-    bet_on(lab.ann, third_id, alarmed)
+    bet_on(lab.ann, third_id, convinced)
     expect range_labels(lab.ann, third_id) == ["10–15%", "20–25%", "65–70%"]
 
     his = lab.bo.open_tab("/questions/{third_id}")
@@ -55,10 +52,10 @@ test "a round that was called off doesn't count, but one that's asked from it do
   play(() => {
     lab = first_round()
     second_id = ask_again(lab.fay, lab.id)
-    bet_on(lab.ann, second_id, alarmed)
+    bet_on(lab.ann, second_id, convinced)
     close_question(lab.fay, second_id)
     if is_asked_again {
-      answer(lab.ann, ask_again(lab.fay, second_id), alarmed)
+      answer(lab.ann, ask_again(lab.fay, second_id), convinced)
       expect_refused(lab.ann, ask_again(lab.fay, lab.id), already_replaced)
     } else {
       expect_keeps(lab.ann, ask_again(lab.fay, lab.id), ["60–65%", "30–35%", "5–7%"])
@@ -70,7 +67,7 @@ test "her answer about another volcano replaces nothing" with scenarios {
   play(() => {
     lab = first_round()
     second_id = ask_again(lab.fay, lab.id, Wording { ..what_next(), volcano: "Stromboli" })
-    answer(lab.ann, second_id, alarmed)
+    answer(lab.ann, second_id, convinced)
     close_question(lab.fay, second_id)
     expect_keeps(lab.ann, ask_again(lab.fay, lab.id), ["60–65%", "30–35%", "5–7%"])
   })
@@ -88,10 +85,10 @@ test "she can't keep a follow-up's answer that she has replaced" with scenarios 
   play(() => {
     lab = first_round()
     old_id = open_follow_up(lab.fay, lab.id, 2, how_large())
-    for scientist in [copy lab.ann, copy lab.bo] { answer(scientist, old_id, [820, 170, 15]) }
+    for scientist in [copy lab.ann, copy lab.bo] { answer(scientist, old_id, likely_small) }
     close_question(lab.fay, old_id)
 
-    answer(lab.ann, repeat_follow_up(lab), alarmed)
+    answer(lab.ann, repeat_follow_up(lab), convinced)
     id = repeat_follow_up(lab)
     expect_refused(lab.ann, id, already_replaced)
     expect_keeps(lab.bo, id, ["80–85%", "15–20%", "1–2%"])
@@ -103,10 +100,10 @@ test "the confirmation goes if she replaces that answer meanwhile, and Submit se
   play(() => {
     lab = first_round()
     (id, other_id) = (ask_again(lab.fay, lab.id), ask_again(lab.fay, lab.id))
-    bet_on(lab.ann, id, alarmed)
+    bet_on(lab.ann, id, convinced)
     tab = lab.ann.open_tab("/questions/{id}")
     tab.click("Keep my last answer")
-    answer(lab.ann, other_id, alarmed)
+    answer(lab.ann, other_id, convinced)
     wait(5s)
     expect tab.count(css("dialog")) == 0 and not tab.is_visible("Keep my last answer")
 
@@ -125,7 +122,7 @@ test "asking an older round again first says so, and links to the later one"
     tab.click("Ask again")
     second_id = tab.address().replace("/questions/", "")
     open_draft(lab.fay, second_id)
-    answer(lab.ann, second_id, alarmed)
+    answer(lab.ann, second_id, convinced)
     close_question(lab.fay, second_id)
 
     tab.visit("/questions/{lab.id}")
@@ -154,7 +151,7 @@ test "she's warned of a draft, but not of a round that's called off or about som
       else => ask_again(lab.fay, lab.id)
     }
 
-    if fate == "Stromboli" { answer(lab.ann, later_id, alarmed) }
+    if fate == "Stromboli" { answer(lab.ann, later_id, convinced) }
     if fate != "draft" { close_question(lab.fay, later_id) }
     if fate == "asked from a called-off one" { later_id = ask_again(lab.fay, later_id) }
 

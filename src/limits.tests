@@ -9,7 +9,7 @@ import ./main { play }
 import ./observatory { answer, close_question, open_question }
 import ./people { invited }
 import ./results { cells }
-import ./samples { flows, what_next, worded }
+import ./samples { alarmed, calm, flows, unsure, what_next, worded }
 import ./trees { open_tree }
 
 // `first` is one of the scientists.
@@ -84,7 +84,7 @@ test "odds whose limit is true keep their figures" with scenarios, test_tabs {
 test "odds with no limit keep their figures, though rounding once would give 39%, 34% and 27%"
     with scenarios, test_tabs {
   play(() => {
-    last = closed(what_next(), [[620, 320, 60], [220, 320, 520], [320, 370, 220]])
+    last = closed(what_next(), [calm, alarmed, unsure])
     expect charted(last.fay, last.id) == ["39.1%", "34%", "26.9%"]
   })
 }

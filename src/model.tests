@@ -16,8 +16,8 @@ type Person = ann | bo | fay
 
 // `erupts` is her best estimate for the third outcome, or none if her bets contradict each other.
 table Mood | beliefs: List<Int> | erupts: Int? {
-  calm     | [620, 320, 60]     | 58
-  alarmed  | [220, 320, 520]    | 500
+  calm     | samples.calm       | 58
+  alarmed  | samples.alarmed    | 500
   muddled  | [620, 420, 120]    | none
 }
 

@@ -8,7 +8,7 @@ import ./observatory { answer, close_question, open_question }
 import ./panels
 import ./people { id_of, invited }
 import ./results { cells }
-import ./samples { flows, how_large, worded }
+import ./samples { flows, how_large, likely_first, likely_small, worded }
 import ./trees
 
 pub fn overall_shown(viewer: TestClient, id: Str) -> List<Text> {
@@ -30,7 +30,7 @@ test "overall odds wait for the whole path to close, and are then multiplied exa
     with scenarios, test_tabs {
   play(() => {
     etna = new_etna()
-    size_id = etna.settle(etna.top_id, 2, how_large(), [820, 170, 15])
+    size_id = etna.settle(etna.top_id, 2, how_large(), likely_small)
     tab = etna.bo.open_tab("/questions/{size_id}")
     expect tab.texts(css(".odds .pooled")) == ["81.8%", "16.8%", "1.4%"]
     expect overall_shown(signed_in("admin"), size_id) == []
@@ -41,7 +41,7 @@ test "overall odds wait for the whole path to close, and are then multiplied exa
     expect tab.texts(css(".figures > *"))[..4]
       == ["Pooled (conditional)", "81.8%", "Overall", "22%"]
 
-    flows_id = etna.settle(size_id, 2, flows(), [870, 120])
+    flows_id = etna.settle(size_id, 2, flows(), likely_first)
     expect overall_shown(etna.bo, flows_id) == ["0.33%", "0.047%"]
     expect sheet_endings(etna.bo, flows_id) == [
       ["Pooled odds to quote", "Supposing", "Overall odds to quote"],
@@ -86,8 +86,8 @@ test "a scientist has overall odds only if she may see every question on the pat
     (etna, (di, di_id)) = (new_etna(), invited("di"))
     size_id = open_follow_up(etna.fay, etna.top_id, 2, how_large())
     id = open_follow_up(etna.fay, size_id, 2, flows())
-    answer(etna.ann, size_id, [820, 170, 15])
-    answer(etna.ann, id, [870, 120])
+    answer(etna.ann, size_id, likely_small)
+    answer(etna.ann, id, likely_first)
     for (question_id, is_seen) in [(etna.top_id[..], sees_top), (size_id, sees_size), (id, true)] {
       if is_seen { etna.fay.send(Server.panels.add(question_id, [di_id])) }
       close_question(etna.fay, question_id)
@@ -105,7 +105,7 @@ test "a spreadsheet doesn't run what's supposed, or make it a date" with scenari
   (outcome, cell) = each((0, "'1-2"), (1, "'=3"))
   play(() => {
     etna = new_etna()
-    id = etna.settle(closed_top(etna, [270, 770]), outcome, flows(), [870, 120])
+    id = etna.settle(closed_top(etna, [270, 770]), outcome, flows(), likely_first)
     expect sheet_endings(etna.ann, id)[1][1] == cell
   })
 }

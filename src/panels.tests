@@ -7,7 +7,7 @@ import ./main { play }
 import ./observatory { answer, bet_on, close_question, new_observatory }
 import ./people { id_of, invited }
 import ./questions
-import ./samples { what_next }
+import ./samples { calm, what_next }
 
 test "a question reaches its panel once it's opened, and nobody else" with scenarios, test_tabs {
   play(() => {
@@ -93,7 +93,7 @@ test "a facilitator sees that a panelist is disabled, until he's enabled again w
   play(() => {
     (lab, (cy, cy_id)) = (new_observatory(), invited("cy"))
     lab.fay.send(Server.panels.add(lab.id, [cy_id]))
-    answer(lab.ann, lab.id, [620, 320, 60])
+    answer(lab.ann, lab.id, calm)
     bet_on(lab.bo, lab.id, [220])
     sent_to_cy = cy.send(Server.questions.details(lab.id))
     for id in [lab.ann_id, lab.bo_id] { lab.fay.send(Server.people.set_disabled(id, true)) }

@@ -6,7 +6,7 @@ import ./answers { Reasoning }
 import ./main { play }
 import ./observatory { answer, close_question, open_question }
 import ./people { invited }
-import ./samples { what_next }
+import ./samples { calm, what_next }
 
 // Where a text is shown: as the briefing, as her own submitted reasoning, or with the results.
 table Place | selector: Str {
@@ -20,7 +20,7 @@ fn showing(text: Str, place: Place) -> BrowserTab {
   briefing = Briefing.of(if place is :briefing { text } else { "" }) else never
   reasoning = Reasoning.of(if place is :briefing { "" } else { text }) else never
   id = open_question(fay, Wording { ..what_next(), briefing }, [ann_id])
-  answer(ann, id, [620, 320, 60], reasoning)
+  answer(ann, id, calm, reasoning)
   if place is :remark { close_question(fay, id) }
   ann.open_tab("/questions/{id}")
 }

@@ -5,7 +5,7 @@ import ./account { joined, sign_in_by_form }
 import ./drafts
 import ./main { play }
 import ./observatory { answer, close_question, closing, new_observatory, open_question }
-import ./samples { what_next }
+import ./samples { calm, what_next }
 
 test "a newcomer has no questions, and a sign-out clears every tab" with scenarios, test_tabs {
   play(() => {
@@ -66,7 +66,7 @@ test "the first screen groups each person's questions by what's needed of them"
     both: List<Text> = [copy lab.ann_id, copy lab.bo_id]
     for title in ["Older?", "Newer?", "Answered?"] {
       id = open_question(lab.fay, Wording { ..what_next(), title }, both)
-      if title != "Older?" { answer(lab.ann, id, [620, 320, 60]) }
+      if title != "Older?" { answer(lab.ann, id, calm) }
       if title != "Answered?" { close_question(lab.fay, id) }
     }
 

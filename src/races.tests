@@ -17,7 +17,7 @@ import ./panels
 import ./people { invited, name_is_taken }
 import ./questions { Warning }
 import ./results
-import ./samples { how_large }
+import ./samples { alarmed, calm, how_large }
 
 // Sends the calls side by side, and returns why each was refused, or none if it was accepted. A
 // simulation only tries a few orders of a whole scene. So this runs one for each way of staggering
@@ -38,8 +38,8 @@ fn refusal<T: Owned>(sender: TestClient, call: ExportCall<T>) -> Text? {
 test "when submissions race a close, just those that were accepted are pooled" with scenarios {
   play(() => {
     lab = new_observatory()
-    bet_on(lab.ann, lab.id, [620, 320, 60])
-    bet_on(lab.bo, lab.id, [220, 320, 520])
+    bet_on(lab.ann, lab.id, calm)
+    bet_on(lab.bo, lab.id, alarmed)
     refusals = race([
       (copy lab.ann, submission(lab.ann, lab.id)),
       (copy lab.fay, closing(lab.fay, lab.id)),
@@ -67,7 +67,7 @@ test "when a submission races calling the question off, exactly one of them happ
     with scenarios {
   play(() => {
     lab = new_observatory()
-    bet_on(lab.ann, lab.id, [620, 320, 60])
+    bet_on(lab.ann, lab.id, calm)
     refusals = race([
       (copy lab.ann, submission(lab.ann, lab.id)),
       (copy lab.fay, Server.questions.close(lab.id, Warning { has_odds: false, left_out: [] })),
@@ -86,7 +86,7 @@ test "when a submission races calling the question off, exactly one of them happ
 test "when a submission races her removal, exactly one of them happens" with scenarios {
   play(() => {
     lab = new_observatory()
-    bet_on(lab.ann, lab.id, [620, 320, 60])
+    bet_on(lab.ann, lab.id, calm)
     refusals = race([
       (copy lab.ann, submission(lab.ann, lab.id)),
       (copy lab.fay, Server.panels.remove(lab.id, lab.ann_id)),
@@ -104,7 +104,7 @@ test "when a submission races a redo in her other window, exactly one of them ha
     with scenarios {
   play(() => {
     lab = new_observatory()
-    bet_on(lab.ann, lab.id, [620, 320, 60])
+    bet_on(lab.ann, lab.id, calm)
     refusals = race([
       (copy lab.ann, submission(lab.ann, lab.id)),
       (copy lab.ann, Server.answers.redo(lab.id, 0, Seen.of(Range { low: 600, high: 650 }))),
@@ -223,7 +223,7 @@ test "when two facilitators ask a question again, only one does so unwarned" wit
 test "a submission is saved once, even if the server crashes or its disk fails" with scenarios {
   play(() => {
     lab = new_observatory()
-    bet_on(lab.ann, lab.id, [620, 320, 60])
+    bet_on(lab.ann, lab.id, calm)
     (same_call, submitting) =
       (lab.ann.with_header("idempotency-key", "k1"), submission(lab.ann, lab.id))
     _ = simulate(() => same_call.post_call(submitting))
@@ -239,7 +239,7 @@ test "bets and submissions outlast a restart, and stay sealed as the days pass"
   play(() => {
     lab = new_observatory()
     bet_on(lab.ann, lab.id, [620])
-    answer(lab.bo, lab.id, [220, 320, 520])
+    answer(lab.bo, lab.id, alarmed)
     kill()
     wait(1_000h)
     start([])

@@ -8,7 +8,7 @@ import ./main { play }
 import ./observatory { Observatory, answer, bet_on, close_question, new_observatory, open_question }
 import ./panels
 import ./people { invited }
-import ./samples { what_next }
+import ./samples { alarmed, calm, leaning_first, unsure, what_next }
 
 // Three submit, and Di's ready answer isn't submitted. Worked out by hand:
 //
@@ -22,9 +22,9 @@ import ./samples { what_next }
 pub fn with_answers() -> Observatory {
   (lab, (cy, cy_id), (di, di_id)) = (new_observatory(), invited("cy"), invited("di"))
   lab.fay.send(Server.panels.add(lab.id, [cy_id, di_id]))
-  answer(lab.ann, lab.id, [620, 320, 60], reasoning: "Gas is falling.")
-  answer(lab.bo, lab.id, [220, 320, 520])
-  answer(cy, lab.id, [320, 370, 220])
+  answer(lab.ann, lab.id, calm, reasoning: "Gas is falling.")
+  answer(lab.bo, lab.id, alarmed)
+  answer(cy, lab.id, unsure)
   bet_on(di, lab.id, [0, 0, 1_000])
   lab
 }
@@ -244,7 +244,7 @@ test "in the spreadsheet, an awkward name stays in its cell, and isn't run or co
     (ann, ann_id) = invited("ann", shown_as: name)
     outcomes: List<Outcome> = [Outcome { id: 1, name }, Outcome { id: 2, name: "Erupts" }]
     id = open_question(admin, Wording { ..what_next(), outcomes }, [ann_id])
-    answer(ann, id, [620, 370])
+    answer(ann, id, leaning_first)
     close_question(admin, id)
 
     tab = admin.open_tab("/questions/{id}")
@@ -260,7 +260,7 @@ test "disagreements that tie are both the widest, and a small factor isn't named
     with scenarios, test_tabs {
   play(() => {
     lab = new_observatory()
-    answer(lab.ann, lab.id, [620, 320, 60])
+    answer(lab.ann, lab.id, calm)
     answer(lab.bo, lab.id, [470, 470, 60])
     lab.close()
     tab = lab.fay.open_tab("/questions/{lab.id}")

@@ -9,7 +9,7 @@ import ./follow_ups { open_draft }
 import ./main { play }
 import ./observatory { Observatory, answer, close_question, keeping, new_observatory }
 import ./questions
-import ./samples { what_next }
+import ./samples { alarmed, calm, convinced, what_next }
 
 table Subject   | volcano: Volcano | title: Title {
   same          | "Etna"           | "What next?"
@@ -63,14 +63,14 @@ fn take_step(lab: Observatory, edit model: List<Round>, step: Step) {
   if step.fate is :deleted { lab.fay.send(Server.drafts.delete(id, Seen.of(asked))) }
   if step.fate is not :deleted | :draft { open_draft(lab.fay, id) }
   if round.has_her_answer() { keep_or_bet(lab.ann, id, may_keep(model, round)) }
-  if step.fate is :pooled_without_her { answer(lab.bo, id, [220, 320, 520]) }
+  if step.fate is :pooled_without_her { answer(lab.bo, id, alarmed) }
   if round.is_closed() { close_question(lab.fay, id) }
   model.push(round)
 }
 
 fn keep_or_bet(scientist: TestClient, id: Str, is_keepable: Bool) {
   expect scientist.post_call(keeping(scientist, id)).status() == if is_keepable { 200 } else { 403 }
-  if not is_keepable { answer(scientist, id, [120, 220, 670]) }
+  if not is_keepable { answer(scientist, id, convinced) }
 }
 
 fn check_rounds(lab: Observatory, model: [Round]) {
@@ -90,7 +90,7 @@ test "the server agrees with a plain model of rounds that branch" (steps: Steps)
   set_time_limit(5m)
   play(() => {
     lab = new_observatory()
-    answer(lab.ann, lab.id, [620, 320, 60])
+    answer(lab.ann, lab.id, calm)
     lab.close()
     var model: List<Round> = [Round { id: lab.id, last: none, subject: :same, fate: :pooled }]
 

@@ -11,14 +11,14 @@ import ./observatory { answer, close_question, new_observatory }
 import ./panels
 import ./people { id_of, invited }
 import ./questions
-import ./samples { flows, how_large, what_next }
+import ./samples { alarmed, calm, flows, how_large, likely_first, likely_small, what_next }
 import ./trees { open_tree }
 
 test "a new round keeps the panel, but for those who left, and starts afresh"
     with scenarios, test_tabs {
   play(() => {
     lab = new_observatory()
-    answer(lab.ann, lab.id, [620, 320, 60])
+    answer(lab.ann, lab.id, calm)
     expect lab.fay.send(Server.drafts.ask_again(lab.id)) fails e
       and e.message == "This question has to close before it's asked again."
     lab.close()
@@ -38,7 +38,7 @@ test "unchanged outcomes show their last odds, to those who may see them"
     with scenarios, test_tabs {
   play(() => {
     (lab, (cy, cy_id)) = (new_observatory(), invited("cy"))
-    answer(lab.ann, lab.id, [620, 320, 60])
+    answer(lab.ann, lab.id, calm)
     lab.close()
 
     id = lab.fay.send(Server.drafts.ask_again(lab.id))
@@ -47,7 +47,7 @@ test "unchanged outcomes show their last odds, to those who may see them"
     _ = lab.fay.send(Server.drafts.reword(id, Edit.of(what_next(), asked)))
     lab.fay.send(Server.panels.add(id, [cy_id]))
     lab.fay.send(Server.questions.open(id, Seen.of(asked)))
-    answer(lab.ann, id, [220, 320, 520])
+    answer(lab.ann, id, alarmed)
     close_question(lab.fay, id)
 
     (veteran, newcomer) = (lab.bo.open_tab("/questions/{id}"), cy.open_tab("/questions/{id}"))
@@ -64,7 +64,7 @@ test "the last odds follow their outcomes when a new round reorders them"
   ids = each([3, 1, 2], [1, 2, 3], [3, 8, 9])
   play(() => {
     lab = new_observatory()
-    answer(lab.ann, lab.id, [620, 320, 60])
+    answer(lab.ann, lab.id, calm)
     lab.close()
 
     id = lab.fay.send(Server.drafts.ask_again(lab.id))
@@ -90,13 +90,13 @@ test "the last odds follow their outcomes when a new round reorders them"
 // Returns what the chart says of the last round, once a new one with this wording has closed.
 fn last_odds_shown(asked: Wording) -> List<Text> {
   lab = new_observatory()
-  answer(lab.ann, lab.id, [620, 320, 60])
+  answer(lab.ann, lab.id, calm)
   lab.close()
 
   id = lab.fay.send(Server.drafts.ask_again(lab.id))
   _ = lab.fay.send(Server.drafts.reword(id, Edit.of(what_next(), asked)))
   lab.fay.send(Server.questions.open(id, Seen.of(asked)))
-  answer(lab.ann, id, [220, 320, 520])
+  answer(lab.ann, id, alarmed)
   close_question(lab.fay, id)
   lab.bo.open_tab("/questions/{id}").texts(css(".earlier"))
 }
@@ -143,9 +143,9 @@ test "a new round has no follow-ups, and adding one repeats the last round's"
     (etna, (_, di_id)) = (new_etna(), invited("di"))
     old_id = open_follow_up(etna.fay, etna.top_id, 2, how_large())
     etna.fay.send(Server.panels.add(old_id, [di_id]))
-    answer(etna.ann, old_id, [820, 170, 15])
+    answer(etna.ann, old_id, likely_small)
     close_question(etna.fay, old_id)
-    _ = etna.settle(old_id, 2, flows(), [870, 120])
+    _ = etna.settle(old_id, 2, flows(), likely_first)
     etna.fay.send(Server.people.set_disabled(id_of(etna.fay, "cy"), true))
 
     top_id = next_round(etna, what_next())
@@ -158,7 +158,7 @@ test "a new round has no follow-ups, and adding one repeats the last round's"
     expect tab.texts(css(".panel .name")) == ["ann", "bo", "di"]
 
     open_draft(etna.fay, id)
-    answer(etna.bo, top_id, [220, 320, 520])
+    answer(etna.bo, top_id, alarmed)
     answer(etna.ann, id, [720, 270, 15])
     for closed_id in [top_id[..], id] { close_question(etna.fay, closed_id) }
 
@@ -191,8 +191,8 @@ test "a follow-up is repeated exactly if its outcome is the same bet, wherever t
 
   play(() => {
     etna = new_etna()
-    _ = etna.settle(etna.top_id, 0, flows(), [870, 120])
-    _ = etna.settle(etna.top_id, 2, how_large(), [820, 170, 15])
+    _ = etna.settle(etna.top_id, 0, flows(), likely_first)
+    _ = etna.settle(etna.top_id, 2, how_large(), likely_small)
     tab = etna.fay.open_tab("/questions/{next_round(etna, asked)}")
     tab.click("Add a follow-up to {asked.outcomes[0].name}")
     if change != "briefing" {
@@ -213,7 +213,7 @@ test "only a follow-up that has closed with odds becomes a last round" with scen
     old_id = etna.fay.send(Server.drafts.add_follow_up(etna.top_id, 2, how_large()))
     if fate != "left as a draft" { open_draft(etna.fay, old_id) }
     if fate == "called off" { close_question(etna.fay, old_id) }
-    if fate is "left open" | "closed as she types" { answer(etna.ann, old_id, [820, 170, 15]) }
+    if fate is "left open" | "closed as she types" { answer(etna.ann, old_id, likely_small) }
     top_id = next_round(etna, what_next())
     expect etna.fay.send(Server.drafts.repeat_follow_up(top_id, 2)) is none
 

@@ -1,4 +1,4 @@
-// The questions that scenes ask.
+// The questions that scenes ask, and what their scientists believe.
 import ../share/wording { Outcome, OutcomeName, Title, Wording }
 
 // A question about Etna, with a definition for each outcome.
@@ -31,3 +31,21 @@ pub fn with_outcomes(positions: [Int]) -> Wording {
 pub fn how_large() -> Wording { worded("How large?", ["Small", "Moderate", "Large"]) }
 
 pub fn flows() -> Wording { worded("Do flows reach the town?", ["No", "Yes"]) }
+
+// ## Beliefs
+//
+// Each has a chance for each outcome, in tenths of a percent. Beside it are the ranges that honest
+// bets lead to.
+
+// Of "What next?"
+pub const calm: List<Int> = [620, 320, 60]        // 60–65%, 30–35% and 5–7%
+pub const unsure: List<Int> = [320, 370, 220]     // 30–35%, 35–40% and 20–25%
+pub const alarmed: List<Int> = [220, 320, 520]    // 20–25%, 30–35% and 50–55%
+pub const convinced: List<Int> = [120, 220, 670]  // 10–15%, 20–25% and 65–70%
+
+// Of "How large?"
+pub const likely_small: List<Int> = [820, 170, 15]  // 80–85%, 15–20% and 1–2%
+
+// Of questions with two outcomes
+pub const leaning_first: List<Int> = [620, 370]  // 60–65% and 35–40%
+pub const likely_first: List<Int> = [870, 120]   // 85–90% and 10–15%

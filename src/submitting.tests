@@ -5,6 +5,7 @@ import ./betting { click_choices }
 import ./main { play }
 import ./observatory { bet_on, new_observatory }
 import ./questions
+import ./samples { calm }
 
 pub const reasoning_box = "Your reasoning (optional)"
 
@@ -72,7 +73,7 @@ test "a total that's off the gauge's scale is drawn at its end" with scenarios, 
 test "ranges that changed in another tab aren't submitted unseen" with scenarios, test_tabs {
   play(() => {
     lab = new_observatory()
-    bet_on(lab.ann, lab.id, [620, 320, 60])
+    bet_on(lab.ann, lab.id, calm)
     laptop = lab.ann.open_tab("/questions/{lab.id}")
     laptop.click("Submit your answer")
 

@@ -13,7 +13,7 @@ import ./samples { what_next }
 import ./trees
 
 table Mood | beliefs: List<Int> | odds: List<Chance> {
-  calm     | [620, 320, 60]     | [621, 321, 58]
+  calm     | samples.calm       | [621, 321, 58]
   sure     | [1_000, 0, 0]      | [1_000, 0, 0]
 }
 

@@ -8,7 +8,7 @@ import ./main { play }
 import ./observatory { answer, close_question, open_question }
 import ./panels
 import ./people { id_of, invited }
-import ./samples { flows, how_large, what_next, worded }
+import ./samples { flows, how_large, likely_first, likely_small, what_next, worded }
 
 pub fn open_tree(viewer: TestClient, id: Str) -> BrowserTab {
   tab = viewer.open_tab("/questions/{id}")
@@ -24,8 +24,8 @@ test "each question links to the same tree, with the charts' figures, also after
     with scenarios, test_tabs {
   play(() => {
     etna = new_etna()
-    size_id = etna.settle(etna.top_id, 2, how_large(), [820, 170, 15])
-    flows_id = etna.settle(size_id, 2, flows(), [870, 120])
+    size_id = etna.settle(etna.top_id, 2, how_large(), likely_small)
+    flows_id = etna.settle(size_id, 2, flows(), likely_first)
     early = open_tree(signed_in("admin"), flows_id)
     expect early.texts(css(".figure strong")) == ["81.8%", "16.8%", "1.4%", "87.5%", "12.5%"]
 
@@ -79,12 +79,12 @@ test "a called-off follow-up is left out with all below it, but a called-off top
     etna = new_etna()
     top_id = open_question(etna.fay, what_next(), [id_of(etna.fay, "ann")])
     size_id = open_follow_up(etna.fay, top_id, 2, how_large())
-    flows_id = etna.settle(size_id, 2, flows(), [870, 120])
+    flows_id = etna.settle(size_id, 2, flows(), likely_first)
     close_question(etna.fay, size_id)
     expect headings(etna.fay, flows_id) == ["What next?", "Open"]
     expect not etna.fay.open_tab("/questions/{top_id}").is_visible("Event tree")
 
-    id = etna.settle(top_id, 2, how_large(), [820, 170, 15])
+    id = etna.settle(top_id, 2, how_large(), likely_small)
     close_question(etna.fay, top_id)
     expect headings(etna.ann, id) == ["What next?", "Called off", "How large?", "Closed"]
     expect open_tree(etna.ann, id).count(css(".overall")) == 0

@@ -8,7 +8,7 @@ import ./drafts
 import ./main { play }
 import ./observatory { Observatory, bet_on, new_observatory }
 import ./panels
-import ./samples { what_next }
+import ./samples { calm, what_next }
 import ./submitting { reasoning_box }
 
 type Detour = redo | reload | read_the_guide | think_again | lose_her_seat
@@ -110,7 +110,7 @@ test "her reasoning leaves the device when she submits it or signs out" with sce
   buttons: List<Str> = each(["Sign out"], ["Submit your answer", "Submit it"])
   play(() => {
     (lab, tab) = (new_observatory(), open_tab("/"))
-    bet_on(lab.ann, lab.id, [620, 320, 60])
+    bet_on(lab.ann, lab.id, calm)
     sign_in_by_form(tab, "ann", "a-password")
     tab.visit("/questions/{lab.id}")
     tab.type(reasoning_box, "Gas is falling.")
@@ -125,7 +125,7 @@ test "her reasoning leaves the device when she submits it or signs out" with sce
 test "she can still read her reasoning if its form goes as she types" with scenarios, test_tabs {
   play(() => {
     lab = new_observatory()
-    bet_on(lab.ann, lab.id, [620, 320, 60])
+    bet_on(lab.ann, lab.id, calm)
     tab = lab.ann.open_tab("/questions/{lab.id}")
     tab.type(reasoning_box, "Gas is falling.")
     if each(true, false) {
