@@ -7,11 +7,10 @@ import ../share/wording { Outcome, Wording }
 import ./account { joined, signed_in }
 import ./answers { Reasoning }
 import ./drafts
-import ./follow_ups { open_follow_up }
-import ./kept_answers { ask_again }
 import ./main { play }
 import ./observatory {
-  answer, bet_on, close_question, keeping, new_observatory, open_question, submission,
+  answer, ask_again, bet_on, close_question, keeping, new_observatory, open_follow_up,
+  open_question, submission,
 }
 import ./panels
 import ./people { id_of, invited }

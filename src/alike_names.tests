@@ -9,13 +9,14 @@ import server/verbs { Verbs }
 import ../share/wording { OutcomeName, Wording }
 import ./account { mail_count, signed_in }
 import ./drafts
-import ./follow_ups { open_draft }
-import ./kept_answers { expect_keeps }
 import ./main { play }
-import ./observatory { Observatory, answer, close_question, new_observatory }
+import ./observatory {
+  Observatory, answer, close_question, expect_keeps, new_observatory, open_draft,
+}
 import ./panels
-import ./people { invited, name_is_taken }
+import ./people { invited }
 import ./questions
+import ./refusals { name_is_taken }
 import ./results
 import ./routes
 import ./samples { leaning_first, what_next, worded }

@@ -3,13 +3,9 @@ import calls { ExportCall }
 import server/scenarios { TestClient }
 import ./account { joined }
 import ./main { play }
-import ./observatory { answer, bet_on, new_observatory, submission }
+import ./observatory { answer, bet_on, new_observatory, range_labels, submission }
 import ./panels
 import ./samples { calm }
-
-pub fn range_labels(scientist: TestClient, id: Str) -> List<Text> {
-  scientist.send(Server.answers.mine(id)).ranges.map(range => range.label())
-}
 
 // One call for each way of changing an answer whose ranges are these.
 fn every_change(id: Str, ranges: List<Range>) -> List<ExportCall<()>> {

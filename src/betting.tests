@@ -1,19 +1,12 @@
 // A scientist's bets, through the page.
 import test_tabs { BrowserTab, css, wait }
 import server/scenarios
-import ./answers { range_labels }
 import ./main { play }
-import ./observatory { Observatory, new_observatory }
+import ./observatory { Observatory, new_observatory, range_labels }
+import ./screens { click_choices }
 
 fn first_outcome(lab: Observatory) -> BrowserTab {
   lab.ann.open_tab("/questions/{lab.id}/outcomes/1")
-}
-
-// Each letter is a choice: o for the outcome, and l for the lottery.
-pub fn click_choices(tab: BrowserTab, letters: Str) {
-  for letter in letters.chars {
-    tab.click(if letter == 'o' { "Bet on the outcome" } else { "Bet on the lottery" })
-  }
 }
 
 test "each choice narrows the range, and the page says why" with scenarios, test_tabs {

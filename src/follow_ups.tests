@@ -4,32 +4,18 @@ import test_tabs { BrowserTab, css }
 import server/scenarios { TestClient }
 import ../share/wording { Wording }
 import ./account { signed_in }
-import ./betting { click_choices }
 import ./drafts
 import ./main { play }
-import ./observatory { answer, close_question, new_observatory, open_question }
+import ./observatory {
+  answer, close_question, new_observatory, open_draft, open_follow_up, open_question,
+}
 import ./panels
 import ./people { id_of, invited }
 import ./questions
 import ./samples {
   alarmed, calm, flows, how_large, likely_first, likely_small, unsure, what_next, worded,
 }
-
-pub fn open_draft(facilitator: TestClient, id: Str) {
-  asked = facilitator.send(Server.questions.details(id)).wording
-  facilitator.send(Server.questions.open(id, Seen.of(asked)))
-}
-
-pub fn open_follow_up(
-  facilitator: TestClient,
-  parent_id: Str,
-  outcome: Int,
-  asked: Wording,
-) -> Text {
-  id = facilitator.send(Server.drafts.add_follow_up(parent_id, outcome, asked))
-  open_draft(facilitator, id)
-  id
-}
+import ./screens { click_choices, type_how_large }
 
 // Fay is a facilitator. Ann, Bo and Cy have answered "What next?", which is still open.
 pub data Etna { fay: TestClient, ann: TestClient, bo: TestClient, top_id: Text }
@@ -203,11 +189,6 @@ test "a facilitator words a follow-up, which starts with its parent's volcano an
     hers.visit("/questions/{etna.top_id}/outcomes/1/follow-up")
     expect hers.is_visible("You can't add a follow-up here.")
   })
-}
-
-pub fn type_how_large(tab: BrowserTab) {
-  tab.type("Question", "How large?")
-  for i, name in ["Small", "Moderate", "Large"] { tab.type("Outcome {i + 1}", name) }
 }
 
 test "if a colleague takes the outcome first, she's told so and keeps her typing"

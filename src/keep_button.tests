@@ -2,24 +2,22 @@
 import test_tabs { BrowserTab, css, wait }
 import server/scenarios { TestClient, kill, start }
 import ./account { signed_in }
-import ./answers { range_labels }
-import ./betting { click_choices }
+import ./answers
 import ./drafts
-import ./follow_ups { open_draft, open_follow_up }
-import ./kept_answers { ask_again, expect_refused, has_submitted, last_round }
+import ./kept_answers { last_round }
 import ./main { play }
-import ./observatory { answer, bet_on, close_question }
+import ./observatory {
+  answer, ask_again, bet_on, close_question, expect_refused, has_submitted, open_draft,
+  open_follow_up, range_labels,
+}
 import ./panels
 import ./people { invited }
 import ./results
 import ./samples { alarmed, convinced, how_large, likely_small, what_next, with_outcomes }
-import ./submitting { reasoning_box }
-import ./typing { is_on_device }
+import ./screens { click_choices, is_on_device, page, reasoning_box }
 
 const keep_button = "Keep my last answer"
 const bets_warning = "These ranges will replace the bets that you've made in this round."
-
-fn page(viewer: TestClient, id: Str) -> BrowserTab { viewer.open_tab("/questions/{id}") }
 
 fn keep(tab: BrowserTab) {
   tab.click(keep_button)

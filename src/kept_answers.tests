@@ -2,14 +2,14 @@
 import calls { Edit }
 import server/scenarios { TestClient }
 import ../share/wording { Outcome, Wording }
-import ./answers { range_labels }
-import ./drafts
-import ./follow_ups { open_draft }
+import ./answers
 import ./main { play }
-import ./observatory { answer, bet_on, close_question, keeping, open_question }
+import ./observatory {
+  answer, ask_again, bet_on, close_question, expect_keeps, expect_refused, keeping, open_question,
+  range_labels,
+}
 import ./panels
 import ./people { id_of, invited }
-import ./questions
 import ./results
 import ./samples { alarmed, calm, unsure, what_next, with_outcomes }
 
@@ -34,40 +34,6 @@ pub fn last_round() -> LastRound {
   answer(cy, id, unsure)
   close_question(fay, id)
   LastRound { fay, ann, bo, cy, di, id }
-}
-
-// Opens a new round of a closed question with this wording, and returns its id.
-pub fn ask_again(facilitator: TestClient, closed_id: Str, asked: Wording = what_next()) -> Text {
-  newest_id = facilitator.send(Server.questions.details(closed_id)).newest_id
-  id = facilitator.send(Server.drafts.ask_again(closed_id, newest_id))
-  drafted = facilitator.send(Server.questions.details(id)).wording
-  _ = facilitator.send(Server.drafts.reword(id, Edit.of(drafted, asked)))
-  open_draft(facilitator, id)
-  id
-}
-
-// Checks that she's offered these ranges, and that keeping submits them.
-pub fn expect_keeps(scientist: TestClient, id: Str, labels: List<Text>) {
-  offered = scientist.send(Server.answers.mine(id)).keepable else panic("she was offered nothing")
-  expect offered.map(it => it.label()) == labels
-  scientist.send(keeping(scientist, id))
-  expect range_labels(scientist, id) == labels and has_submitted(scientist, id)
-  expect scientist.send(Server.answers.mine(id)).keepable is none
-}
-
-// Checks that she's offered nothing, and that asking anyway saves nothing.
-pub fn expect_refused(scientist: TestClient, id: Str, message: Str = nothing_to_keep) {
-  before = scientist.send(Server.answers.mine(id))
-  expect before.keepable is none
-  expect scientist.send(keeping(scientist, id, "No new data.")) fails e and e.message == message
-  expect scientist.send(Server.answers.mine(id)) == before and not has_submitted(scientist, id)
-}
-
-const nothing_to_keep =
-  "You can only keep an answer that you submitted in the last round, to the same outcomes."
-
-pub fn has_submitted(scientist: TestClient, id: Str) -> Bool {
-  scientist.send(Server.questions.details(id)).panel.any(it => it.is_me and it.has_submitted)
 }
 
 test "each of her own ranges goes with its outcome, in every order" with scenarios {

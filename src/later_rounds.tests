@@ -3,13 +3,14 @@ import test_tabs { css, wait }
 import server/scenarios
 import ../share/wording { Wording }
 import ./account { signed_in }
-import ./answers { range_labels }
 import ./drafts
-import ./follow_ups { open_draft, open_follow_up }
-import ./kept_answers { ask_again, expect_keeps, expect_refused, has_submitted }
 import ./main { play }
-import ./observatory { Observatory, answer, bet_on, close_question, new_observatory }
+import ./observatory {
+  Observatory, answer, ask_again, bet_on, close_question, expect_keeps, expect_refused,
+  has_submitted, new_observatory, open_draft, open_follow_up, range_labels,
+}
 import ./questions
+import ./refusals { already_replaced, rounds_changed }
 import ./samples { alarmed, calm, convinced, how_large, likely_small, what_next }
 
 // Ann gave Erupts 5–7%, Bo gave it 50–55%, and the round has closed.
@@ -43,9 +44,6 @@ test "she can't keep an answer that she has replaced, but a colleague can keep h
     expect lab.fay.open_tab("/questions/{third_id}").texts(css(".pooled")) == ["20%", "30%", "50%"]
   })
 }
-
-pub const already_replaced =
-  "You've since submitted in a later round, so you can't keep that answer."
 
 test "a round that was called off doesn't count, but one that's asked from it does" with scenarios {
   is_asked_again = each(false, true)
@@ -167,8 +165,6 @@ test "she's warned of a draft, but not of a round that's called off or about som
     expect tab.count(css("dialog")) == 0
   })
 }
-
-pub const rounds_changed = "This question's later rounds have just changed. Please look again."
 
 test "she has to look again if a colleague drafts a round while she decides"
     with scenarios, test_tabs {

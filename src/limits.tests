@@ -3,14 +3,11 @@
 import test_tabs { css }
 import server/scenarios { TestClient }
 import ../share/wording { Wording }
-import ./follow_ups { open_follow_up }
-import ./kept_answers { ask_again }
 import ./main { play }
-import ./observatory { answer, close_question, open_question }
+import ./observatory { answer, ask_again, close_question, open_follow_up, open_question }
 import ./people { invited }
-import ./results { cells }
 import ./samples { alarmed, calm, flows, unsure, what_next, worded }
-import ./trees { open_tree }
+import ./screens { charted, download_cells, open_tree, page }
 
 // `first` is one of the scientists.
 data Closed { fay: TestClient, first: TestClient, id: Text }
@@ -24,10 +21,6 @@ fn closed(asked: Wording, panel: [List<Int>]) -> Closed {
 
   close_question(fay, id)
   Closed { fay, first: scientists[0].0, id }
-}
-
-fn charted(viewer: TestClient, id: Str, figures: Str = ".pooled") -> List<Text> {
-  viewer.open_tab("/questions/{id}").texts(css(figures))
 }
 
 fn with_collapse() -> Wording {
@@ -45,9 +38,7 @@ test "an outcome that averages over 0.1% isn't called “<0.1%” anywhere" with
     odds: List<Text> = ["64.4%", "31%", "4.5%", "0.1%"]
     expect charted(fay, id) == odds
 
-    tab = fay.open_tab("/questions/{id}")
-    tab.click("Download CSV")
-    hers = cells(tab.downloads()[0].text()).filter(row => row[2] == "scientist0")
+    hers = download_cells(page(fay, id)).filter(row => row[2] == "scientist0")
     expect hers.map(row => row[1]) == ["64.4", "31", "4.5", "0.1"]
     expect hers.map(row => row[6]) == odds
     expect hers.map(row => row[5]) == ["67.1", "27.1", "5.8", "0"]  // Her own are as they were.

@@ -1,5 +1,5 @@
-// The people and the question that most scenes start from.
-import calls { Seen }
+// The people and the question that most scenes start from, and the calls that move them on.
+import calls { Edit, Seen }
 import server/scenarios { TestClient }
 import ../share/bets { honest_choice, next_lottery }
 import ../share/wording { Wording }
@@ -8,6 +8,7 @@ import ./drafts
 import ./panels
 import ./people { invited }
 import ./questions { Warning }
+import ./refusals { nothing_to_keep }
 import ./samples { what_next }
 
 // Fay is a facilitator. Ann and Bo are the panel of an open question, whose id is `id`.
@@ -27,6 +28,10 @@ pub fn new_observatory() -> Observatory {
   Observatory { fay, ann, bo, ann_id, bo_id, id }
 }
 
+pub fn Observatory.close(self) { close_question(@fay, @id) }
+
+// ## What a facilitator does
+
 pub fn open_question(facilitator: TestClient, asked: Wording, panel: List<Text>) -> Text {
   id = facilitator.send(Server.drafts.add(asked))
   facilitator.send(Server.panels.add(id, panel))
@@ -34,7 +39,31 @@ pub fn open_question(facilitator: TestClient, asked: Wording, panel: List<Text>)
   id
 }
 
-pub fn Observatory.close(self) { close_question(@fay, @id) }
+pub fn open_draft(facilitator: TestClient, id: Str) {
+  asked = facilitator.send(Server.questions.details(id)).wording
+  facilitator.send(Server.questions.open(id, Seen.of(asked)))
+}
+
+pub fn open_follow_up(
+  facilitator: TestClient,
+  parent_id: Str,
+  outcome: Int,
+  asked: Wording,
+) -> Text {
+  id = facilitator.send(Server.drafts.add_follow_up(parent_id, outcome, asked))
+  open_draft(facilitator, id)
+  id
+}
+
+// Opens a new round of a closed question with this wording, and returns its id.
+pub fn ask_again(facilitator: TestClient, closed_id: Str, asked: Wording = what_next()) -> Text {
+  newest_id = facilitator.send(Server.questions.details(closed_id)).newest_id
+  id = facilitator.send(Server.drafts.ask_again(closed_id, newest_id))
+  drafted = facilitator.send(Server.questions.details(id)).wording
+  _ = facilitator.send(Server.drafts.reword(id, Edit.of(drafted, asked)))
+  open_draft(facilitator, id)
+  id
+}
 
 pub fn close_question(facilitator: TestClient, id: Str) {
   facilitator.send(closing(facilitator, id))
@@ -45,6 +74,8 @@ pub fn closing(facilitator: TestClient, id: Str) -> calls.ExportCall<()> {
   waiting = facilitator.send(Server.questions.details(id)).panel.filter(it => not it.has_submitted)
   Server.questions.close(id, Warning { has_odds: true, left_out: waiting.map(it => it.id) })
 }
+
+// ## What a scientist does
 
 // Makes all the bets that are left, as someone would who believes these chances.
 pub fn bet_on(scientist: TestClient, id: Str, beliefs: [Int]) {
@@ -76,4 +107,29 @@ pub fn keeping(scientist: TestClient, id: Str, reasoning: Reasoning = "") -> cal
 pub fn answer(scientist: TestClient, id: Str, beliefs: [Int], reasoning: Reasoning = "") {
   bet_on(scientist, id, beliefs)
   scientist.send(submission(scientist, id, reasoning))
+}
+
+pub fn range_labels(scientist: TestClient, id: Str) -> List<Text> {
+  scientist.send(Server.answers.mine(id)).ranges.map(range => range.label())
+}
+
+pub fn has_submitted(scientist: TestClient, id: Str) -> Bool {
+  scientist.send(Server.questions.details(id)).panel.any(it => it.is_me and it.has_submitted)
+}
+
+// Checks that she's offered these ranges, and that keeping submits them.
+pub fn expect_keeps(scientist: TestClient, id: Str, labels: List<Text>) {
+  offered = scientist.send(Server.answers.mine(id)).keepable else panic("she was offered nothing")
+  expect offered.map(it => it.label()) == labels
+  scientist.send(keeping(scientist, id))
+  expect range_labels(scientist, id) == labels and has_submitted(scientist, id)
+  expect scientist.send(Server.answers.mine(id)).keepable is none
+}
+
+// Checks that she's offered nothing, and that asking anyway saves nothing.
+pub fn expect_refused(scientist: TestClient, id: Str, message: Str = nothing_to_keep) {
+  before = scientist.send(Server.answers.mine(id))
+  expect before.keepable is none
+  expect scientist.send(keeping(scientist, id, "No new data.")) fails e and e.message == message
+  expect scientist.send(Server.answers.mine(id)) == before and not has_submitted(scientist, id)
 }

@@ -2,16 +2,16 @@
 import test_tabs { css, wait }
 import server/scenarios { TestClient }
 import ./account { signed_in }
-import ./follow_ups { Etna, new_etna, open_follow_up }
+import ./follow_ups { Etna, new_etna }
 import ./main { play }
-import ./observatory { answer, close_question, open_question }
+import ./observatory { answer, close_question, open_follow_up, open_question }
 import ./panels
 import ./people { id_of, invited }
-import ./results { cells }
 import ./samples { flows, how_large, likely_first, likely_small, worded }
+import ./screens { download_cells, page }
 import ./trees
 
-pub fn overall_shown(viewer: TestClient, id: Str) -> List<Text> {
+fn overall_shown(viewer: TestClient, id: Str) -> List<Text> {
   tab = viewer.open_tab("/questions/{id}")
   shown = tab.texts(css(".odds .overall"))
   expect shown.is_empty() == tab.screen().contains("Overall odds aren't available.")
@@ -20,10 +20,7 @@ pub fn overall_shown(viewer: TestClient, id: Str) -> List<Text> {
 
 // Returns each row's cells from "Pooled odds to quote" on.
 fn sheet_endings(viewer: TestClient, id: Str) -> List<List<Text>> {
-  tab = viewer.open_tab("/questions/{id}")
-  tab.click("Download CSV")
-  sheet = tab.downloads().last() else panic("nothing was downloaded")
-  cells(sheet.text()).map(row => row[6..].list())
+  download_cells(page(viewer, id)).map(row => row[6..].list())
 }
 
 test "overall odds wait for the whole path to close, and are then multiplied exactly"

@@ -1,10 +1,9 @@
 import test_tabs { BrowserTab, css, wait }
 import server/scenarios
 import ./account { joined, signed_in }
-import ./answers { range_labels }
 import ./drafts
 import ./main { play }
-import ./observatory { answer, bet_on, close_question, new_observatory }
+import ./observatory { answer, bet_on, close_question, new_observatory, range_labels }
 import ./people { id_of, invited }
 import ./questions
 import ./samples { calm, what_next }

@@ -3,6 +3,7 @@ import server/scenarios { TestClient, anonymous, checkpoint }
 import ./account { mail_count, mailed_code, signed_in }
 import ./main { play }
 import ./people
+import ./refusals { name_is_taken }
 import ./reset
 import ./roles { Role }
 
@@ -85,9 +86,6 @@ test "inviting someone again before she accepts can correct her name" with scena
     expect admin.send(Server.people.list()).map(it => it.name) == ["Ada", "Ann"]
   })
 }
-
-pub const name_is_taken =
-  "Someone else has that name. Add an initial or an institute to tell them apart."
 
 fn invitation(name: UserName, mailbox: Str) -> calls.ExportCall<()> {
   Server.people.invite(name, "{mailbox}@example.com", :scientist)

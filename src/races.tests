@@ -5,17 +5,18 @@ import test_tabs { wait }
 import server/scenarios { TestClient, kill, start }
 import ../share/chances { Range, full_range }
 import ./account { mail_count, signed_in }
-import ./answers { range_labels }
+import ./answers
 import ./drafts
-import ./kept_answers { ask_again, has_submitted, last_round }
-import ./later_rounds { already_replaced, rounds_changed }
+import ./kept_answers { last_round }
 import ./main { play }
 import ./observatory {
-  answer, bet_on, close_question, closing, keeping, new_observatory, submission,
+  answer, ask_again, bet_on, close_question, closing, has_submitted, keeping, new_observatory,
+  range_labels, submission,
 }
 import ./panels
-import ./people { invited, name_is_taken }
+import ./people { invited }
 import ./questions { Warning }
+import ./refusals { already_replaced, name_is_taken, rounds_changed }
 import ./results
 import ./samples { alarmed, calm, how_large }
 

@@ -1,4 +1,3 @@
-import csv
 import test_tabs { BrowserTab, css, wait }
 import server/scenarios
 import ../share/wording { Wording }
@@ -9,6 +8,7 @@ import ./observatory { Observatory, answer, bet_on, close_question, new_observat
 import ./panels
 import ./people { invited }
 import ./samples { alarmed, calm, leaning_first, unsure, what_next }
+import ./screens { download_cells, page }
 
 // Three submit, and Di's ready answer isn't submitted. Worked out by hand:
 //
@@ -150,10 +150,9 @@ test "the spreadsheet has each scientist's range for each outcome" with scenario
     lab = with_answers()
     lab.close()
     tab = lab.ann.open_tab("/questions/{lab.id}")
-    tab.click("Download CSV")
-    file = copy tab.downloads()[0]
-    expect file.name == "Etna odds 2027-03-01.csv"
-    expect cells(file.text()) == [
+    rows = download_cells(tab)
+    expect tab.downloads()[0].name == "Etna odds 2027-03-01.csv"
+    expect rows == [
       [
         "Outcome",
         "Pooled %",
@@ -207,8 +206,7 @@ fn sheet_of_one_answer(names: [wording.OutcomeName], beliefs: [Int]) -> List<Lis
   close_question(admin, id)
 
   tab = admin.open_tab("/questions/{id}")
-  tab.click("Download CSV")
-  rows = cells(tab.downloads()[0].text())
+  rows = download_cells(tab)
   expect rows[1..].map(row => row[6]) == tab.texts(css(".odds .pooled"))
   rows[1..]
 }
@@ -224,10 +222,6 @@ test "the spreadsheet is named for the day that the page says it closed" with sc
     expect tab.screen().contains("Closed Feb 28, 2027")
     expect tab.downloads()[0].name == "Etna odds 2027-02-28.csv"
   })
-}
-
-pub fn cells(sheet: Str) -> List<List<Text>> {
-  csv.rows(sheet.strip_prefix("\u{feff}") else panic("Excel needs a byte order mark"), ',')
 }
 
 test "in the spreadsheet, an awkward name stays in its cell, and isn't run or converted"
@@ -247,9 +241,7 @@ test "in the spreadsheet, an awkward name stays in its cell, and isn't run or co
     answer(ann, id, leaning_first)
     close_question(admin, id)
 
-    tab = admin.open_tab("/questions/{id}")
-    tab.click("Download CSV")
-    expect cells(tab.downloads()[0].text())[1..] == [
+    expect download_cells(page(admin, id))[1..] == [
       [cell, "62.5", cell, "60", "65", "62.5", "62.5%"],
       ["Erupts", "37.5", cell, "35", "40", "37.5", "37.5%"],
     ]

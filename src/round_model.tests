@@ -5,9 +5,8 @@ import server/scenarios { TestClient }
 import ../share/wording { Title, Volcano, Wording }
 import ./answers
 import ./drafts
-import ./follow_ups { open_draft }
 import ./main { play }
-import ./observatory { Observatory, answer, close_question, keeping, new_observatory }
+import ./observatory { Observatory, answer, close_question, keeping, new_observatory, open_draft }
 import ./questions
 import ./samples { alarmed, calm, convinced, what_next }
 

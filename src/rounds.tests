@@ -3,16 +3,17 @@ import calls { Edit, Seen }
 import test_tabs { css }
 import server/scenarios
 import ../share/wording { Outcome, Wording }
-import ./answers { range_labels }
 import ./drafts
-import ./follow_ups { Etna, new_etna, open_draft, open_follow_up, type_how_large }
+import ./follow_ups { Etna, new_etna }
 import ./main { play }
-import ./observatory { answer, close_question, new_observatory }
+import ./observatory {
+  answer, close_question, new_observatory, open_draft, open_follow_up, range_labels,
+}
 import ./panels
 import ./people { id_of, invited }
 import ./questions
 import ./samples { alarmed, calm, flows, how_large, likely_first, likely_small, what_next }
-import ./trees { open_tree }
+import ./screens { open_tree, type_how_large }
 
 test "a new round keeps the panel, but for those who left, and starts afresh"
     with scenarios, test_tabs {

@@ -1,13 +1,11 @@
 // A scientist's contradictions and her submission, through the page.
 import test_tabs { css, wait }
 import server/scenarios
-import ./betting { click_choices }
 import ./main { play }
 import ./observatory { bet_on, new_observatory }
 import ./questions
 import ./samples { calm }
-
-pub const reasoning_box = "Your reasoning (optional)"
+import ./screens { click_choices, reasoning_box }
 
 test "she's shown a contradiction, redoes an outcome, and can then submit"
     with scenarios, test_tabs {

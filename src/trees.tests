@@ -3,18 +3,13 @@ import test_tabs { BrowserTab, css }
 import server/scenarios { TestClient, kill, start }
 import ./account { signed_in }
 import ./drafts
-import ./follow_ups { new_etna, open_draft, open_follow_up }
+import ./follow_ups { new_etna }
 import ./main { play }
-import ./observatory { answer, close_question, open_question }
+import ./observatory { answer, close_question, open_draft, open_follow_up, open_question }
 import ./panels
 import ./people { id_of, invited }
 import ./samples { flows, how_large, likely_first, likely_small, what_next, worded }
-
-pub fn open_tree(viewer: TestClient, id: Str) -> BrowserTab {
-  tab = viewer.open_tab("/questions/{id}")
-  tab.click("Event tree")
-  tab
-}
+import ./screens { open_tree }
 
 fn headings(viewer: TestClient, id: Str) -> List<Text> {
   open_tree(viewer, id).texts(css(".asked a, .asked .badge"))

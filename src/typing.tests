@@ -3,13 +3,12 @@ import test_tabs { BrowserTab, css, open_tab, wait }
 import server/scenarios
 import ./account { sign_in_by_form, signed_in }
 import ./answers
-import ./betting { click_choices }
 import ./drafts
 import ./main { play }
 import ./observatory { Observatory, bet_on, new_observatory }
 import ./panels
 import ./samples { calm, what_next }
-import ./submitting { reasoning_box }
+import ./screens { click_choices, is_on_device, reasoning_box }
 
 type Detour = redo | reload | read_the_guide | think_again | lose_her_seat
 type Detours = List<Detour> where it.size <= 4
@@ -97,12 +96,6 @@ test "wording that was saved or canceled isn't offered again" with scenarios, te
     tab.visit(address)
     saved = if is_new { "" } else if button == "Cancel" { "Etna" } else { "Hekla" }
     expect tab.value("Volcano") == saved and not is_on_device(tab, "Hekla")
-  })
-}
-
-pub fn is_on_device(tab: BrowserTab, text: Str) -> Bool {
-  test_tabs.TabStorageArea.all.any(area => {
-    tab.stored_keys(area).any(key => tab.stored(area, key)?.contains(text) == true)
   })
 }
 
