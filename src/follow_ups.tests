@@ -2,41 +2,15 @@
 import calls { ExportCall, Seen }
 import test_tabs { BrowserTab, css }
 import server/scenarios { TestClient }
-import ../share/wording { Wording }
 import ./account { signed_in }
 import ./drafts
 import ./main { play }
-import ./observatory {
-  answer, close_question, new_observatory, open_draft, open_follow_up, open_question,
-}
+import ./observatory { answer, close_question, new_observatory, open_draft, open_follow_up }
 import ./panels
 import ./people { id_of, invited }
 import ./questions
-import ./samples {
-  alarmed, calm, flows, how_large, likely_first, likely_small, unsure, what_next, worded,
-}
+import ./samples { calm, flows, how_large, likely_first, likely_small, three_views, worded }
 import ./screens { click_choices, type_how_large }
-
-// Fay is a facilitator. Ann, Bo and Cy have answered "What next?", which is still open.
-pub data Etna { fay: TestClient, ann: TestClient, bo: TestClient, top_id: Text }
-
-pub fn new_etna() -> Etna {
-  (fay, _) = invited("fay", :facilitator)
-  ((ann, ann_id), (bo, bo_id), (cy, cy_id)) = (invited("ann"), invited("bo"), invited("cy"))
-  top_id = open_question(fay, what_next(), [ann_id, bo_id, cy_id])
-  answer(ann, top_id, calm)
-  answer(bo, top_id, alarmed)
-  answer(cy, top_id, unsure)
-  Etna { fay, ann, bo, top_id }
-}
-
-// Adds a follow-up, which Ann alone answers before it's closed.
-pub fn Etna.settle(self, parent_id: Str, outcome: Int, asked: Wording, beliefs: [Int]) -> Text {
-  id = open_follow_up(@fay, parent_id, outcome, asked)
-  answer(@ann, id, beliefs)
-  close_question(@fay, id)
-  id
-}
 
 fn adding(parent_id: Str, outcome: Int) -> ExportCall<Text> {
   Server.drafts.add_follow_up(parent_id, outcome, how_large())
@@ -111,13 +85,13 @@ test "a follow-up that breaks a rule is refused, and saves nothing" with scenari
 test "once it's open, its entry, its screen and each bet say what a follow-up supposes"
     with scenarios, test_tabs {
   play(() => {
-    etna = new_etna()
-    id = etna.fay.send(adding(etna.top_id, 2))
-    expect etna.ann.send(Server.questions.list()).map(it => it.title) == ["What next?"]
+    lab = new_observatory(three_views)
+    id = lab.fay.send(adding(lab.id, 2))
+    expect lab.ann.send(Server.questions.list()).map(it => it.title) == ["What next?"]
 
-    open_draft(etna.fay, id)
+    open_draft(lab.fay, id)
     said: List<Text> = ["Supposing: Erupts", "Erupts: Erupts, as defined"]
-    tab = etna.ann.open_tab("/")
+    tab = lab.ann.open_tab("/")
     expect tab.texts(css(".supposed, .card h3")) == [said[0], "How large?", "What next?"]
     tab.click(css(".awaited"))
     expect tab.texts(css(".supposing > *")) == said
@@ -132,16 +106,16 @@ test "once it's open, its entry, its screen and each bet say what a follow-up su
 test "a follow-up's panelist is told what it supposes, and nothing else of the questions above"
     with scenarios, test_tabs {
   play(() => {
-    (etna, (di, di_id)) = (new_etna(), invited("di"))
-    size_id = etna.settle(etna.top_id, 2, how_large(), likely_small)
-    close_question(etna.fay, etna.top_id)
-    id = open_follow_up(etna.fay, size_id, 2, flows())
-    etna.fay.send(Server.panels.add(id, [di_id]))
-    cy_id = id_of(etna.fay, "cy")
-    etna.fay.send(Server.panels.remove(id, cy_id))
+    (lab, (di, di_id)) = (new_observatory(three_views), invited("di"))
+    size_id = lab.settle(lab.id, 2, how_large(), likely_small)
+    lab.close()
+    id = open_follow_up(lab.fay, size_id, 2, flows())
+    lab.fay.send(Server.panels.add(id, [di_id]))
+    cy_id = id_of(lab.fay, "cy")
+    lab.fay.send(Server.panels.remove(id, cy_id))
     answer(di, id, likely_first)
-    close_question(etna.fay, id)
-    expect not etna.fay.open_tab("/questions/{id}").is_visible("Ask again")
+    close_question(lab.fay, id)
+    expect not lab.fay.open_tab("/questions/{id}").is_visible("Ask again")
 
     tab = di.open_tab("/")
     expect tab.texts(css("td .supposed")) == ["Supposing: Erupts → Large"]
@@ -161,7 +135,7 @@ test "a follow-up's panelist is told what it supposes, and nothing else of the q
 
     sent = tab.received_text()
     expect sent.contains("Large, as defined")
-    secrets: [Str] = ["What next?", "How large?", "Fades", "Moderate", etna.top_id, size_id, cy_id]
+    secrets: [Str] = ["What next?", "How large?", "Fades", "Moderate", lab.id, size_id, cy_id]
     for secret in secrets { expect not sent.contains(secret) }
   })
 }
@@ -169,9 +143,9 @@ test "a follow-up's panelist is told what it supposes, and nothing else of the q
 test "a facilitator words a follow-up, which starts with its parent's volcano and panel"
     with scenarios, test_tabs {
   play(() => {
-    etna = new_etna()
-    if each(false, true) { close_question(etna.fay, etna.top_id) }
-    tab = etna.fay.open_tab("/questions/{etna.top_id}")
+    lab = new_observatory(three_views)
+    if each(false, true) { lab.close() }
+    tab = lab.fay.open_tab("/questions/{lab.id}")
     tab.click("Add a follow-up to Erupts")
     expect tab.is_visible("Supposing: Erupts") and tab.value("Volcano") == "Etna"
     type_how_large(tab)
@@ -180,13 +154,13 @@ test "a facilitator words a follow-up, which starts with its parent's volcano an
     expect tab.texts(css(".panel .name")) == ["ann", "bo", "cy"]
     expect tab.is_visible("Supposing: Erupts") and not tab.is_visible("Follow-ups")
 
-    tab.visit("/questions/{etna.top_id}")
+    tab.visit("/questions/{lab.id}")
     expect tab.texts(css(".follow-ups button, .follow-ups a"))
       == ["Add a follow-up", "Add a follow-up", "How large?"]
 
-    hers = etna.ann.open_tab("/questions/{etna.top_id}")
+    hers = lab.ann.open_tab("/questions/{lab.id}")
     expect not hers.is_visible("Follow-ups") and not hers.received_text().contains("How large?")
-    hers.visit("/questions/{etna.top_id}/outcomes/1/follow-up")
+    hers.visit("/questions/{lab.id}/outcomes/1/follow-up")
     expect hers.is_visible("You can't add a follow-up here.")
   })
 }

@@ -6,26 +6,17 @@ import ./account { signed_in }
 import ./drafts
 import ./main { play }
 import ./observatory {
-  Observatory, answer, ask_again, bet_on, close_question, expect_keeps, expect_refused,
-  has_submitted, new_observatory, open_draft, open_follow_up, range_labels,
+  Observatory, answer, ask_again, bet_on, close_question, closed_round, expect_keeps,
+  expect_refused, has_submitted, open_draft, open_follow_up, range_labels,
 }
 import ./questions
 import ./refusals { already_replaced, rounds_changed }
 import ./samples { alarmed, calm, convinced, how_large, likely_small, what_next }
 
-// Ann gave Erupts 5–7%, Bo gave it 50–55%, and the round has closed.
-fn first_round() -> Observatory {
-  lab = new_observatory()
-  answer(lab.ann, lab.id, calm)
-  answer(lab.bo, lab.id, alarmed)
-  lab.close()
-  lab
-}
-
 test "she can't keep an answer that she has replaced, but a colleague can keep his"
     with scenarios, test_tabs {
   play(() => {
-    lab = first_round()
+    lab = closed_round([calm, alarmed])
     second_id = ask_again(lab.fay, lab.id)
     answer(lab.ann, second_id, convinced)
     close_question(lab.fay, second_id)
@@ -48,7 +39,7 @@ test "she can't keep an answer that she has replaced, but a colleague can keep h
 test "a round that was called off doesn't count, but one that's asked from it does" with scenarios {
   is_asked_again = each(false, true)
   play(() => {
-    lab = first_round()
+    lab = closed_round([calm, alarmed])
     second_id = ask_again(lab.fay, lab.id)
     bet_on(lab.ann, second_id, convinced)
     close_question(lab.fay, second_id)
@@ -63,7 +54,7 @@ test "a round that was called off doesn't count, but one that's asked from it do
 
 test "her answer about another volcano replaces nothing" with scenarios {
   play(() => {
-    lab = first_round()
+    lab = closed_round([calm, alarmed])
     second_id = ask_again(lab.fay, lab.id, Wording { ..what_next(), volcano: "Stromboli" })
     answer(lab.ann, second_id, convinced)
     close_question(lab.fay, second_id)
@@ -81,7 +72,7 @@ fn repeat_follow_up(lab: Observatory) -> Text {
 
 test "she can't keep a follow-up's answer that she has replaced" with scenarios {
   play(() => {
-    lab = first_round()
+    lab = closed_round([calm, alarmed])
     old_id = open_follow_up(lab.fay, lab.id, 2, how_large())
     for scientist in [copy lab.ann, copy lab.bo] { answer(scientist, old_id, likely_small) }
     close_question(lab.fay, old_id)
@@ -96,7 +87,7 @@ test "she can't keep a follow-up's answer that she has replaced" with scenarios 
 test "the confirmation goes if she replaces that answer meanwhile, and Submit sends her bets"
     with scenarios, test_tabs {
   play(() => {
-    lab = first_round()
+    lab = closed_round([calm, alarmed])
     (id, other_id) = (ask_again(lab.fay, lab.id), ask_again(lab.fay, lab.id))
     bet_on(lab.ann, id, convinced)
     tab = lab.ann.open_tab("/questions/{id}")
@@ -115,7 +106,7 @@ test "the confirmation goes if she replaces that answer meanwhile, and Submit se
 test "asking an older round again first says so, and links to the later one"
     with scenarios, test_tabs {
   play(() => {
-    lab = first_round()
+    lab = closed_round([calm, alarmed])
     tab = lab.fay.open_tab("/questions/{lab.id}")
     tab.click("Ask again")
     second_id = tab.address().replace("/questions/", "")
@@ -142,7 +133,7 @@ test "she's warned of a draft, but not of a round that's called off or about som
     with scenarios, test_tabs {
   fate = each("draft", "called off", "Stromboli", "asked from a called-off one")
   play(() => {
-    lab = first_round()
+    lab = closed_round([calm, alarmed])
     var later_id = match fate {
       "draft" => lab.fay.send(Server.drafts.ask_again(lab.id))
       "Stromboli" => ask_again(lab.fay, lab.id, Wording { ..what_next(), volcano: "Stromboli" })
@@ -169,7 +160,7 @@ test "she's warned of a draft, but not of a round that's called off or about som
 test "she has to look again if a colleague drafts a round while she decides"
     with scenarios, test_tabs {
   play(() => {
-    (lab, admin) = (first_round(), signed_in("admin"))
+    (lab, admin) = (closed_round([calm, alarmed]), signed_in("admin"))
     _ = ask_again(admin, lab.id)
     tab = lab.fay.open_tab("/questions/{lab.id}")
     tab.click("Ask again")

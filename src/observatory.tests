@@ -9,9 +9,10 @@ import ./panels
 import ./people { invited }
 import ./questions { Warning }
 import ./refusals { nothing_to_keep }
-import ./samples { what_next }
+import ./samples { silent, what_next }
 
-// Fay is a facilitator. Ann and Bo are the panel of an open question, whose id is `id`.
+// Fay is a facilitator, Ann and Bo are scientists, and `id` is their question's. A scene that has
+// Cy or Di on the panel gets them from `signed_in`.
 pub data Observatory {
   fay: TestClient,
   ann: TestClient,
@@ -21,14 +22,48 @@ pub data Observatory {
   id: Text,
 }
 
-pub fn new_observatory() -> Observatory {
+// Opens a question. `panel` has the beliefs of Ann, Bo, Cy and Di, or of as many of them as are
+// asked. Each submits unless she's `silent`, and only Ann gives any reasoning.
+pub fn new_observatory(
+  panel: [List<Int>] = [silent, silent],
+  asked: Wording = what_next(),
+) -> Observatory {
   (fay, _) = invited("fay", :facilitator)
-  ((ann, ann_id), (bo, bo_id)) = (invited("ann"), invited("bo"))
-  id = open_question(fay, what_next(), [copy ann_id, copy bo_id])
+  scientists = ["ann", "bo", "cy", "di"][..max(panel.size, 2)].map(name => invited(name))
+  id = open_question(fay, asked, scientists[..panel.size].map(it => it.1))
+  for i, beliefs in panel {
+    if beliefs == silent { continue }
+    answer(scientists[i].0, id, beliefs, if i == 0 { anns_reasoning } else { "" })
+  }
+
+  ((ann, ann_id), (bo, bo_id)) = (scientists[0], scientists[1])
   Observatory { fay, ann, bo, ann_id, bo_id, id }
 }
 
+pub const anns_reasoning: Reasoning = "Tremor is falling."
+
+// The same, once the question has closed.
+pub fn closed_round(panel: [List<Int>], asked: Wording = what_next()) -> Observatory {
+  lab = new_observatory(panel, asked)
+  lab.close()
+  lab
+}
+
 pub fn Observatory.close(self) { close_question(@fay, @id) }
+
+// Adds a follow-up, which Ann alone answers before it's closed.
+pub fn Observatory.settle(
+  self,
+  parent_id: Str,
+  outcome: Int,
+  asked: Wording,
+  beliefs: [Int],
+) -> Text {
+  id = open_follow_up(@fay, parent_id, outcome, asked)
+  answer(@ann, id, beliefs)
+  close_question(@fay, id)
+  id
+}
 
 // ## What a facilitator does
 

@@ -4,9 +4,9 @@ import server/scenarios
 import ../share/wording { Briefing, Wording }
 import ./answers { Reasoning }
 import ./main { play }
-import ./observatory { answer, close_question, open_question }
-import ./people { invited }
-import ./samples { calm, what_next }
+import ./observatory { answer, new_observatory }
+import ./samples { calm, silent, what_next }
+import ./screens { page }
 
 // Where a text is shown: as the briefing, as her own submitted reasoning, or with the results.
 table Place | selector: Str {
@@ -16,13 +16,12 @@ table Place | selector: Str {
 }
 
 fn showing(text: Str, place: Place) -> BrowserTab {
-  ((fay, _), (ann, ann_id)) = (invited("fay", :facilitator), invited("ann"))
   briefing = Briefing.of(if place is :briefing { text } else { "" }) else never
   reasoning = Reasoning.of(if place is :briefing { "" } else { text }) else never
-  id = open_question(fay, Wording { ..what_next(), briefing }, [ann_id])
-  answer(ann, id, calm, reasoning)
-  if place is :remark { close_question(fay, id) }
-  ann.open_tab("/questions/{id}")
+  lab = new_observatory([silent], Wording { ..what_next(), briefing })
+  answer(lab.ann, lab.id, calm, reasoning)
+  if place is :remark { lab.close() }
+  page(lab.ann, lab.id)
 }
 
 const readings =

@@ -7,18 +7,17 @@ import ../share/chances { Range, full_range }
 import ./account { mail_count, signed_in }
 import ./answers
 import ./drafts
-import ./kept_answers { last_round }
 import ./main { play }
 import ./observatory {
-  answer, ask_again, bet_on, close_question, closing, has_submitted, keeping, new_observatory,
-  range_labels, submission,
+  answer, ask_again, bet_on, close_question, closed_round, closing, has_submitted, keeping,
+  new_observatory, range_labels, submission,
 }
 import ./panels
 import ./people { invited }
 import ./questions { Warning }
 import ./refusals { already_replaced, name_is_taken, rounds_changed }
 import ./results
-import ./samples { alarmed, calm, how_large }
+import ./samples { alarmed, calm, how_large, three_of_four }
 
 // Sends the calls side by side, and returns why each was refused, or none if it was accepted. A
 // simulation only tries a few orders of a whole scene. So this runs one for each way of staggering
@@ -126,17 +125,17 @@ test "when keeping races a bet in her other window and a close, at most one of h
     with scenarios {
   set_time_limit(2m)
   play(() => {
-    last = last_round()
-    id = ask_again(last.fay, last.id)
+    lab = closed_round(three_of_four)
+    id = ask_again(lab.fay, lab.id)
     refusals = race([
-      (copy last.ann, keeping(last.ann, id)),
-      (copy last.ann, Server.answers.choose(id, 0, Seen.of(full_range), :outcome)),
-      (copy last.fay, closing(last.fay, id)),
+      (copy lab.ann, keeping(lab.ann, id)),
+      (copy lab.ann, Server.answers.choose(id, 0, Seen.of(full_range), :outcome)),
+      (copy lab.fay, closing(lab.fay, id)),
     ])
 
-    (accepted, ranges) = (refusals.map(it => it is none), range_labels(last.ann, id))
-    odds = last.fay.send(Server.results.pooled(id))?.outcomes.map(it => it.odds)
-    expect has_submitted(last.ann, id) == accepted[0] and accepted[2]
+    (accepted, ranges) = (refusals.map(it => it is none), range_labels(lab.ann, id))
+    odds = lab.fay.send(Server.results.pooled(id))?.outcomes.map(it => it.odds)
+    expect has_submitted(lab.ann, id) == accepted[0] and accepted[2]
     if accepted[0] {
       expect not accepted[1] and ranges == ["60–65%", "30–35%", "5–7%"] and odds == [621, 321, 58]
     } else {
@@ -148,11 +147,11 @@ test "when keeping races a bet in her other window and a close, at most one of h
 
 test "when she keeps one answer in two new rounds at once, only one is accepted" with scenarios {
   play(() => {
-    last = last_round()
-    ids = [ask_again(last.fay, last.id), ask_again(last.fay, last.id)]
-    refusals = race(ids.map(id => (copy last.ann, keeping(last.ann, id))))
+    lab = closed_round(three_of_four)
+    ids = [ask_again(lab.fay, lab.id), ask_again(lab.fay, lab.id)]
+    refusals = race(ids.map(id => (copy lab.ann, keeping(lab.ann, id))))
     expect refusals.filter_map(it => it) == [already_replaced]
-    expect ids.map(id => has_submitted(last.ann, id)) == refusals.map(it => it is none)
+    expect ids.map(id => has_submitted(lab.ann, id)) == refusals.map(it => it is none)
   })
 }
 

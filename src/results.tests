@@ -4,10 +4,13 @@ import ../share/wording { Wording }
 import ./account { joined, sign_in_by_form, signed_in }
 import ./answers
 import ./main { play }
-import ./observatory { Observatory, answer, bet_on, close_question, new_observatory, open_question }
+import ./observatory {
+  Observatory, anns_reasoning, answer, bet_on, close_question, closed_round, new_observatory,
+  open_question,
+}
 import ./panels
 import ./people { invited }
-import ./samples { alarmed, calm, leaning_first, unsure, what_next }
+import ./samples { calm, leaning_first, three_of_four, what_next, worded }
 import ./screens { download_cells, page }
 
 // Three submit, and Di's ready answer isn't submitted. Worked out by hand:
@@ -19,13 +22,9 @@ import ./screens { download_cells, page }
 //     Average  39.03          34.03          26.93
 //
 // Those round down to a total of 99.9. They tie for the last tenth, so the first gets it.
-pub fn with_answers() -> Observatory {
-  (lab, (cy, cy_id), (di, di_id)) = (new_observatory(), invited("cy"), invited("di"))
-  lab.fay.send(Server.panels.add(lab.id, [cy_id, di_id]))
-  answer(lab.ann, lab.id, calm, reasoning: "Gas is falling.")
-  answer(lab.bo, lab.id, alarmed)
-  answer(cy, lab.id, unsure)
-  bet_on(di, lab.id, [0, 0, 1_000])
+fn with_unsent_answer() -> Observatory {
+  lab = new_observatory(three_of_four)
+  bet_on(signed_in("di"), lab.id, [0, 0, 1_000])
   lab
 }
 
@@ -48,7 +47,7 @@ fn drawn(tab: BrowserTab, selector: Str) -> List<Text?> {
 
 test "closing shows the panel the average of the submitted answers" with scenarios, test_tabs {
   play(() => {
-    lab = with_answers()
+    lab = with_unsent_answer()
     (tab, office) =
       (lab.ann.open_tab("/questions/{lab.id}"), lab.fay.open_tab("/questions/{lab.id}"))
     expect not tab.is_visible("Pooled odds") and not office.is_visible("Pooled odds")
@@ -70,7 +69,7 @@ test "closing shows the panel the average of the submitted answers" with scenari
 
 test "nobody gets results while it's open, and a stranger never does" with scenarios {
   play(() => {
-    lab = with_answers()
+    lab = with_unsent_answer()
     for asker in [copy lab.ann, copy lab.fay, signed_in("admin")] {
       expect asker.send(Server.results.pooled(lab.id)) is none
     }
@@ -83,7 +82,7 @@ test "nobody gets results while it's open, and a stranger never does" with scena
 test "a submitted answer still counts, under her name, after its author is disabled"
     with scenarios {
   play(() => {
-    (lab, was_closed) = (with_answers(), each(false, true))
+    (lab, was_closed) = (with_unsent_answer(), each(false, true))
     if was_closed { lab.close() }
     lab.fay.send(Server.people.set_disabled(lab.ann_id, true))
     expect lab.ann.send(Server.answers.mine(lab.id)) fails e and e.kind is :signed_out
@@ -96,7 +95,7 @@ test "a submitted answer still counts, under her name, after its author is disab
     sent = lab.bo.send(Server.results.pooled(lab.id)) else panic("there are no results")
     expect sent.answer_count == 3 and sent.outcomes.map(it => it.odds) == [391, 340, 269]
     expect sent.outcomes[0].opinions.map(it => it.name) == ["bo", "cy", "ann"]
-    expect sent.remarks == [Remark { id: lab.ann_id, name: "ann", text: "Gas is falling." }]
+    expect sent.remarks == [Remark { id: lab.ann_id, name: "ann", text: anns_reasoning }]
   })
 }
 
@@ -111,7 +110,7 @@ test "a question that nobody answered has no odds" with scenarios, test_tabs {
 
 test "the disagreements come widest first, with everyone's range" with scenarios, test_tabs {
   play(() => {
-    lab = with_answers()
+    lab = with_unsent_answer()
     lab.close()
     tab = lab.bo.open_tab("/questions/{lab.id}")
     expect tab.texts(css(".disagreement h3")) == ["Erupts", "Fades", "Persists"]
@@ -129,7 +128,7 @@ test "the disagreements come widest first, with everyone's range" with scenarios
     expect tab.attribute(css("{widest} .mine .own"), "style") == "left: 50%; width: 5%;"
     expect tab.attribute(css("{widest} .mine .gap"), "style") == "left: 7%; width: 43%;"
     expect tab.attribute(css("{widest} .mine .marker"), "style") == "left: 26.9%;"
-    expect tab.texts(css(".remark strong, .remark p")) == ["ann", "Gas is falling."]
+    expect tab.texts(css(".remark strong, .remark p")) == ["ann", anns_reasoning]
   })
 }
 
@@ -147,7 +146,7 @@ test "a panel that agrees has no widest disagreement, and no outcome is called i
 
 test "the spreadsheet has each scientist's range for each outcome" with scenarios, test_tabs {
   play(() => {
-    lab = with_answers()
+    lab = with_unsent_answer()
     lab.close()
     tab = lab.ann.open_tab("/questions/{lab.id}")
     rows = download_cells(tab)
@@ -199,13 +198,8 @@ test "the spreadsheet doesn't pass a likely outcome off as certain" with scenari
 
 // Returns the rows below the heading, once it has checked that their last column matches the chart.
 fn sheet_of_one_answer(names: [wording.OutcomeName], beliefs: [Int]) -> List<List<Text>> {
-  (admin, (ann, ann_id)) = (signed_in("admin"), invited("ann"))
-  outcomes = List.filled_by(names.size, i => Outcome { id: i, name: names[i] })
-  id = open_question(admin, Wording { ..what_next(), outcomes }, [ann_id])
-  answer(ann, id, beliefs)
-  close_question(admin, id)
-
-  tab = admin.open_tab("/questions/{id}")
+  lab = closed_round([beliefs], worded("What next?", names))
+  tab = page(lab.fay, lab.id)
   rows = download_cells(tab)
   expect rows[1..].map(row => row[6]) == tab.texts(css(".odds .pooled"))
   rows[1..]
@@ -213,7 +207,7 @@ fn sheet_of_one_answer(names: [wording.OutcomeName], beliefs: [Int]) -> List<Lis
 
 test "the spreadsheet is named for the day that the page says it closed" with scenarios, test_tabs {
   play(() => {
-    (lab, tab) = (with_answers(), test_tabs.open_blank_tab())
+    (lab, tab) = (with_unsent_answer(), test_tabs.open_blank_tab())
     lab.close()
     tab.set_time_zone("Pacific/Honolulu")
     tab.visit("/questions/{lab.id}")

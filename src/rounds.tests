@@ -4,15 +4,16 @@ import test_tabs { css }
 import server/scenarios
 import ../share/wording { Outcome, Wording }
 import ./drafts
-import ./follow_ups { Etna, new_etna }
 import ./main { play }
 import ./observatory {
-  answer, close_question, new_observatory, open_draft, open_follow_up, range_labels,
+  Observatory, answer, close_question, new_observatory, open_draft, open_follow_up, range_labels,
 }
 import ./panels
 import ./people { id_of, invited }
 import ./questions
-import ./samples { alarmed, calm, flows, how_large, likely_first, likely_small, what_next }
+import ./samples {
+  alarmed, calm, flows, how_large, likely_first, likely_small, three_views, what_next,
+}
 import ./screens { open_tree, type_how_large }
 
 test "a new round keeps the panel, but for those who left, and starts afresh"
@@ -130,46 +131,46 @@ test "an outcome shows its last odds exactly if it's the same bet" with scenario
 }
 
 // Closes "What next?", and opens a new round of it with this wording.
-fn next_round(etna: Etna, asked: Wording) -> Text {
-  close_question(etna.fay, etna.top_id)
-  id = etna.fay.send(Server.drafts.ask_again(etna.top_id))
-  _ = etna.fay.send(Server.drafts.reword(id, Edit.of(what_next(), asked)))
-  open_draft(etna.fay, id)
+fn next_round(lab: Observatory, asked: Wording) -> Text {
+  lab.close()
+  id = lab.fay.send(Server.drafts.ask_again(lab.id))
+  _ = lab.fay.send(Server.drafts.reword(id, Edit.of(what_next(), asked)))
+  open_draft(lab.fay, id)
   id
 }
 
 test "a new round has no follow-ups, and adding one repeats the last round's"
     with scenarios, test_tabs {
   play(() => {
-    (etna, (_, di_id)) = (new_etna(), invited("di"))
-    old_id = open_follow_up(etna.fay, etna.top_id, 2, how_large())
-    etna.fay.send(Server.panels.add(old_id, [di_id]))
-    answer(etna.ann, old_id, likely_small)
-    close_question(etna.fay, old_id)
-    _ = etna.settle(old_id, 2, flows(), likely_first)
-    etna.fay.send(Server.people.set_disabled(id_of(etna.fay, "cy"), true))
+    (lab, (_, di_id)) = (new_observatory(three_views), invited("di"))
+    old_id = open_follow_up(lab.fay, lab.id, 2, how_large())
+    lab.fay.send(Server.panels.add(old_id, [di_id]))
+    answer(lab.ann, old_id, likely_small)
+    close_question(lab.fay, old_id)
+    _ = lab.settle(old_id, 2, flows(), likely_first)
+    lab.fay.send(Server.people.set_disabled(id_of(lab.fay, "cy"), true))
 
-    top_id = next_round(etna, what_next())
-    tab = etna.fay.open_tab("/questions/{top_id}")
+    top_id = next_round(lab, what_next())
+    tab = lab.fay.open_tab("/questions/{top_id}")
     expect tab.count(css(".follow-ups button")) == 3 and not tab.is_visible("Event tree")
     tab.click("Add a follow-up to Erupts")
     id = tab.address().replace("/questions/", "")
-    draft = etna.fay.send(Server.questions.details(id))
+    draft = lab.fay.send(Server.questions.details(id))
     expect draft.stage is :draft and draft.wording == how_large() and draft.earlier_id == old_id
     expect tab.texts(css(".panel .name")) == ["ann", "bo", "di"]
 
-    open_draft(etna.fay, id)
-    answer(etna.bo, top_id, alarmed)
-    answer(etna.ann, id, [720, 270, 15])
-    for closed_id in [top_id[..], id] { close_question(etna.fay, closed_id) }
+    open_draft(lab.fay, id)
+    answer(lab.bo, top_id, alarmed)
+    answer(lab.ann, id, [720, 270, 15])
+    for closed_id in [top_id[..], id] { close_question(lab.fay, closed_id) }
 
     tab.reload()
     expect tab.texts(css(".pooled, .earlier"))
       == ["71.8%", "was 81.8%", "26.8%", "was 16.8%", "1.4%", "was 1.4%"]
     expect tab.texts(css(".overall")) == ["35.9%", "13.4%", "0.7%"]
-    expect open_tree(etna.ann, id).texts(css(".overall strong"))
+    expect open_tree(lab.ann, id).texts(css(".overall strong"))
       == ["20%", "30%", "50%", "35.9%", "13.4%", "0.7%"]
-    expect open_tree(etna.ann, old_id).texts(css(".overall strong"))
+    expect open_tree(lab.ann, old_id).texts(css(".overall strong"))
       == ["39.1%", "34%", "26.9%", "22%", "4.5%", "0.38%", "0.33%", "0.047%"]
 
     tab.click("Add a follow-up to Large")
@@ -191,10 +192,10 @@ test "a follow-up is repeated exactly if its outcome is the same bet, wherever t
   }
 
   play(() => {
-    etna = new_etna()
-    _ = etna.settle(etna.top_id, 0, flows(), likely_first)
-    _ = etna.settle(etna.top_id, 2, how_large(), likely_small)
-    tab = etna.fay.open_tab("/questions/{next_round(etna, asked)}")
+    lab = new_observatory(three_views)
+    _ = lab.settle(lab.id, 0, flows(), likely_first)
+    _ = lab.settle(lab.id, 2, how_large(), likely_small)
+    tab = lab.fay.open_tab("/questions/{next_round(lab, asked)}")
     tab.click("Add a follow-up to {asked.outcomes[0].name}")
     if change != "briefing" {
       expect tab.value("Question") == "" and tab.value("Volcano") == asked.volcano
@@ -210,20 +211,20 @@ test "a follow-up is repeated exactly if its outcome is the same bet, wherever t
 test "only a follow-up that has closed with odds becomes a last round" with scenarios {
   fate = each("left as a draft", "left open", "called off", "closed as she types")
   play(() => {
-    etna = new_etna()
-    old_id = etna.fay.send(Server.drafts.add_follow_up(etna.top_id, 2, how_large()))
-    if fate != "left as a draft" { open_draft(etna.fay, old_id) }
-    if fate == "called off" { close_question(etna.fay, old_id) }
-    if fate is "left open" | "closed as she types" { answer(etna.ann, old_id, likely_small) }
-    top_id = next_round(etna, what_next())
-    expect etna.fay.send(Server.drafts.repeat_follow_up(top_id, 2)) is none
+    lab = new_observatory(three_views)
+    old_id = lab.fay.send(Server.drafts.add_follow_up(lab.id, 2, how_large()))
+    if fate != "left as a draft" { open_draft(lab.fay, old_id) }
+    if fate == "called off" { close_question(lab.fay, old_id) }
+    if fate is "left open" | "closed as she types" { answer(lab.ann, old_id, likely_small) }
+    top_id = next_round(lab, what_next())
+    expect lab.fay.send(Server.drafts.repeat_follow_up(top_id, 2)) is none
 
-    if fate == "closed as she types" { close_question(etna.fay, old_id) }
-    id = etna.fay.send(Server.drafts.add_follow_up(top_id, 2, flows()))
-    draft = etna.fay.send(Server.questions.details(id))
+    if fate == "closed as she types" { close_question(lab.fay, old_id) }
+    id = lab.fay.send(Server.drafts.add_follow_up(top_id, 2, flows()))
+    draft = lab.fay.send(Server.questions.details(id))
     expect draft.wording == flows()
     expect (draft.earlier_id is not none) == (fate == "closed as she types")
-    expect etna.fay.send(Server.drafts.repeat_follow_up(top_id, 2)) fails e
+    expect lab.fay.send(Server.drafts.repeat_follow_up(top_id, 2)) fails e
       and e.message == "“Erupts” already has a follow-up."
   })
 }

@@ -49,3 +49,13 @@ pub const likely_small: List<Int> = [820, 170, 15]  // 80–85%, 15–20% and 1�
 // Of questions with two outcomes
 pub const leaning_first: List<Int> = [620, 370]  // 60–65% and 35–40%
 pub const likely_first: List<Int> = [870, 120]   // 85–90% and 10–15%
+
+// Someone who makes no bets.
+pub const silent: List<Int> = []
+
+// ## Panels
+//
+// Each of these pools to 39.1%, 34% and 26.9%, as results.tests works out.
+
+pub const three_views: List<List<Int>> = [calm, alarmed, unsure]
+pub const three_of_four: List<List<Int>> = three_views + [silent]

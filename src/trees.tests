@@ -3,12 +3,13 @@ import test_tabs { BrowserTab, css }
 import server/scenarios { TestClient, kill, start }
 import ./account { signed_in }
 import ./drafts
-import ./follow_ups { new_etna }
 import ./main { play }
-import ./observatory { answer, close_question, open_draft, open_follow_up, open_question }
+import ./observatory {
+  answer, close_question, new_observatory, open_draft, open_follow_up, open_question,
+}
 import ./panels
-import ./people { id_of, invited }
-import ./samples { flows, how_large, likely_first, likely_small, what_next, worded }
+import ./people { invited }
+import ./samples { flows, how_large, likely_first, likely_small, three_views, what_next, worded }
 import ./screens { open_tree }
 
 fn headings(viewer: TestClient, id: Str) -> List<Text> {
@@ -18,16 +19,16 @@ fn headings(viewer: TestClient, id: Str) -> List<Text> {
 test "each question links to the same tree, with the charts' figures, also after a restart"
     with scenarios, test_tabs {
   play(() => {
-    etna = new_etna()
-    size_id = etna.settle(etna.top_id, 2, how_large(), likely_small)
-    flows_id = etna.settle(size_id, 2, flows(), likely_first)
+    lab = new_observatory(three_views)
+    size_id = lab.settle(lab.id, 2, how_large(), likely_small)
+    flows_id = lab.settle(size_id, 2, flows(), likely_first)
     early = open_tree(signed_in("admin"), flows_id)
     expect early.texts(css(".figure strong")) == ["81.8%", "16.8%", "1.4%", "87.5%", "12.5%"]
 
-    close_question(etna.fay, etna.top_id)
+    lab.close()
     kill()
     start([])
-    for id in [etna.top_id[..], size_id, flows_id] {
+    for id in [lab.id[..], size_id, flows_id] {
       tab = open_tree(signed_in("bo"), id)
       expect tab.texts(css(".asked a, .name, .figure")).join("|")
         == [
@@ -52,18 +53,18 @@ test "each question links to the same tree, with the charts' figures, also after
 test "a scientist sees no sign of a draft, and one whose parent is hidden branches from above"
     with scenarios, test_tabs {
   play(() => {
-    (etna, (di, di_id)) = (new_etna(), invited("di"))
-    size_id = etna.fay.send(Server.drafts.add_follow_up(etna.top_id, 1, how_large()))
-    expect headings(etna.fay, etna.top_id) == ["What next?", "Open", "How large?", "Draft"]
-    expect not etna.ann.open_tab("/questions/{etna.top_id}").is_visible("Event tree")
-    expect etna.ann.send(Server.trees.drawing(etna.top_id)).map(it => it.title) == ["What next?"]
+    (lab, (di, di_id)) = (new_observatory(three_views), invited("di"))
+    size_id = lab.fay.send(Server.drafts.add_follow_up(lab.id, 1, how_large()))
+    expect headings(lab.fay, lab.id) == ["What next?", "Open", "How large?", "Draft"]
+    expect not lab.ann.open_tab("/questions/{lab.id}").is_visible("Event tree")
+    expect lab.ann.send(Server.trees.drawing(lab.id)).map(it => it.title) == ["What next?"]
 
-    open_draft(etna.fay, size_id)
-    id = open_follow_up(etna.fay, size_id, 2, flows())
-    etna.fay.send(Server.panels.add(etna.top_id, [di_id]))
-    expect not di.open_tab("/questions/{etna.top_id}").is_visible("Event tree")
-    etna.fay.send(Server.panels.add(id, [di_id]))
-    expect open_tree(di, etna.top_id).texts(css(".asked a, .supposed, .name")).join("|")
+    open_draft(lab.fay, size_id)
+    id = open_follow_up(lab.fay, size_id, 2, flows())
+    lab.fay.send(Server.panels.add(lab.id, [di_id]))
+    expect not di.open_tab("/questions/{lab.id}").is_visible("Event tree")
+    lab.fay.send(Server.panels.add(id, [di_id]))
+    expect open_tree(di, lab.id).texts(css(".asked a, .supposed, .name")).join("|")
       == "What next?|Fades|Persists|Supposing: Persists → Large|Do flows reach the town?|No|Yes|Erupts"
   })
 }
@@ -71,33 +72,33 @@ test "a scientist sees no sign of a draft, and one whose parent is hidden branch
 test "a called-off follow-up is left out with all below it, but a called-off top stays"
     with scenarios, test_tabs {
   play(() => {
-    etna = new_etna()
-    top_id = open_question(etna.fay, what_next(), [id_of(etna.fay, "ann")])
-    size_id = open_follow_up(etna.fay, top_id, 2, how_large())
-    flows_id = etna.settle(size_id, 2, flows(), likely_first)
-    close_question(etna.fay, size_id)
-    expect headings(etna.fay, flows_id) == ["What next?", "Open"]
-    expect not etna.fay.open_tab("/questions/{top_id}").is_visible("Event tree")
+    lab = new_observatory(three_views)
+    top_id = open_question(lab.fay, what_next(), [lab.ann_id])
+    size_id = open_follow_up(lab.fay, top_id, 2, how_large())
+    flows_id = lab.settle(size_id, 2, flows(), likely_first)
+    close_question(lab.fay, size_id)
+    expect headings(lab.fay, flows_id) == ["What next?", "Open"]
+    expect not lab.fay.open_tab("/questions/{top_id}").is_visible("Event tree")
 
-    id = etna.settle(top_id, 2, how_large(), likely_small)
-    close_question(etna.fay, top_id)
-    expect headings(etna.ann, id) == ["What next?", "Called off", "How large?", "Closed"]
-    expect open_tree(etna.ann, id).count(css(".overall")) == 0
+    id = lab.settle(top_id, 2, how_large(), likely_small)
+    close_question(lab.fay, top_id)
+    expect headings(lab.ann, id) == ["What next?", "Called off", "How large?", "Closed"]
+    expect open_tree(lab.ann, id).count(css(".overall")) == 0
   })
 }
 
 test "the longest path and the smallest odds fit a phone" with scenarios, test_tabs {
   set_time_limit(2m)  // This needs a layout, so it runs in Chromium.
   play(() => {
-    etna = new_etna()
+    lab = new_observatory(three_views)
     asked =
       worded("Do pyroclastic flows reach Zafferana Etnea?", ["No", "Yes, within the first week"])
-    var id = open_question(etna.fay, asked, [id_of(etna.fay, "ann")])
-    answer(etna.ann, id, [1_000, 0])
-    close_question(etna.fay, id)
-    for _ in 2..=5 { id = etna.settle(id, 1, asked, [1_000, 0]) }
+    var id = open_question(lab.fay, asked, [lab.ann_id])
+    answer(lab.ann, id, [1_000, 0])
+    close_question(lab.fay, id)
+    for _ in 2..=5 { id = lab.settle(id, 1, asked, [1_000, 0]) }
 
-    tab = etna.ann.open_tab("/questions/{id}")
+    tab = lab.ann.open_tab("/questions/{id}")
     tab.resize(360, 800)
     expect tab.texts(css(".overall")) == ["<0.0000000001%", "<0.0000000000001%"]
     expect not tab.overflows_horizontally(css(".odds"))
