@@ -28,7 +28,7 @@ test "at the top of a tree, overall odds read as the pooled odds do" {
   for chance in 0..=1_000 { expect shown([chance]) == chances.estimate_label(chance) }
 }
 
-// The ticket's rule, worked on the percentage's written digits, as it would be by hand.
+// The rule in NOTES.md, worked on the percentage's written digits, as it would be by hand.
 pub fn shown_by_hand(factors: [Chance]) -> Text {
   if factors.all(it => it == 1_000) { return ">99.9%" }
   var exact = 1

@@ -1,6 +1,6 @@
 // These call the server directly, as anyone could.
 import calls { ExportCall }
-import server/scenarios { TestClient }
+import server/scenarios
 import ./account { joined }
 import ./main { play }
 import ./observatory { answer, bet_on, new_observatory, range_labels, submission }

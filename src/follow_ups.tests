@@ -1,7 +1,7 @@
 // Adding a follow-up to an outcome, and what it tells its panel.
 import calls { ExportCall, Seen }
-import test_tabs { BrowserTab, css }
-import server/scenarios { TestClient }
+import test_tabs { css }
+import server/scenarios
 import ./account { signed_in }
 import ./drafts
 import ./main { play }

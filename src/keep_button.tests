@@ -1,13 +1,12 @@
-// Keeping her last answer, through the page. The first seven are the ticket's cases.
+// Keeping her last answer, through the page.
 import test_tabs { BrowserTab, css, wait }
-import server/scenarios { TestClient, kill, start }
+import server/scenarios { kill, start }
 import ./account { signed_in }
 import ./answers
-import ./drafts
 import ./main { play }
 import ./observatory {
   anns_reasoning, answer, ask_again, bet_on, close_question, closed_round, expect_refused,
-  has_submitted, open_draft, open_follow_up, range_labels,
+  has_submitted, range_labels, repeat_follow_up,
 }
 import ./panels
 import ./people { invited }
@@ -149,13 +148,10 @@ test "only those who submitted in the very last round have the button" with scen
 test "she can keep her answer in a follow-up's new round" with scenarios, test_tabs {
   play(() => {
     lab = closed_round(three_of_four)
-    old_id = open_follow_up(lab.fay, lab.id, 2, how_large())
-    answer(lab.ann, old_id, likely_small)
-    close_question(lab.fay, old_id)
+    _ = lab.settle(lab.id, 2, how_large(), likely_small)
 
     top_id = ask_again(lab.fay, lab.id)
-    id = lab.fay.send(Server.drafts.repeat_follow_up(top_id, 2)) else panic("it wasn't repeated")
-    open_draft(lab.fay, id)
+    id = repeat_follow_up(lab.fay, top_id, 2)
     expect_refused(lab.bo, id)
     keep(page(lab.bo, top_id))
     keep(page(lab.ann, id))

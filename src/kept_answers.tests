@@ -1,7 +1,7 @@
 // Keeping her last answer in a new round. These call the server directly, as anyone could.
-import calls { Edit }
-import server/scenarios { TestClient }
-import ../share/wording { Outcome, Wording }
+import calls
+import server/scenarios
+import ../share/wording { Outcome }
 import ./account { signed_in }
 import ./answers
 import ./main { play }

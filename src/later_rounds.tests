@@ -6,8 +6,8 @@ import ./account { signed_in }
 import ./drafts
 import ./main { play }
 import ./observatory {
-  Observatory, answer, ask_again, bet_on, close_question, closed_round, expect_keeps,
-  expect_refused, has_submitted, open_draft, open_follow_up, range_labels,
+  answer, ask_again, bet_on, close_question, closed_round, expect_keeps, expect_refused,
+  has_submitted, open_draft, open_follow_up, range_labels, repeat_follow_up,
 }
 import ./questions
 import ./refusals { already_replaced, rounds_changed }
@@ -62,14 +62,6 @@ test "her answer about another volcano replaces nothing" with scenarios {
   })
 }
 
-// Asks the top question again, and opens a new round of its follow-up to Erupts.
-fn repeat_follow_up(lab: Observatory) -> Text {
-  top_id = ask_again(lab.fay, lab.id)
-  id = lab.fay.send(Server.drafts.repeat_follow_up(top_id, 2)) else panic("it wasn't repeated")
-  open_draft(lab.fay, id)
-  id
-}
-
 test "she can't keep a follow-up's answer that she has replaced" with scenarios {
   play(() => {
     lab = closed_round([calm, alarmed])
@@ -77,8 +69,8 @@ test "she can't keep a follow-up's answer that she has replaced" with scenarios 
     for scientist in [copy lab.ann, copy lab.bo] { answer(scientist, old_id, likely_small) }
     close_question(lab.fay, old_id)
 
-    answer(lab.ann, repeat_follow_up(lab), convinced)
-    id = repeat_follow_up(lab)
+    answer(lab.ann, repeat_follow_up(lab.fay, ask_again(lab.fay, lab.id), 2), convinced)
+    id = repeat_follow_up(lab.fay, ask_again(lab.fay, lab.id), 2)
     expect_refused(lab.ann, id, already_replaced)
     expect_keeps(lab.bo, id, ["80–85%", "15–20%", "1–2%"])
   })

@@ -100,6 +100,14 @@ pub fn ask_again(facilitator: TestClient, closed_id: Str, asked: Wording = what_
   id
 }
 
+// Opens a new round of the follow-up that this outcome had in the last round, and returns its id.
+pub fn repeat_follow_up(facilitator: TestClient, parent_id: Str, outcome: Int) -> Text {
+  id = facilitator.send(Server.drafts.repeat_follow_up(parent_id, outcome))
+    else panic("it wasn't repeated")
+  open_draft(facilitator, id)
+  id
+}
+
 pub fn close_question(facilitator: TestClient, id: Str) {
   facilitator.send(closing(facilitator, id))
 }

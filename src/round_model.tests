@@ -6,9 +6,9 @@ import ../share/wording { Title, Volcano, Wording }
 import ./answers
 import ./drafts
 import ./main { play }
-import ./observatory { Observatory, answer, close_question, keeping, new_observatory, open_draft }
+import ./observatory { Observatory, answer, close_question, closed_round, keeping, open_draft }
 import ./questions
-import ./samples { alarmed, calm, convinced, what_next }
+import ./samples { alarmed, calm, convinced, silent, what_next }
 
 table Subject   | volcano: Volcano | title: Title {
   same          | "Etna"           | "What next?"
@@ -88,9 +88,7 @@ fn check_rounds(lab: Observatory, model: [Round]) {
 test "the server agrees with a plain model of rounds that branch" (steps: Steps) with scenarios {
   set_time_limit(5m)
   play(() => {
-    lab = new_observatory()
-    answer(lab.ann, lab.id, calm)
-    lab.close()
+    lab = closed_round([calm, silent])
     var model: List<Round> = [Round { id: lab.id, last: none, subject: :same, fate: :pooled }]
 
     // So that even a short history has a round that's left open, and a second one to ask again.

@@ -1,20 +1,20 @@
 // Asking a question again.
-import calls { Edit, Seen }
 import test_tabs { css }
 import server/scenarios
 import ../share/wording { Outcome, Wording }
 import ./drafts
 import ./main { play }
 import ./observatory {
-  Observatory, answer, close_question, new_observatory, open_draft, open_follow_up, range_labels,
+  answer, ask_again, close_question, closed_round, new_observatory, open_draft, open_follow_up,
+  range_labels,
 }
 import ./panels
 import ./people { id_of, invited }
 import ./questions
 import ./samples {
-  alarmed, calm, flows, how_large, likely_first, likely_small, three_views, what_next,
+  alarmed, calm, flows, how_large, likely_first, likely_small, silent, three_views, what_next,
 }
-import ./screens { open_tree, type_how_large }
+import ./screens { charted, open_tree, page, type_how_large }
 
 test "a new round keeps the panel, but for those who left, and starts afresh"
     with scenarios, test_tabs {
@@ -39,16 +39,11 @@ test "a new round keeps the panel, but for those who left, and starts afresh"
 test "unchanged outcomes show their last odds, to those who may see them"
     with scenarios, test_tabs {
   play(() => {
-    (lab, (cy, cy_id)) = (new_observatory(), invited("cy"))
-    answer(lab.ann, lab.id, calm)
-    lab.close()
-
-    id = lab.fay.send(Server.drafts.ask_again(lab.id))
+    (lab, (cy, cy_id)) = (closed_round([calm, silent]), invited("cy"))
     var asked = what_next()
     asked.outcomes[1].definition = "For a month or more"
-    _ = lab.fay.send(Server.drafts.reword(id, Edit.of(what_next(), asked)))
+    id = ask_again(lab.fay, lab.id, asked)
     lab.fay.send(Server.panels.add(id, [cy_id]))
-    lab.fay.send(Server.questions.open(id, Seen.of(asked)))
     answer(lab.ann, id, alarmed)
     close_question(lab.fay, id)
 
@@ -65,11 +60,7 @@ test "the last odds follow their outcomes when a new round reorders them"
   // row, or by removing the other two and adding them again.
   ids = each([3, 1, 2], [1, 2, 3], [3, 8, 9])
   play(() => {
-    lab = new_observatory()
-    answer(lab.ann, lab.id, calm)
-    lab.close()
-
-    id = lab.fay.send(Server.drafts.ask_again(lab.id))
+    lab = closed_round([calm, silent])
     asked = Wording {
       ..what_next(),
       outcomes: [
@@ -79,8 +70,7 @@ test "the last odds follow their outcomes when a new round reorders them"
       ],
     }
 
-    _ = lab.fay.send(Server.drafts.reword(id, Edit.of(what_next(), asked)))
-    lab.fay.send(Server.questions.open(id, Seen.of(asked)))
+    id = ask_again(lab.fay, lab.id, asked)
     answer(lab.ann, id, [520, 220, 320])
     close_question(lab.fay, id)
 
@@ -91,16 +81,11 @@ test "the last odds follow their outcomes when a new round reorders them"
 
 // Returns what the chart says of the last round, once a new one with this wording has closed.
 fn last_odds_shown(asked: Wording) -> List<Text> {
-  lab = new_observatory()
-  answer(lab.ann, lab.id, calm)
-  lab.close()
-
-  id = lab.fay.send(Server.drafts.ask_again(lab.id))
-  _ = lab.fay.send(Server.drafts.reword(id, Edit.of(what_next(), asked)))
-  lab.fay.send(Server.questions.open(id, Seen.of(asked)))
+  lab = closed_round([calm, silent])
+  id = ask_again(lab.fay, lab.id, asked)
   answer(lab.ann, id, alarmed)
   close_question(lab.fay, id)
-  lab.bo.open_tab("/questions/{id}").texts(css(".earlier"))
+  charted(lab.bo, id, ".earlier")
 }
 
 test "one volcano's odds aren't given as another's last" with scenarios, test_tabs {
@@ -130,15 +115,6 @@ test "an outcome shows its last odds exactly if it's the same bet" with scenario
   play(() => { expect last_odds_shown(asked) == last_odds[..same_bets] })
 }
 
-// Closes "What next?", and opens a new round of it with this wording.
-fn next_round(lab: Observatory, asked: Wording) -> Text {
-  lab.close()
-  id = lab.fay.send(Server.drafts.ask_again(lab.id))
-  _ = lab.fay.send(Server.drafts.reword(id, Edit.of(what_next(), asked)))
-  open_draft(lab.fay, id)
-  id
-}
-
 test "a new round has no follow-ups, and adding one repeats the last round's"
     with scenarios, test_tabs {
   play(() => {
@@ -150,7 +126,8 @@ test "a new round has no follow-ups, and adding one repeats the last round's"
     _ = lab.settle(old_id, 2, flows(), likely_first)
     lab.fay.send(Server.people.set_disabled(id_of(lab.fay, "cy"), true))
 
-    top_id = next_round(lab, what_next())
+    lab.close()
+    top_id = ask_again(lab.fay, lab.id)
     tab = lab.fay.open_tab("/questions/{top_id}")
     expect tab.count(css(".follow-ups button")) == 3 and not tab.is_visible("Event tree")
     tab.click("Add a follow-up to Erupts")
@@ -195,7 +172,8 @@ test "a follow-up is repeated exactly if its outcome is the same bet, wherever t
     lab = new_observatory(three_views)
     _ = lab.settle(lab.id, 0, flows(), likely_first)
     _ = lab.settle(lab.id, 2, how_large(), likely_small)
-    tab = lab.fay.open_tab("/questions/{next_round(lab, asked)}")
+    lab.close()
+    tab = page(lab.fay, ask_again(lab.fay, lab.id, asked))
     tab.click("Add a follow-up to {asked.outcomes[0].name}")
     if change != "briefing" {
       expect tab.value("Question") == "" and tab.value("Volcano") == asked.volcano
@@ -216,7 +194,8 @@ test "only a follow-up that has closed with odds becomes a last round" with scen
     if fate != "left as a draft" { open_draft(lab.fay, old_id) }
     if fate == "called off" { close_question(lab.fay, old_id) }
     if fate is "left open" | "closed as she types" { answer(lab.ann, old_id, likely_small) }
-    top_id = next_round(lab, what_next())
+    lab.close()
+    top_id = ask_again(lab.fay, lab.id)
     expect lab.fay.send(Server.drafts.repeat_follow_up(top_id, 2)) is none
 
     if fate == "closed as she types" { close_question(lab.fay, old_id) }

@@ -1,6 +1,6 @@
 // The server against a plain model of NOTES.md, on generated histories of a tree. The model only
 // knows each question's parent, where the server saves its whole path.
-import calls { ExportCall, Seen }
+import calls { Seen }
 import server/scenarios { TestClient }
 import ../share/chances { Chance }
 import ../share/overall { Overall, shown_by_hand }

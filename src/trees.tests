@@ -1,5 +1,5 @@
 // The drawing of a tree.
-import test_tabs { BrowserTab, css }
+import test_tabs { css }
 import server/scenarios { TestClient, kill, start }
 import ./account { signed_in }
 import ./drafts

@@ -1,7 +1,7 @@
 // A pooled "<0.1%" or ">99.9%" gets quoted as a limit, so it has to be true of the unrounded
 // average.
 import test_tabs { css }
-import server/scenarios { TestClient }
+import server/scenarios
 import ../share/wording { Wording }
 import ./main { play }
 import ./observatory {
