@@ -1,5 +1,6 @@
+import json { Json }
 import test_tabs { css }
-import server/scenarios
+import server/scenarios { Reply }
 import ./account { joined, signed_in }
 import ./main { play }
 import ./questions
@@ -74,5 +75,62 @@ test "outcomes can be put in another order" with scenarios, test_tabs {
     tab.type("Outcome 2", "Dies away")
     tab.click("Save draft")
     expect tab.texts(css(".outcomes strong")) == ["Erupts", "Dies away", "Persists"]
+  })
+}
+
+// ## Sizes
+
+// A Wording can't be built with too much in it, but anyone can send one.
+data SentOutcome is Json { id: Int, name: Text, definition: Text }
+data SentWording is Json { volcano: Text, title: Text, briefing: Text, outcomes: List<SentOutcome> }
+
+fn sent_wording(outcome_count: Int) -> SentWording {
+  outcomes = List.filled_by(outcome_count, i => SentOutcome { id: i, name: "{i}", definition: "" })
+  SentWording { volcano: "Etna", title: "What next?", briefing: "", outcomes }
+}
+
+fn post_draft(asked: SentWording) -> Reply {
+  signed_in("admin").post("/_calls/drafts/add", json.fill(`{"asked": ?}`, asked))
+}
+
+table Part   | limit: Int | refusal: Str {
+  volcano    | 60         | "Name the volcano, in up to 60 characters."
+  title      | 200        | "Ask a question of up to 200 characters."
+  briefing   | 4_000      | "Keep the briefing to 4,000 characters."
+  outcome    | 80         | "Name the outcome, in up to 80 characters."
+  definition | 300        | "Keep the definition to 300 characters."
+}
+
+fn with_part(part: Part, text: Text) -> SentWording {
+  var asked = sent_wording(2)
+  match part {
+    :volcano => asked.volcano = text
+    :title => asked.title = text
+    :briefing => asked.briefing = text
+    :outcome => asked.outcomes[1].name = text
+    :definition => asked.outcomes[1].definition = text
+  }
+
+  asked
+}
+
+test "each part of a draft is accepted up to its limit, in characters" with scenarios {
+  letter = each("a", "🌋")
+  play(() => {
+    for part in Part.all {
+      expect post_draft(with_part(part, letter.repeat(part.limit))).status() == 200
+      refused = post_draft(with_part(part, letter.repeat(part.limit + 1)))
+      expect refused.status() == 400 and refused.contains(part.refusal)
+    }
+  })
+}
+
+test "a draft is accepted with eight outcomes, but not with one or nine" with scenarios {
+  play(() => {
+    expect post_draft(sent_wording(8)).status() == 200
+    for count in [1, 9] {
+      refused = post_draft(sent_wording(count))
+      expect refused.status() == 400 and refused.contains("A question needs from 2 to 8 outcomes.")
+    }
   })
 }

@@ -1,13 +1,14 @@
-// A pooled "<0.1%" or ">99.9%" gets quoted as a limit, so it has to be true of the unrounded
-// average.
+// The odds of rare outcomes, where a tenth of a point is a lot. A pooled "<0.1%" or ">99.9%" gets
+// quoted as a limit, so it has to be true of the unrounded average.
 import test_tabs { css }
 import server/scenarios
 import ../share/wording { Wording }
 import ./main { play }
 import ./observatory {
-  Observatory, answer, ask_again, close_question, closed_round, open_follow_up,
+  Observatory, answer, ask_again, close_question, closed_round, expect_keeps, open_follow_up,
+  range_labels,
 }
-import ./samples { flows, three_views, worded }
+import ./samples { flows, small_or_large, three_views, worded }
 import ./screens { charted, download_cells, open_tree, page }
 
 fn with_collapse() -> Wording {
@@ -65,5 +66,56 @@ test "odds with no limit keep their figures, though rounding once would give 39%
   play(() => {
     lab = closed_round(three_views)
     expect charted(lab.fay, lab.id) == ["39.1%", "34%", "26.9%"]
+  })
+}
+
+test "of two rare outcomes that tie, whichever comes first has the spare tenth"
+    with scenarios, test_tabs {
+  first = worded("What next?", ["Fades", "Persists", "Erupts", "Lahar", "Collapse"])
+  swapped = worded("What next?", ["Fades", "Persists", "Erupts", "Collapse", "Lahar"])
+  play(() => {
+    lab = closed_round([[520, 470, 15, 2, 2]], first)
+    expect charted(lab.fay, lab.id) == ["51.7%", "46.7%", "1.3%", "0.2%", "0.1%"]
+
+    id = ask_again(lab.fay, lab.id, swapped)
+    expect_keeps(lab.ann, id, ["50–55%", "45–50%", "1–2%", "0.1–0.3%", "0.1–0.3%"])
+    close_question(lab.fay, id)
+    expect charted(lab.fay, id, ".odds .what strong, .pooled")[6..]
+      == ["Collapse", "0.2%", "Lahar", "0.1%"]
+  })
+}
+
+test "an overall limit comes from the rounded odds, though these multiply to only 99.85%"
+    with scenarios, test_tabs {
+  (sure, nearly_sure) = ([1_000, 0], [1_000, 2])
+  play(() => {
+    lab = closed_round([sure, nearly_sure], worded("What next?", ["Erupts", "Fades"]))
+    id = open_follow_up(lab.fay, lab.id, 0, small_or_large())
+    answer(lab.ann, id, sure)
+    answer(lab.bo, id, nearly_sure)
+    expect range_labels(lab.bo, id) == ["99.9–100%", "0.1–0.3%"]
+    close_question(lab.fay, id)
+
+    limits: List<Text> = [">99.9%", "<0.1%"]
+    expect charted(lab.fay, lab.id) == limits and charted(lab.fay, id) == limits
+    expect charted(lab.fay, id, ".overall") == limits
+  })
+}
+
+test "a small gap names all who are at its ends, and its factor if that's large"
+    with scenarios, test_tabs {
+  play(() => {
+    asked = worded("What next?", ["Fades", "Erupts"])
+    lab = closed_round([[1_000, 0], [985, 15], [1_000, 0]], asked)
+    tab = page(lab.fay, lab.id)
+    expect tab.texts(css(".pooled")) == ["99.5%", "0.5%"]
+    expect tab.texts(css(".disagreement :is(h3, .badge, p)")) == [
+      "Fades",
+      "0.9 points apart",
+      "From at most 99% (bo) to at least 99.9% (ann, cy).",
+      "Erupts",
+      "0.9 points apart",
+      "From at most 0.1% (ann, cy) to at least 1% (bo), a factor of 10 or more.",
+    ]
   })
 }

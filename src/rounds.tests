@@ -5,14 +5,15 @@ import ../share/wording { Outcome, Wording }
 import ./drafts
 import ./main { play }
 import ./observatory {
-  answer, ask_again, close_question, closed_round, new_observatory, open_draft, open_follow_up,
-  range_labels,
+  Observatory, answer, ask_again, close_question, closed_round, expect_keeps, expect_refused,
+  new_observatory, open_draft, open_follow_up, range_labels, repeat_follow_up,
 }
 import ./panels
 import ./people { id_of, invited }
 import ./questions
 import ./samples {
-  alarmed, calm, flows, how_large, likely_first, likely_small, silent, three_views, what_next,
+  alarmed, calm, flows, how_large, likely_first, likely_small, silent, small_or_large, three_views,
+  what_next, with_outcomes,
 }
 import ./screens { charted, open_tree, page, type_how_large }
 
@@ -205,5 +206,79 @@ test "only a follow-up that has closed with odds becomes a last round" with scen
     expect (draft.earlier_id is not none) == (fate == "closed as she types")
     expect lab.fay.send(Server.drafts.repeat_follow_up(top_id, 2)) fails e
       and e.message == "“Erupts” already has a follow-up."
+  })
+}
+
+// ## What a new round doesn't carry over
+
+// Round 1 has closed, and so has its follow-up to Erupts, which Ann alone answered.
+fn round_with_follow_up() -> Observatory {
+  lab = closed_round([calm, alarmed])
+  expect charted(lab.fay, lab.id) == ["41.1%", "31%", "27.9%"]
+  _ = lab.settle(lab.id, 2, small_or_large(), likely_first)
+  lab
+}
+
+test "a space after the title leaves a new round nothing but its link to the last"
+    with scenarios, test_tabs {
+  play(() => {
+    lab = round_with_follow_up()
+    id = ask_again(lab.fay, lab.id, Wording { ..what_next(), title: "What next? " })
+    hers = page(lab.ann, id)
+    expect hers.attribute("Last round", "href") == "/questions/{lab.id}"
+    expect not hers.is_visible("Keep my last answer")
+    expect_refused(lab.ann, id)
+
+    answer(lab.ann, id, calm)
+    close_question(lab.fay, id)
+    expect charted(lab.ann, id, ".pooled, .earlier") == ["62.1%", "32.1%", "5.8%"]
+
+    office = page(lab.fay, lab.id)
+    office.click("Ask again")
+    expect office.count(css("dialog")) == 0 and office.is_visible("Open to the panel")
+  })
+}
+
+test "with an outcome dropped, her kept ranges are pooled without it" with scenarios, test_tabs {
+  play(() => {
+    lab = round_with_follow_up()
+    id = ask_again(lab.fay, lab.id, with_outcomes([0, 1]))
+    expect_refused(lab.bo, id, "Your ranges total at most 60%, which is short of 100%.")
+    expect_keeps(lab.ann, id, ["60–65%", "30–35%"])
+    close_question(lab.fay, id)
+    expect charted(lab.fay, id, ".pooled, .earlier") == ["65%", "was 41.1%", "35%", "was 31%"]
+  })
+}
+
+test "a repeated follow-up has its own last panel, and not its new parent's"
+    with scenarios, test_tabs {
+  play(() => {
+    (lab, (_, di_id)) = (round_with_follow_up(), invited("di"))
+    id = ask_again(lab.fay, lab.id)
+    lab.fay.send(Server.panels.remove(id, lab.bo_id))
+    lab.fay.send(Server.panels.add(id, [di_id]))
+
+    tab = page(lab.fay, id)
+    tab.click("Add a follow-up to Erupts")
+    expect tab.texts(css("h1")) == ["How large?"] and tab.is_visible("Open to the panel")
+    expect tab.texts(css(".panel .name")) == ["ann", "bo"]
+  })
+}
+
+test "a follow-up that was worded afresh isn't a later round of an older one"
+    with test_tabs, scenarios {
+  play(() => {
+    lab = round_with_follow_up()
+    second_id = ask_again(lab.fay, lab.id)
+    expect_keeps(lab.ann, second_id, ["60–65%", "30–35%", "5–7%"])
+    close_question(lab.fay, second_id)
+
+    third_id = ask_again(lab.fay, second_id)
+    expect lab.fay.send(Server.drafts.repeat_follow_up(third_id, 2)) is none
+    afresh_id = lab.settle(third_id, 2, small_or_large(), [420, 570])
+    expect range_labels(lab.ann, afresh_id) == ["40–45%", "55–60%"]
+
+    id = repeat_follow_up(lab.fay, ask_again(lab.fay, lab.id), 2)
+    expect_keeps(lab.ann, id, ["85–90%", "10–15%"])
   })
 }

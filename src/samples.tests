@@ -30,6 +30,8 @@ pub fn with_outcomes(positions: [Int]) -> Wording {
 
 pub fn how_large() -> Wording { worded("How large?", ["Small", "Moderate", "Large"]) }
 
+pub fn small_or_large() -> Wording { worded("How large?", ["Small", "Large"]) }
+
 pub fn flows() -> Wording { worded("Do flows reach the town?", ["No", "Yes"]) }
 
 // ## Beliefs
