@@ -3,8 +3,8 @@
 import calls
 import server/backend { Staff, User }
 import server/private_rows
-import ../share/chances { Range, full_range }
-import ../share/wording { Outcome, Supposed }
+import ../share/chances { full_range }
+import ../share/wording { Supposed }
 import ./roles { Role }
 import ./rounds
 import ./state {
@@ -194,66 +194,6 @@ pub fn answer_to_change(db: State, user: User, id: Str) -> Answer {
   }
 
   answer
-}
-
-// Returns the ranges that she submitted in the last round, in the order of this round's outcomes.
-// It's none if she didn't submit there, or if any of these outcomes is a different bet.
-pub fn last_ranges(db: State, user: User, id: Str) -> List<Range>? {
-  claim (result is not none)
-    == (db.questions.row(id) is some(found) and every outcome in found.wording.outcomes {
-      last_range(db, user, found, outcome) is not none
-    })
-
-  claim if result is some(kept) {
-    db.questions.row(id) is some(found)
-      and kept.size == found.wording.outcomes.size
-      and every i, range in kept {
-        last_range(db, user, found, found.wording.outcomes[i]) == range
-      }
-  }
-
-  asked = try db.questions.get(id)
-  round_id = try asked.earlier_id
-  if db.seats.get((round_id, user.id))?.has_submitted != true { return none }
-  round = db.questions.get(round_id) else panic("a closed question is never deleted")
-  answer = try saved_answer(db, user, round_id)
-  var ranges = List<Range>()
-  for at, outcome in asked.wording.outcomes {
-    invariant ranges.size == at and every i, range in ranges {
-      last_range(db, user, asked, asked.wording.outcomes[i]) == range
-    }
-
-    ranges.push(answer.ranges[try round.wording.position_of_same(asked.wording, outcome)])
-  }
-
-  ranges
-}
-
-// The rule for an unchanged outcome is said again from NOTES.md, so that a slip in either is
-// noticed.
-spec fn last_range(db: State, user: User, asked: Question, outcome: Outcome) -> Range? {
-  round_id = try asked.earlier_id
-  then = (try db.questions.row(round_id)).wording
-  if db.seats.row((round_id, user.id))?.has_submitted != true { return none }
-  if then.volcano != asked.wording.volcano or then.title != asked.wording.title { return none }
-  position = then.outcomes.find_where(it => {
-    it.name == outcome.name and it.definition == outcome.definition
-  })
-
-  (try saved_answer(db, user, round_id)).ranges.get(try position)
-}
-
-// Whether she has submitted in any later round of this question's last round.
-pub fn has_replaced_last_answer(saved: Questions, seats: Seats, user: User, id: Str) -> Bool {
-  claim result
-    == (saved.row(id)?.earlier_id is some(round_id) and any later_id: Text {
-      rounds.is_later_round(saved, seats, later_id, round_id)
-        and seats.row((later_id, user.id))?.has_submitted == true
-    })
-
-  round_id = saved.get(id)?.earlier_id else return false
-  rounds.later_ids(saved, seats, round_id)
-    .any(it => seats.get((it, user.id))?.has_submitted == true)
 }
 
 pub data Revealed { author_id: Text, answer: Answer }

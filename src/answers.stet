@@ -21,7 +21,7 @@ export query mine(user: User, db: State, id: Text) -> OwnAnswer {
   claim if succeeds { result.ranges == ranges_of(db, user, id) }
   claim if succeeds { (result.keepable is not none) == may_keep(db, user, id) }
   claim if succeeds and result.keepable is some(ranges) {
-    access.last_ranges(db, user, id) == ranges
+    rounds.last_ranges(db, user, id) == ranges
   }
 
   answer = access.own_answer(db, user, id)
@@ -31,8 +31,8 @@ export query mine(user: User, db: State, id: Text) -> OwnAnswer {
 fn keepable(db: State, user: User, id: Str) -> List<Range>? {
   stage = try db.questions.get(id)?.stage
   if access.why_no_bets(db, user, id, stage) is not none { return none }
-  ranges = try access.last_ranges(db, user, id)
-  if access.has_replaced_last_answer(db.questions, db.seats, user, id) { return none }
+  ranges = try rounds.last_ranges(db, user, id)
+  if rounds.has_replaced_last_answer(db.questions, db.seats, user, id) { return none }
 
   // If this round has dropped an outcome, the rest may fall short of 100%.
   if coherence.verdict(ranges) is :ready { ranges } else { none }
@@ -115,7 +115,7 @@ export mutation keep(
 ) {
   claim succeeds == (may_keep(old db, user, id) and ranges_of(old db, user, id) == seen.value)
   claim if succeeds {
-    access.last_ranges(old db, user, id) is some(ranges)
+    rounds.last_ranges(old db, user, id) is some(ranges)
       and submits(old db, db, user, id, Answer { ranges, reasoning })
   }
 
@@ -140,8 +140,8 @@ export mutation keep(
   }
 
   seen.check_unchanged(access.answer_to_change(db, user, id).ranges, message: changed_elsewhere)
-  ranges = access.last_ranges(db, user, id) else fail calls.forbidden(nothing_to_keep)
-  if access.has_replaced_last_answer(db.questions, db.seats, user, id) {
+  ranges = rounds.last_ranges(db, user, id) else fail calls.forbidden(nothing_to_keep)
+  if rounds.has_replaced_last_answer(db.questions, db.seats, user, id) {
     fail calls.forbidden("You've since submitted in a later round, so you can't keep that answer.")
   }
 
@@ -218,9 +218,9 @@ spec fn submits(before: State, after: State, user: User, id: Text, answer: Answe
 }
 
 spec fn may_keep(db: State, user: User, id: Text) -> Bool {
-  ranges = access.last_ranges(db, user, id) else return false
+  ranges = rounds.last_ranges(db, user, id) else return false
   may_answer(db, user, id)
-    and not access.has_replaced_last_answer(db.questions, db.seats, user, id)
+    and not rounds.has_replaced_last_answer(db.questions, db.seats, user, id)
     and coherence.verdict(ranges) is :ready
 }
 

@@ -73,7 +73,7 @@ export mutation repeat_follow_up(
 ) -> Text? {
   branch = Branch { question_id: id, outcome }
   parent = access.question_to_follow(db, staff, branch)
-  earlier = try db.questions.get(try last_follow_up_id(db, parent, outcome))
+  earlier = try db.questions.get(try rounds.last_follow_up_id(db, parent, outcome))
   save_follow_up(edit db, edit tx, parent, branch, earlier.wording)
 }
 
@@ -84,7 +84,7 @@ fn save_follow_up(
   branch: Branch,
   asked: Wording,
 ) -> Text {
-  earlier_id = last_follow_up_id(db, parent, branch.outcome)
+  earlier_id = rounds.last_follow_up_id(db, parent, branch.outcome)
   draft = Question {
     wording: asked,
     author_id: tx.user_id,
@@ -94,15 +94,6 @@ fn save_follow_up(
   }
 
   add_with_panel(edit db, edit tx, draft, panel_of: earlier_id else branch.question_id)
-}
-
-// Returns the same outcome's follow-up in the last round, if that closed with odds.
-fn last_follow_up_id(db: State, parent: Question, outcome: Int) -> Text? {
-  round_id = try parent.earlier_id
-  round = db.questions.get(round_id) else panic("a closed question is never deleted")
-  position = try round.wording.position_of_same(parent.wording, parent.wording.outcomes[outcome])
-  id = try db.follow_up_id(Branch { question_id: round_id, outcome: position })
-  if db.questions.get(id)?.stage == :closed and not db.is_called_off(id) { id } else { none }
 }
 
 // The draft starts with another question's panel, less anyone who is disabled or withdrawn.

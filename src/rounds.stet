@@ -1,5 +1,73 @@
-// A round's later rounds. Any closed round can be asked again, so they may branch.
-import ./state { Questions, Seats, is_called_off }
+// The rules for rounds: what a new one takes from its last round, and which are a round's later
+// ones. The page needs to know whether an outcome is unchanged too, so that's
+// `Wording.position_of_same`.
+import server/backend { User }
+import ../share/chances { Range }
+import ../share/wording { Outcome }
+import ./access
+import ./state { Branch, Question, Questions, Seats, State, is_called_off }
+
+// ## Keeping an answer
+
+// Returns the ranges that she submitted in the last round, in the order of this round's outcomes.
+// It's none if she didn't submit there, or if any of these outcomes is a different bet.
+pub fn last_ranges(db: State, user: User, id: Str) -> List<Range>? {
+  claim (result is not none)
+    == (db.questions.row(id) is some(found) and every outcome in found.wording.outcomes {
+      last_range(db, user, found, outcome) is not none
+    })
+
+  claim if result is some(kept) {
+    db.questions.row(id) is some(found)
+      and kept.size == found.wording.outcomes.size
+      and every i, range in kept {
+        last_range(db, user, found, found.wording.outcomes[i]) == range
+      }
+  }
+
+  asked = try db.questions.get(id)
+  round_id = try asked.earlier_id
+  if db.seats.get((round_id, user.id))?.has_submitted != true { return none }
+  round = db.questions.get(round_id) else panic("a closed question is never deleted")
+  answer = try access.saved_answer(db, user, round_id)
+  var ranges = List<Range>()
+  for at, outcome in asked.wording.outcomes {
+    invariant ranges.size == at and every i, range in ranges {
+      last_range(db, user, asked, asked.wording.outcomes[i]) == range
+    }
+
+    ranges.push(answer.ranges[try round.wording.position_of_same(asked.wording, outcome)])
+  }
+
+  ranges
+}
+
+// Whether she has submitted in any later round of this question's last round.
+pub fn has_replaced_last_answer(saved: Questions, seats: Seats, user: User, id: Str) -> Bool {
+  claim result
+    == (saved.row(id)?.earlier_id is some(round_id) and any later_id: Text {
+      is_later_round(saved, seats, later_id, round_id)
+        and seats.row((later_id, user.id))?.has_submitted == true
+    })
+
+  round_id = saved.get(id)?.earlier_id else return false
+  later_ids(saved, seats, round_id).any(it => seats.get((it, user.id))?.has_submitted == true)
+}
+
+// ## Repeating a follow-up
+
+// Returns the same outcome's follow-up in the last round, if that closed with odds.
+pub fn last_follow_up_id(db: State, parent: Question, outcome: Int) -> Text? {
+  round_id = try parent.earlier_id
+  round = db.questions.get(round_id) else panic("a closed question is never deleted")
+  position = try round.wording.position_of_same(parent.wording, parent.wording.outcomes[outcome])
+  id = try db.follow_up_id(Branch { question_id: round_id, outcome: position })
+  if db.questions.get(id)?.stage == :closed and not db.is_called_off(id) { id } else { none }
+}
+
+// ## Later rounds
+//
+// Any closed round can be asked again, so they may branch.
 
 // For secrecy.stet to be proved, these functions aren't given the answers.
 pub fn later_ids(saved: Questions, seats: Seats, round_id: Str) -> List<Text> {
@@ -93,6 +161,20 @@ fn next_ids(saved: Questions, round_id: Str) -> List<Text> {
 }
 
 // ## What the claims above mean
+
+// The rule for an unchanged outcome is said again from NOTES.md, so that a slip in either is
+// noticed.
+spec fn last_range(db: State, user: User, asked: Question, outcome: Outcome) -> Range? {
+  round_id = try asked.earlier_id
+  then = (try db.questions.row(round_id)).wording
+  if db.seats.row((round_id, user.id))?.has_submitted != true { return none }
+  if then.volcano != asked.wording.volcano or then.title != asked.wording.title { return none }
+  position = then.outcomes.find_where(it => {
+    it.name == outcome.name and it.definition == outcome.definition
+  })
+
+  (try access.saved_answer(db, user, round_id)).ranges.get(try position)
+}
 
 // Whether it was asked again from that round, directly or through others, has its volcano and
 // title, and wasn't called off.
