@@ -185,9 +185,14 @@ table bet_refusal(stage: Stage, has_submitted: Bool?) -> Str? {
   :open   | some(false) => none
 }
 
-pub fn answer_to_change(db: State, user: User, id: Str) -> Answer {
+pub fn question_to_answer(db: State, user: User, id: Str) -> Question {
   asked = question(db, user, id)
   if why_no_bets(db, user, id, asked.stage) is some(reason) { fail calls.forbidden(reason) }
+  asked
+}
+
+pub fn answer_to_change(db: State, user: User, id: Str) -> Answer {
+  asked = question_to_answer(db, user, id)
   answer = own_answer(db, user, id)
   if answer.ranges.size != asked.wording.outcomes.size {
     panic("an open question keeps its outcomes")

@@ -25,17 +25,8 @@ export query mine(user: User, db: State, id: Text) -> OwnAnswer {
   }
 
   answer = access.own_answer(db, user, id)
-  OwnAnswer { ranges: answer.ranges, reasoning: answer.reasoning, keepable: keepable(db, user, id) }
-}
-
-fn keepable(db: State, user: User, id: Str) -> List<Range>? {
-  stage = try db.questions.get(id)?.stage
-  if access.why_no_bets(db, user, id, stage) is not none { return none }
-  ranges = try rounds.last_ranges(db, user, id)
-  if rounds.has_replaced_last_answer(db.questions, db.seats, user, id) { return none }
-
-  // If this round has dropped an outcome, the rest may fall short of 100%.
-  if coherence.verdict(ranges) is :ready { ranges } else { none }
+  keepable = some(rounds.ranges_to_keep(db, user, id)) catch _ { none }
+  OwnAnswer { ranges: answer.ranges, reasoning: answer.reasoning, keepable }
 }
 
 export mutation choose(
@@ -101,6 +92,7 @@ export mutation submit(
 
   ranges = access.answer_to_change(db, user, id).ranges
   seen.check_unchanged(ranges, message: changed_elsewhere)
+  if coherence.verdict(ranges).objection() is some(reason) { fail calls.invalid(reason) }
   save_submission(user, edit db, id, Answer { ranges, reasoning })
 }
 
@@ -140,23 +132,14 @@ export mutation keep(
   }
 
   seen.check_unchanged(access.answer_to_change(db, user, id).ranges, message: changed_elsewhere)
-  ranges = rounds.last_ranges(db, user, id) else fail calls.forbidden(nothing_to_keep)
-  if rounds.has_replaced_last_answer(db.questions, db.seats, user, id) {
-    fail calls.forbidden("You've since submitted in a later round, so you can't keep that answer.")
-  }
-
+  ranges = rounds.ranges_to_keep(db, user, id)
   save_submission(user, edit db, id, Answer { ranges, reasoning })
 }
 
 fn save_submission(user: User, edit db: State, id: Str, answer: Answer) {
-  if coherence.verdict(answer.ranges).objection() is some(reason) { fail calls.invalid(reason) }
   db.answers.put((id, user.id), Private(user.id, answer))
   db.seats.put((id, user.id), Seat { has_submitted: true })
 }
-
-// There's one message, since a newcomer mustn't learn how the last round was worded.
-const nothing_to_keep =
-  "You can only keep an answer that you submitted in the last round, to the same outcomes."
 
 const changed_elsewhere = "You've changed your bets in another window. Please look again."
 
@@ -217,6 +200,7 @@ spec fn submits(before: State, after: State, user: User, id: Text, answer: Answe
     and after.seats.differs_only_at(before.seats, (id, user.id))
 }
 
+// The conditions of `rounds.ranges_to_keep` are said again, so that a slip in either is noticed.
 spec fn may_keep(db: State, user: User, id: Text) -> Bool {
   ranges = rounds.last_ranges(db, user, id) else return false
   may_answer(db, user, id)

@@ -1,13 +1,33 @@
 // The rules for rounds: what a new one takes from its last round, and which are a round's later
 // ones. The page needs to know whether an outcome is unchanged too, so that's
 // `Wording.position_of_same`.
+import calls
 import server/backend { User }
 import ../share/chances { Range }
+import ../share/coherence
 import ../share/wording { Outcome }
 import ./access
 import ./state { Branch, Question, Questions, Seats, State, is_called_off }
 
 // ## Keeping an answer
+
+// Returns her last round's ranges if she may keep them, and otherwise fails with the reason. Both
+// the offer and the request go by this.
+pub fn ranges_to_keep(db: State, user: User, id: Str) -> List<Range> {
+  _ = access.question_to_answer(db, user, id)
+  ranges = last_ranges(db, user, id) else fail calls.forbidden(nothing_to_keep)
+  if has_replaced_last_answer(db.questions, db.seats, user, id) {
+    fail calls.forbidden("You've since submitted in a later round, so you can't keep that answer.")
+  }
+
+  // If this round has dropped an outcome, the rest may fall short of 100%.
+  if coherence.verdict(ranges).objection() is some(reason) { fail calls.invalid(reason) }
+  ranges
+}
+
+// There's one message, since a newcomer mustn't learn how the last round was worded.
+const nothing_to_keep =
+  "You can only keep an answer that you submitted in the last round, to the same outcomes."
 
 // Returns the ranges that she submitted in the last round, in the order of this round's outcomes.
 // It's none if she didn't submit there, or if any of these outcomes is a different bet.
