@@ -193,10 +193,10 @@ fn play_with_questions(scene: fn()) {
     admin = signed_in("admin")
     for name in access_test.names {
       scientist = joined(name)
-      last_id = open_question(admin, asked_of(name), [id_of(admin, name)])
-      answer(scientist, last_id, leaning_first)
-      close_question(admin, last_id)
-      _ = ask_again(admin, last_id, asked_of(name))
+      earlier_id = open_question(admin, asked_of(name), [id_of(admin, name)])
+      answer(scientist, earlier_id, leaning_first)
+      close_question(admin, earlier_id)
+      _ = ask_again(admin, earlier_id, asked_of(name))
       top_id = open_question(admin, asked_of(name), [id_of(admin, name)])
       _ = open_follow_up(admin, top_id, 0, asked_of(name))
       _ = open_question(admin, asked_of(name), [id_of(admin, name)])
@@ -241,7 +241,7 @@ fn asked_of(name: Str) -> Wording {
 fn take_part(name: Str, scientist: TestClient, admin: TestClient, colleague_id: Text) {
   hers =
     scientist.send(Server.questions.list()).filter(it => it.title.contains(name) and it.awaits_me)
-  [id, follow_up_id, top_id, round_id] =
+  [id, follow_up_id, top_id, new_round_id] =
     hers.map(it => it.id) else panic("four questions await her")
   for asked in hers { admin.send(Server.panels.add(asked.id, [colleague_id])) }
 
@@ -255,8 +255,8 @@ fn take_part(name: Str, scientist: TestClient, admin: TestClient, colleague_id: 
 
   expect scientist.send(Server.trees.overall_odds(follow_up_id)) is not none
 
-  expect admin.send(Server.drafts.repeat_follow_up(round_id, 0)) is none
-  scientist.send(keeping(scientist, round_id, "Still, thinks {name}"))
+  expect admin.send(Server.drafts.repeat_follow_up(new_round_id, 0)) is none
+  scientist.send(keeping(scientist, new_round_id, "Still, thinks {name}"))
 
   upper_half = Range { low: 500, high: 1_000 }
   scientist.send(Server.answers.choose(id, 0, Seen.of(full_range), :outcome))

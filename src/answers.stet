@@ -116,16 +116,16 @@ export mutation keep(
   // However outcomes are matched, no range is put in her mouth that she didn't submit for that one.
   claim if succeeds {
     db.questions.row(id) is some(asked) and every i, outcome in asked.wording.outcomes {
-      asked.earlier_id is some(round_id)
+      asked.earlier_id is some(earlier_id)
         and ranges_of(db, user, id).get(i) is some(range)
-        and stood_behind(old db, user, round_id, outcome, range)
+        and stood_behind(old db, user, earlier_id, outcome, range)
     }
   }
 
   // Nor is she counted for a view that she has moved on from, however many rounds ago that was.
-  claim if succeeds and db.questions.row(id)?.earlier_id is some(round_id) {
+  claim if succeeds and db.questions.row(id)?.earlier_id is some(earlier_id) {
     every later_id: Text {
-      if rounds.is_later_round(old db.questions, old db.seats, later_id, round_id) {
+      if rounds.is_later_round(old db.questions, old db.seats, later_id, earlier_id) {
         (old db.seats).row((later_id, user.id))?.has_submitted != true
       }
     }
@@ -212,14 +212,15 @@ spec fn may_keep(db: State, user: User, id: Text) -> Bool {
 spec fn stood_behind(
   db: State,
   user: User,
-  round_id: Text,
+  earlier_id: Text,
   outcome: Outcome,
   range: Range,
 ) -> Bool {
-  round = db.questions.row(round_id) else return false
-  stored = db.answers.row((round_id, user.id)) else return false
+  earlier = db.questions.row(earlier_id) else return false
+  stored = db.answers.row((earlier_id, user.id)) else return false
   answer = stored.read(private_rows.read_as(user.id)) else return false
-  db.seats.row((round_id, user.id))?.has_submitted == true and any i, it in round.wording.outcomes {
+  if db.seats.row((earlier_id, user.id))?.has_submitted != true { return false }
+  any i, it in earlier.wording.outcomes {
     it.name == outcome.name
       and it.definition == outcome.definition
       and answer.ranges.get(i) == range

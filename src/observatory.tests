@@ -91,9 +91,9 @@ pub fn open_follow_up(
 }
 
 // Opens a new round of a closed question with this wording, and returns its id.
-pub fn ask_again(facilitator: TestClient, closed_id: Str, asked: Wording = what_next()) -> Text {
-  newest_id = facilitator.send(Server.questions.details(closed_id)).newest_id
-  id = facilitator.send(Server.drafts.ask_again(closed_id, newest_id))
+pub fn ask_again(facilitator: TestClient, earlier_id: Str, asked: Wording = what_next()) -> Text {
+  newest_id = facilitator.send(Server.questions.details(earlier_id)).newest_id
+  id = facilitator.send(Server.drafts.ask_again(earlier_id, newest_id))
   drafted = facilitator.send(Server.questions.details(id)).wording
   _ = facilitator.send(Server.drafts.reword(id, Edit.of(drafted, asked)))
   open_draft(facilitator, id)

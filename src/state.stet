@@ -23,9 +23,9 @@ pub data Branch { question_id: Text, outcome: Int }
 // The most questions on a path through a tree, counting the top one.
 pub const longest_path = 5
 
-// `since` is when it reached its stage. `earlier_id` is the closed question that it asks again.
-// `supposes` runs from the top of its tree down to the outcome that it follows, and is empty unless
-// it's a follow-up.
+// `since` is when it reached its stage. `earlier_id` is its last round, which is the closed
+// question that it asks again. `supposes` runs from the top of its tree down to the outcome that it
+// follows, and is empty unless it's a follow-up.
 pub data Question {
   wording: Wording,
   author_id: Text,
