@@ -63,13 +63,13 @@ pub fn average(panel: [List<Int>], outcome_count: Size) -> List<Int> {
       totals[i] >= 0 and totals[i] == panel[..at].sum(earlier => earlier[i])
     }
 
-    totals = added(totals, estimates)
+    totals = add_estimates(totals, estimates)
   }
 
   apportion(certain, totals)
 }
 
-fn added(a: [Int], b: [Int]) -> List<Int> {
+fn add_estimates(a: [Int], b: [Int]) -> List<Int> {
   require a.size == b.size
   claim result.size == a.size and result.sum() == a.sum() + b.sum()
   claim every i in 0..a.size { result[i] == a[i] + b[i] }

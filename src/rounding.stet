@@ -1,4 +1,6 @@
-// Rounding that keeps a total.
+// Rounding that keeps a total. It's written twice, for speed. Every answer and every question is
+// rounded, so `apportion` works in Ints, which is about four times as fast. `apportion_big` is for
+// a panel's exact average, which outgrows even an i128. The test at the end keeps the two in step.
 import big { Integer }
 
 // Shares out `total` in proportion to `weights`. Each share is rounded down, and what's left over
@@ -54,9 +56,9 @@ fn most_owed(owed: [Int]) -> Size {
   most
 }
 
-// Rounds each of the fractions `parts[i] / whole`, which add up to `total`, by `apportion`'s rule.
-// It's for numbers that are too large for that, and is much slower.
-pub fn round_fractions(total: Size, parts: [Integer], whole: Integer) -> List<Int> {
+// The slow twin of `apportion`, for numbers that are too large for an Int. It's given the exact
+// shares, as the fractions `parts[i] / whole`, which add up to `total`.
+pub fn apportion_big(total: Size, parts: [Integer], whole: Integer) -> List<Int> {
   proved require whole.value() > 0 and parts.sum(it => it.value()) == total * whole.value()
   claim result.size == parts.size and result.sum() == total
 
@@ -87,7 +89,7 @@ pub fn round_fractions(total: Size, parts: [Integer], whole: Integer) -> List<In
         and -whole.value() < owed[i].value() < whole.value()
     }
 
-    next = largest(owed)
+    next = most_owed_big(owed)
     shares[next] += 1
     owed[next] = owed[next].sub(whole)
   }
@@ -95,7 +97,8 @@ pub fn round_fractions(total: Size, parts: [Integer], whole: Integer) -> List<In
   shares
 }
 
-fn largest(owed: [Integer]) -> Size {
+// The same as `most_owed`, since an Integer has no operators.
+fn most_owed_big(owed: [Integer]) -> Size {
   proved require owed.sum(it => it.value()) > 0
   claim result < owed.size and owed[result].value() > 0
 
@@ -116,5 +119,5 @@ expect apportion(0, [5, 5]) == [0, 0]
 test "fractions are rounded as shares are" (total: u16, first: u8, others: List<u8>) {
   weights = [Int(first) + 1] + others.map(it => Int(it))
   parts = weights.map(it => Integer.from_int(it * total))
-  expect round_fractions(total, parts, Integer.from_int(weights.sum())) == apportion(total, weights)
+  expect apportion_big(total, parts, Integer.from_int(weights.sum())) == apportion(total, weights)
 }

@@ -24,7 +24,7 @@ pub fn with_true_limits(odds: [Int], panel: [List<Range>]) -> List<Int> {
   for i, chance in odds {
     if (chance == 0 and parts[i].compare(whole) >= 0)
         or (chance == certain and parts[i].compare(whole.mul_int(certain - 1)) <= 0) {
-      rounded = rounding.round_fractions(certain, parts, whole)
+      rounded = rounding.apportion_big(certain, parts, whole)
       prove every at, it in rounded {
         (any ranges in panel { ranges[at].low <= it })
           and (any ranges in panel { it <= ranges[at].high })
@@ -55,7 +55,7 @@ fn averages(panel: [List<Range>], outcome_count: Size) -> (List<Integer>, Intege
     invariant every i in 0..outcome_count { parts[i].value() == total_parts(panel[..at], i) }
 
     (estimates, width) = exact_estimates(ranges)
-    parts = added(parts, whole, estimates, width)
+    parts = add_fractions(parts, whole, estimates, width)
     whole = whole.mul_int(width)
   }
 
@@ -83,7 +83,7 @@ fn exact_estimates(ranges: [Range]) -> (List<Int>, Int) {
 }
 
 // Adds two lists of fractions. The sums are parts of `a_whole * b_whole`.
-fn added(a: [Integer], a_whole: Integer, b: [Int], b_whole: Int) -> List<Integer> {
+fn add_fractions(a: [Integer], a_whole: Integer, b: [Int], b_whole: Int) -> List<Integer> {
   require a.size == b.size
   claim result.size == a.size
   claim result.sum(it => it.value())
