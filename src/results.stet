@@ -6,8 +6,7 @@ import ../share/coherence
 import ../share/wording { Outcome }
 import ./access { Revealed }
 import ./pooling
-import ./state { Answer, Names, State, UserName }
-import ./unrounded
+import ./state { Answer, Names, State }
 
 // What one scientist said of one outcome.
 pub data Opinion { key id: Text, name: Text, is_me: Bool, range: Range, estimate: Chance }
@@ -68,7 +67,7 @@ export query pooled(user: User, db: State, id: Text) -> Results? {
   // People quote "<0.1%" and ">99.9%" as limits, so no rounding may make either false.
   claim if succeeds and result is some(sent) {
     counted = submissions(access.revealed_answers(db, user, id), db.names)
-    unrounded.are_limits_true(sent.outcomes.map(row => Int(row.odds)), counted.map(it => it.ranges))
+    pooling.are_limits_true(sent.outcomes.map(row => Int(row.odds)), counted.map(it => it.ranges))
   }
 
   outcomes = access.question(db, user, id).wording.outcomes
@@ -116,15 +115,14 @@ fn pool(outcomes: [Outcome], panel: [Submission], viewer_id: Str) -> Results {
   }
 
   claim every i, row in result.outcomes { are_opinions_of(row.opinions, panel, i) }
-  claim unrounded.are_limits_true(
+  claim pooling.are_limits_true(
     result.outcomes.map(row => Int(row.odds)),
     panel.map(it => it.ranges),
   )
   claim are_averages(result.outcomes, panel)
   claim every row in result.outcomes { is_within_ranges(row) }
 
-  rounded_twice = pooling.average(panel.map(it => it.estimates), outcomes.size)
-  odds = unrounded.with_true_limits(rounded_twice, panel.map(it => it.ranges))
+  odds = pooling.odds(panel.map(it => it.ranges), panel.map(it => it.estimates), outcomes.size)
   prove every i, chance in odds {
     (any it in panel { it.ranges[i].low <= chance })
       and (any it in panel { chance <= it.ranges[i].high })
@@ -164,10 +162,10 @@ fn opinions_of(panel: [Submission], outcome: Size, viewer_id: Str) -> List<Opini
 // The odds are the rounded estimates' average, unless that would show a limit that's untrue.
 spec fn are_averages(rows: [PooledOutcome], panel: [Submission]) -> Bool {
   rounded_twice = pooling.average(panel.map(it => it.estimates), rows.size)
-  if unrounded.are_limits_true(rounded_twice, panel.map(it => it.ranges)) {
+  if pooling.are_limits_true(rounded_twice, panel.map(it => it.ranges)) {
     every i, row in rows { row.odds == rounded_twice[i] and is_average(row) }
   } else {
-    unrounded.are_rounded_once(rows.map(row => Int(row.odds)), panel.map(it => it.ranges))
+    pooling.are_rounded_once(rows.map(row => Int(row.odds)), panel.map(it => it.ranges))
   }
 }
 
