@@ -10,7 +10,7 @@ import ./observatory { Observatory, answer, close_question, new_observatory }
 import ./panels
 import ./questions
 import ./samples { what_next }
-import ./trees
+import ./trees { Branch }
 
 table Mood | beliefs: List<Int> | odds: List<Chance> {
   calm     | samples.calm       | [621, 321, 58]
@@ -126,7 +126,8 @@ fn check_what_she_sees(viewer: TestClient, model: [Asked], at: Int, is_bo: Bool)
   expect drawn.size == Int(not is_left_out)
   node = drawn.first() else return
   nearest = above.last_where(it => may_see(model[it.0], is_bo))
-  expect node.branches_from == nearest.map(it => (model[it.0].id, Int(it.1)))
+  expect node.branches_from
+    == nearest.map(it => Branch { question_id: model[it.0].id, outcome: it.1 })
   expect node.supposing == above.map(it => what_next().outcomes[it.1].name).join(" → ")
   expect labels(node.overall) == expected
   expect node.pooled == if asked.fate is :pooled(mood) { some(mood.odds) } else { none }

@@ -38,8 +38,10 @@ export query overall_odds(user: User, db: State, id: Text) -> List<Overall>? {
   overall.of_outcomes(supposed, pooled_odds(db, user, id))
 }
 
-// A question in a tree. `branches_from` is the nearest question above it that's drawn too, and the
-// position of the outcome of that one which it supposes. The odds are by outcome.
+pub type Branch = state.Branch
+
+// A question in a tree. `branches_from` is the outcome that it supposes of the nearest question
+// above it that's drawn too. The odds are by outcome.
 pub data Node {
   key id: Text,
   volcano: Text,
@@ -47,7 +49,7 @@ pub data Node {
   stage: Stage,
   since: Moment,
   supposing: Text,
-  branches_from: (Text, Int)?,
+  branches_from: Branch?,
   outcomes: List<Text>,
   pooled: List<Chance>?,
   overall: List<Overall>?,
@@ -103,7 +105,6 @@ fn node_of(
 
   pooled = odds_by_id.get(id) else panic("each that's drawn has an entry")
   supposed = asked.supposes.map(it => some((try try odds_by_id.get(it.question_id))[it.outcome]))
-  nearest = asked.supposes.last_where(it => odds_by_id.has(it.question_id))
   Node {
     id,
     volcano: asked.wording.volcano,
@@ -111,7 +112,7 @@ fn node_of(
     stage: asked.stage,
     since: asked.since,
     supposing: path_label(access.supposed(saved, asked)),
-    branches_from: nearest.map(it => (it.question_id, it.outcome)),
+    branches_from: asked.supposes.last_where(it => odds_by_id.has(it.question_id)),
     outcomes: asked.wording.outcomes.map(it => it.name),
     pooled,
     overall: overall.of_outcomes(supposed, pooled),

@@ -93,6 +93,10 @@ test "wording that was saved or canceled isn't offered again" with scenarios, te
     tab = with_unsaved_wording(is_new)
     address = tab.address()
     tab.click(button)
+    if button == "Cancel" {
+      expect tab.address() == if is_new { "/" } else { address.replace("/edit", "") }
+    }
+
     tab.visit(address)
     saved = if is_new { "" } else if button == "Cancel" { "Etna" } else { "Hekla" }
     expect tab.value("Volcano") == saved and not is_on_device(tab, "Hekla")

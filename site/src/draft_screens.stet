@@ -8,6 +8,7 @@ import ../../share/wording { Outcome, Outcomes, Volcano, Wording, max_outcomes, 
 import ../../src/account
 import ../../src/drafts
 import ../../src/questions
+import ../../src/trees { Branch }
 import ./layout { Field, Shell }
 import ./supposing { Supposing }
 
@@ -35,15 +36,18 @@ view NewFollowUpScreen(
   <h1>"New follow-up"</h1>
   if @parent.follow_ups is not none and @parent.wording.outcomes.get(@position) is some(outcome) {
     <Supposing path={@parent.supposing + [outcome.supposed()]}/>
-    <NewDraftForm volcano={@parent.wording.volcano} follows={(id, @position)}/>
+    <NewDraftForm
+      volcano={@parent.wording.volcano}
+      follows={Branch { question_id: id, outcome: @position }}
+    />
   } else {
     <p class="alert">"You can't add a follow-up here."</p>
     <a href="/questions/{id}">"Go to the question"</a>
   }
 }
 
-// For a follow-up, `follows` is its parent's id and the outcome's position.
-view NewDraftForm(volcano: Volcano? = none, follows: (Text, Int)? = none) {
+// Only a follow-up has a `volcano` to start with, and an outcome that it `follows`.
+view NewDraftForm(volcano: Volcano? = none, follows: Branch? = none) {
   var draft = Draft<Wording>.blank().preset((edit new) => {
     if volcano is some(name) { new.volcano.set(name) }
     for id in 1..=3 { new.outcomes.add().id.set(id) }
@@ -55,7 +59,7 @@ view NewDraftForm(volcano: Volcano? = none, follows: (Text, Int)? = none) {
     key={1}
     on.submit={
       id = match follows {
-        some((parent_id, position)) => await Server.drafts.add_follow_up(parent_id, position, form)
+        some(branch) => await Server.drafts.add_follow_up(branch.question_id, branch.outcome, form)
         none => await Server.drafts.add(form)
       }
 
@@ -65,18 +69,7 @@ view NewDraftForm(volcano: Volcano? = none, follows: (Text, Int)? = none) {
   >
     <WordingFields draft={edit @draft}/>
     <unsaved.Autosave name="wording"/>
-    <footer>
-      <button class="primary">"Save draft"</button>
-      <button
-        type="button"
-        on.click={
-          form.reset()
-          router.push(if follows is some((parent_id, _)) { "/questions/{parent_id}" } else { "/" })
-        }
-      >
-        "Cancel"
-      </button>
-    </footer>
+    <SaveOrCancel back_to={follows?.question_id}/>
   </form>
 }
 
@@ -103,19 +96,27 @@ view RewordScreen(id: Text) at "/questions/{id}/edit" in Shell {
   >
     <WordingFields draft={edit @draft}/>
     <unsaved.Autosave name="wording"/>
-    <footer>
-      <button class="primary">"Save draft"</button>
-      <button
-        type="button"
-        on.click={
-          form.reset()
-          router.push("/questions/{id}")
-        }
-      >
-        "Cancel"
-      </button>
-    </footer>
+    <SaveOrCancel back_to={id}/>
   </form>
+}
+
+// The two forms share these buttons and the fields below. Stet has each declare its own draft, and
+// keep its Autosave in its own markup.
+//
+// Cancel goes to the question whose id is `back_to`, or else to the first screen.
+view SaveOrCancel(back_to: Text?) {
+  <footer>
+    <button class="primary">"Save draft"</button>
+    <button
+      type="button"
+      on.click={
+        form.reset()
+        router.push(if back_to is some(id) { "/questions/{id}" } else { "/" })
+      }
+    >
+      "Cancel"
+    </button>
+  </footer>
 }
 
 view WordingFields(edit draft: Draft<Wording>) {

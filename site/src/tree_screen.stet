@@ -3,7 +3,7 @@ import icons { Icon }
 import locale
 import ../../share/chances { estimate_label }
 import ../../src/questions
-import ../../src/trees { Node }
+import ../../src/trees { Branch, Node }
 import ./layout { Shell }
 import ./scale { Track, along }
 
@@ -30,7 +30,7 @@ view TreeScreen(id: Text) at "/questions/{id}/tree" in Shell {
   <div class="tree"><Questions branches={@branches} from={none}/></div>
 }
 
-type Branches = Map<(Text, Int)?, List<Node>>
+type Branches = Map<Branch?, List<Node>>
 
 fn by_branch(nodes: [Node]) -> Branches {
   var branches = Branches()
@@ -39,7 +39,7 @@ fn by_branch(nodes: [Node]) -> Branches {
   branches
 }
 
-view Questions(branches: Branches, from: (Text, Int)?) {
+view Questions(branches: Branches, from: Branch?) {
   nodes = branches.get(from) else return
 
   for node in nodes {
@@ -51,7 +51,7 @@ view Questions(branches: Branches, from: (Text, Int)?) {
             <div class="outcome">
               <span class="name">{name}</span><Odds node={node} position={i}/>
             </div>
-            <Questions branches={branches} from={(node.id, i)}/>
+            <Questions branches={branches} from={Branch { question_id: node.id, outcome: i }}/>
           </li>
         }
       </ul>
