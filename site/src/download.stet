@@ -27,40 +27,36 @@ pub view DownloadButton(question: Details, pooled: Results, overall: List<Overal
 // Excel only reads a file as UTF-8 if it begins with this.
 const byte_order_mark = "\u{feff}"
 
-fn spreadsheet(pooled: Results, supposing: [Supposed], overall: List<Overall>?) -> Text {
-  headings: List<Text> = [
-    "Outcome",
-    "Pooled %",
-    "Scientist",
-    "Low %",
-    "High %",
-    "Best estimate %",
-    "Pooled odds to quote",
-    "Supposing",
-    "Overall odds to quote",
-  ]
+table Column     | heading: Str            | format: csv.ColumnFormat | only_follow_ups: Bool {
+  outcome        | "Outcome"               | :words                   | false
+  pooled         | "Pooled %"              | :general                 | false
+  scientist      | "Scientist"             | :words                   | false
+  low            | "Low %"                 | :general                 | false
+  high           | "High %"                | :general                 | false
+  estimate       | "Best estimate %"       | :general                 | false
+  pooled_label   | "Pooled odds to quote"  | :general                 | false
+  supposing      | "Supposing"             | :words                   | true
+  overall_label  | "Overall odds to quote" | :general                 | true
+}
 
-  // Only a follow-up has the last two columns.
-  width = if supposing.is_empty() { headings.size - 2 } else { headings.size }
-  var sheet = csv.Writer.for_people(',', [
-    :words, :general, :words, :general, :general, :general, :general, :words,
-  ])
-  sheet.write_row(headings[..width])
+// There's a row for each scientist's opinion of each outcome.
+fn spreadsheet(pooled: Results, supposing: [Supposed], overall: List<Overall>?) -> Text {
+  columns = Column.all.filter(it => not it.only_follow_ups or not supposing.is_empty())
+  var sheet = csv.Writer.for_people(',', columns.map(it => it.format))
+  sheet.write_row(columns.map(it => Text(it.heading)))
   for i, row in pooled.outcomes {
     for opinion in row.opinions {
-      cells: List<Text> = [
-        row.outcome.name,
-        percent_number(row.odds),
-        opinion.name,
-        percent_number(opinion.range.low),
-        percent_number(opinion.range.high),
-        percent_number(opinion.estimate),
-        estimate_label(row.odds),
-        path_label(supposing),
-        overall.map(it => it[i].label()) else "",
-      ]
-
-      sheet.write_row(cells[..width])
+      sheet.write_row(columns.map(column => match column {
+        :outcome => Text(row.outcome.name)
+        :pooled => percent_number(row.odds)
+        :scientist => opinion.name
+        :low => percent_number(opinion.range.low)
+        :high => percent_number(opinion.range.high)
+        :estimate => percent_number(opinion.estimate)
+        :pooled_label => estimate_label(row.odds)
+        :supposing => path_label(supposing)
+        :overall_label => overall.map(it => it[i].label()) else ""
+      }))
     }
   }
 
