@@ -3,8 +3,6 @@ import widgets/dialog
 import ../../share/chances { Range }
 import ../../share/wording { Outcome }
 
-pub const submit_warning = "You can't change it afterward. Once the question closes, the panel and the facilitators will see it under your name."
-
 pub view KeepOffer(on.keep) {
   <div class="card row keep-offer">
     <p>"If your view hasn't moved since the last round, you needn't bet again."</p>
@@ -12,8 +10,16 @@ pub view KeepOffer(on.keep) {
   </div>
 }
 
-// This goes inside the form that has her reasoning, and confirming submits that form.
-pub view KeepDialog(outcomes: [Outcome], kept: [Range], has_bets: Bool, reasoning: Str, on.cancel) {
+// This goes inside the form that has her reasoning, and confirming submits that form. `warning` is
+// what she's told before any submission.
+pub view KeepDialog(
+  outcomes: [Outcome],
+  kept: [Range],
+  has_bets: Bool,
+  reasoning: Str,
+  warning: Str,
+  on.cancel,
+) {
   <dialog.AlertDialog aria-label="Keep your last answer?" on.close={on.cancel()}>
     // With the focus here, a list that's too long for a phone opens at its top.
     <h2 tabindex="-1" autofocus>"Keep your last answer?"</h2>
@@ -34,7 +40,7 @@ pub view KeepDialog(outcomes: [Outcome], kept: [Range], has_bets: Bool, reasonin
         "Your answer will go with the reasoning that you've typed for this round."
       }
     </p>
-    <p>{submit_warning}</p>
+    <p>{warning}</p>
     <footer>
       <button type="button" on.click={on.cancel()}>"Cancel"</button>
       <button class="primary">"Submit it"</button>

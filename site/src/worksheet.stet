@@ -12,7 +12,7 @@ import ../../src/answers { OwnAnswer, Reasoning }
 import ../../src/questions { Details }
 import ./bet_screen
 import ./contradiction { Contradiction, RoomHint, TotalGauge }
-import ./keep_answer { KeepDialog, KeepOffer, submit_warning }
+import ./keep_answer { KeepDialog, KeepOffer }
 import ./prose { Prose }
 import ./scale { Span, Track }
 
@@ -101,6 +101,8 @@ view BetButton(question: Details, ranges: [Range], position: Size) {
   }
 }
 
+const submit_warning = "You can't change it afterward. Once the question closes, the panel and the facilitators will see it under your name."
+
 // `is_keeping` says whether she's being asked to confirm her last answer.
 view SubmitForm(question: Details, answer: OwnAnswer, edit is_keeping: Bool) {
   live decision = calls.deciding_on(answer.ranges)
@@ -140,6 +142,7 @@ view SubmitForm(question: Details, answer: OwnAnswer, edit is_keeping: Bool) {
         kept={kept}
         has_bets={has_bets(answer)}
         reasoning={@reasoning.text()}
+        warning={submit_warning}
         on.cancel={@is_keeping = false}
       />
     }
