@@ -21,7 +21,7 @@
 
 ### People
 - A scientist sees who else is on her panels, and who has submitted. Any facilitator may run any question, since its author may be away in a crisis. A facilitator can also sit on a panel, and can disable scientists.
-- The sign-in screen tells a visitor to ask a facilitator for an invitation.
+- The sign-in screen tells a visitor to ask a facilitator for an invitation. A request to join is refused, and mails nothing.
 - Two people's names, or two outcomes', are the same if they differ only in capitals, in spaces at the ends, in how many spaces come between words, or in characters that show as nothing, such as a zero-width space, a soft hyphen or a control character. Accents count, but not how they were typed. The Turkish ı counts as i, since both have the capital I.
 - A name is held by an account that has joined, is still invited or is disabled. An invitation under a name that's held is refused on its form, which keeps what was typed and suggests an initial or an institute. Nothing is saved or mailed.
 - An invitation that's sent again under the name that she has is never refused for that name, even if she shares it. A disabled invitee has to be enabled first, and only an admin invites a facilitator again.
