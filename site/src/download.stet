@@ -27,16 +27,16 @@ pub view DownloadButton(question: Details, pooled: Results, overall: List<Overal
 // Excel only reads a file as UTF-8 if it begins with this.
 const byte_order_mark = "\u{feff}"
 
-table Column     | heading: Str            | format: csv.ColumnFormat | only_follow_ups: Bool {
-  outcome        | "Outcome"               | :words                   | false
-  pooled         | "Pooled %"              | :general                 | false
-  scientist      | "Scientist"             | :words                   | false
-  low            | "Low %"                 | :general                 | false
-  high           | "High %"                | :general                 | false
-  estimate       | "Best estimate %"       | :general                 | false
-  pooled_label   | "Pooled odds to quote"  | :general                 | false
-  supposing      | "Supposing"             | :words                   | true
-  overall_label  | "Overall odds to quote" | :general                 | true
+table Column    | heading: Str            | format: csv.ColumnFormat | only_follow_ups: Bool {
+  outcome       | "Outcome"               | :words                   | false
+  pooled        | "Pooled %"              | :general                 | false
+  scientist     | "Scientist"             | :words                   | false
+  low           | "Low %"                 | :general                 | false
+  high          | "High %"                | :general                 | false
+  estimate      | "Best estimate %"       | :general                 | false
+  pooled_label  | "Pooled odds to quote"  | :general                 | false
+  supposing     | "Supposing"             | :words                   | true
+  overall_label | "Overall odds to quote" | :general                 | true
 }
 
 // There's a row for each scientist's opinion of each outcome.
